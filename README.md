@@ -1,0 +1,3 @@
+# unfolding
+
+Treats recursive definitions as the infinite trees that they unfold to.
