@@ -1,0 +1,38 @@
+// Lets tests write "L where L = cons(int, L); M = L". A name begins with a capital letter.
+import scan
+import unfolding { Definition, Term, Tree }
+
+const word_bytes = ascii_set_where(c => c.is_letter() or c.is_digit() or c == '_')
+
+// A term, and the definitions that it may use.
+pub data Source { root: Term<Text>, definitions: List<Definition<Text>> }
+
+pub fn Source.tree(self) -> Tree<Text> { unfolding.unfold(@root, @definitions) }
+
+pub fn tree(text: Str) -> Tree<Text> { source(text).tree() }
+
+pub fn source(text: Str) -> Source {
+  var input = scan.new(text), definitions = List<Definition<Text>>()
+  root = read_term(edit input)
+  while input.eat_token("where") or input.eat_token(";") {
+    name = input.eat_word(word_bytes)
+    input.expect_token("=")
+    definitions.push(Definition { name, body: read_term(edit input) })
+  }
+
+  input.expect_end()
+  Source { root, definitions }
+}
+
+fn read_term(edit input: scan.Scanner) -> Term<Text> {
+  word = input.eat_word(word_bytes)
+  if word[0] is 'A'..='Z' { return :name(word) }
+  var arguments = List<Term<Text>>()
+  if input.eat_token("(") {
+    arguments.push(read_term(edit input))
+    while input.eat_token(",") { arguments.push(read_term(edit input)) }
+    input.expect_token(")")
+  }
+
+  :node(word, arguments)
+}
