@@ -5,4 +5,7 @@
 
 pub module
 
-part src/trees, src/definitions
+import ./src/classes { Classes }
+import ./src/trail { Trail }
+
+part src/trees, src/definitions, src/equality

@@ -9,6 +9,10 @@ pub data Source { root: Term<Text>, definitions: List<Definition<Text>> }
 
 pub fn Source.tree(self) -> Tree<Text> { unfolding.unfold(@root, @definitions) }
 
+pub fn Source.body_of(self, name: Str) -> Term<Text> {
+  (@definitions.first_where(each => each.name == name) else panic("it isn't defined")).body
+}
+
 pub fn tree(text: Str) -> Tree<Text> { source(text).tree() }
 
 pub fn source(text: Str) -> Source {

@@ -1,0 +1,99 @@
+// Makes definitions for tests. The random ones use few labels, so that parts are often equal.
+import random { Rng }
+import unfolding { Definition, Term, Tree }
+import ./notation { Source }
+
+pub fn random_source(edit rng: Rng) -> Source {
+  count = 1 + rng.below(4)
+  var definitions = List<Definition<Text>>()
+  for n in 0..count {
+    // An alias only names an earlier definition, so that none is refused.
+    body = if n > 0 and rng.below(5) == 0 {
+      Term<Text>.name("D{rng.below(n)}")
+    } else {
+      random_node(edit rng, count, 2)
+    }
+
+    definitions.push(Definition { name: "D{n}", body })
+  }
+
+  Source { root: random_term(edit rng, count, 1), definitions }
+}
+
+fn random_term(edit rng: Rng, names: Int, depth: Int) -> Term<Text> {
+  if depth == 0 or rng.below(2) == 0 { return :name("D{rng.below(names)}") }
+  random_node(edit rng, names, depth)
+}
+
+const constructors: List<(Text, Int)> = [
+  ("int", 0),
+  ("float", 0),
+  ("top", 0),
+  ("list", 1),
+  ("list", 1),
+  ("cell", 1),
+  ("fn", 2),
+  ("fn", 2),
+  ("tuple", 1),
+  ("tuple", 2),
+]
+
+fn random_node(edit rng: Rng, names: Int, depth: Int) -> Term<Text> {
+  (label, arity) = constructors[rng.below(constructors.size)]
+  :node(label, List.filled_by(arity, _ => random_term(edit rng, names, depth - 1)))
+}
+
+// Writes the same tree another way. Each definition becomes two with new names, each use picks one
+// of them or is unrolled, and the order is shuffled.
+pub fn disguised(edit rng: Rng, given: Source) -> Source {
+  var definitions = List<Definition<Text>>()
+  for Definition { name, body } in given.definitions {
+    for version in 0..2 {
+      definitions.push(Definition {
+        name: "V{version}{name}",
+        body: disguised_term(edit rng, given, body),
+      })
+    }
+  }
+
+  rng.shuffle(edit definitions)
+  Source { root: disguised_term(edit rng, given, given.root), definitions }
+}
+
+fn disguised_term(edit rng: Rng, given: Source, term: Term<Text>, depth: Int = 2) -> Term<Text> {
+  match term {
+    :name(name) => {
+      if depth == 0 or rng.below(4) > 0 { return :name("V{rng.below(2)}{name}") }
+      disguised_term(edit rng, given, given.body_of(name), depth - 1)
+    }
+    :node(label, arguments) => {
+      :node(label, arguments.map(each => disguised_term(edit rng, given, each, depth)))
+    }
+  }
+}
+
+// Returns a tree that's often nearly the given one, so that a mismatch is deep if there is one.
+pub fn nearby(edit rng: Rng, given: Source) -> Source {
+  if rng.below(5) == 0 { return random_source(edit rng) }
+  var changed = disguised(edit rng, given)
+  for edit definition in changed.definitions { mutate(edit rng, edit definition.body) }
+  changed
+}
+
+fn mutate(edit rng: Rng, edit term: Term<Text>) {
+  if rng.below(10) == 0 {
+    term = :node(["int", "float", "top"][rng.below(3)], [])
+  } else if edit term is :node(_, arguments) {
+    for edit argument in arguments { mutate(edit rng, edit argument) }
+  }
+}
+
+// A cycle of `size` definitions, each a "list" of the next, except that the last has its own label.
+pub fn ring(size: Int, last_label: Str) -> Tree<Text> {
+  definitions = List.filled_by(size, n => Definition<Text> {
+    name: "N{n}",
+    body: :node(if n == size - 1 { last_label } else { "list" }, [:name("N{(n + 1) % size}")]),
+  })
+
+  unfolding.unfold(:name("N0"), definitions)
+}
