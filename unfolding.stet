@@ -8,4 +8,4 @@ pub module
 import ./src/classes { Classes }
 import ./src/trail { Trail }
 
-part src/trees, src/definitions, src/equality
+part src/trees, src/definitions, src/equality, src/subtyping

@@ -1,5 +1,5 @@
 // A slow model, which unrolls the terms themselves a level at a time, and assumes nothing.
-import unfolding { Difference, Head, Term }
+import unfolding { Difference, Head, Mismatch, Pairing, Step, Term }
 import ./notation { Source }
 
 // Replaces names by their definitions until a constructor is on top.
@@ -33,6 +33,48 @@ pub fn difference(left: Source, right: Source) -> Difference<Text>? {
 
       for at in 0..lefts.size {
         _ = below.get_or_insert((lefts[at], rights[at]), path + [at])
+      }
+    }
+
+    level = below
+  }
+
+  none
+}
+
+// A shortest path to a mismatch needn't meet the same two subtrees twice in the same direction.
+pub fn mismatch(
+  left: Source,
+  right: Source,
+  rule: fn(Head<Text>, Head<Text>) -> List<Pairing>?,
+) -> Mismatch<Text>? {
+  // A key is a subtype, its supertype, and whether the subtype is from the right.
+  var level = Map.of_pairs([((left.root, right.root, false), List<Step>())])
+  var earlier = List<List<(Term<Text>, Term<Text>, Bool)>>()
+  for _ in 0..=2 * written_size(left) * written_size(right) {
+    // Once a level repeats an earlier one, so do all those below it.
+    if earlier.has(level.keys()) { break }
+    earlier.push(level.keys())
+    var below = Map<(Term<Text>, Term<Text>, Bool), List<Step>>()
+    for (sub_term, super_term, is_reversed), path in level {
+      (sub, subs) = expand(if is_reversed { right } else { left }, sub_term)
+      (super, supers) = expand(if is_reversed { left } else { right }, super_term)
+      pairings = rule(sub, super) else return Mismatch { path, is_reversed, sub, super }
+      for pairing in pairings {
+        step = match is_reversed {
+          false => Step { left: pairing.sub, right: pairing.super, is_reversed }
+          true => Step { left: pairing.super, right: pairing.sub, is_reversed }
+        }
+
+        (a, b) = (subs[pairing.sub], supers[pairing.super])
+        if pairing.variance is :covariant | :invariant {
+          _ = below.get_or_insert((a, b, is_reversed), path + [step])
+        }
+
+        if pairing.variance is :contravariant | :invariant {
+          flipped = Step { ..step, is_reversed: not is_reversed }
+          _ = below.get_or_insert((b, a, not is_reversed), path + [flipped])
+        }
       }
     }
 
