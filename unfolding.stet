@@ -8,4 +8,4 @@ pub module
 import ./src/classes { Classes }
 import ./src/trail { Trail }
 
-part src/trees, src/definitions, src/equality, src/subtyping
+part src/trees, src/definitions, src/equality, src/subtyping, src/pairings

@@ -1,0 +1,40 @@
+// The usual answers for a subtyping rule to give.
+part of unfolding
+
+// Pairs the arguments in order, as for a function or a tuple. Returns none if their numbers differ.
+pub fn by_position<Label: Key + Copy + Owned>(
+  sub: Head<Label>,
+  super: Head<Label>,
+  variance_at: fn(Size) -> Variance,
+) -> List<Pairing>? {
+  if sub.arity != super.arity { return none }
+  List.filled_by(sub.arity, at => Pairing { sub: at, super: at, variance: variance_at(at) })
+}
+
+// Pairs the fields of two records, given their names in the order of the arguments. The subtype may
+// have more fields. Returns none if it lacks one of the supertype's.
+pub fn by_field<Name: Key + Copy>(
+  sub: [Name],
+  super: [Name],
+  variance: Variance = :covariant,
+) -> List<Pairing>? {
+  (try find_each(super, sub)).map(((at, found)) => Pairing { sub: found, super: at, variance })
+}
+
+// Pairs the cases of two unions, given their names in the order of the arguments. The supertype may
+// have more cases. Returns none if it lacks one of the subtype's.
+pub fn by_case<Name: Key + Copy>(
+  sub: [Name],
+  super: [Name],
+  variance: Variance = :covariant,
+) -> List<Pairing>? {
+  (try find_each(sub, super)).map(((at, found)) => Pairing { sub: at, super: found, variance })
+}
+
+// Returns the position of each wanted name, and where it first is among those offered.
+fn find_each<Name: Key + Copy>(wanted: [Name], offered: [Name]) -> List<(Size, Size)>? {
+  var positions = Map<Name, Size>(), found = List<(Size, Size)>()
+  for at, name in offered { _ = positions.get_or_insert(name, at) }
+  for at, name in wanted { found.push((at, try positions.get(name))) }
+  found
+}
