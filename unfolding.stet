@@ -6,6 +6,7 @@
 pub module
 
 import ./src/classes { Classes }
+import ./src/partition
 import ./src/trail { Trail }
 
-part src/trees, src/definitions, src/equality, src/subtyping, src/pairings
+part src/trees, src/definitions, src/equality, src/subtyping, src/pairings, src/folding
