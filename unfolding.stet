@@ -9,4 +9,4 @@ import ./src/classes { Classes }
 import ./src/partition
 import ./src/trail { Trail }
 
-part src/trees, src/definitions, src/equality, src/subtyping, src/pairings, src/folding
+part src/trees, src/definitions, src/equality, src/subtyping, src/pairings, src/folding, src/showing

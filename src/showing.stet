@@ -1,0 +1,63 @@
+// Text for people to read, if the labels have some. Nothing is escaped, so it's not a file format.
+part of unfolding
+
+// As in "cons(int, L)".
+Term<Label: Key + Copy + Owned + Shown> is Shown {
+  fn text(self) -> Text {
+    // `open` has the arguments that are left in each open parenthesis.
+    var text = "", open = List<[Term<Label>]>(), term: read Term<Label> = self
+    loop {
+      match term {
+        :name(name) => text.add(name)
+        :node(label, []) => text.add("{label}")
+        :node(label, arguments) => {
+          text.add("{label}(")
+          open.push(arguments[1..])
+          term = arguments[0]
+          continue
+        }
+      }
+
+      while open.last() is some([]) {
+        text.add(")")
+        _ = open.pop()
+      }
+
+      rest = open.pop() else return text
+      text.add(", ")
+      open.push(rest[1..])
+      term = rest[0]
+    }
+  }
+}
+
+Definition<Label: Key + Copy + Owned + Shown> is Shown {
+  fn text(self) -> Text { "{@name} = {@body}" }
+}
+
+// As in "pair(T1, T2) where T1 = list(T1); T2 = set(T2)".
+Folded<Label: Key + Copy + Owned + Shown> is Shown {
+  fn text(self) -> Text {
+    if @definitions.is_empty() { return "{@root}" }
+    "{@root} where {@definitions.map(each => "{each}").join("; ")}"
+  }
+}
+
+// As in "tuple/2", or just "int" if there are no arguments.
+Head<Label: Key + Copy + Owned + Shown> is Shown {
+  fn text(self) -> Text {
+    if @arity == 0 { "{@label}" } else { "{@label}/{@arity}" }
+  }
+}
+
+Difference<Label: Key + Copy + Owned + Shown> is Shown {
+  fn text(self) -> Text { "{@left} differs from {@right}, at {@path}" }
+}
+
+Mismatch<Label: Key + Copy + Owned + Shown> is Shown {
+  fn text(self) -> Text {
+    (left, right) = (@path.map(step => step.left), @path.map(step => step.right))
+    place = if left == right { "{left}" } else { "{left} on the left and {right} on the right" }
+    "{@sub} isn't a subtype of {@super}, at {place}{if @is_reversed { " (reversed)" } else { "" }}"
+  }
+}
