@@ -1,0 +1,64 @@
+// Runs each call on graphs of a million nodes, and prints how long it took. Anything that's
+// quadratic in the size, or recursive in the depth, wouldn't finish.
+import random
+import unfolding { Definition, Head, Pairing, Term, Tree }
+
+const size = 1_000_000
+
+fn same_heads(sub: Head<Int>, super: Head<Int>) -> List<Pairing>? {
+  if sub.label != super.label { return none }
+  unfolding.by_position(sub, super, at => if at == 1 { :contravariant } else { :covariant })
+}
+
+fn name(n: Int) -> Term<Int> { :name("N{n}") }
+
+fn numbered(count: Int, body_of: fn(Int) -> Term<Int>) -> Tree<Int> {
+  unfolding.unfold(
+    name(0),
+    List.filled_by(count, n => Definition { name: "N{n}", body: body_of(n) }),
+  )
+}
+
+// One cycle, whose last node has its own label.
+fn ring(count: Int, last: Int) -> Tree<Int> {
+  numbered(count, n => :node(if n == count - 1 { last } else { 0 }, [name((n + 1) % count)]))
+}
+
+// A ring with a random second edge at each node. Each node is there `copies` times.
+fn tangle(count: Int, copies: Int) -> Tree<Int> {
+  var rng = random.new(1)
+  shapes = List.filled_by(count, _ => (rng.below(2), rng.below(count)))
+  numbered(count * copies, n => {
+    (label, target) = shapes[n % count]
+    :node(label, [name((n + 1) % (count * copies)), name(target + count * rng.below(copies))])
+  })
+}
+
+data Wrong { check: Text }
+
+fn check<E>(what: Str, holds: fn() -> Bool fails E) {
+  start = Clock.monotonic()
+  if not holds() { fail Wrong { check: what } }
+  Console.print("{what}: {(Clock.monotonic() - start).ms()} ms")
+}
+
+fn main() {
+  check("unfold a ring", () => ring(size, 1).head().label == 0)
+  (plain, marked, longer) = (ring(size, 0), ring(size, 1), ring(size + 1, 0))
+  check("equal rings", () => plain.equals(longer))
+  check("different rings", () => plain.difference(marked)?.path.size == size - 1)
+  check("a deep mismatch", () => plain.subtype_mismatch(marked, same_heads)?.path.size == size - 1)
+  check("fold a ring to one node", () => "{plain.fold()}" == "T1 where T1 = 0(T1)")
+  check("fold a ring to one deep term", () => "{marked.fold()}".size == 3 * size + 16)
+
+  (single, double) = (tangle(size / 2, 1), tangle(size / 2, 2))
+  check("equal tangles", () => single.equals(double))
+  check("a tangled subtype", () => single.is_subtype_of(double, same_heads))
+  check("fold tangles", () => "{single.fold()}" == "{double.fold()}")
+
+  (wide, copied) = (
+    numbered(1, _ => :node(0, List.filled(size, name(0)))),
+    numbered(2, n => :node(0, List.filled(size, name(1 - n)))),
+  )
+  check("a million arguments", () => wide.equals(copied) and copied.fold().definitions.size == 1)
+}
