@@ -28,6 +28,8 @@ pub fn unfold<Label: Key + Copy + Owned>(
   root: Term<Label>,
   definitions: [Definition<Label>],
 ) -> Tree<Label> fails DefinitionError {
+  claim if succeeds { unfolds_to(root, definitions, result) }
+
   unfold_all([root], definitions)[0]
 }
 
@@ -36,19 +38,82 @@ pub fn unfold_all<Label: Key + Copy + Owned>(
   roots: [Term<Label>],
   definitions: [Definition<Label>],
 ) -> List<Tree<Label>> fails DefinitionError {
+  claim if succeeds {
+    result.size == roots.size
+      and every at, tree in result { unfolds_to(roots[at], definitions, tree) }
+  }
+
   // Each constructor that's written anywhere gets a place in `written`, which is also its node's.
   var written = List<Written<Label>>()
   places = place_names(definitions, edit written)
   tops = place_terms(roots, places, edit written)
   var nodes = List<Node<Label>>()
   while nodes.size < written.size {
+    invariant nodes.size <= written.size and are_places(places, written)
+    invariant are_defined(definitions, places, written)
+    invariant stand_for(roots, tops, places, written)
+    invariant every at, node in nodes {
+      node.head.label == written[at].label
+        and stand_for(written[at].arguments, node.arguments, places, written)
+    }
+
     Written { label, arguments } = written[nodes.size]
     head = Head<Label> { label, arity: arguments.size }
     nodes.push(Node { head, arguments: place_terms(arguments, places, edit written) })
   }
 
   graph = Frozen.of(Graph { nodes })
+  prove every at, top in tops {
+    every path: List<Size> {
+      every expansions: Int {
+        if head_written_at(roots[at], definitions, path, expansions) is some(head) {
+          graph.head_at(top, path) == head
+        }
+      }
+    }
+  } by {
+    graph_follows_terms(graph, definitions, places, written, roots[at], top, path, expansions)
+  }
+
   tops.map(root => Tree { graph, root })
+}
+
+// The tree has every head that can be found by replacing names with their definitions. Since a head
+// says how many arguments there are, that leaves nothing open.
+pub spec fn unfolds_to<Label: Key + Copy + Owned>(
+  term: Term<Label>,
+  definitions: [Definition<Label>],
+  tree: Tree<Label>,
+) -> Bool {
+  every path: List<Size> {
+    every expansions: Int {
+      if head_written_at(term, definitions, path, expansions) is some(head) {
+        tree.head_at(path) == head
+      }
+    }
+  }
+}
+
+// Follows a path down a term, replacing at most `expansions` names on the way.
+pub spec fn head_written_at<Label: Key + Copy + Owned>(
+  term: Term<Label>,
+  definitions: [Definition<Label>],
+  path: [Int],
+  expansions: Int,
+) -> Head<Label>? {
+  decreases (max(expansions, 0), path.size)
+
+  match term {
+    :name(name) => {
+      if expansions <= 0 { return none }
+      at = try definitions.find_where(each => each.name == name)
+      head_written_at(definitions[at].body, definitions, path, expansions - 1)
+    }
+    :node(label, arguments) => {
+      if path.size == 0 { return Head { label, arity: arguments.size } }
+      head_written_at(try arguments.get(path[0]), definitions, path[1..], expansions)
+    }
+  }
 }
 
 type Written<Label: Key + Copy + Owned> { label: read Label, arguments: [Term<Label>] }
@@ -59,9 +124,15 @@ fn place_terms<Label: Key + Copy + Owned>(
   edit written: List<Written<Label>>,
 ) -> List<Size> fails DefinitionError {
   from terms
+  proved require are_places(places, written)
+  claim (old written).is_prefix_of(written)
+  claim if succeeds { stand_for(terms, result, places, written) }
 
   var found = List<Size>()
-  for term in terms {
+  for done, term in terms {
+    invariant (old written).is_prefix_of(written)
+      and stand_for(terms[..done], found, places, written)
+
     match term {
       :name(name) => found.push(places.get(name) else fail DefinitionError.undefined(name))
       :node(label, arguments) => {
@@ -80,9 +151,22 @@ fn place_names<Label: Key + Copy + Owned>(
   edit written: List<Written<Label>>,
 ) -> Map<Text, Size> fails DefinitionError {
   from definitions
+  claim if succeeds {
+    are_places(result, written) and are_defined(definitions, result, written)
+  }
 
   var places = Map<Text, Size>(), aliases = Map<Text, Text>()
-  for Definition { name, body } in definitions {
+  for done, Definition { name, body } in definitions {
+    invariant are_places(places, written)
+    invariant every alias, _ in aliases { not places.has(alias) }
+    invariant every each in definitions[..done] {
+      if each.body is :name(target) {
+        aliases.get(each.name) == target
+      } else {
+        places.get(each.name) is some(place) and stands_for(each.body, place, places, written)
+      }
+    }
+
     if places.has(name) or aliases.has(name) { fail DefinitionError.defined_twice(name) }
     match body {
       :name(target) => aliases[name] = target
@@ -93,7 +177,15 @@ fn place_names<Label: Key + Copy + Owned>(
     }
   }
 
-  for alias, _ in aliases { place_alias(alias, aliases, edit places) }
+  spec direct = places
+  for alias, _ in aliases {
+    invariant are_places(places, written) and aliases_agree(aliases, places)
+    invariant every name, place in direct { places.get(name) == place }
+    invariant every name, _ in aliases { _rest.has(name) or places.has(name) }
+
+    place_alias(alias, aliases, edit places)
+  }
+
   places
 }
 
@@ -101,8 +193,20 @@ fn place_names<Label: Key + Copy + Owned>(
 // so that no link is followed twice.
 fn place_alias(alias: Text, aliases: Map<Text, Text>, edit places: Map<Text, Size>)
     fails DefinitionError {
+  proved require aliases_agree(aliases, places)
+  claim if succeeds { places.has(alias) and aliases_agree(aliases, places) }
+  claim every name, place in old places { places.get(name) == place }
+  claim every _, place in places {
+    any _, earlier in old places { place == earlier }
+  }
+
   var chain = Set<Text>(), name = alias
   while not places.has(name) {
+    invariant name == alias or chain.has(alias)
+    invariant every link in chain {
+      not places.has(link) and aliases.get(link) is some(next) and (next == name or chain.has(next))
+    }
+
     target = aliases.get(name) else fail DefinitionError.undefined(name)
     if chain.has(name) {
       names = chain.keys()
@@ -115,5 +219,12 @@ fn place_alias(alias: Text, aliases: Map<Text, Text>, edit places: Map<Text, Siz
   }
 
   place = places[name]
-  for link in chain { places[link] = place }
+  for link in chain {
+    invariant every key: Text {
+      places.get(key)
+        == if chain.has(key) and not _rest.has(key) { some(place) } else { (old places).get(key) }
+    }
+
+    places[link] = place
+  }
 }

@@ -1,0 +1,101 @@
+// Why the graph that `unfold_all` builds means what the definitions say.
+part of unfolding
+
+spec fn stands_for<Label: Key + Copy + Owned>(
+  term: Term<Label>,
+  place: Int,
+  places: Map<Text, Size>,
+  written: [Written<Label>],
+) -> Bool {
+  0 <= place < written.size and match term {
+    :name(name) => places.get(name) is some(found) and found == place
+    :node(label, arguments) =>
+      written[place].label == label and identical(written[place].arguments, arguments)
+  }
+}
+
+spec fn stand_for<Label: Key + Copy + Owned>(
+  terms: [Term<Label>],
+  found: [Size],
+  places: Map<Text, Size>,
+  written: [Written<Label>],
+) -> Bool {
+  found.size == terms.size
+    and every at in 0..terms.size { stands_for(terms[at], found[at], places, written) }
+}
+
+spec fn are_places<Label: Key + Copy + Owned>(
+  places: Map<Text, Size>,
+  written: [Written<Label>],
+) -> Bool {
+  every _, place in places { place < written.size }
+}
+
+spec fn are_defined<Label: Key + Copy + Owned>(
+  definitions: [Definition<Label>],
+  places: Map<Text, Size>,
+  written: [Written<Label>],
+) -> Bool {
+  every each in definitions {
+    places.get(each.name) is some(place) and stands_for(each.body, place, places, written)
+  }
+}
+
+// An alias that has a place has its target's.
+spec fn aliases_agree(aliases: Map<Text, Text>, places: Map<Text, Size>) -> Bool {
+  every alias, target in aliases {
+    if places.has(alias) { places.get(alias) == places.get(target) }
+  }
+}
+
+proof fn graph_follows_terms<Label: Key + Copy + Owned>(
+  graph: Graph<Label>,
+  definitions: [Definition<Label>],
+  places: Map<Text, Size>,
+  written: [Written<Label>],
+  term: Term<Label>,
+  place: Int,
+  path: [Int],
+  expansions: Int,
+) {
+  require graph.nodes.size == written.size, are_defined(definitions, places, written)
+  require every at, node in graph.nodes {
+    node.head.label == written[at].label
+      and stand_for(written[at].arguments, node.arguments, places, written)
+  }
+
+  require stands_for(term, place, places, written)
+  decreases (max(expansions, 0), path.size)
+  claim if head_written_at(term, definitions, path, expansions) is some(head) {
+    graph.head_at(place, path) == head
+  }
+
+  if term is :name(name)
+      and expansions > 0
+      and definitions.find_where(each => each.name == name) is some(at) {
+    graph_follows_terms(
+      graph,
+      definitions,
+      places,
+      written,
+      definitions[at].body,
+      place,
+      path,
+      expansions - 1,
+    )
+  }
+
+  if term is :node(_, arguments) and path.size > 0 and 0 <= path[0] < arguments.size {
+    first_step(graph, place, path)
+    graph_follows_terms(
+      graph,
+      definitions,
+      places,
+      written,
+      arguments[path[0]],
+      graph.nodes[place].arguments[path[0]],
+      path[1..],
+      expansions,
+    )
+  }
+}
