@@ -29,6 +29,11 @@ pub fn unfold<Label: Key + Copy + Owned>(
   definitions: [Definition<Label>],
 ) -> Tree<Label> fails DefinitionError {
   claim if succeeds { unfolds_to(root, definitions, result) }
+  claim every names: List<Text> {
+    if only_name_each_other(names, definitions) { fails }
+  }
+
+  claim terminates
 
   unfold_all([root], definitions)[0]
 }
@@ -42,6 +47,12 @@ pub fn unfold_all<Label: Key + Copy + Owned>(
     result.size == roots.size
       and every at, tree in result { unfolds_to(roots[at], definitions, tree) }
   }
+
+  claim every names: List<Text> {
+    if only_name_each_other(names, definitions) { fails }
+  }
+
+  claim terminates
 
   // Each constructor that's written anywhere gets a place in `written`, which is also its node's.
   var written = List<Written<Label>>()
@@ -57,9 +68,14 @@ pub fn unfold_all<Label: Key + Copy + Owned>(
         and stand_for(written[at].arguments, node.arguments, places, written)
     }
 
+    decreases work_in(written[nodes.size..])
+
+    spec before = written
+
     Written { label, arguments } = written[nodes.size]
     head = Head<Label> { label, arity: arguments.size }
     nodes.push(Node { head, arguments: place_terms(arguments, places, edit written) })
+    proof one_done(before, written, nodes.size - 1)
   }
 
   graph = Frozen.of(Graph { nodes })
@@ -90,6 +106,18 @@ pub spec fn unfolds_to<Label: Key + Copy + Owned>(
       if head_written_at(term, definitions, path, expansions) is some(head) {
         tree.head_at(path) == head
       }
+    }
+  }
+}
+
+// Each of these names is defined as one of them, so none ever gets to a constructor.
+pub spec fn only_name_each_other<Label: Key + Copy + Owned>(
+  names: [Text],
+  definitions: [Definition<Label>],
+) -> Bool {
+  names.size > 0 and every name in names {
+    any each in definitions {
+      each.name == name and each.body is :name(target) and names.has(target)
     }
   }
 }
@@ -126,12 +154,18 @@ fn place_terms<Label: Key + Copy + Owned>(
   from terms
   proved require are_places(places, written)
   claim (old written).is_prefix_of(written)
+  claim if succeeds {
+    work_in(written) == work_in(old written) + terms.sum(each => constructors_in(each))
+  }
+
   claim if succeeds { stand_for(terms, result, places, written) }
 
   var found = List<Size>()
   for done, term in terms {
     invariant (old written).is_prefix_of(written)
       and stand_for(terms[..done], found, places, written)
+    invariant work_in(written)
+      == work_in(old written) + terms[..done].sum(each => constructors_in(each))
 
     match term {
       :name(name) => found.push(places.get(name) else fail DefinitionError.undefined(name))
@@ -151,6 +185,10 @@ fn place_names<Label: Key + Copy + Owned>(
   edit written: List<Written<Label>>,
 ) -> Map<Text, Size> fails DefinitionError {
   from definitions
+  claim every names: List<Text> {
+    if only_name_each_other(names, definitions) { fails }
+  }
+
   claim if succeeds {
     are_places(result, written) and are_defined(definitions, result, written)
   }
@@ -177,9 +215,16 @@ fn place_names<Label: Key + Copy + Owned>(
     }
   }
 
+  prove every names: List<Text> {
+    if only_name_each_other(names, definitions) {
+      is_trap(names, aliases) and aliases.has(names[0])
+    }
+  }
+
   spec direct = places
   for alias, _ in aliases {
     invariant are_places(places, written) and aliases_agree(aliases, places)
+    invariant none_is_trapped(aliases, places)
     invariant every name, place in direct { places.get(name) == place }
     invariant every name, _ in aliases { _rest.has(name) or places.has(name) }
 
@@ -193,7 +238,8 @@ fn place_names<Label: Key + Copy + Owned>(
 // so that no link is followed twice.
 fn place_alias(alias: Text, aliases: Map<Text, Text>, edit places: Map<Text, Size>)
     fails DefinitionError {
-  proved require aliases_agree(aliases, places)
+  proved require aliases_agree(aliases, places) and none_is_trapped(aliases, places)
+  claim if succeeds { none_is_trapped(aliases, places) }
   claim if succeeds { places.has(alias) and aliases_agree(aliases, places) }
   claim every name, place in old places { places.get(name) == place }
   claim every _, place in places {
@@ -207,6 +253,17 @@ fn place_alias(alias: Text, aliases: Map<Text, Text>, edit places: Map<Text, Siz
       not places.has(link) and aliases.get(link) is some(next) and (next == name or chain.has(next))
     }
 
+    invariant every names: List<Text> {
+      if is_trap(names, aliases) {
+        every link in chain {
+          if names.has(link) { names.has(name) }
+        }
+      }
+    }
+
+    decreases aliases.size - chain.size
+
+    proof pigeonhole(chain.keys(), link => link, aliases.keys())
     target = aliases.get(name) else fail DefinitionError.undefined(name)
     if chain.has(name) {
       names = chain.keys()

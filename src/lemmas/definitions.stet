@@ -48,6 +48,47 @@ spec fn aliases_agree(aliases: Map<Text, Text>, places: Map<Text, Size>) -> Bool
   }
 }
 
+// There's no way out of these aliases.
+spec fn is_trap(names: [Text], aliases: Map<Text, Text>) -> Bool {
+  every name in names { aliases.get(name) is some(target) and names.has(target) }
+}
+
+spec fn none_is_trapped(aliases: Map<Text, Text>, places: Map<Text, Size>) -> Bool {
+  every names: List<Text> {
+    if is_trap(names, aliases) {
+      every name in names { not places.has(name) }
+    }
+  }
+}
+
+spec fn constructors_in<Label: Key + Copy + Owned>(term: Term<Label>) -> Int {
+  claim result >= 0
+
+  if term is :node(_, arguments) { 1 + arguments.sum(each => constructors_in(each)) } else { 0 }
+}
+
+// How many nodes these constructors will become.
+spec fn work_in<Label: Key + Copy + Owned>(written: [Written<Label>]) -> Int {
+  claim result >= 0
+
+  written.sum(each => 1 + each.arguments.sum(term => constructors_in(term)))
+}
+
+proof fn one_done<Label: Key + Copy + Owned>(
+  before: [Written<Label>],
+  after: [Written<Label>],
+  at: Int,
+) {
+  require 0 <= at < before.size, before.is_prefix_of(after)
+  require work_in(after)
+    == work_in(before) + before[at].arguments.sum(each => constructors_in(each))
+  claim work_in(after[at + 1..]) < work_in(before[at..])
+
+  prove work_in(after) == work_in(after[..at + 1]) + work_in(after[at + 1..])
+  prove work_in(before) == work_in(before[..at]) + work_in(before[at..])
+  prove identical(after[..at + 1], before[..at] + [before[at]])
+}
+
 proof fn graph_follows_terms<Label: Key + Copy + Owned>(
   graph: Graph<Label>,
   definitions: [Definition<Label>],
