@@ -54,6 +54,8 @@ pub fn Tree.subtype_mismatch(
   var assumed = Set<Goal>(), trail = Trail<Step>.new(), next = 0
   assumed.add(Goal { left: @root, right: other.root, is_reversed: false })
   while next < assumed.size {
+    invariant trail.paths.size == assumed.size
+
     Goal { left, right, is_reversed } = assumed.key_at(next)
     left_node = @graph.nodes[left]
     right_node = other.graph.nodes[right]
@@ -69,6 +71,8 @@ pub fn Tree.subtype_mismatch(
     }
 
     for step in steps_for(pairings, is_reversed) {
+      invariant trail.paths.size == assumed.size and next < assumed.size
+
       goal = Goal {
         left: left_node.arguments[step.left],
         right: right_node.arguments[step.right],
