@@ -10,4 +10,4 @@ import ./src/partition
 import ./src/trail { Trail }
 
 part src/trees, src/definitions, src/equality, src/subtyping, src/pairings, src/folding, src/showing
-part src/lemmas/trees, src/lemmas/definitions, src/lemmas/equality
+part src/lemmas/trees, src/lemmas/definitions, src/lemmas/equality, src/lemmas/subtyping

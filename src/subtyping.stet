@@ -40,6 +40,9 @@ pub fn Tree.is_subtype_of(
   other: Tree<Label>,
   rule: pure fn(Head<Label>, Head<Label>) -> List<Pairing>? uses nothing,
 ) -> Bool fails BadPairing {
+  claim (succeeds and result) == is_subtype(self, other, rule)
+  claim terminates
+
   @subtype_mismatch(other, rule) is none
 }
 
@@ -50,12 +53,46 @@ pub fn Tree.subtype_mismatch(
   other: Tree<Label>,
   rule: pure fn(Head<Label>, Head<Label>) -> List<Pairing>? uses nothing,
 ) -> Mismatch<Label>? fails BadPairing {
+  claim (succeeds and result is none) == is_subtype(self, other, rule)
+  claim if succeeds and result is some(found) {
+    is_required(self, other, found.path, rule)
+      and found.is_reversed == ends_reversed(found.path)
+      and heads_at(self, other, found.path) == (found.sub, found.super)
+      and rule(found.sub, found.super) is none
+  }
+
+  claim if fails BadPairing { path, pairing } {
+    is_required(self, other, path, rule)
+      and heads_at(self, other, path) is some((sub, super))
+      and rule(sub, super) is some(pairings)
+      and pairings.has(pairing)
+      and (pairing.sub >= sub.arity or pairing.super >= super.arity)
+  }
+
+  claim terminates
+
   // A Set keeps its order, so this is the queue as well.
   var assumed = Set<Goal>(), trail = Trail<Step>.new(), next = 0
   assumed.add(Goal { left: @root, right: other.root, is_reversed: false })
   while next < assumed.size {
-    invariant trail.paths.size == assumed.size
+    invariant 0 <= next <= assumed.size
+    invariant assumed.size > 0
+      and assumed.key_at(0) == Goal { left: @root, right: other.root, is_reversed: false }
+    invariant trail.paths.size == assumed.size and every at, each in trail.paths { each.size <= at }
+    invariant every at in 0..assumed.size {
+      leads_to(self, other, trail.paths[at], assumed.key_at(at))
+        and is_required(self, other, trail.paths[at], rule)
+    }
 
+    invariant every at in 0..next {
+      is_met(assumed.key_at(at), assumed, @graph, other.graph, rule)
+    }
+
+    decreases goal_count(@graph, other.graph) - next
+
+    proof goals_are_few(assumed, @graph, other.graph)
+    spec current = assumed.key_at(next)
+    spec path = trail.paths[next]
     Goal { left, right, is_reversed } = assumed.key_at(next)
     left_node = @graph.nodes[left]
     right_node = other.graph.nodes[right]
@@ -64,14 +101,35 @@ pub fn Tree.subtype_mismatch(
     pairings = rule(sub, super)
       else return Mismatch { path: trail.path_to(next), is_reversed, sub, super }
 
-    for pairing in pairings {
+    for done, pairing in pairings {
+      invariant every each in pairings[..done] { each.sub < sub.arity and each.super < super.arity }
+
       if pairing.sub >= sub.arity or pairing.super >= super.arity {
+        proof bad_pairing_refutes(self, other, path, current, pairing, rule)
         fail BadPairing { path: trail.path_to(next), pairing }
       }
     }
 
-    for step in steps_for(pairings, is_reversed) {
-      invariant trail.paths.size == assumed.size and next < assumed.size
+    steps = steps_for(pairings, is_reversed)
+    for done, step in steps {
+      invariant next < assumed.size and assumed.key_at(next) == current
+      invariant assumed.size > 0
+        and assumed.key_at(0) == Goal { left: @root, right: other.root, is_reversed: false }
+      invariant trail.paths.size == assumed.size
+        and every at, each in trail.paths { each.size <= at }
+      invariant every at in 0..assumed.size {
+        leads_to(self, other, trail.paths[at], assumed.key_at(at))
+          and is_required(self, other, trail.paths[at], rule)
+      }
+
+      invariant every at in 0..next {
+        is_met(assumed.key_at(at), assumed, @graph, other.graph, rule)
+      }
+
+      invariant trail.paths[next] == path
+      invariant every each in steps[..done] {
+        is_assumed(current, each, assumed, @graph, other.graph)
+      }
 
       goal = Goal {
         left: left_node.arguments[step.left],
@@ -79,10 +137,17 @@ pub fn Tree.subtype_mismatch(
         is_reversed: step.is_reversed,
       }
 
+      proof one_step_on(self, other, path, current, step, rule)
       if assumed.add(goal) { trail.add(next, step) }
     }
 
     next += 1
+  }
+
+  prove every path: List<Step> {
+    if is_required(self, other, path, rule) { answer_at(self, other, path, rule) is not none }
+  } by {
+    required_goals_are_assumed(self, other, path, assumed, rule)
   }
 
   none
@@ -93,8 +158,14 @@ data Goal { left: Size, right: Size, is_reversed: Bool }
 
 // Turns a rule's pairings, which speak of subtype and supertype, into steps in the two trees.
 fn steps_for(pairings: [Pairing], is_reversed: Bool) -> List<Step> {
+  claim every step: Step { result.has(step) == asks_for(pairings, is_reversed, step) }
+
   var steps = List<Step>()
-  for Pairing { sub, super, variance } in pairings {
+  for done, Pairing { sub, super, variance } in pairings {
+    invariant every step: Step {
+      steps.has(step) == asks_for(pairings[..done], is_reversed, step)
+    }
+
     (left, right) = if is_reversed { (super, sub) } else { (sub, super) }
     if variance != :contravariant { steps.push(Step { left, right, is_reversed }) }
     if variance != :covariant {
@@ -103,4 +174,66 @@ fn steps_for(pairings: [Pairing], is_reversed: Bool) -> List<Step> {
   }
 
   steps
+}
+
+// What subtyping means, in terms of the infinite trees: wherever the rule leads, it relates the
+// heads.
+pub spec fn is_subtype<Label: Key + Copy + Owned>(
+  left: Tree<Label>,
+  right: Tree<Label>,
+  rule: pure fn(Head<Label>, Head<Label>) -> List<Pairing>? uses nothing,
+) -> Bool {
+  every path: List<Step> {
+    if is_required(left, right, path, rule) { answer_at(left, right, path, rule) is not none }
+  }
+}
+
+// Each step is one that the rule asks for, given the heads that the steps before it lead to.
+pub spec fn is_required<Label: Key + Copy + Owned>(
+  left: Tree<Label>,
+  right: Tree<Label>,
+  path: [Step],
+  rule: pure fn(Head<Label>, Head<Label>) -> List<Pairing>? uses nothing,
+) -> Bool {
+  every at, step in path {
+    answer_at(left, right, path[..at], rule) is some(pairings)
+      and asks_for(pairings, ends_reversed(path[..at]), step)
+  }
+}
+
+pub spec fn answer_at<Label: Key + Copy + Owned>(
+  left: Tree<Label>,
+  right: Tree<Label>,
+  path: [Step],
+  rule: pure fn(Head<Label>, Head<Label>) -> List<Pairing>? uses nothing,
+) -> List<Pairing>? {
+  (sub, super) = try heads_at(left, right, path)
+  rule(sub, super)
+}
+
+// The heads at the end of a path, with the would-be subtype's first.
+pub spec fn heads_at<Label: Key + Copy + Owned>(
+  left: Tree<Label>,
+  right: Tree<Label>,
+  path: [Step],
+) -> (Head<Label>, Head<Label>)? {
+  on_left = try left.head_at(path.map(step => step.left))
+  on_right = try right.head_at(path.map(step => step.right))
+  if ends_reversed(path) { (on_right, on_left) } else { (on_left, on_right) }
+}
+
+pub spec fn ends_reversed(path: [Step]) -> Bool {
+  path.size > 0 and path[path.size - 1].is_reversed
+}
+
+pub spec fn asks_for(pairings: [Pairing], was_reversed: Bool, step: Step) -> Bool {
+  any pairing in pairings {
+    pairing.sub == (if was_reversed { step.right } else { step.left })
+      and pairing.super == (if was_reversed { step.left } else { step.right })
+      and match pairing.variance {
+        :covariant => step.is_reversed == was_reversed
+        :contravariant => step.is_reversed != was_reversed
+        :invariant => true
+      }
+  }
 }
