@@ -12,6 +12,8 @@ pub data Folded<Label: Key + Copy + Owned> {
 // of the tree as one. The names are the prefix and 1, 2, 3 and so on, nearest to the top first, so
 // equal trees fold to exactly the same result.
 pub fn Tree.fold(self, prefix: Str = "T") -> Folded<Label> {
+  claim same_tree(unfold(result.root, result.definitions), self)
+
   nodes = merge_equal_nodes(@reachable_nodes())
   folded = write_out(nodes, choose_names(nodes, prefix))
 

@@ -1,0 +1,25 @@
+// Laws about several calls. This file is only here for its proofs, and users can't import it.
+import ./unfolding { Head, Pairing, Tree, is_subtype, same_tree }
+
+// Renaming or unrolling a definition gives an equal tree, and equal trees get the same verdicts.
+pub proof fn equality_depends_only_on_the_trees(
+  a: Tree<Int>,
+  same_a: Tree<Int>,
+  b: Tree<Int>,
+  same_b: Tree<Int>,
+) {
+  require same_tree(a, same_a), same_tree(b, same_b)
+  claim a.equals(b) == same_a.equals(same_b)
+}
+
+// `is_subtype_of` claims to return true exactly when `is_subtype` holds.
+pub proof fn subtyping_depends_only_on_the_trees(
+  a: Tree<Int>,
+  same_a: Tree<Int>,
+  b: Tree<Int>,
+  same_b: Tree<Int>,
+  rule: pure fn(Head<Int>, Head<Int>) -> List<Pairing>? uses nothing,
+) {
+  require same_tree(a, same_a), same_tree(b, same_b)
+  claim is_subtype(a, b, rule) == is_subtype(same_a, same_b, rule)
+}
