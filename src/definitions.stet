@@ -60,7 +60,6 @@ pub fn unfold_all<Label: Key + Copy + Owned>(
   tops = place_terms(roots, places, edit written)
   var nodes = List<Node<Label>>()
   while nodes.size < written.size {
-    invariant nodes.size <= written.size and are_places(places, written)
     invariant are_defined(definitions, places, written)
     invariant stand_for(roots, tops, places, written)
     invariant every at, node in nodes {
@@ -162,8 +161,6 @@ fn place_terms<Label: Key + Copy + Owned>(
 
   var found = List<Size>()
   for done, term in terms {
-    invariant (old written).is_prefix_of(written)
-      and stand_for(terms[..done], found, places, written)
     invariant work_in(written)
       == work_in(old written) + terms[..done].sum(each => constructors_in(each))
 

@@ -40,9 +40,9 @@ pub fn Tree.difference(self, other: Tree<Label>) -> Difference<Label>? {
   var visits: List<(Size, Size)> = [(@root, other.root)], next = 0
   _ = assumed.merge(@root, offset + other.root)
   while next < visits.size {
-    invariant 0 <= next <= visits.size and visits.size > 0
-    invariant assumed.size == offset + other.graph.nodes.size
     invariant visits[0] == (@root, other.root) and are_reached(self, other, visits, trail.paths)
+
+    // This is why it's safe to skip a pair that's already in one class.
     invariant follow_from(assumed, @graph, other.graph, visits)
     invariant every at in 0..next { is_checked(visits[at], assumed, @graph, other.graph) }
     decreases assumed.count() + visits.size - next
@@ -59,7 +59,6 @@ pub fn Tree.difference(self, other: Tree<Label>) -> Difference<Label>? {
       invariant next < visits.size
         and visits[next] == visit
         and assumed.count() + visits.size == work
-      invariant assumed.size == offset + other.graph.nodes.size
       invariant visits[0] == (@root, other.root) and are_reached(self, other, visits, trail.paths)
       invariant follow_from(assumed, @graph, other.graph, visits)
       invariant every at in 0..next { is_checked(visits[at], assumed, @graph, other.graph) }

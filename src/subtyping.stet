@@ -161,11 +161,7 @@ fn steps_for(pairings: [Pairing], is_reversed: Bool) -> List<Step> {
   claim every step: Step { result.has(step) == asks_for(pairings, is_reversed, step) }
 
   var steps = List<Step>()
-  for done, Pairing { sub, super, variance } in pairings {
-    invariant every step: Step {
-      steps.has(step) == asks_for(pairings[..done], is_reversed, step)
-    }
-
+  for Pairing { sub, super, variance } in pairings {
     (left, right) = if is_reversed { (super, sub) } else { (sub, super) }
     if variance != :contravariant { steps.push(Step { left, right, is_reversed }) }
     if variance != :covariant {

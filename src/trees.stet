@@ -33,16 +33,8 @@ pub fn Tree.at(self, path: [Size]) -> Tree<Label>? {
 
   var node = @root
   for done, position in path {
-    invariant @graph.node_at(@root, path[..done]) == node
-
     proof walks_join(@graph, @root, path[..done + 1], path[done + 1..])
     node = try @graph.nodes[node].arguments.get(position)
-  }
-
-  prove every rest: List<Size> {
-    @graph.node_at(node, rest) == @graph.node_at(@root, path + rest)
-  } by {
-    walks_join(@graph, @root, path, rest)
   }
 
   Tree { graph: @graph, root: node }

@@ -84,8 +84,6 @@ proof fn one_done<Label: Key + Copy + Owned>(
     == work_in(before) + before[at].arguments.sum(each => constructors_in(each))
   claim work_in(after[at + 1..]) < work_in(before[at..])
 
-  prove work_in(after) == work_in(after[..at + 1]) + work_in(after[at + 1..])
-  prove work_in(before) == work_in(before[..at]) + work_in(before[at..])
   prove identical(after[..at + 1], before[..at] + [before[at]])
 }
 

@@ -86,6 +86,7 @@ proof fn checked_visits_agree<Label: Key + Copy + Owned>(
   if path.size > 0 {
     checked_visits_agree(assumed, left, right, visits, path[1..])
     prove every visit in visits { left.head_at(visit.0, path) == right.head_at(visit.1, path) } by {
+      // Both sides step to arguments that are in one class, and those agree about the rest.
       first_step(left, visit.0, path)
       first_step(right, visit.1, path)
     }

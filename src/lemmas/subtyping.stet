@@ -81,7 +81,6 @@ proof fn one_step_on<Label: Key + Copy + Owned>(
   }
 
   prove (path + [step]).map(each => each.left) == path.map(each => each.left) + [step.left]
-  prove (path + [step]).map(each => each.right) == path.map(each => each.right) + [step.right]
   prove every at in 0..=path.size { (path + [step])[..at] == path[..at] }
 }
 
@@ -132,7 +131,6 @@ proof fn bad_pairing_refutes<Label: Key + Copy + Owned>(
   }
 
   one_step_on(left, right, path, goal, step, rule)
-  prove is_required(left, right, path + [step], rule)
 }
 
 spec fn goal_count<Label: Key + Copy + Owned>(left: Graph<Label>, right: Graph<Label>) -> Int {

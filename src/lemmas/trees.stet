@@ -23,5 +23,4 @@ proof fn first_step<Label: Key + Copy + Owned>(graph: Graph<Label>, start: Int, 
     }
 
   walks_join(graph, start, path[..1], path[1..])
-  prove path[..1] + path[1..] == path
 }
