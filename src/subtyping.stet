@@ -75,19 +75,7 @@ pub fn Tree.subtype_mismatch(
   var assumed = Set<Goal>(), trail = Trail<Step>.new(), next = 0
   assumed.add(Goal { left: @root, right: other.root, is_reversed: false })
   while next < assumed.size {
-    invariant 0 <= next <= assumed.size
-    invariant assumed.size > 0
-      and assumed.key_at(0) == Goal { left: @root, right: other.root, is_reversed: false }
-    invariant trail.paths.size == assumed.size and every at, each in trail.paths { each.size <= at }
-    invariant every at in 0..assumed.size {
-      leads_to(self, other, trail.paths[at], assumed.key_at(at))
-        and is_required(self, other, trail.paths[at], rule)
-    }
-
-    invariant every at in 0..next {
-      is_met(assumed.key_at(at), assumed, @graph, other.graph, rule)
-    }
-
+    invariant search_is_sound(self, other, assumed, trail.paths, next, rule)
     decreases goal_count(@graph, other.graph) - next
 
     proof goals_are_few(assumed, @graph, other.graph)
@@ -113,19 +101,7 @@ pub fn Tree.subtype_mismatch(
     steps = steps_for(pairings, is_reversed)
     for done, step in steps {
       invariant next < assumed.size and assumed.key_at(next) == current
-      invariant assumed.size > 0
-        and assumed.key_at(0) == Goal { left: @root, right: other.root, is_reversed: false }
-      invariant trail.paths.size == assumed.size
-        and every at, each in trail.paths { each.size <= at }
-      invariant every at in 0..assumed.size {
-        leads_to(self, other, trail.paths[at], assumed.key_at(at))
-          and is_required(self, other, trail.paths[at], rule)
-      }
-
-      invariant every at in 0..next {
-        is_met(assumed.key_at(at), assumed, @graph, other.graph, rule)
-      }
-
+      invariant search_is_sound(self, other, assumed, trail.paths, next, rule)
       invariant trail.paths[next] == path
       invariant every each in steps[..done] {
         is_assumed(current, each, assumed, @graph, other.graph)

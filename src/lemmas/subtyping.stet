@@ -59,6 +59,30 @@ spec fn is_met<Label: Key + Copy + Owned>(
   }
 }
 
+// The search began at the roots, has only assumed what the rule requires, and has met its first
+// goals.
+spec fn search_is_sound<Label: Key + Copy + Owned>(
+  left: Tree<Label>,
+  right: Tree<Label>,
+  assumed: Set<Goal>,
+  paths: [List<Step>],
+  met: Int,
+  rule: pure fn(Head<Label>, Head<Label>) -> List<Pairing>? uses nothing,
+) -> Bool {
+  0 <= met <= assumed.size
+    and assumed.size > 0
+    and paths.size == assumed.size
+    and assumed.key_at(0) == Goal { left: left.root, right: right.root, is_reversed: false }
+    and (every at, path in paths {
+      path.size <= at
+        and leads_to(left, right, path, assumed.key_at(at))
+        and is_required(left, right, path, rule)
+    })
+    and every at in 0..met {
+      is_met(assumed.key_at(at), assumed, left.graph, right.graph, rule)
+    }
+}
+
 proof fn one_step_on<Label: Key + Copy + Owned>(
   left: Tree<Label>,
   right: Tree<Label>,
