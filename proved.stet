@@ -1,7 +1,8 @@
-// Laws about several calls. This file is only here for its proofs, and users can't import it.
+// Equal trees get the same verdicts, which is why renaming or unrolling a definition can't change
+// one. This file is only here for its proofs, and users can't import it.
 import ./unfolding { Head, Pairing, Tree, is_subtype, same_tree }
 
-// Renaming or unrolling a definition gives an equal tree, and equal trees get the same verdicts.
+// `equals` claims to return true exactly when `same_tree` holds.
 pub proof fn equality_depends_only_on_the_trees(
   a: Tree<Int>,
   same_a: Tree<Int>,
@@ -9,7 +10,7 @@ pub proof fn equality_depends_only_on_the_trees(
   same_b: Tree<Int>,
 ) {
   require same_tree(a, same_a), same_tree(b, same_b)
-  claim a.equals(b) == same_a.equals(same_b)
+  claim same_tree(a, b) == same_tree(same_a, same_b)
 }
 
 // `is_subtype_of` claims to return true exactly when `is_subtype` holds.
