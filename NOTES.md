@@ -15,3 +15,13 @@
 5. A definition that only names itself, with no constructor in between, is refused.
 6. A folded tree unfolds to the tree that I gave.
 7. A folded tree has no two parts that are equal, and no name that it could do without.
+
+## Other rules
+- All the definitions are checked, so a bad one is refused even if nothing uses it.
+- Equality doesn't use the rule. Labels are compared with `==` and arguments by position, so records
+  whose fields are in another order aren't equal, though each may be a subtype of the other.
+- Of several nearest differences, the leftmost is reported. For subtyping it's the first in the
+  order of the rule's pairings, and an invariant pairing is tried in the current direction first.
+- If a field's or a case's name is repeated, `by_field` and `by_case` look up its first position.
+- A fold doesn't keep the names that it was given. It numbers its own, nearest to the top first.
+- Printed text is for people. Nothing in it is escaped, and nothing reads it back.
