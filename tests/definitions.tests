@@ -1,5 +1,8 @@
-import unfolding { Definition, Head, Term }
-import ./notation { source, tree }
+import random
+import unfolding { Definition, Head, Term, Tree }
+import ./model
+import ./notation { Source, source, tree }
+import ./samples { careless_source }
 
 test "a recursive definition goes on forever" {
   list = tree("L where L = cons(int, L)")
@@ -63,4 +66,49 @@ test "a long chain of names and a deep term both unfold" {
   whole = unfolding.unfold(:name("N0"), definitions)
   expect (try whole.at(List.filled(size, Size(0)))).head().label == "list"
   expect (try whole.at(List.filled(size + 1, Size(0)))).head().label == "top"
+}
+
+fn agrees_to_depth(unfolded: Tree<Text>, given: Source, term: Term<Text>, depth: Int) -> Bool {
+  (head, arguments) = model.expand(given, term)
+  if unfolded.head() != head { return false }
+  depth == 0 or every at, argument in arguments {
+    unfolded.at([at]) is some(below) and agrees_to_depth(below, given, argument, depth - 1)
+  }
+}
+
+// The source is refused for a fault that it really has, or it has none and gives the right tree.
+fn is_judged_rightly(given: Source) -> Bool {
+  faults = model.faults(given)
+  unfolded = given.tree() catch refusal { return faults.has(refusal) }
+  faults.is_empty() and agrees_to_depth(unfolded, given, given.root, 5)
+}
+
+test "every three short definitions are accepted, or refused for a real fault" {
+  names: List<Text> = ["A", "B", "C"]
+  bodies = ["int", "A", "B", "C", "list(A)", "list(list(C))"].map(text => source(text).root)
+  choices = names.flat_map(name => bodies.map(body => Definition { name, body }))
+  for first in choices {
+    for second in choices {
+      for third in choices {
+        given = Source { root: :name("B"), definitions: [first, second, third] }
+        expect is_judged_rightly(given)
+      }
+    }
+  }
+}
+
+test "careless definitions are accepted, or refused for a real fault" (seed: u64) {
+  var rng = random.new(seed)
+  for _ in 0..20 {
+    given = careless_source(edit rng)
+    expect is_judged_rightly(given)
+  }
+}
+
+test "several terms are refused if any of them uses an undefined name" {
+  given = source("A where A = a(A)")
+  expect unfolding.unfold_all(
+    [given.root, source("f(g(B))").root],
+    given.definitions,
+  ) fails :undefined("B")
 }

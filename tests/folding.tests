@@ -53,11 +53,6 @@ test "a long cycle folds, even into one very deep term" {
   expect ring(50_000, "cell").fold().definitions.size == 1
 }
 
-fn subterms(term: Term<Text>) -> List<Term<Text>> {
-  :node(_, arguments) = term else return [term]
-  [term] + arguments.flat_map(each => subterms(each))
-}
-
 test "a fold is the same tree, with no repeated part and no spare name" (seed: u64) {
   var rng = random.new(seed)
   for _ in 0..10 {
@@ -67,7 +62,7 @@ test "a fold is the same tree, with no repeated part and no spare name" (seed: u
     expect model.difference(given, folded) is none
     expect folded == as_source(plain.tree().fold())
 
-    terms = subterms(folded.root) + folded.definitions.flat_map(each => subterms(each.body))
+    terms = folded.terms()
     parts = terms.filter(term => term is :node(_, [_, ..])).map(root => Source { ..folded, root })
     for at, part in parts {
       expect parts[..at].all(earlier => model.difference(earlier, part) is not none)

@@ -1,5 +1,5 @@
 // A slow model, which unrolls the terms themselves a level at a time, and assumes nothing.
-import unfolding { Difference, Head, Mismatch, Pairing, Step, Term }
+import unfolding { DefinitionError, Difference, Head, Mismatch, Pairing, Step, Term }
 import ./notation { Source }
 
 // Replaces names by their definitions until a constructor is on top.
@@ -17,6 +17,29 @@ pub fn written_size(given: Source) -> Int {
 
 fn term_size(term: Term<Text>) -> Int {
   if term is :node(_, arguments) { 1 + arguments.sum(each => term_size(each)) } else { 0 }
+}
+
+// Every true reason to refuse the source. A cycle is there once for each name that it could start
+// at.
+pub fn faults(given: Source) -> List<DefinitionError> {
+  defined = given.definitions.map(each => each.name)
+  var found = List<DefinitionError>()
+  for term in given.terms() {
+    if term is :name(name) and not defined.has(name) { found.push(:undefined(name)) }
+  }
+
+  for name in defined {
+    if defined.count(each => each == name) > 1 { found.push(:defined_twice(name)) }
+    var chain: List<Text> = [name]
+    while defined.has(chain[chain.size - 1])
+        and given.body_of(chain[chain.size - 1]) is :name(next) {
+      if next == name { found.push(:only_names_itself(chain)) }
+      if chain.has(next) { break }
+      chain.push(next)
+    }
+  }
+
+  found
 }
 
 // Trees with m and n different subtrees that agree to a depth of m + n are equal.

@@ -13,6 +13,16 @@ pub fn Source.body_of(self, name: Str) -> Term<Text> {
   (@definitions.first_where(each => each.name == name) else panic("it isn't defined")).body
 }
 
+// Every term that's written in the source, at any depth.
+pub fn Source.terms(self) -> List<Term<Text>> {
+  subterms(@root) + @definitions.flat_map(each => subterms(each.body))
+}
+
+fn subterms(term: Term<Text>) -> List<Term<Text>> {
+  :node(_, arguments) = term else return [term]
+  [term] + arguments.flat_map(each => subterms(each))
+}
+
 pub fn tree(text: Str) -> Tree<Text> { source(text).tree() }
 
 pub fn source(text: Str) -> Source {

@@ -20,6 +20,32 @@ pub fn random_source(edit rng: Rng) -> Source {
   Source { root: random_term(edit rng, count, 1), definitions }
 }
 
+// Definitions that often have a fault: an alias may name anything, and a name may be left out or
+// given twice.
+pub fn careless_source(edit rng: Rng) -> Source {
+  count = 1 + rng.below(12)
+  alias_odds = 1 + rng.below(3)
+  var definitions = List.filled_by(count, n => Definition {
+    name: "D{n}",
+    body: if rng.below(4) < alias_odds {
+      :name("D{rng.below(count)}")
+    } else {
+      random_node(edit rng, count, 3)
+    },
+  })
+
+  if rng.below(6) == 0 {
+    definitions.push(Definition {
+      name: "D{rng.below(count)}",
+      body: random_term(edit rng, count, 1),
+    })
+  }
+
+  rng.shuffle(edit definitions)
+  if rng.below(6) == 0 { _ = definitions.pop() }
+  Source { root: random_term(edit rng, count, 2), definitions }
+}
+
 fn random_term(edit rng: Rng, names: Int, depth: Int) -> Term<Text> {
   if depth == 0 or rng.below(2) == 0 { return :name("D{rng.below(names)}") }
   random_node(edit rng, names, depth)
