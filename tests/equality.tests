@@ -2,7 +2,7 @@ import random
 import unfolding { Difference, Head }
 import ./model
 import ./notation { tree }
-import ./samples { disguised, nearby, random_source, ring }
+import ./samples { disguised, nearby, random_source, relabeled, ring, tangled_source }
 
 test "names and unrolling make no difference" {
   expect tree("L where L = cons(int, L)").equals(
@@ -64,4 +64,12 @@ test "differences match the model's, and are the same after renaming and unrolli
     expect disguised(edit rng, left).tree().difference(disguised(edit rng, right).tree())
       == expected
   }
+}
+
+test "one change among many definitions is found where the model finds it" (seed: u64) {
+  var rng = random.new(seed)
+  left = tangled_source(edit rng)
+  right = relabeled(edit rng, left)
+  expect left.tree().equals(disguised(edit rng, left).tree())
+  expect left.tree().difference(right.tree()) == model.difference(left, right)
 }

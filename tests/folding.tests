@@ -2,7 +2,7 @@ import random
 import unfolding { Definition, Folded, Term }
 import ./model
 import ./notation { Source, source, tree }
-import ./samples { disguised, random_source, ring }
+import ./samples { disguised, random_source, ring, tangled_source }
 
 fn as_source(folded: Folded<Text>) -> Source {
   Source { root: folded.root, definitions: folded.definitions }
@@ -70,6 +70,27 @@ test "a fold is the same tree, with no repeated part and no spare name" (seed: u
 
     for Definition { name, body } in folded.definitions {
       expect body is :node(_, [_, ..]) and terms.count(term => term == :name(name)) >= 2
+    }
+  }
+}
+
+test "a fold matches the model's, however it was disguised" (seed: u64) {
+  var rng = random.new(seed)
+  for given in [random_source(edit rng), tangled_source(edit rng)] {
+    expected = model.fold(given)
+    expect as_source(given.tree().fold()) == expected
+    expect as_source(disguised(edit rng, given).tree().fold()) == expected
+  }
+}
+
+test "every three definitions of one constructor each fold as the model's do" {
+  bodies = ["a", "f(A)", "f(B)", "f(C)", "f(A, B)", "f(B, A)", "f(B, C)", "f(C, A)", "f(C, C)"]
+  for a in bodies {
+    for b in bodies {
+      for c in bodies {
+        given = source("A where A = {a}; B = {b}; C = {c}")
+        expect as_source(given.tree().fold()) == model.fold(given)
+      }
     }
   }
 }

@@ -1,5 +1,5 @@
 // A slow model, which unrolls the terms themselves a level at a time, and assumes nothing.
-import unfolding { DefinitionError, Difference, Head, Mismatch, Pairing, Step, Term }
+import unfolding { Definition, DefinitionError, Difference, Head, Mismatch, Pairing, Step, Term }
 import ./notation { Source }
 
 // Replaces names by their definitions until a constructor is on top.
@@ -105,4 +105,58 @@ pub fn mismatch(
   }
 
   none
+}
+
+// Numbers the source's terms, so that two have one number if they unfold to the same tree. Each
+// round tells terms apart by one more level.
+fn tree_numbers(given: Source) -> Map<Term<Text>, Int> {
+  terms = given.terms()
+  var numbers = Map.of(terms, term => (term, 0))
+  loop {
+    var looks = Map<(Head<Text>, List<Int>), Int>(), finer = Map<Term<Text>, Int>()
+    for term in terms {
+      (head, arguments) = expand(given, term)
+      finer[term] = looks.get_or_insert((head, arguments.map(each => numbers[each])), looks.size)
+    }
+
+    if finer == numbers { return numbers }
+    numbers = finer
+  }
+}
+
+// Writes each different subtree once, and names those that have arguments and several uses.
+pub fn fold(given: Source) -> Source {
+  numbers = tree_numbers(given)
+  var parts: List<Term<Text>> = [given.root], uses = Map.of_pairs([(numbers[given.root], 1)])
+  var next = 0
+  while next < parts.size {
+    for argument in expand(given, parts[next]).1 {
+      if not uses.has(numbers[argument]) { parts.push(argument) }
+      uses.increment(numbers[argument])
+    }
+
+    next += 1
+  }
+
+  named = parts.filter(part => uses[numbers[part]] > 1 and expand(given, part).0.arity > 0)
+  name_of = Map.of(given.terms(), term => {
+    (term, named.find_where(part => numbers[part] == numbers[term]).map(at => "T{at + 1}"))
+  })
+
+  Source {
+    root: use_of(given, given.root, name_of),
+    definitions: named.map(part => Definition {
+      name: name_of[part] else panic("it's named"),
+      body: spelled_out(given, part, name_of),
+    }),
+  }
+}
+
+fn use_of(given: Source, term: Term<Text>, name_of: Map<Term<Text>, Text?>) -> Term<Text> {
+  if name_of[term] is some(name) { :name(name) } else { spelled_out(given, term, name_of) }
+}
+
+fn spelled_out(given: Source, term: Term<Text>, name_of: Map<Term<Text>, Text?>) -> Term<Text> {
+  (head, arguments) = expand(given, term)
+  :node(head.label, arguments.map(each => use_of(given, each, name_of)))
 }

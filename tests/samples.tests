@@ -20,6 +20,28 @@ pub fn random_source(edit rng: Rng) -> Source {
   Source { root: random_term(edit rng, count, 1), definitions }
 }
 
+// Up to 60 definitions that nearly all have one constructor, so that parts only differ deep down.
+pub fn tangled_source(edit rng: Rng) -> Source {
+  count = 5 + rng.below(56)
+  usual: (Text, Int) = if rng.below(2) == 0 { ("list", 1) } else { ("fn", 2) }
+  definitions = List.filled_by(count, n => {
+    (label, arity) = if rng.below(12) == 0 {
+      constructors[rng.below(constructors.size)]
+    } else {
+      usual
+    }
+
+    // Most lead on to the next, so that few are left unused.
+    arguments = List.filled_by(arity, at => {
+      Term<Text>.name("D{if at == 0 and n + 1 < count { n + 1 } else { rng.below(count) }}")
+    })
+
+    Definition { name: "D{n}", body: :node(label, arguments) }
+  })
+
+  Source { root: :name("D0"), definitions }
+}
+
 // Definitions that often have a fault: an alias may name anything, and a name may be left out or
 // given twice.
 pub fn careless_source(edit rng: Rng) -> Source {
@@ -103,6 +125,17 @@ pub fn nearby(edit rng: Rng, given: Source) -> Source {
   if rng.below(5) == 0 { return random_source(edit rng) }
   var changed = disguised(edit rng, given)
   for edit definition in changed.definitions { mutate(edit rng, edit definition.body) }
+  changed
+}
+
+// The same tree, disguised, but with one definition's label changed.
+pub fn relabeled(edit rng: Rng, given: Source) -> Source {
+  var changed = disguised(edit rng, given)
+  at = rng.below(changed.definitions.size)
+  if edit changed.definitions[at].body is :node(label, arguments) {
+    label = if arguments.size == 1 { "cell" } else { "top" }
+  }
+
   changed
 }
 

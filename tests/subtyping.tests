@@ -2,7 +2,7 @@ import random
 import unfolding { BadPairing, Head, Mismatch, Pairing, Step }
 import ./model
 import ./notation { tree }
-import ./samples { disguised, nearby, random_source, ring }
+import ./samples { disguised, nearby, random_source, relabeled, ring, tangled_source }
 
 // A tuple's supertype has some of its last items, so the two positions of a pairing can differ.
 fn rule(sub: Head<Text>, super: Head<Text>) -> List<Pairing>? {
@@ -91,5 +91,14 @@ test "mismatches match the model's, and are the same after renaming and unrollin
         .tree()
         .subtype_mismatch(disguised(edit rng, right).tree(), rule)
       == expected
+  }
+}
+
+test "one change among many definitions gives the model's verdict and path" (seed: u64) {
+  var rng = random.new(seed)
+  plain = tangled_source(edit rng)
+  changed = relabeled(edit rng, plain)
+  for (left, right) in [(plain, changed), (changed, plain)] {
+    expect left.tree().subtype_mismatch(right.tree(), rule) == model.mismatch(left, right, rule)
   }
 }
