@@ -7,6 +7,15 @@ pub fn by_position<Label: Key + Copy + Owned>(
   super: Head<Label>,
   variance_at: fn(Size) -> Variance,
 ) -> List<Pairing>? {
+  claim (result is none) == (sub.arity != super.arity)
+
+  // No argument is left out, which would hide a mismatch in it.
+  claim if result is some(pairings) {
+    pairings.size == sub.arity and every at, pairing in pairings {
+      pairing.sub == at and pairing.super == at and pairing.variance == variance_at(at)
+    }
+  }
+
   if sub.arity != super.arity { return none }
   List.filled_by(sub.arity, at => Pairing { sub: at, super: at, variance: variance_at(at) })
 }
@@ -18,6 +27,15 @@ pub fn by_field<Name: Key + Copy>(
   super: [Name],
   variance: Variance = :covariant,
 ) -> List<Pairing>? {
+  claim (result is not none) == every name in super { sub.has(name) }
+
+  // Each of the supertype's fields is compared, with the subtype's first field of that name.
+  claim if result is some(pairings) {
+    pairings.size == super.size and every at, pairing in pairings {
+      pairing.super == at and sub.find(super[at]) == pairing.sub and pairing.variance == variance
+    }
+  }
+
   (try find_each(super, sub)).map(((at, found)) => Pairing { sub: found, super: at, variance })
 }
 
@@ -28,13 +46,33 @@ pub fn by_case<Name: Key + Copy>(
   super: [Name],
   variance: Variance = :covariant,
 ) -> List<Pairing>? {
+  claim (result is not none) == every name in sub { super.has(name) }
+
+  // Each of the subtype's cases is compared, with the supertype's first case of that name.
+  claim if result is some(pairings) {
+    pairings.size == sub.size and every at, pairing in pairings {
+      pairing.sub == at and super.find(sub[at]) == pairing.super and pairing.variance == variance
+    }
+  }
+
   (try find_each(sub, super)).map(((at, found)) => Pairing { sub: at, super: found, variance })
 }
 
 // Returns the position of each wanted name, and where it first is among those offered.
 fn find_each<Name: Key + Copy>(wanted: [Name], offered: [Name]) -> List<(Size, Size)>? {
+  claim (result is not none) == every name in wanted { offered.has(name) }
+  claim if result is some(pairs) {
+    pairs.size == wanted.size
+      and every at, pair in pairs { pair.0 == at and offered.find(wanted[at]) == pair.1 }
+  }
+
   var positions = Map<Name, Size>(), found = List<(Size, Size)>()
-  for at, name in offered { _ = positions.get_or_insert(name, at) }
+  for at, name in offered {
+    invariant every each: Name { positions.get(each) == offered[..at].find(each) }
+
+    _ = positions.get_or_insert(name, at)
+  }
+
   for at, name in wanted { found.push((at, try positions.get(name))) }
   found
 }

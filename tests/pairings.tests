@@ -1,4 +1,4 @@
-import unfolding { Head, Pairing, Term, Tree, by_case, by_field, by_position }
+import unfolding { Head, Pairing, Term, Tree, Variance, by_case, by_field, by_position }
 
 type Kind = int | top | function | record(List<Text>) | union(List<Text>)
 
@@ -41,6 +41,18 @@ test "a function's parameters reverse the comparison, and their number has to ma
   general = recursive(:function, [top, itself])
   expect is_strictly_below(general, recursive(:function, [int, itself]))
   expect not general.is_subtype_of(recursive(:function, [top, top, itself]), rule)
+}
+
+test "every position is paired, with its own variance" {
+  triple = Head<Kind> { label: :function, arity: 3 }
+  variances: List<Variance> = [:invariant, :contravariant, :covariant]
+  expect by_position(triple, triple, at => variances[at]) == [
+    Pairing { sub: 0, super: 0, variance: :invariant },
+    Pairing { sub: 1, super: 1, variance: :contravariant },
+    Pairing { sub: 2, super: 2, variance: :covariant },
+  ]
+
+  expect by_position(triple, Head { ..triple, arity: each(0, 2, 4) }, _ => :covariant) is none
 }
 
 test "fields and cases pair the first argument of each name" (sub: List<Bool>, super: List<Bool>) {
