@@ -29,6 +29,13 @@ pub fn unfold<Label: Key + Copy + Owned>(
   definitions: [Definition<Label>],
 ) -> Tree<Label> fails DefinitionError {
   claim if succeeds { unfolds_to(root, definitions, result) }
+
+  // It's refused if anything is wrong, and only for something that is.
+  claim every fault: DefinitionError {
+    if is_real(fault, [root], definitions) { fails }
+  }
+
+  claim if fails fault { is_real(fault, [root], definitions) }
   claim every names: List<Text> {
     if only_name_each_other(names, definitions) { fails }
   }
@@ -48,6 +55,11 @@ pub fn unfold_all<Label: Key + Copy + Owned>(
       and every at, tree in result { unfolds_to(roots[at], definitions, tree) }
   }
 
+  claim every fault: DefinitionError {
+    if is_real(fault, roots, definitions) { fails }
+  }
+
+  claim if fails fault { is_real(fault, roots, definitions) }
   claim every names: List<Text> {
     if only_name_each_other(names, definitions) { fails }
   }
@@ -65,6 +77,10 @@ pub fn unfold_all<Label: Key + Copy + Owned>(
     invariant every at, node in nodes {
       node.head.label == written[at].label
         and stand_for(written[at].arguments, node.arguments, places, written)
+    }
+
+    invariant every name: Text {
+      if is_written(name, written) { is_used(name, roots, definitions) }
     }
 
     decreases work_in(written[nodes.size..])
@@ -90,6 +106,18 @@ pub fn unfold_all<Label: Key + Copy + Owned>(
     graph_follows_terms(graph, definitions, places, written, roots[at], top, path, expansions)
   }
 
+  prove every name: Text {
+    if is_used(name, roots, definitions) { places.has(name) }
+  } by {
+    used_names_have_places(name, roots, tops, definitions, graph.nodes, places, written)
+  }
+
+  prove every names: List<Text> {
+    if is_cycle(names, definitions) { only_name_each_other(names, definitions) }
+  } by {
+    cycle_only_names_itself(names, definitions)
+  }
+
   tops.map(root => Tree { graph, root })
 }
 
@@ -106,6 +134,73 @@ pub spec fn unfolds_to<Label: Key + Copy + Owned>(
         tree.head_at(path) == head
       }
     }
+  }
+}
+
+// What each refusal means.
+pub spec fn is_real<Label: Key + Copy + Owned>(
+  fault: DefinitionError,
+  roots: [Term<Label>],
+  definitions: [Definition<Label>],
+) -> Bool {
+  match fault {
+    :defined_twice(name) => is_defined_twice(name, definitions)
+    :undefined(name) => is_used(name, roots, definitions) and not is_defined(name, definitions)
+    :only_names_itself(names) => is_cycle(names, definitions)
+  }
+}
+
+pub spec fn is_defined<Label: Key + Copy + Owned>(
+  name: Text,
+  definitions: [Definition<Label>],
+) -> Bool {
+  any each in definitions { each.name == name }
+}
+
+pub spec fn is_defined_twice<Label: Key + Copy + Owned>(
+  name: Text,
+  definitions: [Definition<Label>],
+) -> Bool {
+  any second in 0..definitions.size {
+    any first in 0..second {
+      definitions[first].name == name and definitions[second].name == name
+    }
+  }
+}
+
+pub spec fn is_used<Label: Key + Copy + Owned>(
+  name: Text,
+  roots: [Term<Label>],
+  definitions: [Definition<Label>],
+) -> Bool {
+  (any root in roots { mentions(root, name) })
+    or any each in definitions { mentions(each.body, name) }
+}
+
+pub spec fn mentions<Label: Key + Copy + Owned>(term: Term<Label>, name: Text) -> Bool {
+  match term {
+    :name(used) => used == name
+    :node(_, arguments) => any argument in arguments { mentions(argument, name) }
+  }
+}
+
+// Each name is defined as the next one, and the last as the first.
+pub spec fn is_cycle<Label: Key + Copy + Owned>(
+  names: [Text],
+  definitions: [Definition<Label>],
+) -> Bool {
+  names.size > 0 and every at, name in names {
+    is_alias(name, names[if at + 1 < names.size { at + 1 } else { 0 }], definitions)
+  }
+}
+
+pub spec fn is_alias<Label: Key + Copy + Owned>(
+  name: Text,
+  target: Text,
+  definitions: [Definition<Label>],
+) -> Bool {
+  any each in definitions {
+    each.name == name and each.body is :name(named) and named == target
   }
 }
 
@@ -158,11 +253,27 @@ fn place_terms<Label: Key + Copy + Owned>(
   }
 
   claim if succeeds { stand_for(terms, result, places, written) }
+  claim if fails fault {
+    fault is :undefined(name)
+      and not places.has(name)
+      and any term in terms { mentions(term, name) }
+  }
+
+  claim every name: Text {
+    if is_written(name, written) {
+      is_written(name, old written) or any term in terms { mentions(term, name) }
+    }
+  }
 
   var found = List<Size>()
   for done, term in terms {
     invariant work_in(written)
       == work_in(old written) + terms[..done].sum(each => constructors_in(each))
+    invariant every name: Text {
+      if is_written(name, written) {
+        is_written(name, old written) or any each in terms { mentions(each, name) }
+      }
+    }
 
     match term {
       :name(name) => found.push(places.get(name) else fail DefinitionError.undefined(name))
@@ -182,6 +293,16 @@ fn place_names<Label: Key + Copy + Owned>(
   edit written: List<Written<Label>>,
 ) -> Map<Text, Size> fails DefinitionError {
   from definitions
+  proved require written.size == 0
+  claim if fails fault { is_real(fault, [], definitions) }
+  claim if succeeds {
+    every name: Text {
+      result.has(name) == is_defined(name, definitions)
+        and not is_defined_twice(name, definitions)
+        and if is_written(name, written) { is_used(name, [], definitions) }
+    }
+  }
+
   claim every names: List<Text> {
     if only_name_each_other(names, definitions) { fails }
   }
@@ -193,7 +314,16 @@ fn place_names<Label: Key + Copy + Owned>(
   var places = Map<Text, Size>(), aliases = Map<Text, Text>()
   for done, Definition { name, body } in definitions {
     invariant are_places(places, written)
-    invariant every alias, _ in aliases { not places.has(alias) }
+    invariant every alias, target in aliases {
+      not places.has(alias) and is_alias(alias, target, definitions[..done])
+    }
+
+    invariant every key, _ in places { is_defined(key, definitions[..done]) }
+    invariant definitions[..done].all_distinct(each => each.name)
+    invariant every key: Text {
+      if is_written(key, written) { is_used(key, [], definitions) }
+    }
+
     invariant every each in definitions[..done] {
       if each.body is :name(target) {
         aliases.get(each.name) == target
@@ -224,6 +354,7 @@ fn place_names<Label: Key + Copy + Owned>(
     invariant none_is_trapped(aliases, places)
     invariant every name, place in direct { places.get(name) == place }
     invariant every name, _ in aliases { _rest.has(name) or places.has(name) }
+    invariant every name, _ in places { direct.has(name) or aliases.has(name) }
 
     place_alias(alias, aliases, edit places)
   }
@@ -238,6 +369,9 @@ fn place_alias(alias: Text, aliases: Map<Text, Text>, edit places: Map<Text, Siz
   proved require aliases_agree(aliases, places) and none_is_trapped(aliases, places)
   claim if succeeds { none_is_trapped(aliases, places) }
   claim if succeeds { places.has(alias) and aliases_agree(aliases, places) }
+  proved require aliases.has(alias)
+  claim if fails fault { is_alias_fault(fault, aliases, old places) }
+  claim every name, _ in places { (old places).has(name) or aliases.has(name) }
   claim every name, place in old places { places.get(name) == place }
   claim every _, place in places {
     any _, earlier in old places { place == earlier }
@@ -246,6 +380,11 @@ fn place_alias(alias: Text, aliases: Map<Text, Text>, edit places: Map<Text, Siz
   var chain = Set<Text>(), name = alias
   while not places.has(name) {
     invariant name == alias or chain.has(alias)
+    invariant if chain.size == 0 { name == alias }
+    invariant every at in 0..chain.size {
+      aliases.get(chain.key_at(at)) == if at + 1 < chain.size { chain.key_at(at + 1) } else { name }
+    }
+
     invariant every link in chain {
       not places.has(link) and aliases.get(link) is some(next) and (next == name or chain.has(next))
     }

@@ -138,3 +138,89 @@ proof fn graph_follows_terms<Label: Key + Copy + Owned>(
     )
   }
 }
+
+// The name is somewhere among the arguments of these constructors.
+spec fn is_written<Label: Key + Copy + Owned>(name: Text, written: [Written<Label>]) -> Bool {
+  any each in written {
+    any argument in each.arguments { mentions(argument, name) }
+  }
+}
+
+// Following aliases ended at a name that has no definition, or went in a circle.
+spec fn is_alias_fault(
+  fault: DefinitionError,
+  aliases: Map<Text, Text>,
+  places: Map<Text, Size>,
+) -> Bool {
+  match fault {
+    :defined_twice(_) => false
+    :undefined(name) => not places.has(name)
+      and not aliases.has(name)
+      and any _, target in aliases { target == name }
+    :only_names_itself(names) => names.size > 0 and every at, name in names {
+      aliases.get(name) == names[if at + 1 < names.size { at + 1 } else { 0 }]
+    }
+  }
+}
+
+proof fn cycle_only_names_itself<Label: Key + Copy + Owned>(
+  names: [Text],
+  definitions: [Definition<Label>],
+) {
+  require is_cycle(names, definitions)
+  claim only_name_each_other(names, definitions)
+}
+
+proof fn used_names_have_places<Label: Key + Copy + Owned>(
+  name: Text,
+  roots: [Term<Label>],
+  tops: [Size],
+  definitions: [Definition<Label>],
+  nodes: [Node<Label>],
+  places: Map<Text, Size>,
+  written: [Written<Label>],
+) {
+  require nodes.size == written.size, are_defined(definitions, places, written)
+  require stand_for(roots, tops, places, written)
+  require every at, node in nodes {
+    stand_for(written[at].arguments, node.arguments, places, written)
+  }
+
+  claim if is_used(name, roots, definitions) { places.has(name) }
+
+  prove every at, root in roots {
+    if mentions(root, name) { places.has(name) }
+  } by {
+    mentioned_name_has_place(name, root, tops[at], nodes, places, written)
+  }
+
+  prove every each in definitions {
+    if mentions(each.body, name) { places.has(name) }
+  } by {
+    mentioned_name_has_place(name, each.body, places[each.name], nodes, places, written)
+  }
+}
+
+proof fn mentioned_name_has_place<Label: Key + Copy + Owned>(
+  name: Text,
+  term: Term<Label>,
+  place: Int,
+  nodes: [Node<Label>],
+  places: Map<Text, Size>,
+  written: [Written<Label>],
+) {
+  require nodes.size == written.size, stands_for(term, place, places, written)
+  require every at, node in nodes {
+    stand_for(written[at].arguments, node.arguments, places, written)
+  }
+
+  claim if mentions(term, name) { places.has(name) }
+
+  if term is :node(_, arguments) {
+    prove every at, argument in arguments {
+      if mentions(argument, name) { places.has(name) }
+    } by {
+      mentioned_name_has_place(name, argument, nodes[place].arguments[at], nodes, places, written)
+    }
+  }
+}
