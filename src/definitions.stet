@@ -94,18 +94,6 @@ pub fn unfold_all<Label: Key + Copy + Owned>(
   }
 
   graph = Frozen.of(Graph { nodes })
-  prove every at, top in tops {
-    every path: List<Size> {
-      every expansions: Int {
-        if head_written_at(roots[at], definitions, path, expansions) is some(head) {
-          graph.head_at(top, path) == head
-        }
-      }
-    }
-  } by {
-    graph_follows_terms(graph, definitions, places, written, roots[at], top, path, expansions)
-  }
-
   prove every name: Text {
     if is_used(name, roots, definitions) { places.has(name) }
   } by {
@@ -118,23 +106,64 @@ pub fn unfold_all<Label: Key + Copy + Owned>(
     cycle_only_names_itself(names, definitions)
   }
 
+  proof all_names_expand(definitions)
+  prove every at, top in tops {
+    every path: List<Size> {
+      graph.head_at(top, path) == head_written_at(roots[at], definitions, path)
+    }
+  } by {
+    graph_follows_terms(graph, definitions, places, written, roots[at], top, path)
+  }
+
   tops.map(root => Tree { graph, root })
 }
 
-// The tree has every head that can be found by replacing names with their definitions. Since a head
-// says how many arguments there are, that leaves nothing open.
+// At every path, the tree has the head that replacing names with their definitions gives, or none
+// if the path leaves the term.
 pub spec fn unfolds_to<Label: Key + Copy + Owned>(
   term: Term<Label>,
   definitions: [Definition<Label>],
   tree: Tree<Label>,
 ) -> Bool {
   every path: List<Size> {
-    every expansions: Int {
-      if head_written_at(term, definitions, path, expansions) is some(head) {
-        tree.head_at(path) == head
-      }
-    }
+    tree.head_at(path) == head_written_at(term, definitions, path)
   }
+}
+
+// Follows a path down a term, replacing names on the way.
+pub spec fn head_written_at<Label: Key + Copy + Owned>(
+  term: Term<Label>,
+  definitions: [Definition<Label>],
+  path: [Int],
+) -> Head<Label>? {
+  decreases path.size
+
+  // A longer chain of names would go in a circle.
+  :node(label, arguments) = expanded(term, definitions, definitions.size) else return none
+  if path.size == 0 { return Head { label, arity: arguments.size } }
+  head_written_at(try arguments.get(path[0]), definitions, path[1..])
+}
+
+// Replaces a name with its definition, at most `limit` times, until a constructor is on top.
+pub spec fn expanded<Label: Key + Copy + Owned>(
+  term: Term<Label>,
+  definitions: [Definition<Label>],
+  limit: Int,
+) -> Term<Label> {
+  decreases max(limit, 0)
+
+  if limit > 0 and term is :name(name) and body_of(name, definitions) is some(body) {
+    return expanded(body, definitions, limit - 1)
+  }
+
+  term
+}
+
+pub spec fn body_of<Label: Key + Copy + Owned>(
+  name: Text,
+  definitions: [Definition<Label>],
+) -> Term<Label>? {
+  definitions[try definitions.find_where(each => each.name == name)].body
 }
 
 // What each refusal means.
@@ -212,28 +241,6 @@ pub spec fn only_name_each_other<Label: Key + Copy + Owned>(
   names.size > 0 and every name in names {
     any each in definitions {
       each.name == name and each.body is :name(target) and names.has(target)
-    }
-  }
-}
-
-// Follows a path down a term, replacing at most `expansions` names on the way.
-pub spec fn head_written_at<Label: Key + Copy + Owned>(
-  term: Term<Label>,
-  definitions: [Definition<Label>],
-  path: [Int],
-  expansions: Int,
-) -> Head<Label>? {
-  decreases (max(expansions, 0), path.size)
-
-  match term {
-    :name(name) => {
-      if expansions <= 0 { return none }
-      at = try definitions.find_where(each => each.name == name)
-      head_written_at(definitions[at].body, definitions, path, expansions - 1)
-    }
-    :node(label, arguments) => {
-      if path.size == 0 { return Head { label, arity: arguments.size } }
-      head_written_at(try arguments.get(path[0]), definitions, path[1..], expansions)
     }
   }
 }

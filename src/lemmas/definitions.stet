@@ -95,7 +95,6 @@ proof fn graph_follows_terms<Label: Key + Copy + Owned>(
   term: Term<Label>,
   place: Int,
   path: [Int],
-  expansions: Int,
 ) {
   require graph.nodes.size == written.size, are_defined(definitions, places, written)
   require every at, node in graph.nodes {
@@ -103,39 +102,90 @@ proof fn graph_follows_terms<Label: Key + Copy + Owned>(
       and stand_for(written[at].arguments, node.arguments, places, written)
   }
 
-  require stands_for(term, place, places, written)
-  decreases (max(expansions, 0), path.size)
-  claim if head_written_at(term, definitions, path, expansions) is some(head) {
-    graph.head_at(place, path) == head
-  }
+  require every name, _ in places { is_defined(name, definitions) }
+  require all_expand(definitions), stands_for(term, place, places, written)
+  decreases path.size
+  claim graph.head_at(place, path) == head_written_at(term, definitions, path)
 
-  if term is :name(name)
-      and expansions > 0
-      and definitions.find_where(each => each.name == name) is some(at) {
-    graph_follows_terms(
-      graph,
-      definitions,
-      places,
-      written,
-      definitions[at].body,
-      place,
-      path,
-      expansions - 1,
-    )
-  }
-
-  if term is :node(_, arguments) and path.size > 0 and 0 <= path[0] < arguments.size {
+  expanding_keeps_place(definitions, places, written, term, place, definitions.size)
+  if expanded(term, definitions, definitions.size) is :node(_, arguments) and path.size > 0 {
     first_step(graph, place, path)
-    graph_follows_terms(
-      graph,
-      definitions,
-      places,
-      written,
-      arguments[path[0]],
-      graph.nodes[place].arguments[path[0]],
-      path[1..],
-      expansions,
-    )
+    if arguments.get(path[0]) is some(argument) {
+      next = graph.nodes[place].arguments[path[0]]
+      graph_follows_terms(graph, definitions, places, written, argument, next, path[1..])
+    }
+  }
+}
+
+proof fn expanding_keeps_place<Label: Key + Copy + Owned>(
+  definitions: [Definition<Label>],
+  places: Map<Text, Size>,
+  written: [Written<Label>],
+  term: Term<Label>,
+  place: Int,
+  limit: Int,
+) {
+  require are_defined(definitions, places, written), stands_for(term, place, places, written)
+  decreases max(limit, 0)
+  claim stands_for(expanded(term, definitions, limit), place, places, written)
+
+  if limit > 0 and term is :name(name) and body_of(name, definitions) is some(body) {
+    expanding_keeps_place(definitions, places, written, body, place, limit - 1)
+  }
+}
+
+// Each name that's defined gets to a constructor.
+internal spec fn all_expand<Label: Key + Copy + Owned>(definitions: [Definition<Label>]) -> Bool {
+  every name: Text {
+    if is_defined(name, definitions) {
+      expanded(:name(name), definitions, definitions.size) is :node(_, _)
+    }
+  }
+}
+
+// Following names can't stop at an undefined one, or go in a circle.
+internal spec fn chains_end<Label: Key + Copy + Owned>(definitions: [Definition<Label>]) -> Bool {
+  (every each in definitions {
+    if each.body is :name(target) { is_defined(target, definitions) }
+  }) and every names: List<Text> { not only_name_each_other(names, definitions) }
+}
+
+internal proof fn all_names_expand<Label: Key + Copy + Owned>(definitions: [Definition<Label>]) {
+  require chains_end(definitions), definitions.size <= 1 << 48
+  claim all_expand(definitions)
+
+  prove every name: Text {
+    if is_defined(name, definitions) {
+      expanded(:name(name), definitions, definitions.size) is :node(_, _)
+    }
+  } by {
+    name_expands(name, [], definitions)
+  }
+}
+
+// `chain` has the names that led to this one. None can come twice, so they soon run out.
+proof fn name_expands<Label: Key + Copy + Owned>(
+  name: Text,
+  chain: List<Text>,
+  definitions: [Definition<Label>],
+) {
+  require chains_end(definitions), definitions.size <= 1 << 48, is_defined(name, definitions)
+  require chain.all_distinct(link => link), chain.size <= definitions.size
+  require every link in chain {
+    any each in definitions {
+      each.name == link and each.body is :name(target) and (target == name or chain.has(target))
+    }
+  }
+
+  decreases definitions.size - chain.size
+  claim expanded(:name(name), definitions, definitions.size - chain.size) is :node(_, _)
+
+  prove not only_name_each_other(chain, definitions)
+  prove not chain.has(name)
+
+  pigeonhole(chain + [name], link => link, definitions.map(each => each.name))
+  if body_of(name, definitions) is some(:name(target)) {
+    name_expands(target, chain + [name], definitions)
   }
 }
 
