@@ -1,6 +1,98 @@
-// Equal trees get the same verdicts, which is why renaming or unrolling a definition can't change
-// one. This file is only here for its proofs, and users can't import it.
-import ./unfolding { Head, Pairing, Tree, is_subtype, same_tree }
+// Renaming or unrolling a definition gives the same tree, and equal trees get the same verdicts.
+// This file is only here for its proofs, and users can't import it.
+import ./unfolding {
+  Definition, DefinitionError, Head, Pairing, Term, Tree, all_expand, body_of, constructors_in,
+  expanded, head_written_at, is_cycle, is_defined, is_real, is_subtype, mentions, same_tree, unfold,
+}
+
+part src/lemmas/rewriting
+
+// Give the definitions any new names that all differ, and unroll any of their uses, in the root or
+// in a definition. If the old ones were accepted, then so are the new ones, with the same tree.
+pub proof fn renaming_and_unrolling_keep_the_tree(
+  root: Term<Int>,
+  definitions: List<Definition<Int>>,
+  new_root: Term<Int>,
+  new_definitions: List<Definition<Int>>,
+  renamed: Map<Text, Text>,
+  depth: Int,
+) {
+  require is_rewrite(root, new_root, definitions, renamed, depth)
+  require are_rewrites(definitions, new_definitions, renamed, depth)
+  claim if unfold(root, definitions) returns tree {
+    same_tree(unfold(new_root, new_definitions), tree)
+  }
+
+  if unfold(root, definitions) succeeds {
+    prove every fault: DefinitionError { not is_real(fault, [root], definitions) }
+    accepted_are_good(root, definitions)
+    prove every fault: DefinitionError { not is_real(fault, [new_root], new_definitions) } by {
+      rewrites_have_no_fault(fault, root, definitions, new_root, new_definitions, renamed, depth)
+    }
+
+    prove every path: List<Size> {
+      head_written_at(new_root, new_definitions, path) == head_written_at(root, definitions, path)
+    } by {
+      rewrites_have_the_same_heads(
+        root, definitions, new_root, new_definitions, renamed, depth, path,
+      )
+    }
+  }
+}
+
+// The law isn't empty: it covers writing L = 0(1, L) as M = 0(1, 0(1, M)).
+pub proof fn a_list_can_be_renamed_and_unrolled(renamed: Map<Text, Text>) {
+  require renamed.get("L") == "M"
+
+  spec item = Term<Int>.node(1, [])
+  spec once = Term<Int>.node(0, [item, :name("M")])
+  claim are_rewrites(
+    [Definition { name: "L", body: :node(0, [item, :name("L")]) }],
+    [Definition { name: "M", body: :node(0, [item, once]) }],
+    renamed,
+    1,
+  )
+}
+
+// Each definition has its new name, and a rewrite of its body.
+pub spec fn are_rewrites(
+  before: [Definition<Int>],
+  after: [Definition<Int>],
+  renamed: Map<Text, Text>,
+  depth: Int,
+) -> Bool {
+  after.size == before.size and after.all_distinct(each => each.name) and every at, each in before {
+    after[at].name == new_name(each.name, renamed)
+      and is_rewrite(each.body, after[at].body, before, renamed, depth)
+  }
+}
+
+// Each use of a name is renamed, or else unrolled, which is to replace it with a rewrite of its
+// definition. That's nested at most `depth` times.
+pub spec fn is_rewrite(
+  before: Term<Int>,
+  after: Term<Int>,
+  definitions: [Definition<Int>],
+  renamed: Map<Text, Text>,
+  depth: Int,
+) -> Bool {
+  decreases (max(depth, 0), constructors_in(before))
+
+  match before {
+    :name(name) => (after is :name(used) and used == new_name(name, renamed))
+      or (depth > 0
+        and body_of(name, definitions) is some(body)
+        and is_rewrite(body, after, definitions, renamed, depth - 1))
+    :node(label, arguments) => after is :node(new_label, new_arguments)
+      and new_label == label
+      and new_arguments.size == arguments.size
+      and every at, argument in arguments {
+        is_rewrite(argument, new_arguments[at], definitions, renamed, depth)
+      }
+  }
+}
+
+pub spec fn new_name(name: Text, renamed: Map<Text, Text>) -> Text { renamed.get(name) else name }
 
 // `equals` claims to return true exactly when `same_tree` holds.
 pub proof fn equality_depends_only_on_the_trees(

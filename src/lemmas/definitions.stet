@@ -61,7 +61,7 @@ spec fn none_is_trapped(aliases: Map<Text, Text>, places: Map<Text, Size>) -> Bo
   }
 }
 
-spec fn constructors_in<Label: Key + Copy + Owned>(term: Term<Label>) -> Int {
+internal spec fn constructors_in<Label: Key + Copy + Owned>(term: Term<Label>) -> Int {
   claim result >= 0
 
   if term is :node(_, arguments) { 1 + arguments.sum(each => constructors_in(each)) } else { 0 }
