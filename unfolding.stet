@@ -9,5 +9,7 @@ import ./src/classes { Classes }
 import ./src/partition
 import ./src/trail { Trail }
 
-part src/trees, src/definitions, src/equality, src/subtyping, src/pairings, src/folding, src/showing
+part src/trees, src/definitions, src/equality, src/subtyping, src/pairings
+part src/merging, src/folding, src/showing
 part src/lemmas/trees, src/lemmas/definitions, src/lemmas/equality, src/lemmas/subtyping
+part src/lemmas/merging

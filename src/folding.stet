@@ -14,46 +14,13 @@ pub data Folded<Label: Key + Copy + Owned> {
 pub fn Tree.fold(self, prefix: Str = "T") -> Folded<Label> {
   claim same_tree(unfold(result.root, result.definitions), self)
 
-  nodes = merge_equal_nodes(@reachable_nodes())
+  nodes = @reachable_graph().merged().nodes
   folded = write_out(nodes, choose_names(nodes, prefix))
 
   // A wrong result would silently change the caller's types, and checking it is nearly linear.
   unfolded = unfold(folded.root, folded.definitions) catch _ { panic("a fold's names are defined") }
   if not unfolded.equals(self) { panic("a fold unfolds to the same tree") }
   folded
-}
-
-// Returns the tree's own nodes, in breadth-first order from its root.
-fn Tree.reachable_nodes(self) -> List<Node<Label>> {
-  var found = Set.of([@root]), nodes = List<Node<Label>>()
-  while nodes.size < found.size {
-    Node { head, arguments } = @graph.nodes[found.key_at(nodes.size)]
-    nodes.push(Node { head, arguments: arguments.map(each => number(edit found, each)) })
-  }
-
-  nodes
-}
-
-// Keeps the first of each group of equal nodes, which leaves them in breadth-first order.
-fn merge_equal_nodes<Label: Key + Copy + Owned>(nodes: [Node<Label>]) -> List<Node<Label>> {
-  var heads = Set<Head<Label>>(), blocks = Set<Size>(), merged = List<Node<Label>>()
-  kinds = nodes.map(node => number(edit heads, node.head))
-  block_of = partition.equal_blocks(kinds, nodes.map(node => node.arguments))
-  places = block_of.map(block => number(edit blocks, block))
-  for at, Node { head, arguments } in nodes {
-    if places[at] == merged.size {
-      merged.push(Node { head, arguments: arguments.map(each => places[each]) })
-    }
-  }
-
-  merged
-}
-
-// Numbers values from 0, in the order that they're first seen.
-fn number<T: Key + Copy + Owned>(edit seen: Set<T>, value: T) -> Size {
-  if seen.position(value) is some(position) { return position }
-  seen.add(value)
-  seen.size - 1
 }
 
 // Every cycle gets a name, since the node where it's entered is used from outside it and inside it.
