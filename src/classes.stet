@@ -2,15 +2,17 @@
 // graph.UnionFind, this only stores those that have been merged, so comparing two small parts of a
 // large graph stays cheap.
 
-// A class's leader is its one member that has no link.
-pub type Classes { pub readonly size: Size, links: Map<Int, Int>, sizes: Map<Int, Int> }
+// A class's leader is its one member that has no link, and its height is its longest chain of
+// links.
+pub type Classes { pub readonly size: Size, links: Map<Int, Int>, heights: Map<Int, Int> }
   claim every member, next in @links { 0 <= member < @size and 0 <= next < @size }
   claim leads_onward(@links)
+  claim every _, height in @heights { height <= @links.size }
 
 pub fn Classes.new(size: Size) -> Classes {
   claim result.size == size and every member: Int { result.leader(member) == member }
 
-  Classes { size, links: Map(), sizes: Map() }
+  Classes { size, links: Map(), heights: Map() }
 }
 
 // Joins the classes of a and b. Returns false if they were in the same class already.
@@ -32,22 +34,19 @@ pub fn Classes.merge(edit self, a: Int, b: Int) -> Bool {
 
   claim terminates
 
-  var small = @find_leader(a), large = @find_leader(b)
-  if small == large { return false }
+  var low = @find_leader(a), high = @find_leader(b)
+  if low == high { return false }
 
-  // Linking the smaller class to the larger keeps every chain of links logarithmic.
-  if @size_of(small) > @size_of(large) { swap(edit small, edit large) }
-  @sizes[large] = @size_of(small) + @size_of(large)
-  @links[small] = large
+  // Linking the lower class to the higher keeps every chain of links logarithmic.
+  (first, second) = (@height_of(low), @height_of(high))
+  if first > second { swap(edit low, edit high) }
+  if first == second { @heights[high] = second + 1 }
+  @links[low] = high
   prove every member: Int {
     leader_in(@links, member)
-      == if leader_in(before.links, member) == small {
-        large
-      } else {
-        leader_in(before.links, member)
-      }
+      == if leader_in(before.links, member) == low { high } else { leader_in(before.links, member) }
   } by {
-    after_link(before.links, @links, small, large, member)
+    after_link(before.links, @links, low, high, member)
   }
 
   true
@@ -68,7 +67,7 @@ fn Classes.find_leader(self, member: Int) -> Int {
   at
 }
 
-fn Classes.size_of(self, leader: Int) -> Int { @sizes.get(leader) else 1 }
+fn Classes.height_of(self, leader: Int) -> Int { @heights.get(leader) else 0 }
 
 pub spec fn Classes.leader(self, member: Int) -> Int { leader_in(@links, member) }
 
@@ -99,21 +98,15 @@ spec fn links_left(links: Map<Int, Int>, member: Int) -> Int {
   links.size - (links.position(member) else links.size)
 }
 
-proof fn after_link(
-  before: Map<Int, Int>,
-  after: Map<Int, Int>,
-  small: Int,
-  large: Int,
-  member: Int,
-) {
-  require leads_onward(before), leads_onward(after), not before.has(small), not after.has(large)
+proof fn after_link(before: Map<Int, Int>, after: Map<Int, Int>, low: Int, high: Int, member: Int) {
+  require leads_onward(before), leads_onward(after), not before.has(low), not after.has(high)
   require every other: Int {
-    after.get(other) == if other == small { some(large) } else { before.get(other) }
+    after.get(other) == if other == low { some(high) } else { before.get(other) }
   }
 
   decreases links_left(before, member)
   claim leader_in(after, member)
-    == if leader_in(before, member) == small { large } else { leader_in(before, member) }
+    == if leader_in(before, member) == low { high } else { leader_in(before, member) }
 
-  if before.get(member) is some(next) { after_link(before, after, small, large, next) }
+  if before.get(member) is some(next) { after_link(before, after, low, high, next) }
 }

@@ -13,9 +13,18 @@ pub data Folded<Label: Key + Copy + Owned> {
 // equal trees fold to exactly the same result.
 pub fn Tree.fold(self, prefix: Str = "T") -> Folded<Label> {
   claim same_tree(unfold(result.root, result.definitions), self)
+  claim never panics
+  claim terminates
 
-  nodes = @reachable_graph().merged().nodes
-  folded = write_out(nodes, choose_names(nodes, prefix))
+  graph = @reachable_graph().merged()
+  names = graph.choose_names(prefix)
+  folded = graph.write_out(names)
+  proof written_out_is_accepted(folded, graph, names)
+  prove every path: List<Size> {
+    head_written_at(folded.root, folded.definitions, path) == graph.head_at(0, path)
+  } by {
+    written_out_has_the_heads(folded, graph, names, folded.root, 0, path)
+  }
 
   // A wrong result would silently change the caller's types, and checking it is nearly linear.
   unfolded = unfold(folded.root, folded.definitions) catch _ { panic("a fold's names are defined") }
@@ -24,26 +33,73 @@ pub fn Tree.fold(self, prefix: Str = "T") -> Folded<Label> {
 }
 
 // Every cycle gets a name, since the node where it's entered is used from outside it and inside it.
-fn choose_names<Label: Key + Copy + Owned>(nodes: [Node<Label>], prefix: Str) -> List<Text?> {
-  var uses = List.filled(nodes.size, 0), count = 0
-  uses[0] = 1
-  for node in nodes {
-    for argument in node.arguments { uses[argument] += 1 }
+fn Graph.choose_names(self, prefix: Str) -> List<Text?> {
+  proved require @nodes.size > 0
+  claim @is_named_by(result)
+
+  is_shared = @find_shared()
+  var names = List<Text?>(), count = 0
+  names.reserve(@nodes.size)
+  for at, node in @nodes {
+    invariant names.size == at and 0 <= count <= at and all_differ(names)
+    invariant every each, name in names { (name is not none) == @needs_name(each) }
+    invariant every name in names {
+      if name is some(text) {
+        any number in 1..=count { text == "{prefix}{number}" }
+      }
+    }
+
+    if is_shared[at] and not node.arguments.is_empty() {
+      count += 1
+      prove every number in 1..count { "{prefix}{number}" != "{prefix}{count}" } by {
+        distinct_ints_print_differently(number, count)
+      }
+
+      names.push("{prefix}{count}")
+    } else {
+      names.push(none)
+    }
   }
 
-  List.filled_by(nodes.size, at => {
-    if uses[at] == 1 or nodes[at].arguments.is_empty() { return none }
-    count += 1
-    "{prefix}{count}"
-  })
+  names
 }
 
-fn write_out<Label: Key + Copy + Owned>(nodes: [Node<Label>], names: [Text?]) -> Folded<Label> {
+// Says which nodes are used more than once. Being the root counts as a use.
+fn Graph.find_shared(self) -> List<Bool> {
+  proved require @nodes.size > 0
+  claim result.size == @nodes.size
+    and every node, is_shared in result { is_shared == @is_shared(node) }
+
+  var is_used = List.filled(@nodes.size, false), is_shared = List.filled(@nodes.size, false)
+  is_used[0] = true
+  for user, node in @nodes {
+    invariant @are_counted_before(user, 0, is_used, is_shared)
+
+    for at, argument in node.arguments {
+      invariant @are_counted_before(user, at, is_used, is_shared)
+
+      is_shared[argument] = is_used[argument]
+      is_used[argument] = true
+    }
+  }
+
+  is_shared
+}
+
+fn Graph.write_out(self, names: [Text?]) -> Folded<Label> {
+  proved require @is_top_down() and @is_named_by(names)
+  claim is_written_out(result, self, names)
+
   // A node with arguments and no name comes after its only user, so going backward writes it first.
-  var bodies = List<Term<Label>?>.filled(nodes.size, none), definitions = List<Definition<Label>>()
-  for at, node in reverse nodes {
-    arguments = node.arguments.map(each => refer_to(each, nodes, names, edit bodies))
-    body = Term<Label>.node(node.head.label, arguments)
+  var bodies = List<Term<Label>?>.filled(@nodes.size, none), definitions = List<Definition<Label>>()
+  for at, _ in reverse @nodes {
+    invariant bodies.size == @nodes.size and define_names_from(at, definitions, self, names)
+    invariant every node in at..@nodes.size {
+      if node == 0 or has_user_before(at, node, @nodes) { is_ready(node, bodies, self, names) }
+    }
+
+    proof inner_nodes_have_one_use(self, names, at)
+    body = @write_node(at, names, edit bodies)
     if names[at] is some(name) {
       definitions.push(Definition { name, body })
     } else {
@@ -52,16 +108,59 @@ fn write_out<Label: Key + Copy + Owned>(nodes: [Node<Label>], names: [Text?]) ->
   }
 
   definitions.reverse()
-  Folded { root: refer_to(0, nodes, names, edit bodies), definitions }
+  Folded { root: @refer_to(0, names, edit bodies), definitions }
 }
 
-fn refer_to<Label: Key + Copy + Owned>(
+fn Graph.write_node(
+  self,
   node: Size,
-  nodes: [Node<Label>],
   names: [Text?],
   edit bodies: List<Term<Label>?>,
 ) -> Term<Label> {
+  proved require node < @nodes.size and names.size == @nodes.size and bodies.size == @nodes.size
+  spec children = @nodes[node].arguments
+  proved require every at, child in children {
+    is_ready(child, bodies, self, names)
+      and if is_inner(child, self, names) { not children[..at].has(child) }
+  }
+
+  claim result is :node(_, _) and spells(result, node, self, names)
+  claim bodies.size == @nodes.size and every other in 0..bodies.size {
+    children.has(other) and is_inner(other, self, names)
+      or identical(bodies[other], (old bodies)[other])
+  }
+
+  var arguments = List<Term<Label>>()
+  arguments.reserve(@nodes[node].arguments.size)
+  for done, child in @nodes[node].arguments {
+    invariant arguments.size == done
+      and every at, argument in arguments { refers_to(argument, children[at], self, names) }
+    invariant bodies.size == @nodes.size and every other in 0..bodies.size {
+      children[..done].has(other) and is_inner(other, self, names)
+        or identical(bodies[other], (old bodies)[other])
+    }
+
+    arguments.push(@refer_to(child, names, edit bodies))
+  }
+
+  :node(@nodes[node].head.label, arguments)
+}
+
+fn Graph.refer_to(
+  self,
+  node: Size,
+  names: [Text?],
+  edit bodies: List<Term<Label>?>,
+) -> Term<Label> {
+  proved require node < @nodes.size and names.size == @nodes.size and bodies.size == @nodes.size
+  proved require is_ready(node, bodies, self, names)
+  claim refers_to(result, node, self, names)
+  claim identical(
+    bodies,
+    if is_inner(node, self, names) { (old bodies).with_item_at(node, none) } else { old bodies },
+  )
+
   if names[node] is some(name) { return :name(name) }
-  if nodes[node].arguments.is_empty() { return :node(nodes[node].head.label, []) }
+  if @nodes[node].arguments.is_empty() { return :node(@nodes[node].head.label, []) }
   bodies[node].take() else panic("a node with no name is written before its one use")
 }

@@ -1,0 +1,247 @@
+// Why the terms that a fold writes are accepted, and unfold to the graph that they were written
+// from.
+part of unfolding
+
+// Whether the node is the root, or is used before this argument of this user.
+spec fn Graph.is_used_before(self, user: Int, at: Int, node: Int) -> Bool {
+  node == 0 or any earlier, each in @nodes {
+    any position, argument in each.arguments {
+      argument == node and (earlier < user or (earlier == user and position < at))
+    }
+  }
+}
+
+spec fn Graph.is_shared_before(self, user: Int, at: Int, node: Int) -> Bool {
+  any earlier, each in @nodes {
+    any position, argument in each.arguments {
+      argument == node
+        and (earlier < user or (earlier == user and position < at))
+        and @is_used_before(earlier, position, node)
+    }
+  }
+}
+
+spec fn Graph.is_shared(self, node: Int) -> Bool { @is_shared_before(@nodes.size, 0, node) }
+
+spec fn Graph.are_counted_before(
+  self,
+  user: Int,
+  at: Int,
+  is_used: [Bool],
+  is_shared: [Bool],
+) -> Bool {
+  is_used.size == @nodes.size and is_shared.size == @nodes.size and every node in 0..@nodes.size {
+    is_used[node] == @is_used_before(user, at, node)
+      and is_shared[node] == @is_shared_before(user, at, node)
+  }
+}
+
+spec fn Graph.needs_name(self, node: Int) -> Bool {
+  0 <= node < @nodes.size and @nodes[node].arguments.size > 0 and @is_shared(node)
+}
+
+spec fn Graph.is_named_by(self, names: [Text?]) -> Bool {
+  names.size == @nodes.size
+    and all_differ(names)
+    and every node, name in names { (name is not none) == @needs_name(node) }
+}
+
+spec fn all_differ(names: [Text?]) -> Bool {
+  every at, name in names {
+    every earlier in 0..at { name is none or names[earlier] != name }
+  }
+}
+
+// It has arguments and no name, so it's written inside its user.
+spec fn is_inner<Label: Key + Copy + Owned>(
+  node: Int,
+  graph: Graph<Label>,
+  names: [Text?],
+) -> Bool {
+  0 <= node < min(graph.nodes.size, names.size)
+    and names[node] is none
+    and graph.nodes[node].arguments.size > 0
+}
+
+proof fn inner_nodes_have_one_use<Label: Key + Copy + Owned>(
+  graph: Graph<Label>,
+  names: [Text?],
+  user: Int,
+) {
+  require graph.is_top_down(), graph.is_named_by(names), 0 <= user < graph.nodes.size
+
+  spec children = graph.nodes[user].arguments
+  claim every at, child in children {
+    if is_inner(child, graph, names) {
+      child > user
+        and not has_user_before(user, child, graph.nodes)
+        and not children[..at].has(child)
+    }
+  }
+
+  prove every at, child in children {
+    if is_inner(child, graph, names) { not graph.is_used_before(user, at, child) }
+  }
+}
+
+// The term is the node's name, or its constructor with a reference to each argument.
+spec fn spells<Label: Key + Copy + Owned>(
+  term: Term<Label>,
+  node: Int,
+  graph: Graph<Label>,
+  names: [Text?],
+) -> Bool {
+  0 <= node < graph.nodes.size and names.size == graph.nodes.size and match term {
+    :name(name) => names[node] == name
+    :node(label, arguments) => graph.nodes[node].head.label == label
+      and graph.nodes[node].arguments.size == arguments.size
+      and every at, argument in arguments {
+        child = graph.nodes[node].arguments[at]
+        spells(argument, child, graph, names)
+          and (argument is :name(_)) == (names[child] is not none)
+      }
+  }
+}
+
+// A reference uses the node's name if it has one.
+spec fn refers_to<Label: Key + Copy + Owned>(
+  term: Term<Label>,
+  node: Int,
+  graph: Graph<Label>,
+  names: [Text?],
+) -> Bool {
+  0 <= node < names.size
+    and spells(term, node, graph, names)
+    and (term is :name(_)) == (names[node] is not none)
+}
+
+spec fn is_ready<Label: Key + Copy + Owned>(
+  node: Int,
+  bodies: [Term<Label>?],
+  graph: Graph<Label>,
+  names: [Text?],
+) -> Bool {
+  if is_inner(node, graph, names) {
+    node < bodies.size and bodies[node] is some(body) and refers_to(body, node, graph, names)
+  }
+}
+
+spec fn defines<Label: Key + Copy + Owned>(
+  definition: Definition<Label>,
+  node: Int,
+  graph: Graph<Label>,
+  names: [Text?],
+) -> Bool {
+  0 <= node < names.size
+    and names[node] == definition.name
+    and definition.body is :node(_, _)
+    and spells(definition.body, node, graph, names)
+}
+
+// There's one definition for each named node from `first` on, and no others.
+spec fn define_names_from<Label: Key + Copy + Owned>(
+  first: Int,
+  definitions: [Definition<Label>],
+  graph: Graph<Label>,
+  names: [Text?],
+) -> Bool {
+  definitions.all_distinct(each => each.name)
+    and (every each in definitions {
+      any node in first..names.size { defines(each, node, graph, names) }
+    })
+    and every node, name in names {
+      if node >= first and name is some(text) { is_defined(text, definitions) }
+    }
+}
+
+spec fn is_written_out<Label: Key + Copy + Owned>(
+  folded: Folded<Label>,
+  graph: Graph<Label>,
+  names: [Text?],
+) -> Bool {
+  all_differ(names)
+    and refers_to(folded.root, 0, graph, names)
+    and define_names_from(0, folded.definitions, graph, names)
+}
+
+proof fn written_out_is_accepted<Label: Key + Copy + Owned>(
+  folded: Folded<Label>,
+  graph: Graph<Label>,
+  names: [Text?],
+) {
+  require is_written_out(folded, graph, names)
+  claim every fault: DefinitionError { not is_real(fault, [folded.root], folded.definitions) }
+
+  prove every name: Text {
+    if is_used(name, [folded.root], folded.definitions) { is_defined(name, folded.definitions) }
+  } by {
+    only_uses_chosen_names(folded.root, 0, name, graph, names)
+    prove every each in folded.definitions {
+      every node in 0..names.size {
+        if defines(each, node, graph, names) and mentions(each.body, name) { names.has(name) }
+      }
+    } by {
+      only_uses_chosen_names(each.body, node, name, graph, names)
+    }
+  }
+
+  prove every cycle: List<Text> { not is_cycle(cycle, folded.definitions) } by {
+    if cycle.size > 0 {
+      prove not is_alias(cycle[0], cycle[if cycle.size > 1 { 1 } else { 0 }], folded.definitions)
+    }
+  }
+}
+
+proof fn only_uses_chosen_names<Label: Key + Copy + Owned>(
+  term: Term<Label>,
+  node: Int,
+  name: Text,
+  graph: Graph<Label>,
+  names: [Text?],
+) {
+  require spells(term, node, graph, names)
+  claim if mentions(term, name) { names.has(name) }
+
+  if term is :node(_, arguments) {
+    prove every at, argument in arguments {
+      if mentions(argument, name) { names.has(name) }
+    } by {
+      only_uses_chosen_names(argument, graph.nodes[node].arguments[at], name, graph, names)
+    }
+  }
+}
+
+proof fn written_out_has_the_heads<Label: Key + Copy + Owned>(
+  folded: Folded<Label>,
+  graph: Graph<Label>,
+  names: [Text?],
+  term: Term<Label>,
+  node: Int,
+  path: [Int],
+) {
+  require is_written_out(folded, graph, names), spells(term, node, graph, names)
+  decreases path.size
+  claim head_written_at(term, folded.definitions, path) == graph.head_at(node, path)
+
+  top = expanded(term, folded.definitions, folded.definitions.size)
+  if term is :name(name) {
+    prove body_of(name, folded.definitions) is some(body)
+      and body is :node(_, _)
+      and spells(body, node, graph, names)
+      and identical(top, body)
+  }
+
+  if top is :node(_, arguments) and path.size > 0 {
+    first_step(graph, node, path)
+    if arguments.get(path[0]) is some(argument) {
+      written_out_has_the_heads(
+        folded,
+        graph,
+        names,
+        argument,
+        graph.nodes[node].arguments[path[0]],
+        path[1..],
+      )
+    }
+  }
+}
