@@ -13,6 +13,7 @@ pub data Folded<Label: Key + Copy + Owned> {
 // equal trees fold to exactly the same result.
 pub fn Tree.fold(self, prefix: Str = "T") -> Folded<Label> {
   claim same_tree(unfold(result.root, result.definitions), self)
+  claim result.repeats_no_part() and result.needs_every_name()
   claim never panics
   claim terminates
 
@@ -26,10 +27,84 @@ pub fn Tree.fold(self, prefix: Str = "T") -> Folded<Label> {
     written_out_has_the_heads(folded, graph, names, folded.root, 0, path)
   }
 
+  proof written_out_is_smallest(folded, graph, names)
+
   // A wrong result would silently change the caller's types, and checking it is nearly linear.
   unfolded = unfold(folded.root, folded.definitions) catch _ { panic("a fold's names are defined") }
   if not unfolded.equals(self) { panic("a fold unfolds to the same tree") }
   folded
+}
+
+// Where something is written in a fold: a path down one of its definitions, or else down its root.
+// The path doesn't follow names.
+pub spec data Location { definition: Int?, path: List<Int> }
+
+pub spec fn Folded.term_at(self, location: Location) -> Term<Label>? {
+  decreases location.path.size
+
+  Location { definition, path } = location
+  if path.size == 0 {
+    return if definition is some(at) { (try @definitions.get(at)).body } else { @root }
+  }
+
+  :node(_, arguments) =
+    try @term_at(Location { definition, path: path[..path.size - 1] }) else return none
+  try arguments.get(path[path.size - 1])
+}
+
+// Nothing that has arguments is written twice, in any spelling of its infinite tree.
+pub spec fn Folded.repeats_no_part(self) -> Bool {
+  every a: Location {
+    every b: Location {
+      if @term_at(a) is some(first)
+          and @term_at(b) is some(second)
+          and has_arguments(first)
+          and has_arguments(second)
+          and unfold_alike(first, second, @definitions) {
+        a == b
+      }
+    }
+  }
+}
+
+// Each name stands for a part of the tree that has arguments, and is used in two places. So doing
+// without it would mean writing that part twice.
+pub spec fn Folded.needs_every_name(self) -> Bool {
+  every each in @definitions {
+    has_arguments(each.body) and @is_part_of_root(each.body) and @is_used_twice(each.name)
+  }
+}
+
+pub spec fn Folded.is_part_of_root(self, term: Term<Label>) -> Bool {
+  any path: List<Size> {
+    every rest: List<Size> {
+      head_written_at(@root, @definitions, path + rest) == head_written_at(term, @definitions, rest)
+    }
+  }
+}
+
+pub spec fn Folded.is_used_twice(self, name: Text) -> Bool {
+  any a: Location {
+    any b: Location { a != b and @is_used_at(name, a) and @is_used_at(name, b) }
+  }
+}
+
+pub spec fn Folded.is_used_at(self, name: Text, location: Location) -> Bool {
+  @term_at(location) is some(:name(used)) and used == name
+}
+
+pub spec fn has_arguments<Label: Key + Copy + Owned>(term: Term<Label>) -> Bool {
+  term is :node(_, arguments) and arguments.size > 0
+}
+
+pub spec fn unfold_alike<Label: Key + Copy + Owned>(
+  a: Term<Label>,
+  b: Term<Label>,
+  definitions: [Definition<Label>],
+) -> Bool {
+  every path: List<Size> {
+    head_written_at(a, definitions, path) == head_written_at(b, definitions, path)
+  }
 }
 
 // Every cycle gets a name, since the node where it's entered is used from outside it and inside it.

@@ -1,0 +1,322 @@
+// Why a fold repeats no part and has no spare name: each node that has arguments is written at
+// exactly one location, and no two nodes are equal.
+part of unfolding
+
+spec fn is_fold_of<Label: Key + Copy + Owned>(
+  folded: Folded<Label>,
+  graph: Graph<Label>,
+  names: [Text?],
+) -> Bool {
+  graph.is_top_down() and graph.is_named_by(names) and is_written_out(folded, graph, names)
+}
+
+proof fn written_out_is_smallest<Label: Key + Copy + Owned>(
+  folded: Folded<Label>,
+  graph: Graph<Label>,
+  names: [Text?],
+) {
+  require is_fold_of(folded, graph, names), graph.has_no_equal_nodes()
+  claim folded.repeats_no_part() and folded.needs_every_name()
+
+  prove every a: Location {
+    every b: Location {
+      if folded.term_at(a) is some(first)
+          and folded.term_at(b) is some(second)
+          and has_arguments(first)
+          and has_arguments(second)
+          and unfold_alike(first, second, folded.definitions) {
+        a == b
+      }
+    }
+  } by {
+    equal_parts_are_one(folded, graph, names, a, b)
+  }
+
+  prove every each in folded.definitions {
+    every node in 0..names.size {
+      if defines(each, node, graph, names) {
+        folded.is_part_of_root(each.body) and folded.is_used_twice(each.name)
+      }
+    }
+  } by {
+    is_in_the_tree(folded, graph, names, each.body, node)
+    shared_is_used_twice(folded, graph, names, each.name, node)
+  }
+}
+
+spec fn Location.parent(self) -> Location {
+  Location { ..self, path: @path[..max(@path.size - 1, 0)] }
+}
+
+spec fn Location.child(self, at: Int) -> Location { Location { ..self, path: @path + [at] } }
+
+// The node that's written at a location.
+spec fn node_of<Label: Key + Copy + Owned>(
+  location: Location,
+  folded: Folded<Label>,
+  graph: Graph<Label>,
+  names: [Text?],
+) -> Int? {
+  start = if location.definition is some(at) {
+    try names.find((try folded.definitions.get(at)).name)
+  } else {
+    0
+  }
+
+  graph.node_at(start, location.path)
+}
+
+proof fn location_spells_its_node<Label: Key + Copy + Owned>(
+  folded: Folded<Label>,
+  graph: Graph<Label>,
+  names: [Text?],
+  location: Location,
+) {
+  require is_fold_of(folded, graph, names)
+  decreases location.path.size
+  claim if folded.term_at(location) is some(term) {
+    node_of(location, folded, graph, names) is some(node)
+      and spells(term, node, graph, names)
+      and if location.path.size == 0 and location.definition is not none {
+        term is :node(_, _) and names[node] is not none
+      } else {
+        refers_to(term, node, graph, names)
+      }
+  }
+
+  if location.path.size > 0 {
+    location_spells_its_node(folded, graph, names, location.parent())
+  }
+}
+
+proof fn equal_parts_are_one<Label: Key + Copy + Owned>(
+  folded: Folded<Label>,
+  graph: Graph<Label>,
+  names: [Text?],
+  a: Location,
+  b: Location,
+) {
+  require is_fold_of(folded, graph, names), graph.has_no_equal_nodes()
+  require folded.term_at(a) is some(first)
+    and folded.term_at(b) is some(second)
+    and has_arguments(first)
+    and has_arguments(second)
+    and unfold_alike(first, second, folded.definitions)
+  claim a == b
+
+  location_spells_its_node(folded, graph, names, a)
+  location_spells_its_node(folded, graph, names, b)
+  if folded.term_at(a) is some(first)
+      and node_of(a, folded, graph, names) is some(left)
+      and folded.term_at(b) is some(second)
+      and node_of(b, folded, graph, names) is some(right) {
+    prove every path: List<Size> { graph.head_at(left, path) == graph.head_at(right, path) } by {
+      written_out_has_the_heads(folded, graph, names, first, left, path)
+      written_out_has_the_heads(folded, graph, names, second, right, path)
+    }
+
+    prove graph.agree(left, right)
+    node_is_written_once(folded, graph, names, a, b)
+  }
+}
+
+proof fn node_is_written_once<Label: Key + Copy + Owned>(
+  folded: Folded<Label>,
+  graph: Graph<Label>,
+  names: [Text?],
+  a: Location,
+  b: Location,
+) {
+  require is_fold_of(folded, graph, names)
+  require folded.term_at(a) is some(first) and has_arguments(first)
+  require folded.term_at(b) is some(second) and has_arguments(second)
+  require node_of(a, folded, graph, names) == node_of(b, folded, graph, names)
+  decreases a.path.size
+  claim a == b
+
+  location_spells_its_node(folded, graph, names, a)
+  location_spells_its_node(folded, graph, names, b)
+  inner_part_has_one_use(folded, graph, names, a)
+  inner_part_has_one_use(folded, graph, names, b)
+  if a.path.size > 0 and b.path.size > 0 {
+    node_is_written_once(folded, graph, names, a.parent(), b.parent())
+    prove a.path[a.path.size - 1] == b.path[b.path.size - 1]
+    prove a.path == a.parent().path + [a.path[a.path.size - 1]]
+  }
+}
+
+// A part that's written inside another isn't the root or named, and that's its node's only use.
+proof fn inner_part_has_one_use<Label: Key + Copy + Owned>(
+  folded: Folded<Label>,
+  graph: Graph<Label>,
+  names: [Text?],
+  location: Location,
+) {
+  require is_fold_of(folded, graph, names),
+    folded.term_at(location) is some(term) and has_arguments(term)
+  claim if location.path.size > 0 {
+    folded.term_at(location.parent()) is some(outer)
+      and has_arguments(outer)
+      and node_of(location, folded, graph, names) is some(node)
+      and node != 0
+      and names[node] is none
+      and every user, each in graph.nodes {
+        every at, argument in each.arguments {
+          (argument == node)
+            == (node_of(location.parent(), folded, graph, names) == user
+              and at == location.path[location.path.size - 1])
+        }
+      }
+  }
+
+  location_spells_its_node(folded, graph, names, location)
+  if location.path.size > 0
+      and node_of(location.parent(), folded, graph, names) is some(user)
+      and node_of(location, folded, graph, names) is some(node) {
+    prove not graph.is_shared(node)
+    prove graph.nodes[user].arguments.get(location.path[location.path.size - 1]) == node
+    prove not graph.is_used_before(user, location.path[location.path.size - 1], node)
+  }
+}
+
+// The first node that has this one as an argument, and which argument that is.
+spec fn Graph.first_use(self, node: Int) -> (Int, Int) {
+  require @is_top_down(), 0 < node < @nodes.size
+  claim 0 <= result.0 < node and @nodes[result.0].arguments.get(result.1) == node
+
+  user = @nodes.find_where(each => each.arguments.has(node)) else never
+  (user, @nodes[user].arguments.find_where(argument => argument == node) else never)
+}
+
+spec fn Graph.path_to(self, node: Int) -> List<Size> {
+  require @is_top_down(), 0 <= node < @nodes.size
+  decreases node
+  claim result.size <= node and @node_at(0, result) == node
+
+  if node == 0 { return [] }
+  (user, at) = @first_use(node)
+  @path_to(user) + [Size(at)]
+}
+
+proof fn is_in_the_tree<Label: Key + Copy + Owned>(
+  folded: Folded<Label>,
+  graph: Graph<Label>,
+  names: [Text?],
+  term: Term<Label>,
+  node: Int,
+) {
+  require is_fold_of(folded, graph, names), spells(term, node, graph, names)
+  claim folded.is_part_of_root(term)
+
+  path = graph.path_to(node)
+  prove every rest: List<Size> {
+    head_written_at(folded.root, folded.definitions, path + rest)
+      == head_written_at(term, folded.definitions, rest)
+  } by {
+    written_out_has_the_heads(folded, graph, names, folded.root, 0, path + rest)
+    written_out_has_the_heads(folded, graph, names, term, node, rest)
+    walks_join(graph, 0, path, rest)
+  }
+}
+
+// Where a node's constructor is written.
+spec fn location_of<Label: Key + Copy + Owned>(
+  node: Int,
+  folded: Folded<Label>,
+  graph: Graph<Label>,
+  names: [Text?],
+) -> Location {
+  require is_fold_of(folded, graph, names), 0 <= node < graph.nodes.size
+  decreases node
+
+  if names[node] is some(name) {
+    return Location {
+      definition: folded.definitions.find_where(each => each.name == name),
+      path: [],
+    }
+  }
+
+  if node == 0 { return Location { definition: none, path: [] } }
+  (user, at) = graph.first_use(node)
+  location_of(user, folded, graph, names).child(at)
+}
+
+proof fn node_is_written<Label: Key + Copy + Owned>(
+  folded: Folded<Label>,
+  graph: Graph<Label>,
+  names: [Text?],
+  node: Int,
+) {
+  require is_fold_of(folded, graph, names), 0 <= node < graph.nodes.size
+  decreases node
+
+  spec location = location_of(node, folded, graph, names)
+  claim folded.term_at(location) is some(:node(_, _))
+    and node_of(location, folded, graph, names) == node
+
+  if names[node] is none and node > 0 {
+    (user, at) = graph.first_use(node)
+    node_is_written(folded, graph, names, user)
+    argument_is_written(folded, graph, names, location_of(user, folded, graph, names), user, at)
+  }
+}
+
+proof fn argument_is_written<Label: Key + Copy + Owned>(
+  folded: Folded<Label>,
+  graph: Graph<Label>,
+  names: [Text?],
+  location: Location,
+  user: Int,
+  at: Int,
+) {
+  require is_fold_of(folded, graph, names),
+    0 <= user < graph.nodes.size,
+    0 <= at < graph.nodes[user].arguments.size
+  require folded.term_at(location) is some(:node(_, _)),
+    node_of(location, folded, graph, names) == user
+
+  spec node = graph.nodes[user].arguments[at]
+  claim location.child(at).parent() == location
+    and node_of(location.child(at), folded, graph, names) == node
+  claim folded.term_at(location.child(at)) is some(term) and refers_to(term, node, graph, names)
+
+  location_spells_its_node(folded, graph, names, location)
+  prove (location.path + [at])[..location.path.size] == location.path
+}
+
+proof fn shared_is_used_twice<Label: Key + Copy + Owned>(
+  folded: Folded<Label>,
+  graph: Graph<Label>,
+  names: [Text?],
+  name: Text,
+  node: Int,
+) {
+  require is_fold_of(folded, graph, names), 0 <= node < names.size, names[node] == name
+  claim folded.is_used_twice(name)
+
+  prove every user, each in graph.nodes {
+    every at, argument in each.arguments {
+      if argument == node and graph.is_used_before(user, at, node) { folded.is_used_twice(name) }
+    }
+  } by {
+    second = location_of(user, folded, graph, names)
+    node_is_written(folded, graph, names, user)
+    argument_is_written(folded, graph, names, second, user, at)
+    prove folded.is_used_at(name, second.child(at))
+    if node == 0 {
+      prove folded.is_used_at(name, Location { definition: none, path: [] })
+    }
+
+    prove every earlier, other in graph.nodes {
+      every position, target in other.arguments {
+        if target == node and (earlier != user or position != at) { folded.is_used_twice(name) }
+      }
+    } by {
+      first = location_of(earlier, folded, graph, names)
+      node_is_written(folded, graph, names, earlier)
+      argument_is_written(folded, graph, names, first, earlier, position)
+      prove folded.is_used_at(name, first.child(position))
+        and first.child(position) != second.child(at)
+    }
+  }
+}
