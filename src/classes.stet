@@ -100,9 +100,9 @@ spec fn links_left(links: Map<Int, Int>, member: Int) -> Int {
 
 proof fn after_link(before: Map<Int, Int>, after: Map<Int, Int>, low: Int, high: Int, member: Int) {
   require leads_onward(before), leads_onward(after), not before.has(low), not after.has(high)
-  require every other: Int {
-    after.get(other) == if other == low { some(high) } else { before.get(other) }
-  }
+  require after.get(low) == high
+  require every other, next in before { after.get(other) == next }
+  require every other, _ in after { other == low or before.has(other) }
 
   decreases links_left(before, member)
   claim leader_in(after, member)

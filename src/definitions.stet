@@ -40,6 +40,7 @@ pub fn unfold<Label: Key + Copy + Owned>(
     if only_name_each_other(names, definitions) { fails }
   }
 
+  claim never panics
   claim terminates
 
   unfold_all([root], definitions)[0]
@@ -64,6 +65,7 @@ pub fn unfold_all<Label: Key + Copy + Owned>(
     if only_name_each_other(names, definitions) { fails }
   }
 
+  claim never panics
   claim terminates
 
   // Each constructor that's written anywhere gets a place in `written`, which is also its node's.
@@ -408,10 +410,8 @@ fn place_alias(alias: Text, aliases: Map<Text, Text>, edit places: Map<Text, Siz
 
     proof pigeonhole(chain.keys(), link => link, aliases.keys())
     target = aliases.get(name) else fail DefinitionError.undefined(name)
-    if chain.has(name) {
-      names = chain.keys()
-      start = names.find(name) else panic("the chain has this name")
-      fail DefinitionError.only_names_itself(names[start..])
+    if chain.position(name) is some(start) {
+      fail DefinitionError.only_names_itself(chain.keys()[start..])
     }
 
     chain.add(name)

@@ -11,6 +11,7 @@ pub data Difference<Label: Key + Copy + Owned> {
 // Whether the two trees have the same head at every path.
 pub fn Tree.equals(self, other: Tree<Label>) -> Bool {
   claim result == same_tree(self, other)
+  claim never panics
   claim terminates
 
   @difference(other) is none
@@ -30,6 +31,7 @@ pub fn Tree.difference(self, other: Tree<Label>) -> Difference<Label>? {
       and found.left != found.right
   }
 
+  claim never panics
   claim terminates
 
   // The pairs that are assumed to be equal are kept as classes, so a pair that follows from others

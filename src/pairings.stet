@@ -16,6 +16,8 @@ pub fn by_position<Label: Key + Copy + Owned>(
     }
   }
 
+  claim never panics
+
   if sub.arity != super.arity { return none }
   List.filled_by(sub.arity, at => Pairing { sub: at, super: at, variance: variance_at(at) })
 }
@@ -36,6 +38,8 @@ pub fn by_field<Name: Key + Copy>(
     }
   }
 
+  claim never panics
+
   (try find_each(super, sub)).map(((at, found)) => Pairing { sub: found, super: at, variance })
 }
 
@@ -54,6 +58,8 @@ pub fn by_case<Name: Key + Copy>(
       pairing.sub == at and super.find(sub[at]) == pairing.super and pairing.variance == variance
     }
   }
+
+  claim never panics
 
   (try find_each(sub, super)).map(((at, found)) => Pairing { sub: at, super: found, variance })
 }

@@ -4,9 +4,15 @@ part of unfolding
 // As in "cons(int, L)".
 Term<Label: Key + Copy + Owned + Shown> is Shown {
   fn text(self) -> Text {
+    claim never panics
+    claim terminates
+
     // `open` has the arguments that are left in each open parenthesis.
     var text = "", open = List<[Term<Label>]>(), term: read Term<Label> = self
     loop {
+      decreases term_count(term) + terms_left(open)
+
+      spec before = open
       match term {
         :name(name) => text.add(name)
         :node(label, []) => text.add("{label}")
@@ -19,6 +25,8 @@ Term<Label: Key + Copy + Owned + Shown> is Shown {
       }
 
       while open.last() is some([]) {
+        invariant terms_left(open) == terms_left(before)
+
         text.add(")")
         _ = open.pop()
       }
@@ -29,6 +37,18 @@ Term<Label: Key + Copy + Owned + Shown> is Shown {
       term = rest[0]
     }
   }
+}
+
+spec fn term_count<Label: Key + Copy + Owned>(term: Term<Label>) -> Int {
+  claim result > 0
+
+  if term is :node(_, arguments) { 1 + arguments.sum(each => term_count(each)) } else { 1 }
+}
+
+spec fn terms_left<Label: Key + Copy + Owned>(open: [[Term<Label>]]) -> Int {
+  claim result >= 0
+
+  open.sum(terms => terms.sum(each => term_count(each)))
 }
 
 Definition<Label: Key + Copy + Owned + Shown> is Shown {

@@ -41,6 +41,7 @@ pub fn Tree.is_subtype_of(
   rule: pure fn(Head<Label>, Head<Label>) -> List<Pairing>? uses nothing,
 ) -> Bool fails BadPairing {
   claim (succeeds and result) == is_subtype(self, other, rule)
+  claim never panics
   claim terminates
 
   @subtype_mismatch(other, rule) is none
@@ -69,6 +70,7 @@ pub fn Tree.subtype_mismatch(
       and (pairing.sub >= sub.arity or pairing.super >= super.arity)
   }
 
+  claim never panics
   claim terminates
 
   // A Set keeps its order, so this is the queue as well.

@@ -19,6 +19,7 @@ pub type Tree<Label: Key + Copy + Owned> { graph: Frozen<Graph<Label>>, root: Si
 
 pub fn Tree.head(self) -> read Head<Label> {
   claim @head_at([]) == result
+  claim never panics
 
   @graph.nodes[@root].head
 }
@@ -30,6 +31,8 @@ pub fn Tree.at(self, path: [Size]) -> Tree<Label>? {
   claim if result is some(subtree) {
     every rest: List<Size> { subtree.head_at(rest) == @head_at(path + rest) }
   }
+
+  claim never panics
 
   var node = @root
   for done, position in path {

@@ -180,7 +180,24 @@ proof fn stays_stable(
   require is_stable_below(next, before.block_of, kinds, arguments)
   claim is_stable_below(next + 1, after.block_of, kinds, arguments)
 
-  uses_show_blocks(incoming, next, before.block_of, arguments)
+  // Nodes that are still together agree on which of their arguments were in the block just used.
+  prove every a in 0..kinds.size {
+    every b in 0..kinds.size {
+      if after.block_of[a] == after.block_of[b] {
+        before.block_of[a] == before.block_of[b] and every at, successor in arguments[a] {
+          (before.block_of[successor] == next) == (before.block_of[arguments[b][at]] == next)
+        }
+      }
+    }
+  } by {
+    uses_show_blocks(incoming, next, before.block_of, arguments)
+    prove have_the_same_uses(a, b, incoming) or after.block_of[a] != after.block_of[b]
+    prove every at in 0..arguments[a].size {
+      if after.block_of[a] == after.block_of[b] {
+        has_use(incoming, a, at) == has_use(incoming, b, at)
+      }
+    }
+  }
 }
 
 proof fn stays_together(
