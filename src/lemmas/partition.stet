@@ -166,6 +166,11 @@ spec fn is_stable_below(
   }
 }
 
+// A lemma's lists have no limit, but a Use only holds a node and a position that code could have.
+spec fn fits_in_memory(arguments: [List<Size>]) -> Bool {
+  arguments.size <= 1 << 48 and every successors in arguments { successors.size <= 1 << 48 }
+}
+
 proof fn stays_stable(
   before: Partition,
   after: Partition,
@@ -177,27 +182,47 @@ proof fn stays_stable(
   require is_graph(kinds, arguments), before.block_of.size == kinds.size, next < before.blocks.size
   require are_uses_of_block(incoming, next, before.block_of, arguments)
   require after.grew_from(before), is_split_by(incoming, after.block_of, before.block_of)
-  require is_stable_below(next, before.block_of, kinds, arguments)
+  require is_stable_below(next, before.block_of, kinds, arguments), fits_in_memory(arguments)
   claim is_stable_below(next + 1, after.block_of, kinds, arguments)
 
   // Nodes that are still together agree on which of their arguments were in the block just used.
   prove every a in 0..kinds.size {
     every b in 0..kinds.size {
-      if after.block_of[a] == after.block_of[b] {
-        before.block_of[a] == before.block_of[b] and every at, successor in arguments[a] {
-          (before.block_of[successor] == next) == (before.block_of[arguments[b][at]] == next)
+      every at, successor in arguments[a] {
+        if after.block_of[a] == after.block_of[b] {
+          arguments[b].get(at) is some(other)
+            and (before.block_of[successor] == next) == (before.block_of[other] == next)
         }
       }
     }
   } by {
-    uses_show_blocks(incoming, next, before.block_of, arguments)
-    prove have_the_same_uses(a, b, incoming) or after.block_of[a] != after.block_of[b]
-    prove every at in 0..arguments[a].size {
-      if after.block_of[a] == after.block_of[b] {
-        has_use(incoming, a, at) == has_use(incoming, b, at)
-      }
-    }
+    prove before.block_of[a] == before.block_of[b] and have_the_same_uses(a, b, incoming)
+    prove kinds[a] == kinds[b] and arguments[a].size == arguments[b].size
+    same_uses_lead_alike(a, b, at, incoming, next, before.block_of, arguments)
   }
+}
+
+proof fn same_uses_lead_alike(
+  a: Size,
+  b: Size,
+  position: Size,
+  incoming: [Use],
+  block: Int,
+  block_of: [Size],
+  arguments: [List<Size>],
+) {
+  require are_uses_of_block(incoming, block, block_of, arguments),
+    have_the_same_uses(a, b, incoming)
+  require a < arguments.size,
+    b < arguments.size,
+    position < arguments[a].size,
+    position < arguments[b].size
+  claim (block_of.get(arguments[a][position]) == block)
+    == (block_of.get(arguments[b][position]) == block)
+
+  // The prover only looks at the uses that are named.
+  prove incoming.has(Use { node: a, position }) == has_use(incoming, a, position)
+  prove incoming.has(Use { node: b, position }) == has_use(incoming, b, position)
 }
 
 proof fn stays_together(
@@ -211,7 +236,7 @@ proof fn stays_together(
   require is_graph(kinds, arguments), before.block_of.size == kinds.size, next >= 0
   require are_uses_of_block(incoming, next, before.block_of, arguments)
   require is_split_by(incoming, after.block_of, before.block_of)
-  require keeps_alike_together(before.block_of, kinds, arguments, next)
+  require keeps_alike_together(before.block_of, kinds, arguments, next), fits_in_memory(arguments)
   claim keeps_alike_together(after.block_of, kinds, arguments, next + 1)
 
   uses_show_blocks(incoming, next, before.block_of, arguments)
@@ -229,7 +254,7 @@ proof fn uses_show_blocks(
   block_of: List<Size>,
   arguments: List<List<Size>>,
 ) {
-  require are_uses_of_block(incoming, block, block_of, arguments), arguments.size <= 1 << 48
+  require are_uses_of_block(incoming, block, block_of, arguments), fits_in_memory(arguments)
   claim every node, successors in arguments {
     every position: Size {
       has_use(incoming, node, position)
