@@ -17,6 +17,7 @@ pub fn by_position<Label: Key + Copy + Owned>(
   }
 
   claim never panics
+  claim terminates
 
   if sub.arity != super.arity { return none }
   List.filled_by(sub.arity, at => Pairing { sub: at, super: at, variance: variance_at(at) })
@@ -39,6 +40,7 @@ pub fn by_field<Name: Key + Copy>(
   }
 
   claim never panics
+  claim terminates
 
   (try find_each(super, sub)).map(((at, found)) => Pairing { sub: found, super: at, variance })
 }
@@ -60,6 +62,7 @@ pub fn by_case<Name: Key + Copy>(
   }
 
   claim never panics
+  claim terminates
 
   (try find_each(sub, super)).map(((at, found)) => Pairing { sub: at, super: found, variance })
 }

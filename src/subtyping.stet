@@ -41,6 +41,7 @@ pub fn Tree.is_subtype_of(
   rule: pure fn(Head<Label>, Head<Label>) -> List<Pairing>? uses nothing,
 ) -> Bool fails BadPairing {
   claim (succeeds and result) == is_subtype(self, other, rule)
+  claim if fails bad { is_bad_pairing(self, other, bad, rule) }
   claim never panics
   claim terminates
 
@@ -62,14 +63,7 @@ pub fn Tree.subtype_mismatch(
       and rule(found.sub, found.super) is none
   }
 
-  claim if fails BadPairing { path, pairing } {
-    is_required(self, other, path, rule)
-      and heads_at(self, other, path) is some((sub, super))
-      and rule(sub, super) is some(pairings)
-      and pairings.has(pairing)
-      and (pairing.sub >= sub.arity or pairing.super >= super.arity)
-  }
-
+  claim if fails bad { is_bad_pairing(self, other, bad, rule) }
   claim never panics
   claim terminates
 
@@ -160,6 +154,20 @@ pub spec fn is_subtype<Label: Key + Copy + Owned>(
   every path: List<Step> {
     if is_required(left, right, path, rule) { answer_at(left, right, path, rule) is not none }
   }
+}
+
+// The rule leads to this path, and there it pairs an argument that's missing.
+pub spec fn is_bad_pairing<Label: Key + Copy + Owned>(
+  left: Tree<Label>,
+  right: Tree<Label>,
+  bad: BadPairing,
+  rule: pure fn(Head<Label>, Head<Label>) -> List<Pairing>? uses nothing,
+) -> Bool {
+  is_required(left, right, bad.path, rule)
+    and heads_at(left, right, bad.path) is some((sub, super))
+    and rule(sub, super) is some(pairings)
+    and pairings.has(bad.pairing)
+    and (bad.pairing.sub >= sub.arity or bad.pairing.super >= super.arity)
 }
 
 // Each step is one that the rule asks for, given the heads that the steps before it lead to.

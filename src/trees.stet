@@ -20,6 +20,7 @@ pub type Tree<Label: Key + Copy + Owned> { graph: Frozen<Graph<Label>>, root: Si
 pub fn Tree.head(self) -> read Head<Label> {
   claim @head_at([]) == result
   claim never panics
+  claim terminates
 
   @graph.nodes[@root].head
 }
@@ -33,6 +34,7 @@ pub fn Tree.at(self, path: [Size]) -> Tree<Label>? {
   }
 
   claim never panics
+  claim terminates
 
   var node = @root
   for done, position in path {

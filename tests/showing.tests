@@ -1,5 +1,5 @@
 import random
-import unfolding { Head, Mismatch, Step }
+import unfolding { BadPairing, Head, Mismatch, Pairing, Step }
 import ./notation { source, tree }
 import ./samples { random_source, ring }
 
@@ -25,6 +25,9 @@ test "a mismatch gives both paths only if they differ" {
   expect "{Mismatch { ..mismatch, path, is_reversed: true }}"
     == "float isn't a subtype of int, at [0] on the left and [2] on the right (reversed)"
 }
+
+expect "{BadPairing { path: [], pairing: Pairing { sub: 2, super: 0 } }}"
+  == "the rule paired arguments 2 and 0, and one of them isn't there"
 
 test "a very deep term is shown" {
   expect "{ring(50_001, "cell").fold()}"
