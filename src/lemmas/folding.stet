@@ -79,8 +79,17 @@ proof fn inner_nodes_have_one_use<Label: Key + Copy + Owned>(
     }
   }
 
+  // The node isn't shared, so this is its first use. And its first use is by an earlier node.
   prove every at, child in children {
-    if is_inner(child, graph, names) { not graph.is_used_before(user, at, child) }
+    if is_inner(child, graph, names) {
+      child > user
+        and not has_user_before(user, child, graph.nodes)
+        and not children[..at].has(child)
+    }
+  } by {
+    prove not graph.is_used_before(user, at, child)
+    prove has_user_before(child, child, graph.nodes)
+      and not has_user_before(user, child, graph.nodes)
   }
 }
 

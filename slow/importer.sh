@@ -1,0 +1,61 @@
+#!/bin/sh
+# Adds the package to a new program that may neither panic nor loop forever, and proves the package's
+# rules there, for a label type that isn't Int. It takes a few minutes, so the gate doesn't run it.
+set -eu
+package=$(cd "$(dirname "$0")/.." && pwd)
+program=$(mktemp -d)
+trap 'rm -rf "$program"' EXIT
+cd "$program"
+stet new . tool empty > /dev/null
+stet add "$package" trees/unfolding
+
+cat > src/main.stet <<'END'
+must not panic
+must terminate
+
+import trees/unfolding { Definition, Folded, Head, Pairing, Term, Tree }
+
+type Kind = int | list | record(List<Text>) | union(List<Text>)
+
+fn rule(sub: Head<Kind>, super: Head<Kind>) -> List<Pairing>? {
+  match (sub.label, super.label) {
+    (:int, :int) => []
+    (:list, :list) => unfolding.by_position(sub, super, _ => :covariant)
+    (:record(subs), :record(supers)) => unfolding.by_field(subs, supers)
+    (:union(subs), :union(supers)) => unfolding.by_case(subs, supers)
+    else => none
+  }
+}
+
+fn read_type(root: Term<Kind>, definitions: [Definition<Kind>]) -> Tree<Kind> {
+  claim if succeeds { unfolding.unfolds_to(root, definitions, result) }
+  claim if fails fault { unfolding.is_real(fault, [root], definitions) }
+
+  unfolding.unfold(root, definitions)
+}
+
+fn can_stand_in(sub: Tree<Kind>, super: Tree<Kind>) -> Bool {
+  claim (succeeds and result) == unfolding.is_subtype(sub, super, rule)
+
+  sub.is_subtype_of(super, rule)
+}
+
+fn simplify(tree: Tree<Kind>) -> Folded<Kind> {
+  claim unfolding.same_tree(unfolding.unfold(result.root, result.definitions), tree)
+  claim result.repeats_no_part() and result.needs_every_name()
+
+  tree.fold()
+}
+
+fn main() {
+  body: Term<Kind> = :node(:record(["next"]), [:node(:record(["next"]), [:name("A")])])
+  chain = read_type(:name("A"), [Definition { name: "A", body }])
+  rest = chain.at([0]) else return
+  Console.print("{can_stand_in(chain, rest)} {chain.equals(rest)} {rest.head().arity}")
+  Console.print("{simplify(chain)}")
+}
+END
+
+stet prove --thorough
+test "$(stet run)" = 'true true 1
+T1 where T1 = record(["next"])(T1)'
