@@ -24,7 +24,6 @@ pub proof fn renaming_and_unrolling_keep_the_tree(
   }
 
   if unfold(root, definitions) succeeds {
-    prove every fault: DefinitionError { not is_real(fault, [root], definitions) }
     accepted_are_good(root, definitions)
     prove every fault: DefinitionError { not is_real(fault, [new_root], new_definitions) } by {
       rewrites_have_no_fault(fault, root, definitions, new_root, new_definitions, renamed, depth)

@@ -104,8 +104,6 @@ pub fn unfold_all<Label: Key + Copy + Owned>(
 
   prove every names: List<Text> {
     if is_cycle(names, definitions) { only_name_each_other(names, definitions) }
-  } by {
-    cycle_only_names_itself(names, definitions)
   }
 
   proof all_names_expand(definitions)
@@ -278,11 +276,6 @@ fn place_terms<Label: Key + Copy + Owned>(
   for done, term in terms {
     invariant work_in(written)
       == work_in(old written) + terms[..done].sum(each => constructors_in(each))
-    invariant every name: Text {
-      if is_written(name, written) {
-        is_written(name, old written) or any each in terms { mentions(each, name) }
-      }
-    }
 
     match term {
       :name(name) => found.push(places.get(name) else fail DefinitionError.undefined(name))

@@ -117,7 +117,6 @@ fn Graph.choose_names(self, prefix: Str) -> List<Text?> {
   names.reserve(@nodes.size)
   for at, node in @nodes {
     invariant names.size == at and 0 <= count <= at and all_differ(names)
-    invariant every each, name in names { (name is not none) == @needs_name(each) }
     invariant every name in names {
       if name is some(text) {
         any number in 1..=count { text == "{prefix}{number}" }
@@ -126,6 +125,8 @@ fn Graph.choose_names(self, prefix: Str) -> List<Text?> {
 
     if is_shared[at] and not node.arguments.is_empty() {
       count += 1
+
+      // A new number makes a new name, whatever the prefix is.
       prove every number in 1..count { "{prefix}{number}" != "{prefix}{count}" } by {
         distinct_ints_print_differently(number, count)
       }
@@ -148,8 +149,6 @@ fn Graph.find_shared(self) -> List<Bool> {
   var is_used = List.filled(@nodes.size, false), is_shared = List.filled(@nodes.size, false)
   is_used[0] = true
   for user, node in @nodes {
-    invariant @are_counted_before(user, 0, is_used, is_shared)
-
     for at, argument in node.arguments {
       invariant @are_counted_before(user, at, is_used, is_shared)
 
@@ -207,16 +206,7 @@ fn Graph.write_node(
 
   var arguments = List<Term<Label>>()
   arguments.reserve(@nodes[node].arguments.size)
-  for done, child in @nodes[node].arguments {
-    invariant arguments.size == done
-      and every at, argument in arguments { refers_to(argument, children[at], self, names) }
-    invariant bodies.size == @nodes.size and every other in 0..bodies.size {
-      children[..done].has(other) and is_inner(other, self, names)
-        or identical(bodies[other], (old bodies)[other])
-    }
-
-    arguments.push(@refer_to(child, names, edit bodies))
-  }
+  for child in @nodes[node].arguments { arguments.push(@refer_to(child, names, edit bodies)) }
 
   :node(@nodes[node].head.label, arguments)
 }

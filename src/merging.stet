@@ -14,6 +14,7 @@ fn Tree.reachable_graph(self) -> Graph<Label> {
       maps_to(node, @graph.nodes[found.key_at(at)], found.keys())
     }
 
+    // Each node was found as an argument of an earlier one.
     invariant every target in 1..found.size {
       has_user_before(min(target, nodes.size), target, nodes)
     }
@@ -47,7 +48,6 @@ fn Graph.merged(self) -> Graph<Label> {
     }
 
     invariant every place in 0..nodes.size { places[..at].has(place) }
-    invariant every target in 1..nodes.size { has_user_before(target, target, nodes) }
 
     prove places[at] <= nodes.size
     if places[at] == nodes.size {
@@ -73,7 +73,6 @@ fn Graph.number_trees(self) -> List<Size> {
   var heads = Set<Head<Label>>(), blocks = Set<Size>()
   kinds = number(edit heads, @nodes.map(node => node.head))
   arguments = @nodes.map(node => node.arguments)
-  prove @is_described_by(kinds, arguments)
   numbers = number(edit blocks, partition.equal_blocks(kinds, arguments))
   prove every a in 0..@nodes.size {
     every b in 0..@nodes.size {
@@ -97,10 +96,7 @@ fn number<T: Key + Copy + Owned>(edit seen: Set<T>, values: [T]) -> List<Size> {
 
   var numbers = List<Size>()
   numbers.reserve(values.size)
-  for done, value in values {
-    invariant (old seen).keys().is_prefix_of(seen.keys())
-    invariant numbers.size == done and count_up(numbers, old seen.size)
-    invariant every at, each in numbers { each < seen.size and seen.key_at(each) == values[at] }
+  for value in values {
     invariant every each in old seen.size..seen.size { numbers.has(each) }
 
     if seen.position(value) is some(position) {

@@ -25,7 +25,11 @@ pub fn equal_blocks(kinds: [Size], arguments: [List<Size>]) -> List<Size> {
     invariant partition.touched.size == 0
       and partition.block_of.size == kinds.size
       and 0 <= next <= kinds.size
+
+    // The blocks before `next` have no more to split.
     invariant is_stable_below(next, partition.block_of, kinds, arguments)
+
+    // Each pass looks at most one level deeper.
     invariant keeps_alike_together(partition.block_of, kinds, arguments, next)
     decreases kinds.size - next
 
@@ -113,8 +117,6 @@ fn find_uses(arguments: [List<Size>]) -> List<List<Use>> {
 
   var uses = List.filled(arguments.size, List<Use>())
   for node, successors in arguments {
-    invariant are_uses_before(node, 0, uses, arguments)
-
     for position, successor in successors {
       invariant are_uses_before(node, position, uses, arguments)
 
@@ -156,11 +158,9 @@ fn Partition.new(kinds: [Size]) -> Partition {
 
   var members = List.filled_by(kinds.size, node => Size(node))
   members.sort_by_int(node => kinds[node])
-  prove members.all_distinct(node => node)
   prove every node in 0..kinds.size { members.has(node) }
   var place_of = List.filled(kinds.size, Size(0)), blocks = List<Block>()
   for place, node in members {
-    invariant place_of.size == kinds.size
     invariant blocks.size == if place == 0 { 0 } else { kinds[members[place - 1]] + 1 }
     invariant place == 0 or blocks[blocks.size - 1].end == place
     invariant every at in 0..place {
@@ -190,13 +190,6 @@ fn Partition.members_of(self, block: Size) -> [Size] {
   claim result.all_distinct(node => node)
   claim every node: Size { result.has(node) == (@block_of.get(node) == block) }
 
-  prove every node, each in @block_of {
-    if each == block {
-      @members[@blocks[block].start..@blocks[block].end][@place_of[node] - @blocks[block].start]
-        == node
-    }
-  }
-
   @members[@blocks[block].start..@blocks[block].end]
 }
 
@@ -211,6 +204,8 @@ fn Partition.split_by(edit self, incoming: [Use]) {
   spec var first = 0
   for at, each in incoming {
     invariant @grew_from(old self) and 0 <= first <= at
+
+    // The positions before `first` are done, and the uses since then are marked.
     invariant is_split_by(incoming[..first], @block_of, old @block_of)
     invariant every node in 0..@block_of.size {
       @is_marked(node) == any i in first..at { incoming[i].node == node }
@@ -219,9 +214,6 @@ fn Partition.split_by(edit self, incoming: [Use]) {
     invariant first < at or @touched.size == 0
     invariant first == at
       or (at < incoming.size and incoming[first].position == incoming[at].position)
-    invariant 0 == first
-      or first == incoming.size
-      or incoming[first - 1].position < incoming[first].position
 
     @mark(each.node)
     if incoming.get(at + 1)?.position != each.position {
@@ -261,6 +253,7 @@ fn Partition.split_marked(edit self) {
   }
 
   while not @touched.is_empty() {
+    // Each split only turns marks into a block of their own.
     invariant @grew_from(before) and same_sides(self, before)
     decreases @touched.size
 

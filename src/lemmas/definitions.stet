@@ -83,8 +83,6 @@ proof fn one_done<Label: Key + Copy + Owned>(
   require work_in(after)
     == work_in(before) + before[at].arguments.sum(each => constructors_in(each))
   claim work_in(after[at + 1..]) < work_in(before[at..])
-
-  prove identical(after[..at + 1], before[..at] + [before[at]])
 }
 
 proof fn graph_follows_terms<Label: Key + Copy + Owned>(
@@ -180,8 +178,8 @@ proof fn name_expands<Label: Key + Copy + Owned>(
   decreases definitions.size - chain.size
   claim expanded(:name(name), definitions, definitions.size - chain.size) is :node(_, _)
 
-  prove not only_name_each_other(chain, definitions)
-  prove not chain.has(name)
+  // If the chain had this name already, its names would only name each other.
+  prove not only_name_each_other(chain, definitions) and not chain.has(name)
 
   pigeonhole(chain + [name], link => link, definitions.map(each => each.name))
   if body_of(name, definitions) is some(:name(target)) {
@@ -211,14 +209,6 @@ spec fn is_alias_fault(
       aliases.get(name) == names[if at + 1 < names.size { at + 1 } else { 0 }]
     }
   }
-}
-
-proof fn cycle_only_names_itself<Label: Key + Copy + Owned>(
-  names: [Text],
-  definitions: [Definition<Label>],
-) {
-  require is_cycle(names, definitions)
-  claim only_name_each_other(names, definitions)
 }
 
 proof fn used_names_have_places<Label: Key + Copy + Owned>(

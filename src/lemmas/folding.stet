@@ -87,7 +87,6 @@ proof fn inner_nodes_have_one_use<Label: Key + Copy + Owned>(
         and not children[..at].has(child)
     }
   } by {
-    prove not graph.is_used_before(user, at, child)
     prove has_user_before(child, child, graph.nodes)
       and not has_user_before(user, child, graph.nodes)
   }
@@ -185,18 +184,14 @@ proof fn written_out_is_accepted<Label: Key + Copy + Owned>(
     if is_used(name, [folded.root], folded.definitions) { is_defined(name, folded.definitions) }
   } by {
     only_uses_chosen_names(folded.root, 0, name, graph, names)
+
+    // The same goes for each body.
     prove every each in folded.definitions {
       every node in 0..names.size {
         if defines(each, node, graph, names) and mentions(each.body, name) { names.has(name) }
       }
     } by {
       only_uses_chosen_names(each.body, node, name, graph, names)
-    }
-  }
-
-  prove every cycle: List<Text> { not is_cycle(cycle, folded.definitions) } by {
-    if cycle.size > 0 {
-      prove not is_alias(cycle[0], cycle[if cycle.size > 1 { 1 } else { 0 }], folded.definitions)
     }
   }
 }
@@ -233,12 +228,6 @@ proof fn written_out_has_the_heads<Label: Key + Copy + Owned>(
   claim head_written_at(term, folded.definitions, path) == graph.head_at(node, path)
 
   top = expanded(term, folded.definitions, folded.definitions.size)
-  if term is :name(name) {
-    prove body_of(name, folded.definitions) is some(body)
-      and body is :node(_, _)
-      and spells(body, node, graph, names)
-      and identical(top, body)
-  }
 
   if top is :node(_, arguments) and path.size > 0 {
     first_step(graph, node, path)

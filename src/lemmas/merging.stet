@@ -71,7 +71,6 @@ proof fn mapping_keeps_heads<Label: Key + Copy + Owned>(
 
   if path.size > 0 {
     first_step(from, start, path)
-    first_step(to, numbers[start], path)
     if from.nodes[start].arguments.get(path[0]) is some(next) {
       mapping_keeps_heads(from, to, numbers, next, path[1..])
     }
@@ -154,8 +153,6 @@ proof fn arguments_agree<Label: Key + Copy + Owned>(
     if path.size < depth { graph.head_at(left, path) == graph.head_at(right, path) }
   } by {
     first_step(graph, a, [at] + path)
-    first_step(graph, b, [at] + path)
-    prove ([at] + path)[1..] == path
   }
 }
 

@@ -121,26 +121,6 @@ proof fn one_more_position(
     }
 
   claim is_split_by(incoming[..end], split.block_of, start)
-
-  position = incoming[first].position
-  prove every node in 0..start.size {
-    marked.is_marked(node) == has_use(incoming[..end], node, position)
-  }
-
-  prove every node in 0..start.size {
-    every i in 0..first {
-      has_use(incoming[..first], node, incoming[i].position)
-        == has_use(incoming[..end], node, incoming[i].position)
-    }
-  }
-
-  prove every a in 0..start.size {
-    every b in 0..start.size {
-      have_the_same_uses(a, b, incoming[..end])
-        == (have_the_same_uses(a, b, incoming[..first])
-          and marked.is_marked(a) == marked.is_marked(b))
-    }
-  }
 }
 
 // Hopcroft's invariant. If two nodes share a block and two of their arguments don't, then one of
@@ -196,8 +176,6 @@ proof fn stays_stable(
       }
     }
   } by {
-    prove before.block_of[a] == before.block_of[b] and have_the_same_uses(a, b, incoming)
-    prove kinds[a] == kinds[b] and arguments[a].size == arguments[b].size
     same_uses_lead_alike(a, b, at, incoming, next, before.block_of, arguments)
   }
 }
@@ -241,11 +219,6 @@ proof fn stays_together(
 
   uses_show_blocks(incoming, next, before.block_of, arguments)
   together_deeper(before.block_of, kinds, arguments, next, next + 1)
-  prove every a in 0..kinds.size {
-    every b in 0..kinds.size {
-      if are_alike(a, b, kinds, arguments, next + 1) { have_the_same_uses(a, b, incoming) }
-    }
-  }
 }
 
 proof fn uses_show_blocks(
@@ -312,10 +285,6 @@ proof fn alike_less_deep(
 // No block is empty, and each begins somewhere else.
 proof fn blocks_are_few(partition: Partition) {
   claim partition.blocks.size <= partition.members.size
-
-  prove every at, block in partition.blocks {
-    partition.block_of[partition.members[block.start]] == at
-  }
 
   pigeonhole_in_range(partition.blocks, block => block.start, 0, partition.members.size)
 }

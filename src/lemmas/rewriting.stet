@@ -139,7 +139,6 @@ proof fn rewrites_expand_alike(
       and limit > 0
       and before.find_where(each => each.name == name) is some(at) {
     if new_term is :name(used) and used == new_name(name, renamed) {
-      prove after.find_where(each => each.name == used) == at
       rewrites_expand_alike(
         before[at].body,
         before,
@@ -230,7 +229,6 @@ proof fn rewrites_have_the_same_heads(
   decreases path.size
   claim head_written_at(new_term, after, path) == head_written_at(term, before, path)
 
-  if term is :name(name) { prove mentions(term, name) }
   rewrites_expand_alike(term, before, new_term, after, renamed, depth, depth, before.size)
   expanding_stays_closed(term, before, before.size)
   if expanded(term, before, before.size) is :node(_, arguments)

@@ -115,7 +115,6 @@ proof fn equal_parts_are_one<Label: Key + Copy + Owned>(
       written_out_has_the_heads(folded, graph, names, second, right, path)
     }
 
-    prove graph.agree(left, right)
     node_is_written_once(folded, graph, names, a, b)
   }
 }
@@ -134,14 +133,10 @@ proof fn node_is_written_once<Label: Key + Copy + Owned>(
   decreases a.path.size
   claim a == b
 
-  location_spells_its_node(folded, graph, names, a)
-  location_spells_its_node(folded, graph, names, b)
   inner_part_has_one_use(folded, graph, names, a)
   inner_part_has_one_use(folded, graph, names, b)
   if a.path.size > 0 and b.path.size > 0 {
     node_is_written_once(folded, graph, names, a.parent(), b.parent())
-    prove a.path[a.path.size - 1] == b.path[b.path.size - 1]
-    prove a.path == a.parent().path + [a.path[a.path.size - 1]]
   }
 }
 
@@ -170,13 +165,6 @@ proof fn inner_part_has_one_use<Label: Key + Copy + Owned>(
   }
 
   location_spells_its_node(folded, graph, names, location)
-  if location.path.size > 0
-      and node_of(location.parent(), folded, graph, names) is some(user)
-      and node_of(location, folded, graph, names) is some(node) {
-    prove not graph.is_shared(node)
-    prove graph.nodes[user].arguments.get(location.path[location.path.size - 1]) == node
-    prove not graph.is_used_before(user, location.path[location.path.size - 1], node)
-  }
 }
 
 // The first node that has this one as an argument, and which argument that is.
@@ -281,7 +269,6 @@ proof fn argument_is_written<Label: Key + Copy + Owned>(
   claim folded.term_at(location.child(at)) is some(term) and refers_to(term, node, graph, names)
 
   location_spells_its_node(folded, graph, names, location)
-  prove (location.path + [at])[..location.path.size] == location.path
 }
 
 proof fn shared_is_used_twice<Label: Key + Copy + Owned>(
@@ -313,8 +300,9 @@ proof fn shared_is_used_twice<Label: Key + Copy + Owned>(
       }
     } by {
       first = location_of(earlier, folded, graph, names)
-      node_is_written(folded, graph, names, earlier)
       argument_is_written(folded, graph, names, first, earlier, position)
+
+      // The two uses are at different locations, since their users or their positions differ.
       prove folded.is_used_at(name, first.child(position))
         and first.child(position) != second.child(at)
     }
