@@ -7,7 +7,7 @@
   Naming only the recursive parts could make the result exponentially larger.
 
 ## Rules that must always hold
-1. Every comparison ends.
+1. Every comparison ends, and so do unfolding and folding. None of them panics.
 2. I'm only told that two trees are equal, or that one is a subtype of the other, if there's no
    mismatch at any depth.
 3. If a comparison fails, I can follow its path in both trees, and the mismatch is there.
@@ -15,9 +15,13 @@
 5. A definition that only names itself, with no constructor in between, is refused.
 6. A folded tree unfolds to the tree that I gave.
 7. A folded tree has no two parts that are equal, and no name that it could do without.
+8. A name that's undefined or defined twice is refused. Definitions are only refused for a fault that
+   they really have.
+9. `by_position`, `by_field` and `by_case` never leave out a pair that has to be compared.
 
 ## Other rules
-- All the definitions are checked, so a bad one is refused even if nothing uses it.
+- All the definitions are checked, so a bad one is refused even if nothing uses it. Of several
+  faults, only one is reported.
 - Equality doesn't use the rule. Labels are compared with `==` and arguments by position, so records
   whose fields are in another order aren't equal, though each may be a subtype of the other.
 - Of several nearest differences, the leftmost is reported. For subtyping it's the first in the

@@ -92,21 +92,46 @@ both sides are heavily unrolled, fold them and unfold the results first. No call
 
 ## What's proved
 
-- An unfolded tree has, at every path, the head that replacing names by their definitions gives.
-- Definitions that only name themselves or each other, with no constructor in between, are refused.
-- Unfolding ends, and so does every comparison, provided that your rule does.
+Unfolding:
+- Definitions are refused exactly when a name is undefined, is defined twice, or only names itself,
+  directly or through others. The fault that's reported is really there.
+- An unfolded tree has, at every path, just the head that replacing names by their definitions gives.
+- If you give accepted definitions new names that all differ, or unroll any of their uses, they're
+  still accepted, and give the same tree.
+
+Comparing:
 - Two trees are called equal exactly when they have the same head at every path.
 - A tree is called a subtype exactly when the rule relates the heads at every path that it leads to.
-  So equal trees get the same verdicts, however they were written.
+  So equal trees get the same verdicts, and renaming or unrolling never changes one.
 - The path of a difference or a mismatch leads to the two heads that are reported, and those really
   differ or don't relate. A `BadPairing` is real too.
+- `by_position` pairs every argument, `by_field` every field of the supertype, and `by_case` every case
+  of the subtype, each with the right partner and variance. They return none exactly when one has no
+  partner. That the names you pass match your arguments is up to you.
 
-The proofs are checked for Int labels and any rule, and cover the calls that don't panic. That a fold
-unfolds to the same tree is checked on every call, which would panic otherwise.
+Folding:
+- A fold's definitions are accepted, and unfold to the tree that you gave.
+- No two of its parts that have arguments unfold to the same tree.
+- Each of its names stands for a part of the tree that has arguments, and is used in at least two places.
 
-These are only tested, mostly against slow models on random definitions:
-- Good definitions are accepted, and a refusal names the right cause.
-- Renaming or unrolling a definition gives an equal tree, and the same path to a mismatch.
-- The path that's reported is the nearest.
-- Folding ends, repeats no part, has no spare name, and gives the same result for equal trees.
-- `by_position`, `by_field`, `by_case`, and the text that values print as.
+Each of those calls ends and doesn't panic, and the same goes for `head`, `at` and printing a `Term`.
+
+### Where the proofs stop
+
+They're checked for Int labels and field names, and for any rule. They suppose that memory doesn't
+run out, that Stet's own library is right, and that your rule, and any other code that you supply,
+returns without panicking.
+
+`stet add` doesn't run the proofs, so it reports the package's 3 calls of `panic`, its guards and its
+loops as unproved. To have them proved for your own labels, put `must not panic` and `must terminate`
+in your program, which adds a minute or two to its first release. slow/importer.sh does that. The
+package doesn't say `must not panic` itself, since every user's release would then wait for those
+proofs. For any label, `fold` also checks on every call that its result unfolds to the same tree.
+
+### What's only tested
+
+The first three are tested against slow models, on drawn cases of up to 120 definitions.
+- The path that's reported is the nearest, and stays the same after renaming or unrolling.
+- Equal trees fold to exactly the same result, with names numbered from the top.
+- The order of the definitions doesn't change a tree.
+- The text that values print as, and the costs above.

@@ -29,7 +29,8 @@ pub fn Tree.fold(self, prefix: Str = "T") -> Folded<Label> {
 
   proof written_out_is_smallest(folded, graph, names)
 
-  // A wrong result would silently change the caller's types, and checking it is nearly linear.
+  // This is proved to pass, but only for the labels that the proofs were run on. A wrong result
+  // would silently change the caller's types, and checking it is nearly linear.
   unfolded = unfold(folded.root, folded.definitions) catch _ { panic("a fold's names are defined") }
   if not unfolded.equals(self) { panic("a fold unfolds to the same tree") }
   folded
