@@ -79,6 +79,10 @@ test "a mismatch is found however deep it is" {
   expect ring(300, "list").subtype_mismatch(ring(50_000, "cell"), rule)?.path.size == 49_999
 }
 
+test "a subtype is still found quickly when both sides are far unrolled" {
+  expect ring(50_000, "list").is_subtype_of(ring(50_001, "list"), rule)
+}
+
 test "mismatches match the model's, and are the same after renaming and unrolling" (seed: u64) {
   var rng = random.new(seed)
   for _ in 0..10 {
