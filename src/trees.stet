@@ -17,6 +17,9 @@ type Graph<Label: Key + Copy + Owned> { nodes: List<Node<Label>> }
 pub type Tree<Label: Key + Copy + Owned> { graph: Frozen<Graph<Label>>, root: Size }
   claim @root < @graph.nodes.size
 
+  // Each different subtree is kept once, so unrolling can't give any call more nodes to work on.
+  claim @graph.has_no_equal_nodes()
+
 pub fn Tree.head(self) -> read Head<Label> {
   claim @head_at([]) == result
   claim never panics
