@@ -18,6 +18,7 @@
 8. A name that's undefined or defined twice is refused. Definitions are only refused for a fault that
    they really have.
 9. `by_position`, `by_field` and `by_case` never leave out a pair that has to be compared.
+10. Once a tree is unfolded, comparing it costs no more for its having been unrolled.
 
 ## Other rules
 - All the definitions are checked, so a bad one is refused even if nothing uses it. Of several

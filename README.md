@@ -85,10 +85,12 @@ argument that isn't there, the comparison fails with `BadPairing`.
 
 ## Cost
 
-Unfolding is linear, and equality and folding take about n log n steps. On a million nodes, each
-takes from a fraction of a second to a few seconds (test/large.stet). Subtyping remembers each pair
-of nodes that it meets, so at worst its time and memory grow with the product of the two sizes. If
-both sides are heavily unrolled, fold them and unfold the results first. No call limits the depth.
+Unfolding, equality and folding take about n log n steps. On a million nodes, each takes from a
+fraction of a second to a few seconds (test/large.stet). No call limits the depth.
+
+Unfolding merges equal subtrees, so unrolling adds nothing to the cost of the calls after it.
+Subtyping remembers each pair of subtrees that it meets, so at worst its time and memory grow with
+the product of how many different ones the two trees have.
 
 ## What's proved
 
@@ -98,6 +100,7 @@ Unfolding:
 - An unfolded tree has, at every path, just the head that replacing names by their definitions gives.
 - If you give accepted definitions new names that all differ, or unroll any of their uses, they're
   still accepted, and give the same tree.
+- A tree keeps each different subtree only once, however often it was written.
 
 Comparing:
 - Two trees are called equal exactly when they have the same head at every path.

@@ -95,7 +95,7 @@ pub fn unfold_all<Label: Key + Copy + Owned>(
     proof one_done(before, written, nodes.size - 1)
   }
 
-  graph = Frozen.of(Graph { nodes })
+  graph = Graph { nodes }
   prove every name: Text {
     if is_used(name, roots, definitions) { places.has(name) }
   } by {
@@ -115,7 +115,7 @@ pub fn unfold_all<Label: Key + Copy + Owned>(
     graph_follows_terms(graph, definitions, places, written, roots[at], top, path)
   }
 
-  tops.map(root => Tree { graph, root })
+  graph.trees_at(tops)
 }
 
 // At every path, the tree has the head that replacing names with their definitions gives, or none

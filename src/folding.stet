@@ -17,7 +17,7 @@ pub fn Tree.fold(self, prefix: Str = "T") -> Folded<Label> {
   claim never panics
   claim terminates
 
-  graph = @reachable_graph().merged()
+  graph = @reachable_graph()
   names = graph.choose_names(prefix)
   folded = graph.write_out(names)
   proof written_out_is_accepted(folded, graph, names)
@@ -30,7 +30,7 @@ pub fn Tree.fold(self, prefix: Str = "T") -> Folded<Label> {
   proof written_out_is_smallest(folded, graph, names)
 
   // This is proved to pass, but only for the labels that the proofs were run on. A wrong result
-  // would silently change the caller's types, and checking it is nearly linear.
+  // would silently change the caller's types, and checking it only takes n log n steps.
   unfolded = unfold(folded.root, folded.definitions) catch _ { panic("a fold's names are defined") }
   if not unfolded.equals(self) { panic("a fold unfolds to the same tree") }
   folded

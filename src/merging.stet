@@ -1,9 +1,9 @@
-// Finds the smallest graph that unfolds to a tree. Its root is node 0.
+// Merges the nodes that unfold to the same tree, and finds those that one tree uses.
 part of unfolding
 
 // Returns the tree's own nodes, in breadth-first order from its root.
 fn Tree.reachable_graph(self) -> Graph<Label> {
-  claim result.is_top_down()
+  claim result.is_top_down() and result.has_no_equal_nodes()
   claim every path: List<Size> { result.head_at(0, path) == @head_at(path) }
 
   var found = Set.of([@root]), nodes = List<Node<Label>>()
@@ -27,6 +27,7 @@ fn Tree.reachable_graph(self) -> Graph<Label> {
   }
 
   graph = Graph { nodes }
+  proof part_keeps_trees_apart(graph, @graph, found.keys())
   prove every path: List<Size> { graph.head_at(0, path) == @head_at(path) } by {
     mapping_keeps_heads(graph, @graph, found.keys(), 0, path)
   }
@@ -34,13 +35,31 @@ fn Tree.reachable_graph(self) -> Graph<Label> {
   graph
 }
 
-// Keeps the first of each group of equal nodes, which leaves them in breadth-first order.
-fn Graph.merged(self) -> Graph<Label> {
-  proved require @is_top_down()
-  claim result.is_top_down() and result.has_no_equal_nodes()
-  claim every path: List<Size> { result.head_at(0, path) == @head_at(0, path) }
+// Returns the tree that each of these nodes unfolds to. They share one merged graph.
+fn Graph.trees_at(self, roots: [Size]) -> List<Tree<Label>> {
+  proved require every root in roots { root < @nodes.size }
+  claim result.size == roots.size and every at, tree in result {
+    every path: List<Size> { tree.head_at(path) == @head_at(roots[at], path) }
+  }
 
   places = @number_trees()
+  graph = Frozen.of(@merged(places))
+  proof merging_keeps_trees_apart(self, graph, places)
+  prove every root in roots {
+    every path: List<Size> { graph.head_at(places[root], path) == @head_at(root, path) }
+  } by {
+    mapping_keeps_heads(self, graph, places, root, path)
+  }
+
+  roots.map(root => Tree { graph, root: places[root] })
+}
+
+// Moves each node to its new place, and keeps the first of those that share one.
+fn Graph.merged(self, places: [Size]) -> Graph<Label> {
+  proved require places.size == @nodes.size and count_up(places, 0)
+  proved require @only_joins_equal_nodes(places)
+  claim @maps_into(result, places) and every place in 0..result.nodes.size { places.has(place) }
+
   var nodes = List<Node<Label>>()
   for at, Node { head, arguments } in @nodes {
     invariant every earlier in 0..at {
@@ -51,18 +70,11 @@ fn Graph.merged(self) -> Graph<Label> {
 
     prove places[at] <= nodes.size
     if places[at] == nodes.size {
-      prove at == 0 or has_user_before(nodes.size, nodes.size, nodes)
       nodes.push(Node { head, arguments: arguments.map(each => places[each]) })
     }
   }
 
-  merged = Graph { nodes }
-  proof merging_keeps_trees_apart(self, merged, places)
-  prove every path: List<Size> { merged.head_at(0, path) == @head_at(0, path) } by {
-    mapping_keeps_heads(self, merged, places, 0, path)
-  }
-
-  merged
+  Graph { nodes }
 }
 
 // Gives each node a number, which it shares with those that unfold to the same tree.
@@ -70,7 +82,7 @@ fn Graph.number_trees(self) -> List<Size> {
   claim result.size == @nodes.size and count_up(result, 0)
   claim @only_joins_equal_nodes(result) and @joins_all_equal_nodes(result)
 
-  var heads = Set<Head<Label>>(), blocks = Set<Size>()
+  var heads = Set<read Head<Label>>(), blocks = Set<Size>()
   kinds = number(edit heads, @nodes.map(node => node.head))
   arguments = @nodes.map(node => node.arguments)
   numbers = number(edit blocks, partition.equal_blocks(kinds, arguments))
@@ -88,7 +100,8 @@ fn Graph.number_trees(self) -> List<Size> {
 }
 
 // Numbers values from 0, in the order that they're first seen.
-fn number<T: Key + Copy + Owned>(edit seen: Set<T>, values: [T]) -> List<Size> {
+fn number<T: Key + Copy>(edit seen: Set<T>, values: [T]) -> List<Size> {
+  from values
   claim (old seen).keys().is_prefix_of(seen.keys())
   claim result.size == values.size and count_up(result, old seen.size)
   claim every at, each in result { each < seen.size and seen.key_at(each) == values[at] }

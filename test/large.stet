@@ -46,6 +46,8 @@ fn main() {
   check("unfold a ring", () => ring(size, 1).head().label == 0)
   (plain, marked, longer) = (ring(size, 0), ring(size, 1), ring(size + 1, 0))
   check("equal rings", () => plain.equals(longer))
+  check("equal rings that don't merge", () => marked.equals(ring(size, 1)))
+  check("an unrolled subtype", () => plain.is_subtype_of(longer, same_heads))
   check("different rings", () => plain.difference(marked)?.path.size == size - 1)
   check("a deep mismatch", () => plain.subtype_mismatch(marked, same_heads)?.path.size == size - 1)
   check("fold a ring to one node", () => "{plain.fold()}" == "T1 where T1 = 0(T1)")

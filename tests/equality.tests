@@ -1,5 +1,5 @@
 import random
-import unfolding { Difference, Head }
+import unfolding { Definition, Difference, Head, Term, Tree }
 import ./model
 import ./notation { tree }
 import ./samples { disguised, nearby, random_source, relabeled, ring, tangled_source }
@@ -51,6 +51,31 @@ test "subtrees of one tree can be compared" {
 test "long cycles whose lengths share no factor are compared without trying every pair" {
   expect ring(50_000, "list").equals(ring(50_001, "list"))
   expect ring(50_000, "cell").difference(ring(50_001, "cell"))?.path.size == 49_999
+}
+
+// No two parts are equal, since each has its own distance to the end, but all look alike for 100
+// levels. In two of these whose sizes share no factor, short paths lead to every pair of parts.
+fn maze(size: Int) -> Tree<Text> {
+  var definitions: List<Definition<Text>> = [Definition { name: "C0", body: :node("end", []) }]
+  for n in 1..size + 100 {
+    definitions.push(Definition { name: "C{n}", body: :node("list", [:name("C{n - 1}")]) })
+  }
+
+  for n in 0..size {
+    exits: List<Term<Text>> = [
+      :name("N{2 * n % size}"),
+      :name("N{(2 * n + 1) % size}"),
+      :name("C{n + 100}"),
+    ]
+    definitions.push(Definition { name: "N{n}", body: :node("fork", exits) })
+  }
+
+  unfolding.unfold(:name("N0"), definitions)
+}
+
+test "trees that have nothing to merge are compared without trying every pair" {
+  // 10,000 has 14 bits, and that path leads to N0 in one tree and N10000 in the other.
+  expect maze(10_000).difference(maze(10_001))?.path.size == 14 + 1 + 100
 }
 
 test "differences match the model's, and are the same after renaming and unrolling" (seed: u64) {

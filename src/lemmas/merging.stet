@@ -171,3 +171,21 @@ proof fn merging_keeps_trees_apart<Label: Key + Copy + Owned>(
     mapping_keeps_heads(from, to, numbers, node, path)
   }
 }
+
+proof fn part_keeps_trees_apart<Label: Key + Copy + Owned>(
+  part: Graph<Label>,
+  whole: Graph<Label>,
+  numbers: [Size],
+) {
+  require part.maps_into(whole, numbers), numbers.all_distinct(each => each)
+  require whole.has_no_equal_nodes()
+  claim part.has_no_equal_nodes()
+
+  prove every node in 0..numbers.size {
+    every path: List<Size> {
+      part.head_at(node, path) == whole.head_at(numbers[node], path)
+    }
+  } by {
+    mapping_keeps_heads(part, whole, numbers, node, path)
+  }
+}
