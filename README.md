@@ -107,7 +107,8 @@ Comparing:
 - A tree is called a subtype exactly when the rule relates the heads at every path that it leads to.
   So equal trees get the same verdicts, and renaming or unrolling never changes one.
 - The path of a difference or a mismatch leads to the two heads that are reported, and those really
-  differ or don't relate. A `BadPairing` is real too.
+  differ or don't relate. `is_subtype_of` only says false if there's such a mismatch, and a
+  `BadPairing` is real too.
 - `by_position` pairs every argument, `by_field` every field of the supertype, and `by_case` every case
   of the subtype, each with the right partner and variance. They return none exactly when one has no
   partner. That the names you pass match your arguments is up to you.

@@ -41,6 +41,10 @@ pub fn Tree.is_subtype_of(
   rule: pure fn(Head<Label>, Head<Label>) -> List<Pairing>? uses nothing,
 ) -> Bool fails BadPairing {
   claim (succeeds and result) == is_subtype(self, other, rule)
+  claim if succeeds and not result {
+    any path: List<Step> { is_mismatch(self, other, path, rule) }
+  }
+
   claim if fails bad { is_bad_pairing(self, other, bad, rule) }
   claim never panics
   claim terminates
@@ -154,6 +158,18 @@ pub spec fn is_subtype<Label: Key + Copy + Owned>(
   every path: List<Step> {
     if is_required(left, right, path, rule) { answer_at(left, right, path, rule) is not none }
   }
+}
+
+// The rule leads to this path, and doesn't relate the two heads that are there.
+pub spec fn is_mismatch<Label: Key + Copy + Owned>(
+  left: Tree<Label>,
+  right: Tree<Label>,
+  path: [Step],
+  rule: pure fn(Head<Label>, Head<Label>) -> List<Pairing>? uses nothing,
+) -> Bool {
+  is_required(left, right, path, rule)
+    and heads_at(left, right, path) is some((sub, super))
+    and rule(sub, super) is none
 }
 
 // The rule leads to this path, and there it pairs an argument that's missing.
