@@ -102,6 +102,7 @@ pub fn unfold_all<Label: Key + Copy + Owned>(
     used_names_have_places(name, roots, tops, definitions, graph.nodes, places, written)
   }
 
+  // A cycle is one case of names that only name each other, and those were refused.
   prove every names: List<Text> {
     if is_cycle(names, definitions) { only_name_each_other(names, definitions) }
   }

@@ -289,6 +289,8 @@ proof fn shared_is_used_twice<Label: Key + Copy + Owned>(
     second = location_of(user, folded, graph, names)
     node_is_written(folded, graph, names, user)
     argument_is_written(folded, graph, names, second, user, at)
+
+    // This is the later use. The earlier one is the root, or another argument.
     prove folded.is_used_at(name, second.child(at))
     if node == 0 {
       prove folded.is_used_at(name, Location { definition: none, path: [] })
