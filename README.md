@@ -18,7 +18,9 @@ fn rule(sub: Head<Kind>, super: Head<Kind>) -> List<Pairing>? {
     (:int, :int) | (:int, :float) | (:float, :float) => []
     (:stream, :stream) => unfolding.by_position(sub, super, _ => :covariant)
     (:function, :function) => {
-      unfolding.by_position(sub, super, at => if at == 0 { :contravariant } else { :covariant })
+      // The last argument is the result, and each parameter reverses the comparison.
+      last = sub.arity - 1
+      unfolding.by_position(sub, super, at => if at == last { :covariant } else { :contravariant })
     }
     else => none
   }
