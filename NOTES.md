@@ -3,8 +3,20 @@
 ## Open questions
 - **When is a name "needed"?** SPEC.md asks for the smallest form, with equivalent parts merged. So a
   part gets a name if it would otherwise be written out more than once, whether or not it's
-  recursive. A constructor with no arguments never gets one, since it's no longer than a name.
-  Naming only the recursive parts could make the result exponentially larger.
+  recursive. Naming only the recursive parts could make the result exponentially larger.
+- **Should a constructor with no arguments ever get a name?** It never does, so its label is copied
+  to each use. An enum of 5,000 cases that's kept in one label and used 5,000 times takes 1.9 GB to
+  fold. The package can't tell how large a label is, so the alternative is to name every such
+  constructor that's repeated, even `int`, or to let the caller choose.
+- **Should `by_field` and `by_case` refuse a repeated name?** They look up its first position, so the
+  record `{a: int, a: text}` isn't a subtype of itself. The alternatives are to fail, or to pair
+  the repeats in order.
+- **Should they be given the heads too?** They can't see how many arguments there are, so one that
+  the caller gives no name for is never compared, and a wrong type there passes. With the heads they
+  could refuse that, but every caller would have to change.
+- **Should subtyping take a limit on its work?** It has none. Two cycles of about 3,000 parts each,
+  with nothing to merge, can take 2 s and 560 MB, and that grows with the product. It matters if the
+  definitions come from strangers.
 
 ## Rules that must always hold
 1. Every comparison ends, and so do unfolding and folding. None of them panics.
@@ -27,6 +39,7 @@
   whose fields are in another order aren't equal, though each may be a subtype of the other.
 - Of several nearest differences, the leftmost is reported. For subtyping it's the first in the
   order of the rule's pairings, and an invariant pairing is tried in the current direction first.
-- If a field's or a case's name is repeated, `by_field` and `by_case` look up its first position.
+- If a rule leads to both a mismatch and a bad pairing, the one that comes first in that order decides
+  whether the comparison says no or fails.
 - A fold doesn't keep the names that it was given. It numbers its own, nearest to the top first.
 - Printed text is for people. Nothing in it is escaped, and nothing reads it back.

@@ -94,6 +94,9 @@ Unfolding merges equal subtrees, so unrolling adds nothing to the cost of the ca
 Subtyping remembers each pair of subtrees that it meets, so at worst its time and memory grow with
 the product of how many different ones the two trees have.
 
+A fold copies the label of a constructor with no arguments to each of its uses. If yours are large,
+make them `Frozen`, so that the copies share their memory.
+
 ## What's proved
 
 Unfolding:
