@@ -1,4 +1,5 @@
 // Lets tests write "L where L = cons(int, L); M = L". A name begins with a capital letter.
+// A label may have field or case names, as in "record<a b>(int, text)".
 import scan
 import unfolding { Definition, Term, Tree }
 
@@ -41,12 +42,23 @@ pub fn source(text: Str) -> Source {
 fn read_term(edit input: scan.Scanner) -> Term<Text> {
   word = input.eat_word(word_bytes)
   if word[0] is 'A'..='Z' { return :name(word) }
-  var arguments = List<Term<Text>>()
-  if input.eat_token("(") {
+  var label: Text = word, arguments = List<Term<Text>>()
+  if input.eat("<") {
+    label.add("<{input.eat_until('>')}>")
+    input.expect_token(">")
+  }
+
+  if input.eat_token("(") and not input.eat_token(")") {
     arguments.push(read_term(edit input))
     while input.eat_token(",") { arguments.push(read_term(edit input)) }
     input.expect_token(")")
   }
 
-  :node(word, arguments)
+  :node(label, arguments)
+}
+
+// Splits "record<a b>" into "record" and its names.
+pub fn split_label(label: Str) -> (Text, List<Text>) {
+  (kind, rest) = label.cut('<')
+  (kind, (rest else "").trim_suffix(">").words().map(name => "{name}"))
 }
