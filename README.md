@@ -78,8 +78,8 @@ direction, `:contravariant` to reverse it, or `:invariant` to need both.
 |-|-|
 | Constants, or a top or bottom type | `[]` |
 | Lists, tuples and functions | `by_position(sub, super, at => variance)` |
-| Records, whose subtypes may have more fields | `by_field(sub_names, super_names)` |
-| Unions, whose subtypes may have fewer cases | `by_case(sub_names, super_names)` |
+| Records, whose subtypes may have more fields | `by_field(sub, super, sub_names, super_names)` |
+| Unions, whose subtypes may have fewer cases | `by_case(sub, super, sub_names, super_names)` |
 | Anything else | Your own list, such as `[Pairing { sub: 1, super: 0 }]` |
 
 The rule decides everything, so a label only relates to itself if the rule says so. If it pairs an

@@ -29,7 +29,7 @@ fn rule(sub: Head<Kind>, super: Head<Kind>) -> List<Pairing>? {
         :contravariant
       })
     }
-    (:record(has), :record(needs)) => unfolding.by_field(has, needs)
+    (:record(has), :record(needs)) => unfolding.by_field(sub, super, has, needs)
     else => none
   }
 }

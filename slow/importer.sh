@@ -21,8 +21,8 @@ fn rule(sub: Head<Kind>, super: Head<Kind>) -> List<Pairing>? {
   match (sub.label, super.label) {
     (:int, :int) => []
     (:list, :list) => unfolding.by_position(sub, super, _ => :covariant)
-    (:record(subs), :record(supers)) => unfolding.by_field(subs, supers)
-    (:union(subs), :union(supers)) => unfolding.by_case(subs, supers)
+    (:record(subs), :record(supers)) => unfolding.by_field(sub, super, subs, supers)
+    (:union(subs), :union(supers)) => unfolding.by_case(sub, super, subs, supers)
     else => none
   }
 }

@@ -25,46 +25,72 @@ pub fn by_position<Label: Key + Copy + Owned>(
 
 // Pairs the fields of two records, given their names in the order of the arguments. The subtype may
 // have more fields. Returns none if it lacks one of the supertype's.
-pub fn by_field<Name: Key + Copy>(
-  sub: [Name],
-  super: [Name],
+pub fn by_field<Label: Key + Copy + Owned, Name: Key + Copy>(
+  sub: Head<Label>,
+  super: Head<Label>,
+  sub_names: [Name],
+  super_names: [Name],
   variance: Variance = :covariant,
 ) -> List<Pairing>? {
-  claim (result is not none) == every name in super { sub.has(name) }
+  claim (result is not none) == every name in super_names { sub_names.has(name) }
 
   // Each of the supertype's fields is compared, with the subtype's first field of that name.
   claim if result is some(pairings) {
-    pairings.size == super.size and every at, pairing in pairings {
-      pairing.super == at and sub.find(super[at]) == pairing.sub and pairing.variance == variance
+    pairings.size == super_names.size and every at, pairing in pairings {
+      pairing.super == at
+        and sub_names.find(super_names[at]) == pairing.sub
+        and pairing.variance == variance
     }
+  }
+
+  // No argument of the supertype goes uncompared, and one of the subtype only does if it has a
+  // name.
+  claim if result is some(pairings) {
+    (every at in 0..super.arity { pairings.any(each => each.super == at) })
+      and every at in 0..sub.arity { pairings.any(each => each.sub == at) or at < sub_names.size }
   }
 
   claim never panics
   claim terminates
 
-  (try find_each(super, sub)).map(((at, found)) => Pairing { sub: found, super: at, variance })
+  pairs = try find_each(super_names, sub_names)
+  pairs.map(((at, found)) => Pairing { sub: found, super: at, variance })
 }
 
 // Pairs the cases of two unions, given their names in the order of the arguments. The supertype may
 // have more cases. Returns none if it lacks one of the subtype's.
-pub fn by_case<Name: Key + Copy>(
-  sub: [Name],
-  super: [Name],
+pub fn by_case<Label: Key + Copy + Owned, Name: Key + Copy>(
+  sub: Head<Label>,
+  super: Head<Label>,
+  sub_names: [Name],
+  super_names: [Name],
   variance: Variance = :covariant,
 ) -> List<Pairing>? {
-  claim (result is not none) == every name in sub { super.has(name) }
+  claim (result is not none) == every name in sub_names { super_names.has(name) }
 
   // Each of the subtype's cases is compared, with the supertype's first case of that name.
   claim if result is some(pairings) {
-    pairings.size == sub.size and every at, pairing in pairings {
-      pairing.sub == at and super.find(sub[at]) == pairing.super and pairing.variance == variance
+    pairings.size == sub_names.size and every at, pairing in pairings {
+      pairing.sub == at
+        and super_names.find(sub_names[at]) == pairing.super
+        and pairing.variance == variance
     }
+  }
+
+  // No argument of the subtype goes uncompared, and one of the supertype only does if it has a
+  // name.
+  claim if result is some(pairings) {
+    (every at in 0..sub.arity { pairings.any(each => each.sub == at) })
+      and every at in 0..super.arity {
+        pairings.any(each => each.super == at) or at < super_names.size
+      }
   }
 
   claim never panics
   claim terminates
 
-  (try find_each(sub, super)).map(((at, found)) => Pairing { sub: at, super: found, variance })
+  pairs = try find_each(sub_names, super_names)
+  pairs.map(((at, found)) => Pairing { sub: at, super: found, variance })
 }
 
 // Returns the position of each wanted name, and where it first is among those offered.

@@ -11,8 +11,8 @@ fn rule(sub: Head<Text>, super: Head<Text>) -> List<Pairing>? {
     ("function", "function") => {
       by_position(sub, super, at => if at == sub.arity - 1 { :covariant } else { :contravariant })
     }
-    ("record", "record") => by_field(sub_names, super_names)
-    ("union", "union") => by_case(sub_names, super_names)
+    ("record", "record") => by_field(sub, super, sub_names, super_names)
+    ("union", "union") => by_case(sub, super, sub_names, super_names)
     else => none
   }
 }

@@ -8,8 +8,8 @@ fn rule(sub: Head<Kind>, super: Head<Kind>) -> List<Pairing>? {
     (:function, :function) => {
       by_position(sub, super, at => if at == sub.arity - 1 { :covariant } else { :contravariant })
     }
-    (:record(subs), :record(supers)) => by_field(subs, supers)
-    (:union(subs), :union(supers)) => by_case(subs, supers)
+    (:record(subs), :record(supers)) => by_field(sub, super, subs, supers)
+    (:union(subs), :union(supers)) => by_case(sub, super, subs, supers)
     else => none
   }
 }
@@ -55,8 +55,11 @@ test "every position is paired, with its own variance" {
   expect by_position(triple, Head { ..triple, arity: each(0, 2, 4) }, _ => :covariant) is none
 }
 
+fn head(arity: Size) -> Head<Kind> { Head { label: :top, arity } }
+
 test "fields and cases pair the first argument of each name" (sub: List<Bool>, super: List<Bool>) {
-  fields = by_field(sub, super, :invariant)
+  (sub_head, super_head) = (head(sub.size), head(super.size))
+  fields = by_field(sub_head, super_head, sub, super, :invariant)
   expect (fields is not none) == super.all(name => sub.has(name))
   if fields is some(pairings) {
     expect pairings.size == super.size
@@ -65,7 +68,7 @@ test "fields and cases pair the first argument of each name" (sub: List<Bool>, s
     }
   }
 
-  mirrored = by_case(super, sub, :invariant)
+  mirrored = by_case(super_head, sub_head, super, sub, :invariant)
   expect mirrored.map(all => all.map(each => Pairing { ..each, sub: each.super, super: each.sub }))
     == fields
 }
