@@ -11,9 +11,6 @@
 - **Should `by_field` and `by_case` refuse a repeated name?** They look up its first position, so the
   record `{a: int, a: text}` isn't a subtype of itself. The alternatives are to fail, or to pair
   the repeats in order.
-- **Should they be given the heads too?** They can't see how many arguments there are, so one that
-  the caller gives no name for is never compared, and a wrong type there passes. With the heads they
-  could refuse that, but every caller would have to change.
 - **Should subtyping take a limit on its work?** It has none. Two cycles of about 3,000 parts each,
   with nothing to merge, can take 2 s and 560 MB, and that grows with the product. It matters if the
   definitions come from strangers.
@@ -31,6 +28,9 @@
    they really have.
 9. `by_position`, `by_field` and `by_case` never leave out a pair that has to be compared.
 10. Once a tree is unfolded, comparing it costs no more for its having been unrolled.
+11. With `by_field` or `by_case`, I'm never told yes where an argument went uncompared because it had
+    no name.
+12. A comparison only fails for unsound names if its path leads to names that really have that fault.
 
 ## Other rules
 - All the definitions are checked, so a bad one is refused even if nothing uses it. Of several
@@ -39,7 +39,7 @@
   whose fields are in another order aren't equal, though each may be a subtype of the other.
 - Of several nearest differences, the leftmost is reported. For subtyping it's the first in the
   order of the rule's pairings, and an invariant pairing is tried in the current direction first.
-- If a rule leads to both a mismatch and a bad pairing, the one that comes first in that order decides
-  whether the comparison says no or fails.
+- Among mismatches, bad pairings and unsound names, the one that comes first in that order decides
+  whether the comparison says no or fails, and how.
 - A fold doesn't keep the names that it was given. It numbers its own, nearest to the top first.
 - Printed text is for people. Nothing in it is escaped, and nothing reads it back.

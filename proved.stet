@@ -1,8 +1,9 @@
 // Renaming or unrolling a definition gives the same tree, and equal trees get the same verdicts.
 // This file is only here for its proofs, and users can't import it.
 import ./unfolding {
-  Definition, DefinitionError, Head, Pairing, Term, Tree, all_expand, body_of, constructors_in,
-  expanded, head_written_at, is_cycle, is_defined, is_real, is_subtype, mentions, same_tree, unfold,
+  Definition, DefinitionError, Head, NameRefusal, Pairing, Term, Tree, all_expand, body_of,
+  constructors_in, expanded, head_written_at, is_cycle, is_defined, is_real, is_subtype, mentions,
+  same_tree, unfold,
 }
 
 part src/lemmas/rewriting
@@ -110,7 +111,7 @@ pub proof fn subtyping_depends_only_on_the_trees(
   same_a: Tree<Int>,
   b: Tree<Int>,
   same_b: Tree<Int>,
-  rule: pure fn(Head<Int>, Head<Int>) -> List<Pairing>? uses nothing,
+  rule: pure fn(Head<Int>, Head<Int>) -> List<Pairing>? fails NameRefusal uses nothing,
 ) {
   require same_tree(a, same_a), same_tree(b, same_b)
   claim is_subtype(a, b, rule) == is_subtype(same_a, same_b, rule)

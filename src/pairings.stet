@@ -1,6 +1,16 @@
 // The usual answers for a subtyping rule to give.
 part of unfolding
 
+// The would-be subtype or supertype, of the two heads that a rule was given.
+pub type Side = sub | super
+
+// Names are sound when there's exactly one for each argument.
+pub type NameFault = wrong_number
+
+// How `by_field` and `by_case` fail, and nothing else can make one. A rule lets it pass, and the
+// comparison then fails with `UnsoundNames`, which adds the path.
+pub type NameRefusal { pub readonly side: Side, pub readonly fault: NameFault }
+
 // Pairs the arguments in order, as for a function or a tuple. Returns none if their numbers differ.
 pub fn by_position<Label: Key + Copy + Owned>(
   sub: Head<Label>,
@@ -24,18 +34,23 @@ pub fn by_position<Label: Key + Copy + Owned>(
 }
 
 // Pairs the fields of two records, given their names in the order of the arguments. The subtype may
-// have more fields. Returns none if it lacks one of the supertype's.
+// have more fields. Returns none if it lacks one of the supertype's, and fails if either side's
+// names aren't sound.
 pub fn by_field<Label: Key + Copy + Owned, Name: Key + Copy>(
   sub: Head<Label>,
   super: Head<Label>,
   sub_names: [Name],
   super_names: [Name],
   variance: Variance = :covariant,
-) -> List<Pairing>? {
-  claim (result is not none) == every name in super_names { sub_names.has(name) }
+) -> List<Pairing>? fails NameRefusal {
+  claim succeeds == (are_sound(sub_names, sub.arity) and are_sound(super_names, super.arity))
+  claim if fails refusal { is_first_fault(refusal, sub, super, sub_names, super_names) }
+  claim if succeeds {
+    (result is not none) == every name in super_names { sub_names.has(name) }
+  }
 
   // Each of the supertype's fields is compared, with the subtype's first field of that name.
-  claim if result is some(pairings) {
+  claim if succeeds and result is some(pairings) {
     pairings.size == super_names.size and every at, pairing in pairings {
       pairing.super == at
         and sub_names.find(super_names[at]) == pairing.sub
@@ -45,7 +60,7 @@ pub fn by_field<Label: Key + Copy + Owned, Name: Key + Copy>(
 
   // No argument of the supertype goes uncompared, and one of the subtype only does if it has a
   // name.
-  claim if result is some(pairings) {
+  claim if succeeds and result is some(pairings) {
     (every at in 0..super.arity { pairings.any(each => each.super == at) })
       and every at in 0..sub.arity { pairings.any(each => each.sub == at) or at < sub_names.size }
   }
@@ -53,23 +68,30 @@ pub fn by_field<Label: Key + Copy + Owned, Name: Key + Copy>(
   claim never panics
   claim terminates
 
+  check_names(:sub, sub_names, sub.arity)
+  check_names(:super, super_names, super.arity)
   pairs = try find_each(super_names, sub_names)
   pairs.map(((at, found)) => Pairing { sub: found, super: at, variance })
 }
 
 // Pairs the cases of two unions, given their names in the order of the arguments. The supertype may
-// have more cases. Returns none if it lacks one of the subtype's.
+// have more cases. Returns none if it lacks one of the subtype's, and fails if either side's
+// names aren't sound.
 pub fn by_case<Label: Key + Copy + Owned, Name: Key + Copy>(
   sub: Head<Label>,
   super: Head<Label>,
   sub_names: [Name],
   super_names: [Name],
   variance: Variance = :covariant,
-) -> List<Pairing>? {
-  claim (result is not none) == every name in sub_names { super_names.has(name) }
+) -> List<Pairing>? fails NameRefusal {
+  claim succeeds == (are_sound(sub_names, sub.arity) and are_sound(super_names, super.arity))
+  claim if fails refusal { is_first_fault(refusal, sub, super, sub_names, super_names) }
+  claim if succeeds {
+    (result is not none) == every name in sub_names { super_names.has(name) }
+  }
 
   // Each of the subtype's cases is compared, with the supertype's first case of that name.
-  claim if result is some(pairings) {
+  claim if succeeds and result is some(pairings) {
     pairings.size == sub_names.size and every at, pairing in pairings {
       pairing.sub == at
         and super_names.find(sub_names[at]) == pairing.super
@@ -79,7 +101,7 @@ pub fn by_case<Label: Key + Copy + Owned, Name: Key + Copy>(
 
   // No argument of the subtype goes uncompared, and one of the supertype only does if it has a
   // name.
-  claim if result is some(pairings) {
+  claim if succeeds and result is some(pairings) {
     (every at in 0..sub.arity { pairings.any(each => each.sub == at) })
       and every at in 0..super.arity {
         pairings.any(each => each.super == at) or at < super_names.size
@@ -89,8 +111,14 @@ pub fn by_case<Label: Key + Copy + Owned, Name: Key + Copy>(
   claim never panics
   claim terminates
 
+  check_names(:sub, sub_names, sub.arity)
+  check_names(:super, super_names, super.arity)
   pairs = try find_each(sub_names, super_names)
   pairs.map(((at, found)) => Pairing { sub: at, super: found, variance })
+}
+
+fn check_names<Name: Key + Copy>(side: Side, names: [Name], arity: Size) fails NameRefusal {
+  if names.size != arity { fail NameRefusal { side, fault: :wrong_number } }
 }
 
 // Returns the position of each wanted name, and where it first is among those offered.
@@ -110,4 +138,26 @@ fn find_each<Name: Key + Copy>(wanted: [Name], offered: [Name]) -> List<(Size, S
 
   for at, name in wanted { found.push((at, try positions.get(name))) }
   found
+}
+
+pub spec fn are_sound<Name: Key + Copy>(names: [Name], arity: Int) -> Bool { names.size == arity }
+
+pub spec fn has_fault<Name: Key + Copy>(names: [Name], arity: Int, fault: NameFault) -> Bool {
+  match fault {
+    :wrong_number => names.size != arity
+  }
+}
+
+// The side has that fault, and the supertype is only blamed if the subtype's names are sound.
+pub spec fn is_first_fault<Label: Key + Copy + Owned, Name: Key + Copy>(
+  refusal: NameRefusal,
+  sub: Head<Label>,
+  super: Head<Label>,
+  sub_names: [Name],
+  super_names: [Name],
+) -> Bool {
+  match refusal.side {
+    :sub => has_fault(sub_names, sub.arity, refusal.fault)
+    :super => are_sound(sub_names, sub.arity) and has_fault(super_names, super.arity, refusal.fault)
+  }
 }

@@ -76,8 +76,35 @@ Difference<Label: Key + Copy + Owned + Shown> is Shown {
 
 Mismatch<Label: Key + Copy + Owned + Shown> is Shown {
   fn text(self) -> Text {
-    (left, right) = (@path.map(step => step.left), @path.map(step => step.right))
-    place = if left == right { "{left}" } else { "{left} on the left and {right} on the right" }
-    "{@sub} isn't a subtype of {@super}, at {place}{if @is_reversed { " (reversed)" } else { "" }}"
+    "{@sub} isn't a subtype of {@super}, at {place(@path, @is_reversed)}"
   }
+}
+
+NameRefusal is Shown {
+  fn text(self) -> Text { complaint(@side, @fault) }
+}
+
+// As in "the subtype's names are wrong in number, at [0] (reversed)".
+UnsoundNames is Shown {
+  fn text(self) -> Text {
+    is_reversed = @path.last() is some(step) and step.is_reversed
+    "{complaint(@side, @fault)}, at {place(@path, is_reversed)}"
+  }
+}
+
+fn complaint(side: Side, fault: NameFault) -> Text {
+  whose = match side {
+    :sub => "the subtype"
+    :super => "the supertype"
+  }
+
+  match fault {
+    :wrong_number => "{whose}'s names are wrong in number"
+  }
+}
+
+fn place(path: [Step], is_reversed: Bool) -> Text {
+  (left, right) = (path.map(step => step.left), path.map(step => step.right))
+  positions = if left == right { "{left}" } else { "{left} on the left and {right} on the right" }
+  if is_reversed { "{positions} (reversed)" } else { positions }
 }

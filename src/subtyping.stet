@@ -2,6 +2,7 @@
 //
 // The caller's `rule` is given the heads of a would-be subtype and supertype. It returns none if
 // the labels don't relate, and otherwise the pairs of arguments that have to be compared in turn.
+// It fails if `by_field` or `by_case` refuses the names that it passes them.
 part of unfolding
 
 // Whether a pair of arguments keeps a comparison's direction, reverses it, or needs it both ways.
@@ -34,18 +35,23 @@ BadPairing is Shown {
   }
 }
 
+// At the end of the path, the rule handed `by_field` or `by_case` names that don't describe the
+// arguments. If the last step `is_reversed`, then the subtype is in the right tree.
+pub data UnsoundNames { path: List<Step>, side: Side, fault: NameFault }
+
 // Whether the rule relates every pair of heads that it leads to.
 pub fn Tree.is_subtype_of(
   self,
   other: Tree<Label>,
-  rule: pure fn(Head<Label>, Head<Label>) -> List<Pairing>? uses nothing,
-) -> Bool fails BadPairing {
+  rule: pure fn(Head<Label>, Head<Label>) -> List<Pairing>? fails NameRefusal uses nothing,
+) -> Bool fails BadPairing | UnsoundNames {
   claim (succeeds and result) == is_subtype(self, other, rule)
   claim if succeeds and not result {
     any path: List<Step> { is_mismatch(self, other, path, rule) }
   }
 
-  claim if fails bad { is_bad_pairing(self, other, bad, rule) }
+  claim if fails BadPairing(bad) { is_bad_pairing(self, other, bad, rule) }
+  claim if fails UnsoundNames(unsound) { is_refused(self, other, unsound, rule) }
   claim never panics
   claim terminates
 
@@ -57,17 +63,18 @@ pub fn Tree.is_subtype_of(
 pub fn Tree.subtype_mismatch(
   self,
   other: Tree<Label>,
-  rule: pure fn(Head<Label>, Head<Label>) -> List<Pairing>? uses nothing,
-) -> Mismatch<Label>? fails BadPairing {
+  rule: pure fn(Head<Label>, Head<Label>) -> List<Pairing>? fails NameRefusal uses nothing,
+) -> Mismatch<Label>? fails BadPairing | UnsoundNames {
   claim (succeeds and result is none) == is_subtype(self, other, rule)
   claim if succeeds and result is some(found) {
     is_required(self, other, found.path, rule)
       and found.is_reversed == ends_reversed(found.path)
       and heads_at(self, other, found.path) == (found.sub, found.super)
-      and rule(found.sub, found.super) is none
+      and rule(found.sub, found.super) returns none
   }
 
-  claim if fails bad { is_bad_pairing(self, other, bad, rule) }
+  claim if fails BadPairing(bad) { is_bad_pairing(self, other, bad, rule) }
+  claim if fails UnsoundNames(unsound) { is_refused(self, other, unsound, rule) }
   claim never panics
   claim terminates
 
@@ -86,8 +93,11 @@ pub fn Tree.subtype_mismatch(
     right_node = other.graph.nodes[right]
     sub = if is_reversed { right_node.head } else { left_node.head }
     super = if is_reversed { left_node.head } else { right_node.head }
-    pairings = rule(sub, super)
-      else return Mismatch { path: trail.path_to(next), is_reversed, sub, super }
+    answered = rule(sub, super) catch refusal {
+      fail UnsoundNames { path: trail.path_to(next), side: refusal.side, fault: refusal.fault }
+    }
+
+    pairings = answered else return Mismatch { path: trail.path_to(next), is_reversed, sub, super }
 
     for done, pairing in pairings {
       invariant every each in pairings[..done] { each.sub < sub.arity and each.super < super.arity }
@@ -153,7 +163,7 @@ fn steps_for(pairings: [Pairing], is_reversed: Bool) -> List<Step> {
 pub spec fn is_subtype<Label: Key + Copy + Owned>(
   left: Tree<Label>,
   right: Tree<Label>,
-  rule: pure fn(Head<Label>, Head<Label>) -> List<Pairing>? uses nothing,
+  rule: pure fn(Head<Label>, Head<Label>) -> List<Pairing>? fails NameRefusal uses nothing,
 ) -> Bool {
   every path: List<Step> {
     if is_required(left, right, path, rule) { answer_at(left, right, path, rule) is not none }
@@ -165,11 +175,11 @@ pub spec fn is_mismatch<Label: Key + Copy + Owned>(
   left: Tree<Label>,
   right: Tree<Label>,
   path: [Step],
-  rule: pure fn(Head<Label>, Head<Label>) -> List<Pairing>? uses nothing,
+  rule: pure fn(Head<Label>, Head<Label>) -> List<Pairing>? fails NameRefusal uses nothing,
 ) -> Bool {
   is_required(left, right, path, rule)
     and heads_at(left, right, path) is some((sub, super))
-    and rule(sub, super) is none
+    and rule(sub, super) returns none
 }
 
 // The rule leads to this path, and there it pairs an argument that's missing.
@@ -177,13 +187,27 @@ pub spec fn is_bad_pairing<Label: Key + Copy + Owned>(
   left: Tree<Label>,
   right: Tree<Label>,
   bad: BadPairing,
-  rule: pure fn(Head<Label>, Head<Label>) -> List<Pairing>? uses nothing,
+  rule: pure fn(Head<Label>, Head<Label>) -> List<Pairing>? fails NameRefusal uses nothing,
 ) -> Bool {
   is_required(left, right, bad.path, rule)
     and heads_at(left, right, bad.path) is some((sub, super))
-    and rule(sub, super) is some(pairings)
+    and rule(sub, super) returns some(pairings)
     and pairings.has(bad.pairing)
     and (bad.pairing.sub >= sub.arity or bad.pairing.super >= super.arity)
+}
+
+// The rule leads to this path, and there it refuses that side's names for that fault.
+pub spec fn is_refused<Label: Key + Copy + Owned>(
+  left: Tree<Label>,
+  right: Tree<Label>,
+  unsound: UnsoundNames,
+  rule: pure fn(Head<Label>, Head<Label>) -> List<Pairing>? fails NameRefusal uses nothing,
+) -> Bool {
+  is_required(left, right, unsound.path, rule)
+    and heads_at(left, right, unsound.path) is some((sub, super))
+    and rule(sub, super) fails refusal
+    and refusal.side == unsound.side
+    and refusal.fault == unsound.fault
 }
 
 // Each step is one that the rule asks for, given the heads that the steps before it lead to.
@@ -191,7 +215,7 @@ pub spec fn is_required<Label: Key + Copy + Owned>(
   left: Tree<Label>,
   right: Tree<Label>,
   path: [Step],
-  rule: pure fn(Head<Label>, Head<Label>) -> List<Pairing>? uses nothing,
+  rule: pure fn(Head<Label>, Head<Label>) -> List<Pairing>? fails NameRefusal uses nothing,
 ) -> Bool {
   every at, step in path {
     answer_at(left, right, path[..at], rule) is some(pairings)
@@ -203,10 +227,19 @@ pub spec fn answer_at<Label: Key + Copy + Owned>(
   left: Tree<Label>,
   right: Tree<Label>,
   path: [Step],
-  rule: pure fn(Head<Label>, Head<Label>) -> List<Pairing>? uses nothing,
+  rule: pure fn(Head<Label>, Head<Label>) -> List<Pairing>? fails NameRefusal uses nothing,
 ) -> List<Pairing>? {
   (sub, super) = try heads_at(left, right, path)
-  rule(sub, super)
+  answer(sub, super, rule)
+}
+
+// A rule that refuses the names doesn't relate the heads, and leads no further.
+pub spec fn answer<Label: Key + Copy + Owned>(
+  sub: Head<Label>,
+  super: Head<Label>,
+  rule: pure fn(Head<Label>, Head<Label>) -> List<Pairing>? fails NameRefusal uses nothing,
+) -> List<Pairing>? {
+  rule(sub, super) catch _ { none }
 }
 
 // The heads at the end of a path, with the would-be subtype's first.

@@ -1,5 +1,5 @@
 // Comparisons of records and unions whose names may not describe their arguments.
-import unfolding { Head, Pairing, by_case, by_field, by_position }
+import unfolding { Head, NameFault, Pairing, Side, UnsoundNames, by_case, by_field, by_position }
 import ./notation { split_label, tree }
 
 fn rule(sub: Head<Text>, super: Head<Text>) -> List<Pairing>? {
@@ -19,7 +19,22 @@ fn rule(sub: Head<Text>, super: Head<Text>) -> List<Pairing>? {
 
 fn holds(sub: Str, super: Str) -> Bool { tree(sub).is_subtype_of(tree(super), rule) }
 
+// Returns how the comparison fails, or none if it gives a verdict.
+fn refusal(sub: Str, super: Str) -> UnsoundNames? {
+  _ = holds(sub, super) catch UnsoundNames(unsound) { return unsound }
+  none
+}
+
+fn at_top(side: Side, fault: NameFault) -> UnsoundNames { UnsoundNames { path: [], side, fault } }
+
 test "an argument with no name gets no verdict" {
   kind = each("record", "union")
-  expect holds("{kind}<id>(int, int)", "{kind}<id>(int, text)") fails
+  expect refusal("{kind}<id>(int, int)", "{kind}<id>(int, text)") == at_top(:sub, :wrong_number)
 }
+
+test "a name with no argument gets no verdict, even if it isn't needed or a field is missing" {
+  expect refusal("union<a>(int)", "union<a b>(int)") == at_top(:super, :wrong_number)
+  expect refusal("record<a>(int)", "record<b c>(int)") == at_top(:super, :wrong_number)
+}
+
+test "no names are sound for no arguments" { expect holds("record<>()", "record<>()") }

@@ -1,5 +1,5 @@
 import random
-import unfolding { BadPairing, Head, Mismatch, Pairing, Step }
+import unfolding { BadPairing, Head, Mismatch, Pairing, Step, UnsoundNames }
 import ./notation { source, tree }
 import ./samples { random_source, ring }
 
@@ -28,6 +28,14 @@ test "a mismatch gives both paths only if they differ" {
 
 expect "{BadPairing { path: [], pairing: Pairing { sub: 2, super: 0 } }}"
   == "the rule paired arguments 2 and 0, and one of them isn't there"
+
+test "unsound names say whose they are, what's wrong and where" {
+  expect "{UnsoundNames { path: [], side: :sub, fault: :wrong_number }}"
+    == "the subtype's names are wrong in number, at []"
+  path: List<Step> = [Step { left: 0, right: 2, is_reversed: true }]
+  expect "{UnsoundNames { path, side: :super, fault: :wrong_number }}"
+    == "the supertype's names are wrong in number, at [0] on the left and [2] on the right (reversed)"
+}
 
 test "a very deep term is shown" {
   expect "{ring(50_001, "cell").fold()}"

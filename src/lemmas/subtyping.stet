@@ -16,11 +16,11 @@ spec fn answer_for<Label: Key + Copy + Owned>(
   goal: Goal,
   left: Graph<Label>,
   right: Graph<Label>,
-  rule: pure fn(Head<Label>, Head<Label>) -> List<Pairing>? uses nothing,
+  rule: pure fn(Head<Label>, Head<Label>) -> List<Pairing>? fails NameRefusal uses nothing,
 ) -> List<Pairing>? {
   (on_left, on_right) =
     ((try left.nodes.get(goal.left)).head, (try right.nodes.get(goal.right)).head)
-  if goal.is_reversed { rule(on_right, on_left) } else { rule(on_left, on_right) }
+  if goal.is_reversed { answer(on_right, on_left, rule) } else { answer(on_left, on_right, rule) }
 }
 
 spec fn goal_after<Label: Key + Copy + Owned>(
@@ -52,7 +52,7 @@ spec fn is_met<Label: Key + Copy + Owned>(
   assumed: Set<Goal>,
   left: Graph<Label>,
   right: Graph<Label>,
-  rule: pure fn(Head<Label>, Head<Label>) -> List<Pairing>? uses nothing,
+  rule: pure fn(Head<Label>, Head<Label>) -> List<Pairing>? fails NameRefusal uses nothing,
 ) -> Bool {
   answer_for(goal, left, right, rule) is some(pairings) and every step: Step {
     if asks_for(pairings, goal.is_reversed, step) { is_assumed(goal, step, assumed, left, right) }
@@ -67,7 +67,7 @@ spec fn search_is_sound<Label: Key + Copy + Owned>(
   assumed: Set<Goal>,
   paths: [List<Step>],
   met: Int,
-  rule: pure fn(Head<Label>, Head<Label>) -> List<Pairing>? uses nothing,
+  rule: pure fn(Head<Label>, Head<Label>) -> List<Pairing>? fails NameRefusal uses nothing,
 ) -> Bool {
   0 <= met <= assumed.size
     and assumed.size > 0
@@ -89,7 +89,7 @@ proof fn one_step_on<Label: Key + Copy + Owned>(
   path: [Step],
   goal: Goal,
   step: Step,
-  rule: pure fn(Head<Label>, Head<Label>) -> List<Pairing>? uses nothing,
+  rule: pure fn(Head<Label>, Head<Label>) -> List<Pairing>? fails NameRefusal uses nothing,
 ) {
   require leads_to(left, right, path, goal)
   claim if goal_after(goal, step, left.graph, right.graph) is some(after) {
@@ -113,7 +113,7 @@ proof fn required_goals_are_assumed<Label: Key + Copy + Owned>(
   right: Tree<Label>,
   path: [Step],
   assumed: Set<Goal>,
-  rule: pure fn(Head<Label>, Head<Label>) -> List<Pairing>? uses nothing,
+  rule: pure fn(Head<Label>, Head<Label>) -> List<Pairing>? fails NameRefusal uses nothing,
 ) {
   require assumed.has(Goal { left: left.root, right: right.root, is_reversed: false })
   require every goal in assumed { is_met(goal, assumed, left.graph, right.graph, rule) }
@@ -138,7 +138,7 @@ proof fn bad_pairing_refutes<Label: Key + Copy + Owned>(
   path: [Step],
   goal: Goal,
   pairing: Pairing,
-  rule: pure fn(Head<Label>, Head<Label>) -> List<Pairing>? uses nothing,
+  rule: pure fn(Head<Label>, Head<Label>) -> List<Pairing>? fails NameRefusal uses nothing,
 ) {
   require leads_to(left, right, path, goal), is_required(left, right, path, rule)
   require answer_for(goal, left.graph, right.graph, rule) is some(pairings)
