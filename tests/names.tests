@@ -38,3 +38,8 @@ test "a name with no argument gets no verdict, even if it isn't needed or a fiel
 }
 
 test "no names are sound for no arguments" { expect holds("record<>()", "record<>()") }
+
+test "a repeated name gets no verdict" {
+  kind = each("record", "union")
+  expect holds("{kind}<a a>(int, text)", each("{kind}<a a>(int, text)", "{kind}<a>(int)")) fails
+}
