@@ -58,11 +58,13 @@ pub fn by_field<Label: Key + Copy + Owned, Name: Key + Copy>(
     }
   }
 
-  // No argument of the supertype goes uncompared, and one of the subtype only does if it has a
-  // name.
+  // No argument of the supertype goes uncompared, and one of the subtype only does if it's a
+  // field that the supertype doesn't have.
   claim if succeeds and result is some(pairings) {
     (every at in 0..super.arity { pairings.any(each => each.super == at) })
-      and every at in 0..sub.arity { pairings.any(each => each.sub == at) or at < sub_names.size }
+      and every at in 0..sub.arity {
+        pairings.any(each => each.sub == at) or is_extra(at, sub_names, super_names)
+      }
   }
 
   claim never panics
@@ -99,12 +101,12 @@ pub fn by_case<Label: Key + Copy + Owned, Name: Key + Copy>(
     }
   }
 
-  // No argument of the subtype goes uncompared, and one of the supertype only does if it has a
-  // name.
+  // No argument of the subtype goes uncompared, and one of the supertype only does if it's a
+  // case that the subtype doesn't have.
   claim if succeeds and result is some(pairings) {
     (every at in 0..sub.arity { pairings.any(each => each.sub == at) })
       and every at in 0..super.arity {
-        pairings.any(each => each.super == at) or at < super_names.size
+        pairings.any(each => each.super == at) or is_extra(at, super_names, sub_names)
       }
   }
 
@@ -138,6 +140,13 @@ fn find_each<Name: Key + Copy>(wanted: [Name], offered: [Name]) -> List<(Size, S
 
   for at, name in wanted { found.push((at, try positions.get(name))) }
   found
+}
+
+// The argument has a name that it doesn't share, and that the other side doesn't have.
+pub spec fn is_extra<Name: Key + Copy>(at: Int, names: [Name], others: [Name]) -> Bool {
+  names.get(at) is some(name)
+    and not others.has(name)
+    and every other in 0..names.size { other == at or names[other] != name }
 }
 
 pub spec fn are_sound<Name: Key + Copy>(names: [Name], arity: Int) -> Bool { names.size == arity }
