@@ -8,9 +8,6 @@
   to each use. An enum of 5,000 cases that's kept in one label and used 5,000 times takes 1.9 GB to
   fold. The package can't tell how large a label is, so the alternative is to name every such
   constructor that's repeated, even `int`, or to let the caller choose.
-- **Should `by_field` and `by_case` refuse a repeated name?** They look up its first position, so the
-  record `{a: int, a: text}` isn't a subtype of itself. The alternatives are to fail, or to pair
-  the repeats in order.
 - **Should subtyping take a limit on its work?** It has none. Two cycles of about 3,000 parts each,
   with nothing to merge, can take 2 s and 560 MB, and that grows with the product. It matters if the
   definitions come from strangers.
@@ -29,7 +26,7 @@
 9. `by_position`, `by_field` and `by_case` never leave out a pair that has to be compared.
 10. Once a tree is unfolded, comparing it costs no more for its having been unrolled.
 11. With `by_field` or `by_case`, I'm never told yes where an argument went uncompared because it had
-    no name.
+    no name, or shared one.
 12. A comparison only fails for unsound names if its path leads to names that really have that fault.
 
 ## Other rules

@@ -4,8 +4,8 @@ part of unfolding
 // The would-be subtype or supertype, of the two heads that a rule was given.
 pub type Side = sub | super
 
-// Names are sound when there's exactly one for each argument.
-pub type NameFault = wrong_number
+// Names are sound when there's exactly one for each argument, and none is repeated.
+pub type NameFault = wrong_number | repeated
 
 // How `by_field` and `by_case` fail, and nothing else can make one. A rule lets it pass, and the
 // comparison then fails with `UnsoundNames`, which adds the path.
@@ -49,7 +49,7 @@ pub fn by_field<Label: Key + Copy + Owned, Name: Key + Copy>(
     (result is not none) == every name in super_names { sub_names.has(name) }
   }
 
-  // Each of the supertype's fields is compared, with the subtype's first field of that name.
+  // Each of the supertype's fields is compared, with the subtype's field of that name.
   claim if succeeds and result is some(pairings) {
     pairings.size == super_names.size and every at, pairing in pairings {
       pairing.super == at
@@ -70,9 +70,9 @@ pub fn by_field<Label: Key + Copy + Owned, Name: Key + Copy>(
   claim never panics
   claim terminates
 
-  check_names(:sub, sub_names, sub.arity)
-  check_names(:super, super_names, super.arity)
-  pairs = try find_each(super_names, sub_names)
+  offered = positions_of(:sub, sub_names, sub.arity)
+  _ = positions_of(:super, super_names, super.arity)
+  pairs = try find_each(super_names, offered)
   pairs.map(((at, found)) => Pairing { sub: found, super: at, variance })
 }
 
@@ -92,7 +92,7 @@ pub fn by_case<Label: Key + Copy + Owned, Name: Key + Copy>(
     (result is not none) == every name in sub_names { super_names.has(name) }
   }
 
-  // Each of the subtype's cases is compared, with the supertype's first case of that name.
+  // Each of the subtype's cases is compared, with the supertype's case of that name.
   claim if succeeds and result is some(pairings) {
     pairings.size == sub_names.size and every at, pairing in pairings {
       pairing.sub == at
@@ -113,32 +113,50 @@ pub fn by_case<Label: Key + Copy + Owned, Name: Key + Copy>(
   claim never panics
   claim terminates
 
-  check_names(:sub, sub_names, sub.arity)
-  check_names(:super, super_names, super.arity)
-  pairs = try find_each(sub_names, super_names)
+  _ = positions_of(:sub, sub_names, sub.arity)
+  offered = positions_of(:super, super_names, super.arity)
+  pairs = try find_each(sub_names, offered)
   pairs.map(((at, found)) => Pairing { sub: at, super: found, variance })
 }
 
-fn check_names<Name: Key + Copy>(side: Side, names: [Name], arity: Size) fails NameRefusal {
+// Returns the position of each name, or fails if the names aren't sound.
+fn positions_of<Name: Key + Copy>(side: Side, names: [Name], arity: Size) -> Map<read Name, Size>
+    fails NameRefusal {
+  claim succeeds == are_sound(names, arity)
+  claim if fails refusal {
+    refusal.side == side and has_fault(names, arity, refusal.fault)
+  }
+
+  claim if succeeds {
+    every name: Name { result.get(name) == names.find(name) }
+  }
+
   if names.size != arity { fail NameRefusal { side, fault: :wrong_number } }
+  var positions = Map<read Name, Size>()
+  positions.reserve(arity)
+  for at, name in names {
+    invariant every each: Name { positions.get(each) == names[..at].find(each) }
+    invariant names[..at].all_distinct(each => each)
+
+    if positions.get_or_insert(name, at) != at { fail NameRefusal { side, fault: :repeated } }
+  }
+
+  positions
 }
 
-// Returns the position of each wanted name, and where it first is among those offered.
-fn find_each<Name: Key + Copy>(wanted: [Name], offered: [Name]) -> List<(Size, Size)>? {
+// Returns the position of each wanted name, and where it is among those offered.
+fn find_each<Name: Key + Copy>(
+  wanted: [Name],
+  offered: Map<read Name, Size>,
+) -> List<(Size, Size)>? {
   claim (result is not none) == every name in wanted { offered.has(name) }
   claim if result is some(pairs) {
     pairs.size == wanted.size
-      and every at, pair in pairs { pair.0 == at and offered.find(wanted[at]) == pair.1 }
+      and every at, pair in pairs { pair.0 == at and offered.get(wanted[at]) == pair.1 }
   }
 
-  var positions = Map<Name, Size>(), found = List<(Size, Size)>()
-  for at, name in offered {
-    invariant every each: Name { positions.get(each) == offered[..at].find(each) }
-
-    _ = positions.get_or_insert(name, at)
-  }
-
-  for at, name in wanted { found.push((at, try positions.get(name))) }
+  var found = List<(Size, Size)>()
+  for at, name in wanted { found.push((at, try offered.get(name))) }
   found
 }
 
@@ -149,11 +167,15 @@ pub spec fn is_extra<Name: Key + Copy>(at: Int, names: [Name], others: [Name]) -
     and every other in 0..names.size { other == at or names[other] != name }
 }
 
-pub spec fn are_sound<Name: Key + Copy>(names: [Name], arity: Int) -> Bool { names.size == arity }
+pub spec fn are_sound<Name: Key + Copy>(names: [Name], arity: Int) -> Bool {
+  names.size == arity and names.all_distinct(name => name)
+}
 
+// A wrong number comes before a repeat.
 pub spec fn has_fault<Name: Key + Copy>(names: [Name], arity: Int, fault: NameFault) -> Bool {
   match fault {
     :wrong_number => names.size != arity
+    :repeated => names.size == arity and not names.all_distinct(name => name)
   }
 }
 

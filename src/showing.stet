@@ -100,6 +100,7 @@ fn complaint(side: Side, fault: NameFault) -> Text {
 
   match fault {
     :wrong_number => "{whose}'s names are wrong in number"
+    :repeated => "{whose} repeats a name"
   }
 }
 

@@ -1,5 +1,7 @@
 // Comparisons of records and unions whose names may not describe their arguments.
-import unfolding { Head, NameFault, Pairing, Side, UnsoundNames, by_case, by_field, by_position }
+import unfolding {
+  Head, Mismatch, NameFault, Pairing, Side, Step, UnsoundNames, by_case, by_field, by_position,
+}
 import ./notation { split_label, tree }
 
 fn rule(sub: Head<Text>, super: Head<Text>) -> List<Pairing>? {
@@ -41,5 +43,40 @@ test "no names are sound for no arguments" { expect holds("record<>()", "record<
 
 test "a repeated name gets no verdict" {
   kind = each("record", "union")
-  expect holds("{kind}<a a>(int, text)", each("{kind}<a a>(int, text)", "{kind}<a>(int)")) fails
+  twice = "{kind}<a a>(int, text)"
+  expect refusal(twice, each(twice, "{kind}<a>(int)")) == at_top(:sub, :repeated)
+  expect refusal("{kind}<{each("a", "b")}>(int)", twice) == at_top(:super, :repeated)
+}
+
+test "the subtype's fault comes first, and a wrong number comes before a repeat" {
+  kind = each("record", "union")
+  expect refusal("{kind}<a a>(int)", "{kind}<b b>(int, int)") == at_top(:sub, :wrong_number)
+  expect refusal("{kind}<a a>(int, int)", "{kind}<b>") == at_top(:sub, :repeated)
+}
+
+test "after a reversed step, the would-be subtype is in the second tree" {
+  expect refusal("function(record<a>(int), int)", "function(record<a a>(int, int), int)")
+    == UnsoundNames {
+      path: [Step { left: 0, right: 0, is_reversed: true }],
+      side: :sub,
+      fault: :repeated,
+    }
+}
+
+test "of a mismatch and unsound names, the first decides" {
+  path: List<Step> = [Step { left: 0, right: 0, is_reversed: false }]
+  left = tree("tuple(float, record<a a>(int, int))")
+  expect left.subtype_mismatch(tree("tuple(int, record<a>(int))"), rule) == Mismatch {
+    path,
+    is_reversed: false,
+    sub: Head { label: "float", arity: 0 },
+    super: Head { label: "int", arity: 0 },
+  }
+
+  expect refusal("tuple(record<a a>(int, int), float)", "tuple(record<a>(int), int)")
+    == UnsoundNames { path, side: :sub, fault: :repeated }
+}
+
+test "names that the rule never leads to aren't checked" {
+  expect holds("record<a b>(int, record<x x>(int, int))", "record<a>(float)")
 }

@@ -1,4 +1,6 @@
-import unfolding { Head, Pairing, Term, Tree, Variance, by_case, by_field, by_position }
+import unfolding {
+  Head, NameRefusal, Pairing, Term, Tree, Variance, by_case, by_field, by_position,
+}
 
 type Kind = int | top | function | record(List<Text>) | union(List<Text>)
 
@@ -55,10 +57,20 @@ test "every position is paired, with its own variance" {
   expect by_position(triple, Head { ..triple, arity: each(0, 2, 4) }, _ => :covariant) is none
 }
 
+type Name = a | b | c | d
+
+fn has_repeat(names: [Name]) -> Bool { names.any(name => names.count(each => each == name) > 1) }
+
 fn head(arity: Size) -> Head<Kind> { Head { label: :top, arity } }
 
-test "fields and cases pair the first argument of each name" (sub: List<Bool>, super: List<Bool>) {
+test "fields and cases pair the argument of each name" (sub: List<Name>, super: List<Name>) {
   (sub_head, super_head) = (head(sub.size), head(super.size))
+  if has_repeat(sub) or has_repeat(super) {
+    expect by_field(sub_head, super_head, sub, super) fails NameRefusal { fault: :repeated, .. }
+    expect by_case(sub_head, super_head, sub, super) fails NameRefusal { fault: :repeated, .. }
+    return
+  }
+
   fields = by_field(sub_head, super_head, sub, super, :invariant)
   expect (fields is not none) == super.all(name => sub.has(name))
   if fields is some(pairings) {

@@ -33,8 +33,8 @@ test "unsound names say whose they are, what's wrong and where" {
   expect "{UnsoundNames { path: [], side: :sub, fault: :wrong_number }}"
     == "the subtype's names are wrong in number, at []"
   path: List<Step> = [Step { left: 0, right: 2, is_reversed: true }]
-  expect "{UnsoundNames { path, side: :super, fault: :wrong_number }}"
-    == "the supertype's names are wrong in number, at [0] on the left and [2] on the right (reversed)"
+  expect "{UnsoundNames { path, side: :super, fault: :repeated }}"
+    == "the supertype repeats a name, at [0] on the left and [2] on the right (reversed)"
 }
 
 test "a very deep term is shown" {
