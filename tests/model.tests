@@ -1,5 +1,8 @@
 // A slow model, which unrolls the terms themselves a level at a time, and assumes nothing.
-import unfolding { Definition, DefinitionError, Difference, Head, Mismatch, Pairing, Step, Term }
+import unfolding {
+  BadPairing, Definition, DefinitionError, Difference, Head, Mismatch, NameFault, Pairing, Side,
+  Step, Term, UnsoundNames,
+}
 import ./notation { Source }
 
 // Replaces names by their definitions until a constructor is on top.
@@ -65,11 +68,36 @@ pub fn difference(left: Source, right: Source) -> Difference<Text>? {
   none
 }
 
+pub data Refusal { side: Side, fault: NameFault }
+
+// Pairs the arguments that have the same name, in the order of the side that `needs` them all.
+pub fn by_name(
+  sub: Head<Text>,
+  super: Head<Text>,
+  subs: [Text],
+  supers: [Text],
+  needs: Side,
+) -> List<Pairing>? {
+  for (side, names, arity) in [(Side.sub, subs, sub.arity), (Side.super, supers, super.arity)] {
+    if names.size != arity { fail Refusal { side, fault: :wrong_number } }
+    if names.any(name => names.count(each => each == name) > 1) {
+      fail Refusal { side, fault: :repeated }
+    }
+  }
+
+  var pairings = List<Pairing>()
+  for name in if needs == :sub { subs } else { supers } {
+    pairings.push(Pairing { sub: try subs.find(name), super: try supers.find(name) })
+  }
+
+  pairings
+}
+
 // A shortest path to a mismatch needn't meet the same two subtrees twice in the same direction.
 pub fn mismatch(
   left: Source,
   right: Source,
-  rule: fn(Head<Text>, Head<Text>) -> List<Pairing>?,
+  rule: fn(Head<Text>, Head<Text>) -> List<Pairing>? fails Refusal,
 ) -> Mismatch<Text>? {
   // A key is a subtype, its supertype, and whether the subtype is from the right.
   var level = Map.of_pairs([((left.root, right.root, false), List<Step>())])
@@ -82,7 +110,16 @@ pub fn mismatch(
     for (sub_term, super_term, is_reversed), path in level {
       (sub, subs) = expand(if is_reversed { right } else { left }, sub_term)
       (super, supers) = expand(if is_reversed { left } else { right }, super_term)
-      pairings = rule(sub, super) else return Mismatch { path, is_reversed, sub, super }
+      answer = rule(sub, super) catch refusal {
+        fail UnsoundNames { path, side: refusal.side, fault: refusal.fault }
+      }
+
+      pairings = answer else return Mismatch { path, is_reversed, sub, super }
+      if pairings.first_where(each => each.sub >= subs.size or each.super >= supers.size)
+          is some(pairing) {
+        fail BadPairing { path, pairing }
+      }
+
       for pairing in pairings {
         step = match is_reversed {
           false => Step { left: pairing.sub, right: pairing.super, is_reversed }

@@ -1,8 +1,12 @@
 // Comparisons of records and unions whose names may not describe their arguments.
+import random
 import unfolding {
-  Head, Mismatch, NameFault, Pairing, Side, Step, UnsoundNames, by_case, by_field, by_position,
+  BadPairing, Head, Mismatch, NameFault, Pairing, Side, Step, UnsoundNames, by_case, by_field,
+  by_position,
 }
+import ./model
 import ./notation { split_label, tree }
+import ./samples { disguised, named_sources }
 
 fn rule(sub: Head<Text>, super: Head<Text>) -> List<Pairing>? {
   (sub_kind, sub_names) = split_label(sub.label)
@@ -15,6 +19,8 @@ fn rule(sub: Head<Text>, super: Head<Text>) -> List<Pairing>? {
     }
     ("record", "record") => by_field(sub, super, sub_names, super_names)
     ("union", "union") => by_case(sub, super, sub_names, super_names)
+    // A mistake, for a "pair" that has fewer than two arguments.
+    ("pair", "pair") => [Pairing { sub: 0, super: 0 }, Pairing { sub: 1, super: 1 }]
     else => none
   }
 }
@@ -79,4 +85,48 @@ test "of a mismatch and unsound names, the first decides" {
 
 test "names that the rule never leads to aren't checked" {
   expect holds("record<a b>(int, record<x x>(int, int))", "record<a>(float)")
+}
+
+test "of a bad pairing and unsound names, the first decides" {
+  (bad, unsound) = ("pair(int)", "record<>(int)")
+  expect holds("tuple({bad}, {unsound})", "tuple({bad}, {unsound})") fails BadPairing { .. }
+  expect holds("tuple({unsound}, {bad})", "tuple({unsound}, {bad})") fails UnsoundNames { .. }
+  expect holds(
+    "tuple(tuple({unsound}), {bad})",
+    "tuple(tuple({unsound}), {bad})",
+  ) fails BadPairing { .. }
+}
+
+// The same rule, with the model's way of pairing names.
+fn model_rule(sub: Head<Text>, super: Head<Text>) -> List<Pairing>? {
+  (sub_kind, sub_names) = split_label(sub.label)
+  (super_kind, super_names) = split_label(super.label)
+  match (sub_kind, super_kind) {
+    ("record", "record") => model.by_name(sub, super, sub_names, super_names, needs: :super)
+    ("union", "union") => model.by_name(sub, super, sub_names, super_names, needs: :sub)
+    else => rule(sub, super) catch _ { panic("only records and unions have names") }
+  }
+}
+
+type Outcome = verdict(Mismatch<Text>?) | bad(BadPairing) | unsound(UnsoundNames)
+
+fn outcome(compare: fn() -> Mismatch<Text>? fails BadPairing | UnsoundNames) -> Outcome {
+  Outcome.verdict(compare()) catch failure {
+    match failure {
+      BadPairing(bad) => :bad(bad)
+      UnsoundNames(unsound) => :unsound(unsound)
+    }
+  }
+}
+
+test "verdicts and failures match the model's, even after renaming and unrolling" (seed: u64) {
+  var rng = random.new(seed)
+  for _ in 0..10 {
+    (left, right) = named_sources(edit rng)
+    expected = outcome(() => model.mismatch(left, right, model_rule))
+    for (sub, super) in [(left, right), (disguised(edit rng, left), disguised(edit rng, right))] {
+      (sub_tree, super_tree) = (sub.tree(), super.tree())
+      expect outcome(() => sub_tree.subtype_mismatch(super_tree, rule)) == expected
+    }
+  }
 }

@@ -68,6 +68,40 @@ pub fn careless_source(edit rng: Rng) -> Source {
   Source { root: random_term(edit rng, count, 2), definitions }
 }
 
+// Two sets of definitions with the same shape, most of them records and unions. Each side orders
+// its own arguments, and now and then loses one or gets a name wrong.
+pub fn named_sources(edit rng: Rng) -> (Source, Source) {
+  count = 1 + rng.below(8)
+  shapes = List.filled_by(count, _ => {
+    kind: Text = ["record", "record", "union", "union", "function", "pair"][rng.below(6)]
+    (kind, List.filled_by(1 + rng.below(3), at => ("n{at}", rng.below(count))))
+  })
+
+  (named_source(edit rng, shapes), named_source(edit rng, shapes))
+}
+
+// A shape is a kind, with the name of each argument and the number of the definition that it uses.
+fn named_source(edit rng: Rng, shapes: [(Text, List<(Text, Int)>)]) -> Source {
+  var definitions = List<Definition<Text>>()
+  for n, (kind, given) in shapes {
+    var label = kind, fields = copy given
+    if kind is "record" | "union" {
+      rng.shuffle(edit fields)
+      if rng.below(8) == 0 { _ = fields.pop() }
+      var names = fields.map(field => field.0)
+      if rng.below(12) == 0 { _ = names.pop() }
+      if rng.below(12) == 0 { names.push("n{rng.below(4)}") }
+      if rng.below(6) == 0 and names.size > 0 { names[0] = "n{rng.below(4)}" }
+      label = "{kind}<{names.join(" ")}>"
+    }
+
+    arguments = fields.map(field => Term<Text>.name("D{field.1}"))
+    definitions.push(Definition { name: "D{n}", body: :node(label, arguments) })
+  }
+
+  Source { root: :name("D0"), definitions }
+}
+
 fn random_term(edit rng: Rng, names: Int, depth: Int) -> Term<Text> {
   if depth == 0 or rng.below(2) == 0 { return :name("D{rng.below(names)}") }
   random_node(edit rng, names, depth)
