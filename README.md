@@ -49,7 +49,8 @@ fn main() {
 }
 ```
 
-demo/main.stet is a longer example, which checks new versions of a message against the old one.
+test/readme.sh runs that example and tests its rule. demo/main.stet is a longer example, which checks
+new versions of a message against the old one.
 
 ## Calls
 

@@ -1,0 +1,47 @@
+#!/bin/sh
+# Builds README.md's example as a user would, since people copy it. It has to print just what the
+# comments on its `Console.print` lines show, and its rule has to pass the tests below.
+set -eu
+package=$(cd "$(dirname "$0")/.." && pwd)
+program=$(mktemp -d)
+trap 'rm -rf "$program"' EXIT
+cd "$program"
+stet new . tool empty > /dev/null
+stet add "$package" trees/unfolding > /dev/null
+
+sed -n '/^```stet$/,/^```$/{ /^```/!p; }' "$package/README.md" > src/main.stet
+sed -n 's|^ *Console\.print(.*)  // ||p' src/main.stet > shown.txt
+test -s shown.txt
+stet run > printed.txt
+diff shown.txt printed.txt
+
+cat > src/main.tests <<'END'
+import trees/unfolding { Mismatch, Step, Tree }
+
+fn function(arguments: [Kind]) -> Tree<Kind> {
+  unfolding.unfold(:node(:function, arguments.map(kind => Term<Kind>.node(kind, []))), [])
+}
+
+test "a function's second parameter reverses the comparison too" {
+  (narrow, wide) = (function([:int, :int, :int]), function([:int, :float, :int]))
+  expect wide.is_subtype_of(narrow, rule)
+  expect narrow.subtype_mismatch(wide, rule) == Mismatch {
+    path: [Step { left: 1, right: 1, is_reversed: true }],
+    is_reversed: true,
+    sub: Head { label: :float, arity: 0 },
+    super: Head { label: :int, arity: 0 },
+  }
+}
+
+test "a function may take more and return less, whatever its number of parameters" {
+  arity = each(1..=4)
+  at = each(0..arity)
+  ints = function(List.filled(arity, Kind.int))
+  one_float = function(List.filled_by(arity, n => if n == at { Kind.float } else { :int }))
+  is_result = at == arity - 1
+  expect ints.is_subtype_of(one_float, rule) == is_result
+  expect one_float.is_subtype_of(ints, rule) == not is_result
+}
+END
+
+stet test
