@@ -1,13 +1,31 @@
 // Runs each call on graphs of a million nodes, and prints how long it took. Anything that's
 // quadratic in the size, or recursive in the depth, wouldn't finish.
 import random
-import unfolding { Definition, Head, Pairing, Term, Tree }
+import unfolding { Definition, Head, Pairing, Term, Tree, UnsoundNames }
 
 const size = 1_000_000
 
 fn same_heads(sub: Head<Int>, super: Head<Int>) -> List<Pairing>? {
   if sub.label != super.label { return none }
   unfolding.by_position(sub, super, at => if at == 1 { :contravariant } else { :covariant })
+}
+
+// Names a head's arguments by number, counting up for label 0 and down for 1. Any other label
+// repeats a name at the end.
+fn names_of(head: Head<Int>) -> List<Int> {
+  List.filled_by(head.arity, at => match head.label {
+    0 => at
+    1 => head.arity - 1 - at
+    else => min(at, head.arity - 2)
+  })
+}
+
+fn as_records(sub: Head<Int>, super: Head<Int>) -> List<Pairing>? {
+  unfolding.by_field(sub, super, names_of(sub), names_of(super))
+}
+
+fn as_unions(sub: Head<Int>, super: Head<Int>) -> List<Pairing>? {
+  unfolding.by_case(sub, super, names_of(sub), names_of(super))
 }
 
 fn name(n: Int) -> Term<Int> { :name("N{n}") }
@@ -63,4 +81,18 @@ fn main() {
     numbered(2, n => :node(0, List.filled(size, name(1 - n)))),
   )
   check("a million arguments", () => wide.equals(copied) and copied.fold().definitions.size == 1)
+
+  (reordered, repeating) = (
+    numbered(1, _ => :node(1, List.filled(size, name(0)))),
+    numbered(1, _ => :node(2, List.filled(size, name(0)))),
+  )
+  check("a million fields", () => wide.is_subtype_of(reordered, as_records))
+  check("a million cases", () => wide.is_subtype_of(reordered, as_unions))
+  check("a repeat in the last of a million names", () => {
+    _ = wide.is_subtype_of(repeating, as_records) catch UnsoundNames(unsound) {
+      return unsound == UnsoundNames { path: [], side: :super, fault: :repeated }
+    }
+
+    false
+  })
 }
