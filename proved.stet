@@ -1,8 +1,10 @@
 // Renaming or unrolling a definition gives the same tree, and equal trees get the same verdicts.
+// Unsound names never get a yes, and a comparison only blames names for a fault that they have.
 // This file is only here for its proofs, and users can't import it.
 import ./unfolding {
-  Definition, DefinitionError, Head, NameRefusal, Pairing, Term, Tree, all_expand, body_of,
-  constructors_in, expanded, head_written_at, is_cycle, is_defined, is_real, is_subtype, mentions,
+  Definition, DefinitionError, Head, NameRefusal, Pairing, Step, Term, Tree, UnsoundNames,
+  all_expand, are_sound, body_of, by_case, by_field, constructors_in, expanded, has_fault,
+  head_written_at, heads_at, is_cycle, is_defined, is_real, is_required, is_subtype, mentions,
   same_tree, unfold,
 }
 
@@ -115,4 +117,49 @@ pub proof fn subtyping_depends_only_on_the_trees(
 ) {
   require same_tree(a, same_a), same_tree(b, same_b)
   claim is_subtype(a, b, rule) == is_subtype(same_a, same_b, rule)
+}
+
+// Says whether a label is a union or a record, and gives it any names, sound or not.
+pub data Naming { is_union: Bool, names: List<Int> }
+
+fn by_name(sub: Head<Int>, super: Head<Int>, namings: Map<Int, Naming>) -> List<Pairing>? {
+  (subs, supers) = (try namings.get(sub.label), try namings.get(super.label))
+  match (subs.is_union, supers.is_union) {
+    (false, false) => by_field(sub, super, subs.names, supers.names)
+    (true, true) => by_case(sub, super, subs.names, supers.names)
+    else => none
+  }
+}
+
+// `by_field` and `by_case` claim that with sound names, they only skip an extra field or case.
+pub proof fn a_yes_met_only_sound_names(
+  left: Tree<Int>,
+  right: Tree<Int>,
+  namings: Map<Int, Naming>,
+  path: List<Step>,
+  sub: Head<Int>,
+  super: Head<Int>,
+) {
+  require is_required(left, right, path, (a, b) => by_name(a, b, namings))
+  require heads_at(left, right, path) == (sub, super)
+  claim if left.is_subtype_of(right, (a, b) => by_name(a, b, namings)) returns true {
+    by_name(sub, super, namings) returns some(_)
+      and are_sound(namings[sub.label].names, sub.arity)
+      and are_sound(namings[super.label].names, super.arity)
+  }
+}
+
+pub proof fn blamed_names_have_the_fault(
+  left: Tree<Int>,
+  right: Tree<Int>,
+  namings: Map<Int, Naming>,
+) {
+  claim if left.is_subtype_of(right, (a, b) => by_name(a, b, namings)) fails UnsoundNames(unsound) {
+    heads_at(left, right, unsound.path) is some((sub, super))
+      and by_name(sub, super, namings) fails
+      and match unsound.side {
+        :sub => has_fault(namings[sub.label].names, sub.arity, unsound.fault)
+        :super => has_fault(namings[super.label].names, super.arity, unsound.fault)
+      }
+  }
 }
