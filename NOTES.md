@@ -1,16 +1,7 @@
 # Notes
 
 ## Open questions
-- **When is a name "needed"?** SPEC.md asks for the smallest form, with equivalent parts merged. So a
-  part gets a name if it would otherwise be written out more than once, whether or not it's
-  recursive. Naming only the recursive parts could make the result exponentially larger.
-- **Should a constructor with no arguments ever get a name?** It never does, so its label is copied
-  to each use. An enum of 5,000 cases that's kept in one label and used 5,000 times takes 1.9 GB to
-  fold. The package can't tell how large a label is, so the alternative is to name every such
-  constructor that's repeated, even `int`, or to let the caller choose.
-- **Should subtyping take a limit on its work?** It has none. Two cycles of about 3,000 parts each,
-  with nothing to merge, can take 2 s and 560 MB, and that grows with the product. It matters if the
-  definitions come from strangers.
+None.
 
 ## Rules that must always hold
 1. Every comparison ends, and so do unfolding and folding. None of them panics.

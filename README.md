@@ -67,7 +67,8 @@ A label can be of any type that can be a Map's key. A `Head` is a label and its 
 | `a.subtype_mismatch(b, rule)` | Returns the nearest path at which it doesn't, with both heads and the direction there, or none. |
 | `tree.fold(prefix = "T")` | Returns a root term and definitions in which each different subtree is written once. Equal trees fold to the same result. |
 
-A fold names a part only if it has arguments and is used in more than one place, as a recursive one is.
+A fold names a part if it has arguments and would otherwise be written twice, whether or not it's
+recursive. A constructor with no arguments never gets a name.
 
 ## Writing a rule
 
@@ -86,6 +87,21 @@ direction, `:contravariant` to reverse it, or `:invariant` to need both.
 The rule decides everything, so a label only relates to itself if the rule says so. If it pairs an
 argument that isn't there, the comparison fails with `BadPairing`.
 
+Give `by_field` and `by_case` each side's names in the order of its arguments. Names are *sound* when
+there's exactly one for each argument, and none is repeated. If either side's aren't, the call fails
+with a `NameRefusal`, even if the bad name isn't needed or a field or case is missing too. Don't catch
+that in your rule. The comparison then says neither yes nor no, and fails with `UnsoundNames`, which
+prints as in "the subtype repeats a name, at [0] (reversed)".
+
+| Field | What it says |
+|-|-|
+| `path` | The steps to the two heads, as in a mismatch. |
+| `side` | Whose names they are, `:sub` or `:super`. After a reversed step, the would-be subtype is in the second tree. |
+| `fault` | `:wrong_number` or `:repeated`. |
+
+Of several faults in one pair, the subtype's comes first, and on one side a wrong number comes before
+a repeat. Parts that the rule never leads to aren't checked.
+
 ## Cost
 
 Unfolding, equality and folding take about n log n steps. On a million nodes, each takes from a
@@ -93,7 +109,8 @@ fraction of a second to a few seconds (test/large.stet). No call limits the dept
 
 Unfolding merges equal subtrees, so unrolling adds nothing to the cost of the calls after it.
 Subtyping remembers each pair of subtrees that it meets, so at worst its time and memory grow with
-the product of how many different ones the two trees have.
+the product of how many different ones the two trees have. There's no limit on that work. Two cycles
+of about 3,000 parts each, with nothing to merge, can take 2 s and 560 MB.
 
 A fold copies the label of a constructor with no arguments to each of its uses. If yours are large,
 make them `Frozen`, so that the copies share their memory.
@@ -116,8 +133,13 @@ Comparing:
   differ or don't relate. `is_subtype_of` only says false if there's such a mismatch, and a
   `BadPairing` is real too.
 - `by_position` pairs every argument, `by_field` every field of the supertype, and `by_case` every case
-  of the subtype, each with the right partner and variance. They return none exactly when one has no
-  partner. That the names you pass match your arguments is up to you.
+  of the subtype, each with the right partner and variance. Unless they fail, they return none exactly
+  when one has no partner.
+- `by_field` and `by_case` fail exactly when a side's names aren't sound, and report the first fault.
+  They only leave out an argument if it has a name of its own, which the other side doesn't have.
+- If the rule fails at a path that it leads to, the answer is never yes. An `UnsoundNames` has such a
+  path, with the side and the fault that the rule failed with there. So if your rule passes each
+  head's own names and lets the failure through, the names at that path really have that fault.
 
 Folding:
 - A fold's definitions are accepted, and unfold to the tree that you gave.
@@ -140,8 +162,9 @@ proofs. For any label, `fold` also checks on every call that its result unfolds 
 
 ### What's only tested
 
-The first three are tested against slow models, on drawn cases of up to 120 definitions.
+The first four are tested against slow models, on drawn cases of up to 120 definitions.
 - The path that's reported is the nearest, and stays the same after renaming or unrolling.
+- Among mismatches, bad pairings and unsound names, the nearest decides, and then the rule's order.
 - Equal trees fold to exactly the same result, with names numbered from the top.
 - The order of the definitions doesn't change a tree.
 - The text that values print as, and the costs above.
