@@ -19,6 +19,13 @@ None.
 11. With `by_field` or `by_case`, I'm never told yes where an argument went uncompared because it had
     no name, or shared one.
 12. A comparison only fails for unsound names if its path leads to names that really have that fault.
+13. A folded schema is accepted as definitions. Every name that's public or reported as kept unfolds
+    to the tree that it had before, and a name reported as merged had the tree of the name that it's
+    merged into.
+14. A folded schema writes no part with arguments twice, and has no name that it could do without,
+    other than my public ones.
+15. Folding a folded schema again, with the same public names and prefix, gives exactly the same
+    definitions.
 
 ## Other rules
 - All the definitions are checked, so a bad one is refused even if nothing uses it. Of several
@@ -29,5 +36,6 @@ None.
   order of the rule's pairings, and an invariant pairing is tried in the current direction first.
 - Among mismatches, bad pairings and unsound names, the one that comes first in that order decides
   whether the comparison says no or fails, and how.
-- A fold doesn't keep the names that it was given. It numbers its own, nearest to the top first.
+- Folding one tree doesn't keep the names that it was given. It numbers its own, nearest to the top
+  first. Folding a schema keeps the public names, and any other of mine that a shared part needs.
 - Printed text is for people. Nothing in it is escaped, and nothing reads it back.
