@@ -162,7 +162,7 @@ fn Graph.find_shared(self) -> List<Bool> {
 }
 
 fn Graph.write_out(self, names: [Text?]) -> Folded<Label> {
-  proved require @is_top_down() and @is_named_by(names)
+  proved require @is_top_down(1) and @is_named_by(names)
   claim is_written_out(result, self, names)
 
   // A node with arguments and no name comes after its only user, so going backward writes it first.

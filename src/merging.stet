@@ -1,35 +1,54 @@
-// Merges the nodes that unfold to the same tree, and finds those that one tree uses.
+// Merges the nodes that unfold to the same tree, and finds those that some trees use.
 part of unfolding
 
 // Returns the tree's own nodes, in breadth-first order from its root.
 fn Tree.reachable_graph(self) -> Graph<Label> {
-  claim result.is_top_down() and result.has_no_equal_nodes()
+  claim result.is_top_down(1) and result.has_no_equal_nodes()
   claim every path: List<Size> { result.head_at(0, path) == @head_at(path) }
 
-  var found = Set.of([@root]), nodes = List<Node<Label>>()
-  while nodes.size < found.size {
-    invariant nodes.size <= found.size and found.size > 0 and found.key_at(0) == @root
-    invariant every node in found { node < @graph.nodes.size }
-    invariant every at, node in nodes {
-      maps_to(node, @graph.nodes[found.key_at(at)], found.keys())
+  var found = Set.of([@root])
+  @graph.reachable_from(edit found)
+}
+
+// Adds the nodes that those in `found` lead to, in breadth-first order. Returns a graph of just
+// those nodes, each at its position in `found`.
+fn Graph.reachable_from(self, edit found: Set<Size>) -> Graph<Label> {
+  proved require @has_no_equal_nodes()
+  proved require found.size > 0 and every node in found { node < @nodes.size }
+  claim (old found).keys().is_prefix_of(found.keys()) and result.nodes.size == found.size
+  claim result.is_top_down(old found.size) and result.has_no_equal_nodes()
+  claim every node in 0..found.size {
+    every path: List<Size> {
+      result.head_at(node, path) == @head_at(found.key_at(node), path)
     }
+  }
+
+  var nodes = List<Node<Label>>()
+  while nodes.size < found.size {
+    invariant nodes.size <= found.size and (old found).keys().is_prefix_of(found.keys())
+    invariant every node in found { node < @nodes.size }
+    invariant every at, node in nodes { maps_to(node, @nodes[found.key_at(at)], found.keys()) }
 
     // Each node was found as an argument of an earlier one.
-    invariant every target in 1..found.size {
+    invariant every target in old found.size..found.size {
       has_user_before(min(target, nodes.size), target, nodes)
     }
 
-    decreases @graph.nodes.size - nodes.size
+    decreases @nodes.size - nodes.size
 
-    proof pigeonhole_in_range(found.keys(), node => node, 0, @graph.nodes.size)
-    Node { head, arguments } = @graph.nodes[found.key_at(nodes.size)]
+    proof pigeonhole_in_range(found.keys(), node => node, 0, @nodes.size)
+    Node { head, arguments } = @nodes[found.key_at(nodes.size)]
     nodes.push(Node { head, arguments: number(edit found, arguments) })
   }
 
   graph = Graph { nodes }
-  proof part_keeps_trees_apart(graph, @graph, found.keys())
-  prove every path: List<Size> { graph.head_at(0, path) == @head_at(path) } by {
-    mapping_keeps_heads(graph, @graph, found.keys(), 0, path)
+  proof part_keeps_trees_apart(graph, self, found.keys())
+  prove every node in 0..found.size {
+    every path: List<Size> {
+      graph.head_at(node, path) == @head_at(found.key_at(node), path)
+    }
+  } by {
+    mapping_keeps_heads(graph, self, found.keys(), node, path)
   }
 
   graph

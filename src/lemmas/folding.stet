@@ -68,7 +68,7 @@ proof fn inner_nodes_have_one_use<Label: Key + Copy + Owned>(
   names: [Text?],
   user: Int,
 ) {
-  require graph.is_top_down(), graph.is_named_by(names), 0 <= user < graph.nodes.size
+  require graph.is_top_down(1), graph.is_named_by(names), 0 <= user < graph.nodes.size
 
   spec children = graph.nodes[user].arguments
   claim every at, child in children {

@@ -1,9 +1,10 @@
 // Why merging keeps the tree, and leaves no two nodes equal.
 part of unfolding
 
-// There's a root, and each other node is an argument of an earlier one.
-spec fn Graph.is_top_down(self) -> Bool {
-  @nodes.size > 0 and every target in 1..@nodes.size { has_user_before(target, target, @nodes) }
+// The roots come first, and each other node is an argument of an earlier one.
+spec fn Graph.is_top_down(self, root_count: Int) -> Bool {
+  0 < root_count <= @nodes.size
+    and every target in root_count..@nodes.size { has_user_before(target, target, @nodes) }
 }
 
 spec fn has_user_before<Label: Key + Copy + Owned>(

@@ -7,7 +7,7 @@ spec fn is_fold_of<Label: Key + Copy + Owned>(
   graph: Graph<Label>,
   names: [Text?],
 ) -> Bool {
-  graph.is_top_down() and graph.is_named_by(names) and is_written_out(folded, graph, names)
+  graph.is_top_down(1) and graph.is_named_by(names) and is_written_out(folded, graph, names)
 }
 
 proof fn written_out_is_smallest<Label: Key + Copy + Owned>(
@@ -169,7 +169,7 @@ proof fn inner_part_has_one_use<Label: Key + Copy + Owned>(
 
 // The first node that has this one as an argument, and which argument that is.
 spec fn Graph.first_use(self, node: Int) -> (Int, Int) {
-  require @is_top_down(), 0 < node < @nodes.size
+  require @is_top_down(1), 0 < node < @nodes.size
   claim 0 <= result.0 < node and @nodes[result.0].arguments.get(result.1) == node
 
   user = @nodes.find_where(each => each.arguments.has(node)) else never
@@ -177,7 +177,7 @@ spec fn Graph.first_use(self, node: Int) -> (Int, Int) {
 }
 
 spec fn Graph.path_to(self, node: Int) -> List<Size> {
-  require @is_top_down(), 0 <= node < @nodes.size
+  require @is_top_down(1), 0 <= node < @nodes.size
   decreases node
   claim result.size <= node and @node_at(0, result) == node
 
