@@ -18,7 +18,7 @@ pub fn Tree.fold(self, prefix: Str = "T") -> Folded<Label> {
   claim terminates
 
   graph = @reachable_graph()
-  names = graph.choose_names(prefix)
+  names = graph.choose_names(prefix, Naming {})
   folded = graph.write_out(names)
   proof written_out_is_accepted(folded, graph, names)
   prove every path: List<Size> {
@@ -108,37 +108,51 @@ pub spec fn unfold_alike<Label: Key + Copy + Owned>(
   }
 }
 
+// What a schema asks of a fold's names. A single tree asks nothing.
+type Naming {
+  // This many nodes, from the first, get a name even if they aren't shared.
+  root_count: Size = 0,
+
+  // The names that nodes take in place of a numbered one.
+  given: Map<Size, Text> = Map(),
+
+  // The names that numbering skips.
+  taken: Set<Text> = Set(),
+}
+
 // Every cycle gets a name, since the node where it's entered is used from outside it and inside it.
-fn Graph.choose_names(self, prefix: Str) -> List<Text?> {
+fn Graph.choose_names(self, prefix: Str, take naming: Naming) -> List<Text?> {
   proved require @nodes.size > 0
-  claim @is_named_by(result)
+  claim if naming.root_count == 0 and naming.given.is_empty() { @is_named_by(result) }
 
   is_shared = @find_shared()
-  var names = List<Text?>(), count = 0
+  var names = List<Text?>(), count = 0, taken = take naming.taken
   names.reserve(@nodes.size)
   for at, node in @nodes {
-    invariant names.size == at and 0 <= count <= at and all_differ(names)
-    invariant every name in names {
-      if name is some(text) {
-        any number in 1..=count { text == "{prefix}{number}" }
-      }
-    }
+    invariant names.size == at and all_differ(names)
 
-    if is_shared[at] and not node.arguments.is_empty() {
-      count += 1
-
-      // A new number makes a new name, whatever the prefix is.
-      prove every number in 1..count { "{prefix}{number}" != "{prefix}{count}" } by {
-        distinct_ints_print_differently(number, count)
-      }
-
-      names.push("{prefix}{count}")
-    } else {
+    if node.arguments.is_empty() or not (is_shared[at] or at < naming.root_count) {
       names.push(none)
+    } else if naming.given.get(at) is some(name) {
+      names.push(name)
+    } else {
+      names.push(next_name(prefix, edit count, edit taken))
     }
   }
 
   names
+}
+
+// Counts on to a number whose name isn't taken. A name that's skipped can't come up again, so it's
+// removed, and that's why the search ends.
+fn next_name(prefix: Str, edit count: Int, edit taken: Set<Text>) -> Text {
+  loop {
+    decreases taken.size
+
+    count += 1
+    name = "{prefix}{count}"
+    if not taken.swap_remove(name) { return name }
+  }
 }
 
 // Says which nodes are used more than once. Being the root counts as a use.

@@ -59,8 +59,17 @@ Definition<Label: Key + Copy + Owned + Shown> is Shown {
 Folded<Label: Key + Copy + Owned + Shown> is Shown {
   fn text(self) -> Text {
     if @definitions.is_empty() { return "{@root}" }
-    "{@root} where {@definitions.map(each => "{each}").join("; ")}"
+    "{@root} where {joined(@definitions)}"
   }
+}
+
+// As in "User = record(int, T1); T1 = list(User)".
+FoldedSchema<Label: Key + Copy + Owned + Shown> is Shown {
+  fn text(self) -> Text { joined(@definitions) }
+}
+
+fn joined<Label: Key + Copy + Owned + Shown>(definitions: [Definition<Label>]) -> Text {
+  definitions.map(each => "{each}").join("; ")
 }
 
 // As in "tuple/2", or just "int" if there are no arguments.

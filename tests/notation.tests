@@ -26,6 +26,9 @@ fn subterms(term: Term<Text>) -> List<Term<Text>> {
 
 pub fn tree(text: Str) -> Tree<Text> { source(text).tree() }
 
+// Definitions with no root, as in "L = cons(int, L); M = L".
+pub fn schema(text: Str) -> List<Definition<Text>> { source("int where {text}").definitions }
+
 pub fn source(text: Str) -> Source {
   var input = scan.new(text), definitions = List<Definition<Text>>()
   root = read_term(edit input)

@@ -1,0 +1,67 @@
+import unfolding { Definition, DefinitionError, fold_schema }
+import ./notation { schema }
+
+fn folded(text: Str, public: [Text]) -> Text { "{fold_schema(schema(text), public)}" }
+
+const forum = "User = record<id posts>(int, list(Post)); "
+  + "Post = record<author replies>(User, list(Reply)); "
+  + "Reply = record<author replies>(User, list(Post)); "
+  + "Audit = record<who>(User)"
+
+test "messages keep their names, and a duplicate is merged" {
+  expected = "User = record<id posts>(int, T1); Post = record<author replies>(User, T1); "
+    + "T1 = list(Post)"
+  expect folded(forum, ["User", "Post"]) == expected
+  expect folded(expected, ["User", "Post"]) == expected
+}
+
+test "the first of equal public names gets the body, and a name listed twice counts once" {
+  public: List<Text> = ["Reply", "User", "Post", "Reply"]
+  expect folded(forum, public)
+    == "Reply = record<author replies>(User, T1); User = record<id posts>(int, T1); "
+      + "Post = Reply; T1 = list(Reply)"
+}
+
+test "with no public names, nothing is left" {
+  expect fold_schema(schema(forum), []).definitions == []
+  expect "{fold_schema(List<Definition<Text>>(), [])}" == ""
+}
+
+test "a constructor with no arguments is always written out" {
+  given = "Id = int; Count = Id; Word = text; Tags = list(Word); Row = tuple(Id, Count, Word, Tags)"
+  public: List<Text> = ["Row", "Id", "Count"]
+  expect folded(given, public) == "Row = tuple(int, int, text, list(text)); Id = int; Count = int"
+}
+
+test "a shared part takes the name of the first used definition that unfolds to it" {
+  given = "Old = stream(int, Old); Feed = Twice; Ints = stream(int, Ints); "
+    + "Twice = stream(int, stream(int, Twice)); A = list(Ints); B = tuple(Feed, A)"
+  expect folded(given, ["A", "B"]) == "A = list(Feed); B = tuple(Feed, A); Feed = stream(int, Feed)"
+}
+
+test "numbering skips every name that was defined, and uses the prefix" {
+  given = "T1 = float; T3 = tuple(list(int), list(int), list(text), list(text))"
+  expect folded(given, ["T3"]) == "T3 = tuple(T2, T2, T4, T4); T2 = list(int); T4 = list(text)"
+  expect "{fold_schema(schema(given), ["T3"], "Part")}"
+    == "T3 = tuple(Part1, Part1, Part2, Part2); Part1 = list(int); Part2 = list(text)"
+}
+
+test "the part that's nearest to the top of any public tree comes first" {
+  given = "A = tuple(list(list(int)), list(float)); "
+    + "B = tuple(list(text), list(text), list(float), stream(list(int), int))"
+  expect folded(given, ["A", "B"])
+    == "A = tuple(list(T3), T1); B = tuple(T2, T2, T1, stream(T3, int)); "
+      + "T1 = list(float); T2 = list(text); T3 = list(int)"
+}
+
+test "a public tree is referred to by its name, even if it's only used once" {
+  expect folded("A = f(g(int)); B = g(int)", ["A", "B"]) == "A = f(B); B = g(int)"
+}
+
+test "bad definitions are refused even if they're unused, and so is an undefined public name" {
+  expect folded("A = int", ["B"]) fails DefinitionError.undefined("B")
+  expect folded("A = int; Loop = Loop", ["A"]) fails DefinitionError.only_names_itself(["Loop"])
+  expect folded("A = int; Loop = Loop", []) fails DefinitionError.only_names_itself(["Loop"])
+  expect folded("A = int; A = int", ["A"]) fails DefinitionError.defined_twice("A")
+  expect folded("A = int; B = list(C)", ["A"]) fails DefinitionError.undefined("C")
+}
