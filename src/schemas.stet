@@ -1,7 +1,18 @@
 // Folds a whole schema, and keeps the names that other code refers to.
 part of unfolding
 
-pub data FoldedSchema<Label: Key + Copy + Owned> { definitions: List<Definition<Label>> }
+pub data FoldedSchema<Label: Key + Copy + Owned> {
+  definitions: List<Definition<Label>>,
+
+  // One entry for each definition that was given, in order.
+  report: List<ReportEntry>,
+}
+
+pub data ReportEntry { name: Text, fate: Fate }
+
+// What became of a definition. It's dropped if it isn't used, kept if the result defines it with a
+// constructor at its top, and merged if its tree has arguments and is written under another name.
+pub type Fate = dropped | kept | merged_into(Text) | written_in_place
 
 // Returns definitions of the public names, in which each different part with arguments is written
 // once. A part has the first public name that unfolds to it. Any other is only named if it would be
@@ -14,11 +25,16 @@ pub fn fold_schema<Label: Key + Copy + Owned>(
 ) -> FoldedSchema<Label> fails DefinitionError {
   used = used_names(definitions, public)
   trees = unfold_all(used.keys().map(name => Term<Label>.name(name)), definitions)
-  if public.is_empty() { return FoldedSchema { definitions: [] } }
+  if public.is_empty() {
+    report = definitions.map(each => ReportEntry { name: each.name, fate: :dropped })
+    return FoldedSchema { definitions: [], report }
+  }
 
   schema = Schema.of(used, Set.of(public).size, trees)
   names = schema.choose_names(prefix, Set.of(definitions.map(each => each.name)))
-  FoldedSchema { definitions: schema.write_out(names) }
+  report =
+    definitions.map(each => ReportEntry { name: each.name, fate: schema.fate_of(each.name, names) })
+  FoldedSchema { definitions: schema.write_out(names), report }
 }
 
 // Returns the public names, and then the other used ones in the order of their definitions. That's
@@ -116,4 +132,12 @@ fn Schema.write_out(self, names: [Text?]) -> List<Definition<Label>> {
   }
 
   definitions
+}
+
+fn Schema.fate_of(self, name: Text, names: [Text?]) -> Fate {
+  at = @used.position(name) else return :dropped
+  match names[@nodes[at]] {
+    some(chosen) => if chosen == name { :kept } else { :merged_into(chosen) }
+    none => if at < @public_count { :kept } else { :written_in_place }
+  }
 }

@@ -72,6 +72,17 @@ fn joined<Label: Key + Copy + Owned + Shown>(definitions: [Definition<Label>]) -
   definitions.map(each => "{each}").join("; ")
 }
 
+ReportEntry is Shown {
+  fn text(self) -> Text {
+    match @fate {
+      :dropped => "{@name} is dropped"
+      :kept => "{@name} is kept"
+      :merged_into(other) => "{@name} is merged into {other}"
+      :written_in_place => "{@name} is written in place"
+    }
+  }
+}
+
 // As in "tuple/2", or just "int" if there are no arguments.
 Head<Label: Key + Copy + Owned + Shown> is Shown {
   fn text(self) -> Text {

@@ -1,7 +1,11 @@
-import unfolding { Definition, DefinitionError, fold_schema }
+import unfolding { Definition, DefinitionError, ReportEntry, fold_schema }
 import ./notation { schema }
 
 fn folded(text: Str, public: [Text]) -> Text { "{fold_schema(schema(text), public)}" }
+
+fn report(text: Str, public: [Text]) -> Text {
+  fold_schema(schema(text), public).report.map(entry => "{entry}").join("; ")
+}
 
 const forum = "User = record<id posts>(int, list(Post)); "
   + "Post = record<author replies>(User, list(Reply)); "
@@ -13,6 +17,9 @@ test "messages keep their names, and a duplicate is merged" {
     + "T1 = list(Post)"
   expect folded(forum, ["User", "Post"]) == expected
   expect folded(expected, ["User", "Post"]) == expected
+  expect report(forum, ["User", "Post"])
+    == "User is kept; Post is kept; Reply is merged into Post; Audit is dropped"
+  expect report(expected, ["User", "Post"]) == "User is kept; Post is kept; T1 is kept"
 }
 
 test "the first of equal public names gets the body, and a name listed twice counts once" {
@@ -20,10 +27,13 @@ test "the first of equal public names gets the body, and a name listed twice cou
   expect folded(forum, public)
     == "Reply = record<author replies>(User, T1); User = record<id posts>(int, T1); "
       + "Post = Reply; T1 = list(Reply)"
+  expect report(forum, public)
+    == "User is kept; Post is merged into Reply; Reply is kept; Audit is dropped"
 }
 
 test "with no public names, nothing is left" {
   expect fold_schema(schema(forum), []).definitions == []
+  expect report(forum, []) == "User is dropped; Post is dropped; Reply is dropped; Audit is dropped"
   expect "{fold_schema(List<Definition<Text>>(), [])}" == ""
 }
 
@@ -31,17 +41,23 @@ test "a constructor with no arguments is always written out" {
   given = "Id = int; Count = Id; Word = text; Tags = list(Word); Row = tuple(Id, Count, Word, Tags)"
   public: List<Text> = ["Row", "Id", "Count"]
   expect folded(given, public) == "Row = tuple(int, int, text, list(text)); Id = int; Count = int"
+  expect report(given, public)
+    == "Id is kept; Count is kept; Word is written in place; Tags is written in place; Row is kept"
 }
 
 test "a shared part takes the name of the first used definition that unfolds to it" {
   given = "Old = stream(int, Old); Feed = Twice; Ints = stream(int, Ints); "
     + "Twice = stream(int, stream(int, Twice)); A = list(Ints); B = tuple(Feed, A)"
   expect folded(given, ["A", "B"]) == "A = list(Feed); B = tuple(Feed, A); Feed = stream(int, Feed)"
+  expect report(given, ["A", "B"])
+    == "Old is dropped; Feed is kept; Ints is merged into Feed; Twice is merged into Feed; "
+      + "A is kept; B is kept"
 }
 
 test "numbering skips every name that was defined, and uses the prefix" {
   given = "T1 = float; T3 = tuple(list(int), list(int), list(text), list(text))"
   expect folded(given, ["T3"]) == "T3 = tuple(T2, T2, T4, T4); T2 = list(int); T4 = list(text)"
+  expect report(given, ["T3"]) == "T1 is dropped; T3 is kept"
   expect "{fold_schema(schema(given), ["T3"], "Part")}"
     == "T3 = tuple(Part1, Part1, Part2, Part2); Part1 = list(int); Part2 = list(text)"
 }
@@ -52,10 +68,20 @@ test "the part that's nearest to the top of any public tree comes first" {
   expect folded(given, ["A", "B"])
     == "A = tuple(list(T3), T1); B = tuple(T2, T2, T1, stream(T3, int)); "
       + "T1 = list(float); T2 = list(text); T3 = list(int)"
+  expect report(given, ["A", "B"]) == "A is kept; B is kept"
 }
 
 test "a public tree is referred to by its name, even if it's only used once" {
   expect folded("A = f(g(int)); B = g(int)", ["A", "B"]) == "A = f(B); B = g(int)"
+}
+
+test "a program can read the report" {
+  expect fold_schema(schema("A = f(B, C); B = A; C = int; D = A"), ["A"]).report == [
+    ReportEntry { name: "A", fate: :kept },
+    ReportEntry { name: "B", fate: :merged_into("A") },
+    ReportEntry { name: "C", fate: :written_in_place },
+    ReportEntry { name: "D", fate: :dropped },
+  ]
 }
 
 test "bad definitions are refused even if they're unused, and so is an undefined public name" {
