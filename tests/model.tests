@@ -1,7 +1,7 @@
 // A slow model, which unrolls the terms themselves a level at a time, and assumes nothing.
 import unfolding {
-  BadPairing, Definition, DefinitionError, Difference, Head, Mismatch, NameFault, Pairing, Side,
-  Step, Term, UnsoundNames,
+  BadPairing, Definition, DefinitionError, Difference, Fate, FoldedSchema, Head, Mismatch,
+  NameFault, Pairing, ReportEntry, Side, Step, Term, UnsoundNames,
 }
 import ./notation { Source }
 
@@ -187,6 +187,107 @@ pub fn fold(given: Source) -> Source {
       body: spelled_out(given, part, name_of),
     }),
   }
+}
+
+// Adds the names that used definitions mention, until there are no more.
+fn used_names(given: Source, public: [Text]) -> Set<Text> {
+  var used = Set.of(public), next = 0
+  while next < used.size {
+    for term in (Source { root: given.body_of(used.key_at(next)), definitions: [] }).terms() {
+      if term is :name(name) { used.add(name) }
+    }
+
+    next += 1
+  }
+
+  used
+}
+
+// A depth, the position of a public name, and a path from that name. The least is the nearest.
+type Place = (Int, Int, List<Int>)
+
+// Returns a term for each different part of the public trees, nearest first. It improves each
+// part's place until none changes, so it doesn't rely on the order of a search.
+fn parts_in_order(
+  given: Source,
+  public: [Text],
+  numbers: Map<Term<Text>, Int>,
+) -> List<Term<Text>> {
+  var best = Map<Int, (Place, Term<Text>)>()
+  var offers =
+    List<(Place, Term<Text>)>.filled_by(public.size, at => ((0, at, []), :name(public[at])))
+  while offers.pop() is some((place, term)) {
+    if best.get(numbers[term]) is some((known, _)) and known <= place { continue }
+    best[numbers[term]] = (place, term)
+    for at, argument in expand(given, term).1 {
+      offers.push(((place.0 + 1, place.1, place.2 + [at]), argument))
+    }
+  }
+
+  best.values().sorted_by(each => each.0).map(each => each.1)
+}
+
+pub fn fold_schema(
+  definitions: [Definition<Text>],
+  listed: [Text],
+  prefix: Str,
+) -> FoldedSchema<Text> {
+  defined = definitions.map(each => each.name)
+  given = Source { root: :node("all", defined.map(name => Term<Text>.name(name))), definitions }
+  (public, used, numbers) = (Set.of(listed).keys(), used_names(given, listed), tree_numbers(given))
+  parts = parts_in_order(given, public, numbers)
+  uses = parts.flat_map(part => expand(given, part).1).map(term => numbers[term])
+
+  var names = Map<Int, Text>(), others = List<Term<Text>>(), count = 0
+  for part in parts.filter(each => expand(given, each).0.arity > 0) {
+    tree = numbers[part]
+    if public.first_where(name => numbers[:name(name)] == tree) is some(first) {
+      names[tree] = first
+    } else if uses.count(each => each == tree) > 1 {
+      others.push(part)
+      if defined.first_where(name => used.has(name) and numbers[:name(name)] == tree)
+          is some(first) {
+        names[tree] = first
+      } else {
+        count += 1
+        while defined.has("{prefix}{count}") { count += 1 }
+        names[tree] = "{prefix}{count}"
+      }
+    }
+  }
+
+  name_of = Map.of(given.terms(), term => (term, names.get(numbers[term]).map(name => "{name}")))
+  var written = List<Definition<Text>>()
+  for name in public {
+    term = Term<Text>.name(name)
+    body = if name_of[term] == name {
+      spelled_out(given, term, name_of)
+    } else {
+      use_of(given, term, name_of)
+    }
+
+    written.push(Definition { name, body })
+  }
+
+  for part in others {
+    written.push(Definition { name: names[numbers[part]], body: spelled_out(given, part, name_of) })
+  }
+
+  report = defined.map(name => {
+    fate: Fate = if not used.has(name) {
+      :dropped
+    } else if written.any(each => each.name == name and each.body is :node(_, _)) {
+      :kept
+    } else if name_of[:name(name)] is some(other) {
+      :merged_into(other)
+    } else {
+      :written_in_place
+    }
+
+    ReportEntry { name, fate }
+  })
+
+  FoldedSchema { definitions: written, report }
 }
 
 fn use_of(given: Source, term: Term<Text>, name_of: Map<Term<Text>, Text?>) -> Term<Text> {

@@ -42,6 +42,23 @@ pub fn tangled_source(edit rng: Rng) -> Source {
   Source { root: :name("D0"), definitions }
 }
 
+// Up to five of the source's names, in any order and perhaps repeated.
+pub fn some_names(edit rng: Rng, given: Source) -> List<Text> {
+  List.filled_by(rng.below(6), _ => given.definitions[rng.below(given.definitions.size)].name)
+}
+
+// Up to 12 definitions with parts inside them that are often repeated and have no name.
+pub fn repetitive_source(edit rng: Rng) -> Source {
+  count = 1 + rng.below(12)
+  parts = List.filled_by(6, _ => random_node(edit rng, count, 3))
+  definitions = List.filled_by(count, n => Definition<Text> {
+    name: "D{n}",
+    body: :node("tuple", List.filled_by(rng.below(4), _ => parts[rng.below(parts.size)])),
+  })
+
+  Source { root: :name("D0"), definitions }
+}
+
 // Definitions that often have a fault: an alias may name anything, and a name may be left out or
 // given twice.
 pub fn careless_source(edit rng: Rng) -> Source {

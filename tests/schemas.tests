@@ -1,5 +1,10 @@
-import unfolding { Definition, DefinitionError, ReportEntry, fold_schema }
-import ./notation { schema }
+import random
+import unfolding { Definition, DefinitionError, ReportEntry, Term, fold_schema }
+import ./model
+import ./notation { Source, schema }
+import ./samples {
+  careless_source, disguised, random_source, repetitive_source, some_names, tangled_source,
+}
 
 fn folded(text: Str, public: [Text]) -> Text { "{fold_schema(schema(text), public)}" }
 
@@ -90,4 +95,60 @@ test "bad definitions are refused even if they're unused, and so is an undefined
   expect folded("A = int; Loop = Loop", []) fails DefinitionError.only_names_itself(["Loop"])
   expect folded("A = int; A = int", ["A"]) fails DefinitionError.defined_twice("A")
   expect folded("A = int; B = list(C)", ["A"]) fails DefinitionError.undefined("C")
+}
+
+test "a schema is refused just as unfolding its public names is" (seed: u64) {
+  var rng = random.new(seed)
+  definitions = careless_source(edit rng).definitions
+  public = List.filled_by(rng.below(3), _ => "D{rng.below(6)}")
+  _ = unfolding.unfold_all(public.map(name => Term<Text>.name(name)), definitions) catch fault {
+    expect fold_schema(definitions, public) fails refusal and refusal == fault
+    return
+  }
+
+  expect fold_schema(definitions, public) == model.fold_schema(definitions, public, "T")
+}
+
+test "a folded schema matches the model's, and folding it again changes nothing" (seed: u64) {
+  var rng = random.new(seed)
+  small = random_source(edit rng)
+  for given in [disguised(edit rng, small), tangled_source(edit rng), repetitive_source(edit rng)] {
+    // Numbering with D runs into the names that are defined.
+    (public, prefix) = (some_names(edit rng, given), ["T", "D"][rng.below(2)])
+    once = fold_schema(given.definitions, public, prefix)
+    expect once == model.fold_schema(given.definitions, public, prefix)
+    expect fold_schema(once.definitions, public, prefix).definitions == once.definitions
+  }
+}
+
+test "every three small definitions fold as the model's do" {
+  bodies = ["a", "f(A)", "f(T1)", "f(f(a))", "f(B, f(a))", "f(T1, T1)", "f(f(B), f(B))"]
+  publics: List<List<Text>> = [["A"], ["B", "A"], ["A", "T1", "B"]]
+  for a in bodies[..] + ["B"] {
+    for b in bodies[..] + ["T1"] {
+      for c in bodies {
+        given = schema("A = {a}; B = {b}; T1 = {c}")
+        for public in publics {
+          expect fold_schema(given, public) == model.fold_schema(given, public, "T")
+        }
+      }
+    }
+  }
+}
+
+test "code that follows the report gets the trees that it had" (seed: u64) {
+  var rng = random.new(seed)
+  plain = random_source(edit rng)
+  given = disguised(edit rng, plain)
+  public = some_names(edit rng, given)
+  after = fold_schema(given.definitions, public)
+  for ReportEntry { name, fate } in after.report {
+    var new_names = List<Text>()
+    if fate == :kept or public.has(name) { new_names.push(name) }
+    if fate is :merged_into(other) { new_names.push(other) }
+    for new_name in new_names {
+      now = Source { root: :name(new_name), definitions: after.definitions }
+      expect model.difference(Source { ..given, root: :name(name) }, now) is none
+    }
+  }
 }
