@@ -1,7 +1,7 @@
 // Runs each call on graphs of a million nodes, and prints how long it took. Anything that's
 // quadratic in the size, or recursive in the depth, wouldn't finish.
 import random
-import unfolding { Definition, Head, Pairing, Term, Tree, UnsoundNames }
+import unfolding { Definition, Head, Pairing, ReportEntry, Term, Tree, UnsoundNames }
 
 const size = 1_000_000
 
@@ -30,11 +30,12 @@ fn as_unions(sub: Head<Int>, super: Head<Int>) -> List<Pairing>? {
 
 fn name(n: Int) -> Term<Int> { :name("N{n}") }
 
+fn schema(count: Int, body_of: fn(Int) -> Term<Int>) -> List<Definition<Int>> {
+  List.filled_by(count, n => Definition { name: "N{n}", body: body_of(n) })
+}
+
 fn numbered(count: Int, body_of: fn(Int) -> Term<Int>) -> Tree<Int> {
-  unfolding.unfold(
-    name(0),
-    List.filled_by(count, n => Definition { name: "N{n}", body: body_of(n) }),
-  )
+  unfolding.unfold(name(0), schema(count, body_of))
 }
 
 // One cycle, whose last node has its own label.
@@ -58,6 +59,55 @@ fn check<E>(what: Str, holds: fn() -> Bool fails E) {
   start = Clock.monotonic()
   if not holds() { fail Wrong { check: what } }
   Console.print("{what}: {(Clock.monotonic() - start).ms()} ms")
+}
+
+// Each of `count` public names is tuple(int, the next name), in one cycle.
+fn check_public_ring(count: Int) {
+  (tuple, int, text) = (0, 1, 2)
+  public = List.filled_by(count, n => "N{n}")
+  var given = schema(count, n => :node(tuple, [:node(int, []), name((n + 1) % count)]))
+  check("{count} equal public names", () => {
+    folded = unfolding.fold_schema(given, public)
+    first: Term<Int> = :node(tuple, [:node(int, []), name(0)])
+    report = List.filled_by(count, n => {
+      ReportEntry { name: "N{n}", fate: if n == 0 { :kept } else { :merged_into("N0") } }
+    })
+
+    folded.definitions == schema(count, n => if n == 0 { first } else { name(0) })
+      and folded.report == report
+  })
+
+  given[count - 1].body = :node(tuple, [:node(text, []), name(0)])
+  check("{count} different public names", () => {
+    folded = unfolding.fold_schema(given, public)
+    folded.definitions == given
+      and folded.report == public.map(each => ReportEntry { name: each, fate: :kept })
+  })
+}
+
+fn check_schemas() {
+  check_public_ring(100_000)
+  check_public_ring(size)
+  check("fold a schema to one deep term, and fold that again", () => {
+    given = schema(size, n => :node(if n == size - 1 { 1 } else { 0 }, [name((n + 1) % size)]))
+    once = unfolding.fold_schema(given, ["N0"])
+    expected = "N0 = {"0(".repeat(size - 1)}1(N0){")".repeat(size - 1)}"
+    "{once}" == expected and "{unfolding.fold_schema(once.definitions, ["N0"])}" == expected
+  })
+
+  check("fold a chain of a million aliases", () => {
+    given = schema(size, n => if n == size - 1 { :node(0, [name(0)]) } else { name(n + 1) })
+    folded = unfolding.fold_schema(given, ["N0"])
+    "{folded}" == "N0 = 0(N0)" and folded.report[1..].all(entry => entry.fate == :merged_into("N0"))
+  })
+
+  check("number many parts past many names", () => {
+    count = size / 4
+    pairs = List.filled_by(2 * count, at => Term<Int>.node(at / 2, [name(0)]))
+    given = schema(count, n => :node(0, if n == 0 { pairs } else { [] }))
+    folded = unfolding.fold_schema(given, ["N0"], "N")
+    folded.definitions[1..].map(each => each.name) == List.filled_by(count, n => "N{count + n}")
+  })
 }
 
 fn main() {
@@ -95,4 +145,6 @@ fn main() {
 
     false
   })
+
+  check_schemas()
 }
