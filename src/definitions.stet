@@ -56,6 +56,13 @@ pub fn unfold_all<Label: Key + Copy + Owned>(
       and every at, tree in result { unfolds_to(roots[at], definitions, tree) }
   }
 
+  // The trees share a graph, so their nodes can be compared.
+  claim if succeeds {
+    every at, tree in result {
+      result[0].graph.is_tree_of(tree.root, roots[at], definitions)
+    }
+  }
+
   claim every fault: DefinitionError {
     if is_real(fault, roots, definitions) { fails }
   }
@@ -114,6 +121,14 @@ pub fn unfold_all<Label: Key + Copy + Owned>(
     }
   } by {
     graph_follows_terms(graph, definitions, places, written, roots[at], top, path)
+  }
+
+  prove every at, top in tops {
+    every walk: Walk {
+      graph.head_at(top, walk.path) == head_written_at(roots[at], definitions, walk.path)
+    }
+  } by {
+    graph_follows_terms(graph, definitions, places, written, roots[at], top, walk.path)
   }
 
   graph.trees_at(tops)

@@ -20,14 +20,15 @@ pub fn Tree.fold(self, prefix: Str = "T") -> Folded<Label> {
   graph = @reachable_graph()
   names = graph.choose_names(prefix, Naming {})
   folded = graph.write_out(names)
-  proof written_out_is_accepted(folded, graph, names)
+  proof written_out_is_accepted([folded.root], folded.definitions, graph, names)
   prove every path: List<Size> {
     head_written_at(folded.root, folded.definitions, path) == graph.head_at(0, path)
   } by {
-    written_out_has_the_heads(folded, graph, names, folded.root, 0, path)
+    written_out_has_the_heads(folded.definitions, graph, names, folded.root, 0, path)
   }
 
-  proof written_out_is_smallest(folded, graph, names)
+  proof written_out_repeats_no_part(folded, graph, names)
+  proof written_out_needs_every_name(folded, graph, names)
 
   // This is proved to pass, but only for the labels that the proofs were run on. A wrong result
   // would silently change the caller's types, and checking it only takes n log n steps.
@@ -123,20 +124,33 @@ type Naming {
 // Every cycle gets a name, since the node where it's entered is used from outside it and inside it.
 fn Graph.choose_names(self, prefix: Str, take naming: Naming) -> List<Text?> {
   proved require @nodes.size > 0
-  claim if naming.root_count == 0 and naming.given.is_empty() { @is_named_by(result) }
+  proved require naming.gives_taken_names_once()
+  claim @is_named_by(result, old naming.root_count) and (old naming).is_followed_by(result)
 
   is_shared = @find_shared()
-  var names = List<Text?>(), count = 0, taken = take naming.taken
+  var names = List<Text?>(), count = 0
   names.reserve(@nodes.size)
   for at, node in @nodes {
-    invariant names.size == at and all_differ(names)
+    invariant names.size == at and all_differ(names) and (old naming).is_followed_by(names)
+    invariant every done, name in names {
+      (name is not none) == @needs_name(done, naming.root_count)
+    }
+
+    invariant 0 <= count and count + naming.taken.size <= at + old naming.taken.size
+    invariant every name in old naming.taken {
+      naming.taken.has(name) or is_numbered(name, prefix, count)
+    }
+
+    invariant every done, name in names {
+      if name is some(text) { naming.given.has(done) or is_numbered(text, prefix, count) }
+    }
 
     if node.arguments.is_empty() or not (is_shared[at] or at < naming.root_count) {
       names.push(none)
     } else if naming.given.get(at) is some(name) {
       names.push(name)
     } else {
-      names.push(next_name(prefix, edit count, edit taken))
+      names.push(next_name(prefix, edit count, edit naming.taken))
     }
   }
 
@@ -146,11 +160,25 @@ fn Graph.choose_names(self, prefix: Str, take naming: Naming) -> List<Text?> {
 // Counts on to a number whose name isn't taken. A name that's skipped can't come up again, so it's
 // removed, and that's why the search ends.
 fn next_name(prefix: Str, edit count: Int, edit taken: Set<Text>) -> Text {
+  proved require 0 <= count and count + taken.size <= 1 << 60
+  claim old count < count and count + taken.size == old count + old taken.size + 1
+  claim is_numbered(result, prefix, count) and not is_numbered(result, prefix, old count)
+  claim not (old taken).has(result)
+  claim every name in old taken { taken.has(name) or is_numbered(name, prefix, count) }
+
   loop {
+    invariant old count <= count and count + taken.size == old count + old taken.size
+    invariant every name in old taken { taken.has(name) or is_numbered(name, prefix, count) }
     decreases taken.size
 
     count += 1
     name = "{prefix}{count}"
+
+    // A new number makes a new name, whatever the prefix is.
+    prove every number in 1..count { "{prefix}{number}" != name } by {
+      distinct_ints_print_differently(number, count)
+    }
+
     if not taken.swap_remove(name) { return name }
   }
 }
@@ -176,8 +204,9 @@ fn Graph.find_shared(self) -> List<Bool> {
 }
 
 fn Graph.write_out(self, names: [Text?]) -> Folded<Label> {
-  proved require @is_top_down(1) and @is_named_by(names)
-  claim is_written_out(result, self, names)
+  proved require @can_be_written_with(names)
+  claim refers_to(result.root, 0, self, names)
+    and define_names_from(0, result.definitions, self, names)
 
   // A node with arguments and no name comes after its only user, so going backward writes it first.
   var bodies = List<Term<Label>?>.filled(@nodes.size, none), definitions = List<Definition<Label>>()

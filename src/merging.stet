@@ -7,7 +7,12 @@ fn Tree.reachable_graph(self) -> Graph<Label> {
   claim every path: List<Size> { result.head_at(0, path) == @head_at(path) }
 
   var found = Set.of([@root])
-  @graph.reachable_from(edit found)
+  graph = @graph.reachable_from(edit found)
+  prove every path: List<Size> { graph.head_at(0, path) == @head_at(path) } by {
+    mapping_keeps_heads(graph, @graph, found.keys(), 0, path)
+  }
+
+  graph
 }
 
 // Adds the nodes that those in `found` lead to, in breadth-first order. Returns a graph of just
@@ -15,13 +20,8 @@ fn Tree.reachable_graph(self) -> Graph<Label> {
 fn Graph.reachable_from(self, edit found: Set<Size>) -> Graph<Label> {
   proved require @has_no_equal_nodes()
   proved require found.size > 0 and every node in found { node < @nodes.size }
-  claim (old found).keys().is_prefix_of(found.keys()) and result.nodes.size == found.size
+  claim (old found).keys().is_prefix_of(found.keys()) and result.maps_into(self, found.keys())
   claim result.is_top_down(old found.size) and result.has_no_equal_nodes()
-  claim every node in 0..found.size {
-    every path: List<Size> {
-      result.head_at(node, path) == @head_at(found.key_at(node), path)
-    }
-  }
 
   var nodes = List<Node<Label>>()
   while nodes.size < found.size {
@@ -43,14 +43,6 @@ fn Graph.reachable_from(self, edit found: Set<Size>) -> Graph<Label> {
 
   graph = Graph { nodes }
   proof part_keeps_trees_apart(graph, self, found.keys())
-  prove every node in 0..found.size {
-    every path: List<Size> {
-      graph.head_at(node, path) == @head_at(found.key_at(node), path)
-    }
-  } by {
-    mapping_keeps_heads(graph, self, found.keys(), node, path)
-  }
-
   graph
 }
 
@@ -61,6 +53,12 @@ fn Graph.trees_at(self, roots: [Size]) -> List<Tree<Label>> {
     every path: List<Size> { tree.head_at(path) == @head_at(roots[at], path) }
   }
 
+  claim every at, tree in result {
+    tree.root < result[0].graph.nodes.size and every walk: Walk {
+      result[0].graph.head_at(tree.root, walk.path) == @head_at(roots[at], walk.path)
+    }
+  }
+
   places = @number_trees()
   graph = Frozen.of(@merged(places))
   proof merging_keeps_trees_apart(self, graph, places)
@@ -68,6 +66,14 @@ fn Graph.trees_at(self, roots: [Size]) -> List<Tree<Label>> {
     every path: List<Size> { graph.head_at(places[root], path) == @head_at(root, path) }
   } by {
     mapping_keeps_heads(self, graph, places, root, path)
+  }
+
+  prove every root in roots {
+    every walk: Walk {
+      graph.head_at(places[root], walk.path) == @head_at(root, walk.path)
+    }
+  } by {
+    mapping_keeps_heads(self, graph, places, root, walk.path)
   }
 
   roots.map(root => Tree { graph, root: places[root] })

@@ -23,18 +23,108 @@ pub fn fold_schema<Label: Key + Copy + Owned>(
   public: [Text],
   prefix: Str = "T",
 ) -> FoldedSchema<Label> fails DefinitionError {
-  used = used_names(definitions, public)
-  trees = unfold_all(used.keys().map(name => Term<Label>.name(name)), definitions)
-  if public.is_empty() {
+  // It's refused if anything is wrong, and only for something that is.
+  claim every fault: DefinitionError {
+    if is_real(fault, as_terms<Label>(public), definitions) { fails }
+  }
+
+  claim if fails fault { is_real(fault, as_terms<Label>(public), definitions) }
+  claim if succeeds { result.can_replace(definitions, public) }
+  claim if succeeds { result.reports_on(definitions, public) }
+  claim never panics
+  claim terminates
+
+  schema = Schema.read(definitions, public) else {
+    prove every name: Text {
+      every steps: Steps { not is_within(steps.count, name, definitions, public) }
+    }
+
     report = definitions.map(each => ReportEntry { name: each.name, fate: :dropped })
     return FoldedSchema { definitions: [], report }
   }
 
-  schema = Schema.of(used, Set.of(public).size, trees)
   names = schema.choose_names(prefix, Set.of(definitions.map(each => each.name)))
   report =
     definitions.map(each => ReportEntry { name: each.name, fate: schema.fate_of(each.name, names) })
-  FoldedSchema { definitions: schema.write_out(names), report }
+  folded = FoldedSchema { definitions: schema.write_out(names), report }
+  proof written_schema_can_replace(folded, schema, names, definitions, public)
+  prove every each in definitions {
+    folded.is_fate_of(schema.fate_of(each.name, names), each.name, definitions, public)
+  } by {
+    fate_is_true(each.name, folded, schema, names, definitions, public)
+  }
+
+  folded
+}
+
+pub spec fn as_terms<Label: Key + Copy + Owned>(names: [Text]) -> [Term<Label>] {
+  names.map(name => Term<Label>.name(name))
+}
+
+// The new definitions are accepted, and each public name has the tree that it had.
+pub spec fn FoldedSchema.can_replace(self, before: [Definition<Label>], public: [Text]) -> Bool {
+  (every fault: DefinitionError { not is_real(fault, [], @definitions) })
+    and every name in public { @keeps_tree_of(name, before) }
+}
+
+pub spec fn FoldedSchema.keeps_tree_of(self, name: Text, before: [Definition<Label>]) -> Bool {
+  is_defined(name, @definitions) and every path: List<Size> {
+    head_written_at(:name(name), @definitions, path) == head_written_at(:name(name), before, path)
+  }
+}
+
+pub spec fn FoldedSchema.reports_on(self, before: [Definition<Label>], public: [Text]) -> Bool {
+  @report.size == before.size and every at, entry in @report {
+    entry.name == before[at].name and @is_fate_of(entry.fate, entry.name, before, public)
+  }
+}
+
+pub spec fn FoldedSchema.is_fate_of(
+  self,
+  fate: Fate,
+  name: Text,
+  before: [Definition<Label>],
+  public: [Text],
+) -> Bool {
+  (fate is :dropped) == (not is_in_use(name, before, public))
+    and (fate is :kept) == @has_constructor_for(name)
+    and match fate {
+      :kept => @keeps_tree_of(name, before)
+      :merged_into(other) => unfold_alike(:name(name), :name(other), before)
+        and @has_constructor_for(other)
+        and @keeps_tree_of(other, before)
+      :dropped | :written_in_place => not is_defined(name, @definitions)
+    }
+}
+
+pub spec fn FoldedSchema.has_constructor_for(self, name: Text) -> Bool {
+  any each in @definitions { each.name == name and each.body is :node(_, _) }
+}
+
+pub spec data Steps { count: Int }
+
+// The name is public, or a definition that's in use mentions it.
+pub spec fn is_in_use<Label: Key + Copy + Owned>(
+  name: Text,
+  definitions: [Definition<Label>],
+  public: [Text],
+) -> Bool {
+  any steps: Steps { is_within(steps.count, name, definitions, public) }
+}
+
+pub spec fn is_within<Label: Key + Copy + Owned>(
+  steps: Int,
+  name: Text,
+  definitions: [Definition<Label>],
+  public: [Text],
+) -> Bool {
+  decreases max(steps, 0)
+  claim if result { public.size > 0 }
+
+  if steps <= 0 { return public.has(name) }
+  any each in definitions {
+    mentions(each.body, name) and is_within(steps - 1, each.name, definitions, public)
+  }
 }
 
 // Returns the public names, and then the other used ones in the order of their definitions. That's
@@ -43,9 +133,23 @@ fn used_names<Label: Key + Copy + Owned>(
   definitions: [Definition<Label>],
   public: [Text],
 ) -> Set<Text> {
+  claim Set.of(public).keys().is_prefix_of(result.keys())
+  claim every name in result { public.has(name) or is_defined(name, definitions) }
+  claim if definitions.all_distinct(each => each.name) {
+    every each in definitions {
+      result.has(each.name) == is_in_use(each.name, definitions, public)
+    }
+  }
+
   unused = unused_definitions(definitions, public)
   var used = Set.of(public)
-  for each in definitions {
+  for done, each in definitions {
+    invariant Set.of(public).keys().is_prefix_of(used.keys())
+    invariant every name: Text {
+      used.has(name)
+        == (public.has(name) or is_defined(name, definitions[..done]) and not unused.has(name))
+    }
+
     if not unused.has(each.name) { used.add(each.name) }
   }
 
@@ -59,18 +163,48 @@ fn unused_definitions<Label: Key + Copy + Owned>(
   public: [Text],
 ) -> Map<Text, read Term<Label>> {
   from definitions
+  claim if definitions.all_distinct(each => each.name) {
+    every each in definitions {
+      result.has(each.name) != is_in_use(each.name, definitions, public)
+    }
+  }
 
   var unread = Map<Text, read Term<Label>>(), pending = List<read Term<Label>>()
-  for each in definitions { unread[each.name] = each.body }
-  for name in public {
+  for done, each in definitions {
+    invariant are_bodies(unread, definitions)
+    invariant every earlier in definitions[..done] { unread.has(earlier.name) }
+
+    unread[each.name] = each.body
+  }
+
+  proof use_spreads(definitions, public)
+  for done, name in public {
+    invariant is_search_for_uses(unread, pending, definitions, public)
+    invariant every earlier in public[..done] { not unread.has(earlier) }
+
     if unread.swap_remove(name) is some(body) { pending.push(body) }
   }
 
   while pending.pop() is some(term) {
+    invariant is_search_for_uses(unread, pending, definitions, public)
+    invariant every name in public { not unread.has(name) }
+    decreases (unread.size, pending.sum(each => term_count(each)))
+
     match term {
       :name(name) => if unread.swap_remove(name) is some(body) { pending.push(body) }
       :node(_, arguments) => for argument in arguments { pending.push(argument) }
     }
+  }
+
+  prove every steps: Steps {
+    every each in definitions {
+      if definitions.all_distinct(other => other.name)
+          and is_within(steps.count, each.name, definitions, public) {
+        not unread.has(each.name)
+      }
+    }
+  } by {
+    unreached_is_unused(unread.keys(), steps.count, each.name, definitions, public)
   }
 
   unread
@@ -89,20 +223,107 @@ type Schema<Label: Key + Copy + Owned> {
   // The node that each used name unfolds to.
   nodes: List<Size>,
 }
+  claim @graph.is_top_down(@root_count) and @graph.has_no_equal_nodes()
+  claim 0 < @public_count <= @used.size and @nodes.size == @used.size
+  claim every at, node in @nodes {
+    node < if at < @public_count { @root_count } else { @graph.nodes.size }
+  }
+  claim every root in 0..@root_count {
+    any at, node in @nodes { at < @public_count and node == root }
+  }
 
-fn Schema.of(take used: Set<Text>, public_count: Size, trees: [Tree<Label>]) -> Schema<Label> {
-  var found = Set.of(trees[..public_count].map(tree => tree.root))
+// Returns none if there are no public names, though it still checks the definitions.
+fn Schema.read(definitions: [Definition<Label>], public: [Text]) -> Schema<Label>?
+    fails DefinitionError {
+  claim every fault: DefinitionError {
+    if is_real(fault, as_terms<Label>(public), definitions) { fails }
+  }
+
+  claim if fails fault { is_real(fault, as_terms<Label>(public), definitions) }
+  claim if succeeds {
+    if result is some(schema) { schema.describes(definitions, public) } else { public.size == 0 }
+  }
+
+  used = used_names(definitions, public)
+  prove every fault: DefinitionError {
+    is_real(fault, as_terms<Label>(used.keys()), definitions)
+      == is_real(fault, as_terms<Label>(public), definitions)
+  }
+
+  trees = unfold_names(used.keys(), definitions)
+  if public.is_empty() { return none }
+
+  public_count = Set.of(public).size
+  prove are_first(public, public_count, used)
+  var found = Set<Size>()
+  roots = number(edit found, trees[..public_count].map(tree => tree.root))
   root_count = found.size
   graph = trees[0].graph.reachable_from(edit found)
+  prove every at, root in roots { root < root_count and found.key_at(root) == trees[at].root }
+  proof used_trees_are_found(
+    trees[0].graph,
+    graph,
+    found.keys(),
+    used,
+    public_count,
+    trees,
+    definitions,
+    public,
+  )
   nodes = trees.map(
     tree => Size(found.position(tree.root) else panic("a used name's tree is in a public one"))
   )
+  prove every at, root in roots { nodes[at] == root }
   Schema { graph, root_count, used, public_count, nodes }
 }
 
+fn unfold_names<Label: Key + Copy + Owned>(
+  names: [Text],
+  definitions: [Definition<Label>],
+) -> List<Tree<Label>> fails DefinitionError {
+  claim every fault: DefinitionError {
+    if is_real(fault, as_terms<Label>(names), definitions) { fails }
+  }
+
+  claim if fails fault { is_real(fault, as_terms<Label>(names), definitions) }
+  claim if succeeds { definitions.all_distinct(each => each.name) }
+  claim if succeeds {
+    result.size == names.size and every at, name in names {
+      is_defined(name, definitions)
+        and result[0].graph.is_tree_of(result[at].root, :name(name), definitions)
+    }
+  }
+
+  roots = names.map(name => Term<Label>.name(name))
+  trees = unfold_all(roots, definitions)
+  prove every each in definitions { not is_real(:defined_twice(each.name), roots, definitions) }
+  prove every each in definitions { not is_defined_twice(each.name, definitions) }
+  prove every at, name in names { is_defined(name, definitions) } by {
+    prove mentions(roots[at], name) and not is_real(:undefined(name), roots, definitions)
+  }
+
+  trees
+}
+
 fn Schema.choose_names(self, prefix: Str, take taken: Set<Text>) -> List<Text?> {
+  proved require every name in @used { taken.has(name) }
+  claim @is_named_by(result)
+  claim every name in old taken {
+    if result.has(name) { @used.has(name) }
+  }
+
   var given = Map<Size, Text>()
   for at, node in @nodes {
+    invariant every named, name in given {
+      @used.position(name) is some(first) and first < at and @nodes[first] == named
+    }
+
+    invariant every done in 0..at {
+      given.get(@nodes[done]) is some(name)
+        and @used.position(name) is some(first)
+        and first <= done
+    }
+
     if not given.has(node) { given[node] = @used.key_at(at) }
   }
 
@@ -110,6 +331,9 @@ fn Schema.choose_names(self, prefix: Str, take taken: Set<Text>) -> List<Text?> 
 }
 
 fn Schema.write_out(self, names: [Text?]) -> List<Definition<Label>> {
+  proved require @is_named_by(names)
+  claim @is_written_as(result, names)
+
   // Each public name starts as a reference to its tree, and the one that names the tree gets its
   // body.
   var definitions = List.filled_by(@public_count, at => {
@@ -123,7 +347,11 @@ fn Schema.write_out(self, names: [Text?]) -> List<Definition<Label>> {
     Definition { name: @used.key_at(at), body }
   })
 
-  for each in take @graph.write_out(names).definitions {
+  written = @graph.write_out(names)
+  spec all = written.definitions
+  for done, each in take written.definitions {
+    invariant @is_partly_written_as(definitions, all[..done], names)
+
     if @used.position(each.name) is some(at) and at < @public_count {
       definitions[at] = each
     } else {
@@ -135,6 +363,8 @@ fn Schema.write_out(self, names: [Text?]) -> List<Definition<Label>> {
 }
 
 fn Schema.fate_of(self, name: Text, names: [Text?]) -> Fate {
+  proved require names.size == @graph.nodes.size
+
   at = @used.position(name) else return :dropped
   match names[@nodes[at]] {
     some(chosen) => if chosen == name { :kept } else { :merged_into(chosen) }

@@ -132,6 +132,20 @@ proof fn expanding_keeps_place<Label: Key + Copy + Owned>(
   }
 }
 
+internal proof fn one_more_changes_nothing<Label: Key + Copy + Owned>(
+  term: Term<Label>,
+  definitions: [Definition<Label>],
+  limit: Int,
+) {
+  require expanded(term, definitions, limit) is :node(_, _)
+  decreases max(limit, 0)
+  claim identical(expanded(term, definitions, limit + 1), expanded(term, definitions, limit))
+
+  if limit > 0 and term is :name(name) and body_of(name, definitions) is some(body) {
+    one_more_changes_nothing(body, definitions, limit - 1)
+  }
+}
+
 // Each name that's defined gets to a constructor.
 internal spec fn all_expand<Label: Key + Copy + Owned>(definitions: [Definition<Label>]) -> Bool {
   every name: Text {

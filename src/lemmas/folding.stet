@@ -36,14 +36,48 @@ spec fn Graph.are_counted_before(
   }
 }
 
-spec fn Graph.needs_name(self, node: Int) -> Bool {
-  0 <= node < @nodes.size and @nodes[node].arguments.size > 0 and @is_shared(node)
+spec fn Graph.needs_name(self, node: Int, root_count: Int) -> Bool {
+  0 <= node < @nodes.size
+    and @nodes[node].arguments.size > 0
+    and (node < root_count or @is_shared(node))
 }
 
-spec fn Graph.is_named_by(self, names: [Text?]) -> Bool {
+spec fn Graph.is_named_by(self, names: [Text?], root_count: Int) -> Bool {
   names.size == @nodes.size
     and all_differ(names)
-    and every node, name in names { (name is not none) == @needs_name(node) }
+    and every node, name in names { (name is not none) == @needs_name(node, root_count) }
+}
+
+// Only nodes with arguments have names. One that has none is used once, as the root or by an
+// earlier node.
+spec fn Graph.can_be_written_with(self, names: [Text?]) -> Bool {
+  0 < names.size and names.size == @nodes.size and all_differ(names) and every node, name in names {
+    if is_inner(node, self, names) {
+      not @is_shared(node) and (node == 0 or has_user_before(node, node, @nodes))
+    } else {
+      (name is none) == (@nodes[node].arguments.size == 0)
+    }
+  }
+}
+
+spec fn Naming.gives_taken_names_once(self) -> Bool {
+  every node, name in @given {
+    @taken.has(name) and every other, other_name in @given {
+      if other_name == name { other == node }
+    }
+  }
+}
+
+spec fn Naming.is_followed_by(self, names: [Text?]) -> Bool {
+  every node: Size {
+    if node < names.size and names[node] is some(name) {
+      if @given.has(node) { @given.get(node) == name } else { not @taken.has(name) }
+    }
+  }
+}
+
+spec fn is_numbered(name: Text, prefix: Str, count: Int) -> Bool {
+  any number in 1..=count { name.bytes == prefix.bytes + signed_decimal(number) }
 }
 
 spec fn all_differ(names: [Text?]) -> Bool {
@@ -68,7 +102,7 @@ proof fn inner_nodes_have_one_use<Label: Key + Copy + Owned>(
   names: [Text?],
   user: Int,
 ) {
-  require graph.is_top_down(1), graph.is_named_by(names), 0 <= user < graph.nodes.size
+  require graph.can_be_written_with(names), 0 <= user < graph.nodes.size
 
   spec children = graph.nodes[user].arguments
   claim every at, child in children {
@@ -162,31 +196,71 @@ spec fn define_names_from<Label: Key + Copy + Owned>(
     }
 }
 
+// A public name that doesn't name its node is defined as a reference to it.
+spec fn points_at<Label: Key + Copy + Owned>(
+  definition: Definition<Label>,
+  node: Int,
+  graph: Graph<Label>,
+  names: [Text?],
+) -> Bool {
+  not names.has(definition.name)
+    and not has_arguments(definition.body)
+    and refers_to(definition.body, node, graph, names)
+}
+
+// There's one definition for each named node, and any other only points at a node.
+spec fn define_graph<Label: Key + Copy + Owned>(
+  definitions: [Definition<Label>],
+  graph: Graph<Label>,
+  names: [Text?],
+) -> Bool {
+  all_differ(names)
+    and definitions.all_distinct(each => each.name)
+    and (every each in definitions {
+      any node in 0..names.size {
+        defines(each, node, graph, names) or points_at(each, node, graph, names)
+      }
+    })
+    and every name in names {
+      if name is some(text) { is_defined(text, definitions) }
+    }
+}
+
+// The first node is written in the root if it has no name, and nothing else is.
 spec fn is_written_out<Label: Key + Copy + Owned>(
   folded: Folded<Label>,
   graph: Graph<Label>,
   names: [Text?],
 ) -> Bool {
-  all_differ(names)
-    and refers_to(folded.root, 0, graph, names)
-    and define_names_from(0, folded.definitions, graph, names)
+  define_graph(folded.definitions, graph, names)
+    and if is_inner(0, graph, names) {
+      refers_to(folded.root, 0, graph, names)
+    } else {
+      not has_arguments(folded.root)
+    }
 }
 
 proof fn written_out_is_accepted<Label: Key + Copy + Owned>(
-  folded: Folded<Label>,
+  roots: [Term<Label>],
+  definitions: [Definition<Label>],
   graph: Graph<Label>,
   names: [Text?],
 ) {
-  require is_written_out(folded, graph, names)
-  claim every fault: DefinitionError { not is_real(fault, [folded.root], folded.definitions) }
+  require define_graph(definitions, graph, names)
+  require every root in roots { spells(root, 0, graph, names) }
+  claim every fault: DefinitionError { not is_real(fault, roots, definitions) }
 
   prove every name: Text {
-    if is_used(name, [folded.root], folded.definitions) { is_defined(name, folded.definitions) }
+    if is_used(name, roots, definitions) { is_defined(name, definitions) }
   } by {
-    only_uses_chosen_names(folded.root, 0, name, graph, names)
+    prove every root in roots {
+      if mentions(root, name) { names.has(name) }
+    } by {
+      only_uses_chosen_names(root, 0, name, graph, names)
+    }
 
     // The same goes for each body.
-    prove every each in folded.definitions {
+    prove every each in definitions {
       every node in 0..names.size {
         if defines(each, node, graph, names) and mentions(each.body, name) { names.has(name) }
       }
@@ -216,24 +290,24 @@ proof fn only_uses_chosen_names<Label: Key + Copy + Owned>(
 }
 
 proof fn written_out_has_the_heads<Label: Key + Copy + Owned>(
-  folded: Folded<Label>,
+  definitions: [Definition<Label>],
   graph: Graph<Label>,
   names: [Text?],
   term: Term<Label>,
   node: Int,
   path: [Int],
 ) {
-  require is_written_out(folded, graph, names), spells(term, node, graph, names)
+  require define_graph(definitions, graph, names), spells(term, node, graph, names)
   decreases path.size
-  claim head_written_at(term, folded.definitions, path) == graph.head_at(node, path)
+  claim head_written_at(term, definitions, path) == graph.head_at(node, path)
 
-  top = expanded(term, folded.definitions, folded.definitions.size)
+  top = expanded(term, definitions, definitions.size)
 
   if top is :node(_, arguments) and path.size > 0 {
     first_step(graph, node, path)
     if arguments.get(path[0]) is some(argument) {
       written_out_has_the_heads(
-        folded,
+        definitions,
         graph,
         names,
         argument,

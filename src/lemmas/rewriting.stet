@@ -160,20 +160,10 @@ proof fn rewrites_expand_alike(
         depth_left - 1,
         limit - 1,
       )
-      one_more_changes_nothing(new_term, after, limit - 1)
+      unfolding.one_more_changes_nothing(new_term, after, limit - 1)
     }
   } else {
     deeper_is_allowed(term, new_term, before, renamed, depth_left, depth)
-  }
-}
-
-proof fn one_more_changes_nothing(term: Term<Int>, definitions: [Definition<Int>], limit: Int) {
-  require expanded(term, definitions, limit) is :node(_, _)
-  decreases max(limit, 0)
-  claim identical(expanded(term, definitions, limit + 1), expanded(term, definitions, limit))
-
-  if limit > 0 and term is :name(name) and body_of(name, definitions) is some(body) {
-    one_more_changes_nothing(body, definitions, limit - 1)
   }
 }
 

@@ -7,16 +7,16 @@ spec fn is_fold_of<Label: Key + Copy + Owned>(
   graph: Graph<Label>,
   names: [Text?],
 ) -> Bool {
-  graph.is_top_down(1) and graph.is_named_by(names) and is_written_out(folded, graph, names)
+  graph.can_be_written_with(names) and is_written_out(folded, graph, names)
 }
 
-proof fn written_out_is_smallest<Label: Key + Copy + Owned>(
+proof fn written_out_repeats_no_part<Label: Key + Copy + Owned>(
   folded: Folded<Label>,
   graph: Graph<Label>,
   names: [Text?],
 ) {
   require is_fold_of(folded, graph, names), graph.has_no_equal_nodes()
-  claim folded.repeats_no_part() and folded.needs_every_name()
+  claim folded.repeats_no_part()
 
   prove every a: Location {
     every b: Location {
@@ -31,6 +31,17 @@ proof fn written_out_is_smallest<Label: Key + Copy + Owned>(
   } by {
     equal_parts_are_one(folded, graph, names, a, b)
   }
+}
+
+proof fn written_out_needs_every_name<Label: Key + Copy + Owned>(
+  folded: Folded<Label>,
+  graph: Graph<Label>,
+  names: [Text?],
+) {
+  require is_fold_of(folded, graph, names), graph.is_top_down(1), graph.is_named_by(names, 0)
+  require refers_to(folded.root, 0, graph, names),
+    define_names_from(0, folded.definitions, graph, names)
+  claim folded.needs_every_name()
 
   prove every each in folded.definitions {
     every node in 0..names.size {
@@ -74,7 +85,8 @@ proof fn location_spells_its_node<Label: Key + Copy + Owned>(
 ) {
   require is_fold_of(folded, graph, names)
   decreases location.path.size
-  claim if folded.term_at(location) is some(term) {
+  claim if folded.term_at(location) is some(term)
+      and (location.path.size > 0 or has_arguments(term)) {
     node_of(location, folded, graph, names) is some(node)
       and spells(term, node, graph, names)
       and if location.path.size == 0 and location.definition is not none {
@@ -111,8 +123,8 @@ proof fn equal_parts_are_one<Label: Key + Copy + Owned>(
       and folded.term_at(b) is some(second)
       and node_of(b, folded, graph, names) is some(right) {
     prove every path: List<Size> { graph.head_at(left, path) == graph.head_at(right, path) } by {
-      written_out_has_the_heads(folded, graph, names, first, left, path)
-      written_out_has_the_heads(folded, graph, names, second, right, path)
+      written_out_has_the_heads(folded.definitions, graph, names, first, left, path)
+      written_out_has_the_heads(folded.definitions, graph, names, second, right, path)
     }
 
     node_is_written_once(folded, graph, names, a, b)
@@ -169,7 +181,7 @@ proof fn inner_part_has_one_use<Label: Key + Copy + Owned>(
 
 // The first node that has this one as an argument, and which argument that is.
 spec fn Graph.first_use(self, node: Int) -> (Int, Int) {
-  require @is_top_down(1), 0 < node < @nodes.size
+  require has_user_before(node, node, @nodes)
   claim 0 <= result.0 < node and @nodes[result.0].arguments.get(result.1) == node
 
   user = @nodes.find_where(each => each.arguments.has(node)) else never
@@ -194,6 +206,7 @@ proof fn is_in_the_tree<Label: Key + Copy + Owned>(
   node: Int,
 ) {
   require is_fold_of(folded, graph, names), spells(term, node, graph, names)
+  require graph.is_top_down(1), spells(folded.root, 0, graph, names)
   claim folded.is_part_of_root(term)
 
   path = graph.path_to(node)
@@ -201,8 +214,8 @@ proof fn is_in_the_tree<Label: Key + Copy + Owned>(
     head_written_at(folded.root, folded.definitions, path + rest)
       == head_written_at(term, folded.definitions, rest)
   } by {
-    written_out_has_the_heads(folded, graph, names, folded.root, 0, path + rest)
-    written_out_has_the_heads(folded, graph, names, term, node, rest)
+    written_out_has_the_heads(folded.definitions, graph, names, folded.root, 0, path + rest)
+    written_out_has_the_heads(folded.definitions, graph, names, term, node, rest)
     walks_join(graph, 0, path, rest)
   }
 }
@@ -215,6 +228,7 @@ spec fn location_of<Label: Key + Copy + Owned>(
   names: [Text?],
 ) -> Location {
   require is_fold_of(folded, graph, names), 0 <= node < graph.nodes.size
+  require graph.nodes[node].arguments.size > 0
   decreases node
 
   if names[node] is some(name) {
@@ -236,10 +250,12 @@ proof fn node_is_written<Label: Key + Copy + Owned>(
   node: Int,
 ) {
   require is_fold_of(folded, graph, names), 0 <= node < graph.nodes.size
+  require graph.nodes[node].arguments.size > 0
   decreases node
 
   spec location = location_of(node, folded, graph, names)
-  claim folded.term_at(location) is some(:node(_, _))
+  claim folded.term_at(location) is some(term)
+    and has_arguments(term)
     and node_of(location, folded, graph, names) == node
 
   if names[node] is none and node > 0 {
@@ -260,7 +276,7 @@ proof fn argument_is_written<Label: Key + Copy + Owned>(
   require is_fold_of(folded, graph, names),
     0 <= user < graph.nodes.size,
     0 <= at < graph.nodes[user].arguments.size
-  require folded.term_at(location) is some(:node(_, _)),
+  require folded.term_at(location) is some(outer) and has_arguments(outer),
     node_of(location, folded, graph, names) == user
 
   spec node = graph.nodes[user].arguments[at]
@@ -279,6 +295,7 @@ proof fn shared_is_used_twice<Label: Key + Copy + Owned>(
   node: Int,
 ) {
   require is_fold_of(folded, graph, names), 0 <= node < names.size, names[node] == name
+  require graph.is_shared(node), node > 0 or refers_to(folded.root, 0, graph, names)
   claim folded.is_used_twice(name)
 
   prove every user, each in graph.nodes {

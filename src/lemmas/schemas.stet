@@ -1,0 +1,162 @@
+// Why a folded schema can replace the one that was given, and why its report is true.
+part of unfolding
+
+spec fn Schema.describes(self, definitions: [Definition<Label>], public: [Text]) -> Bool {
+  are_first(public, @public_count, @used)
+    and (every each in definitions {
+      @used.has(each.name) == is_in_use(each.name, definitions, public)
+    })
+    and every at, node in @nodes {
+      is_defined(@used.key_at(at), definitions)
+        and @graph.is_tree_of(node, :name(@used.key_at(at)), definitions)
+    }
+}
+
+// The public names are just the first `count` of the used ones.
+spec fn are_first(public: [Text], count: Int, used: Set<Text>) -> Bool {
+  0 <= count <= used.size and used.keys()[..count] == Set.of(public).keys() and every name: Text {
+    public.has(name) == (used.position(name) is some(at) and at < count)
+  }
+}
+
+// A used name only names its own node, and no later one names that node in its place.
+spec fn Schema.is_named_by(self, names: [Text?]) -> Bool {
+  @graph.is_named_by(names, @root_count)
+    and (every node, name in names {
+      if name is some(text) and @used.position(text) is some(at) { @nodes[at] == node }
+    })
+    and every at, node in @nodes {
+      if names[node] is some(name) { @used.position(name) is some(first) and first <= at }
+    }
+}
+
+spec fn Schema.is_written_as(self, definitions: [Definition<Label>], names: [Text?]) -> Bool {
+  @is_named_by(names)
+    and define_graph(definitions, @graph, names)
+    and definitions.size >= @public_count
+    and every at, each in definitions {
+      if at < @public_count {
+        each.name == @used.key_at(at)
+          and (defines(each, @nodes[at], @graph, names)
+            or points_at(each, @nodes[at], @graph, names))
+      } else {
+        any node in @root_count..names.size { defines(each, node, @graph, names) }
+      }
+    }
+}
+
+// The definitions in `placed` have been put in, and each other public name is still a reference.
+spec fn Schema.is_partly_written_as(
+  self,
+  definitions: [Definition<Label>],
+  placed: [Definition<Label>],
+  names: [Text?],
+) -> Bool {
+  definitions.size >= @public_count
+    and definitions.all_distinct(each => each.name)
+    and (every each in placed { is_defined(each.name, definitions) })
+    and every at, each in definitions {
+      if at < @public_count {
+        each.name == @used.key_at(at)
+          and if is_defined(each.name, placed) {
+            defines(each, @nodes[at], @graph, names)
+          } else {
+            refers_to(each.body, @nodes[at], @graph, names)
+          }
+      } else {
+        is_defined(each.name, placed)
+          and any node in @root_count..names.size { defines(each, node, @graph, names) }
+      }
+    }
+}
+
+proof fn defined_name_has_the_heads<Label: Key + Copy + Owned>(
+  definitions: [Definition<Label>],
+  graph: Graph<Label>,
+  names: [Text?],
+  at: Int,
+  node: Int,
+  path: [Int],
+) {
+  require define_graph(definitions, graph, names), 0 <= at < definitions.size
+  require defines(definitions[at], node, graph, names)
+    or points_at(definitions[at], node, graph, names)
+  claim head_written_at(:name(definitions[at].name), definitions, path) == graph.head_at(node, path)
+
+  written_out_has_the_heads(definitions, graph, names, definitions[at].body, node, path)
+  prove identical(body_of(definitions[at].name, definitions), some(definitions[at].body))
+  if definitions[at].body is :name(target) {
+    prove definitions.size >= 2 and body_of(target, definitions) is some(:node(_, _))
+  }
+
+  one_more_changes_nothing(definitions[at].body, definitions, definitions.size - 1)
+}
+
+proof fn defined_name_keeps_its_tree<Label: Key + Copy + Owned>(
+  name: Text,
+  folded: FoldedSchema<Label>,
+  schema: Schema<Label>,
+  names: [Text?],
+  before: [Definition<Label>],
+  public: [Text],
+) {
+  require schema.describes(before, public), schema.is_written_as(folded.definitions, names)
+  require schema.used.has(name), is_defined(name, folded.definitions)
+  claim folded.keeps_tree_of(name, before)
+
+  if schema.used.position(name) is some(position)
+      and folded.definitions.find_where(each => each.name == name) is some(at) {
+    node = schema.nodes[position]
+    prove every path: List<Size> {
+      head_written_at(:name(name), folded.definitions, path)
+        == head_written_at(:name(name), before, path)
+    } by {
+      defined_name_has_the_heads(folded.definitions, schema.graph, names, at, node, path)
+      tree_has_the_head(schema.graph, node, :name(name), before, Walk { path })
+    }
+  }
+}
+
+proof fn written_schema_can_replace<Label: Key + Copy + Owned>(
+  folded: FoldedSchema<Label>,
+  schema: Schema<Label>,
+  names: [Text?],
+  before: [Definition<Label>],
+  public: [Text],
+) {
+  require schema.describes(before, public), schema.is_written_as(folded.definitions, names)
+  claim folded.can_replace(before, public)
+
+  written_out_is_accepted([], folded.definitions, schema.graph, names)
+  prove every name in public { folded.keeps_tree_of(name, before) } by {
+    defined_name_keeps_its_tree(name, folded, schema, names, before, public)
+  }
+}
+
+proof fn fate_is_true<Label: Key + Copy + Owned>(
+  name: Text,
+  folded: FoldedSchema<Label>,
+  schema: Schema<Label>,
+  names: [Text?],
+  before: [Definition<Label>],
+  public: [Text],
+) {
+  require schema.describes(before, public), schema.is_written_as(folded.definitions, names)
+  require is_defined(name, before), schema.used.has(name) or not names.has(name)
+  claim folded.is_fate_of(schema.fate_of(name, names), name, before, public)
+
+  fate = schema.fate_of(name, names)
+  if fate is :kept {
+    defined_name_keeps_its_tree(name, folded, schema, names, before, public)
+  }
+
+  if fate is :merged_into(other) and schema.used.position(name) is some(at) {
+    defined_name_keeps_its_tree(other, folded, schema, names, before, public)
+    prove every path: List<Size> {
+      head_written_at(:name(name), before, path) == head_written_at(:name(other), before, path)
+    } by {
+      tree_has_the_head(schema.graph, schema.nodes[at], :name(name), before, Walk { path })
+      tree_has_the_head(schema.graph, schema.nodes[at], :name(other), before, Walk { path })
+    }
+  }
+}
