@@ -31,6 +31,10 @@ pub fn fold_schema<Label: Key + Copy + Owned>(
   claim if fails fault { is_real(fault, as_terms<Label>(public), definitions) }
   claim if succeeds { result.can_replace(definitions, public) }
   claim if succeeds { result.reports_on(definitions, public) }
+  claim if succeeds {
+    result.repeats_no_part(public) and result.needs_every_name(public)
+  }
+
   claim never panics
   claim terminates
 
@@ -48,6 +52,7 @@ pub fn fold_schema<Label: Key + Copy + Owned>(
     definitions.map(each => ReportEntry { name: each.name, fate: schema.fate_of(each.name, names) })
   folded = FoldedSchema { definitions: schema.write_out(names), report }
   proof written_schema_can_replace(folded, schema, names, definitions, public)
+  proof written_schema_is_smallest(folded, schema, names, public)
   prove every each in definitions {
     folded.is_fate_of(schema.fate_of(each.name, names), each.name, definitions, public)
   } by {
@@ -99,6 +104,29 @@ pub spec fn FoldedSchema.is_fate_of(
 
 pub spec fn FoldedSchema.has_constructor_for(self, name: Text) -> Bool {
   any each in @definitions { each.name == name and each.body is :node(_, _) }
+}
+
+pub spec fn FoldedSchema.rooted_at(self, name: Text) -> Folded<Label> {
+  Folded { root: :name(name), definitions: @definitions }
+}
+
+// Whichever name is the root, this covers all the definitions.
+pub spec fn FoldedSchema.repeats_no_part(self, public: [Text]) -> Bool {
+  every name in public { @rooted_at(name).repeats_no_part() }
+}
+
+// Each name that isn't public stands for a part of a public tree that has arguments, and is used in
+// two places. Neither of those is a whole definition, which could have had the part itself.
+pub spec fn FoldedSchema.needs_every_name(self, public: [Text]) -> Bool {
+  every each in @definitions {
+    if public.has(each.name) {
+      if each.body is :name(target) { public.has(target) }
+    } else {
+      has_arguments(each.body) and any name in public {
+        @rooted_at(name).is_part_of_root(each.body) and @rooted_at(name).is_used_twice(each.name)
+      }
+    }
+  }
 }
 
 pub spec data Steps { count: Int }

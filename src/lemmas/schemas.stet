@@ -70,26 +70,30 @@ spec fn Schema.is_partly_written_as(
     }
 }
 
-proof fn defined_name_has_the_heads<Label: Key + Copy + Owned>(
+proof fn defined_name_has_its_node<Label: Key + Copy + Owned>(
   definitions: [Definition<Label>],
   graph: Graph<Label>,
   names: [Text?],
   at: Int,
   node: Int,
-  path: [Int],
 ) {
   require define_graph(definitions, graph, names), 0 <= at < definitions.size
   require defines(definitions[at], node, graph, names)
     or points_at(definitions[at], node, graph, names)
-  claim head_written_at(:name(definitions[at].name), definitions, path) == graph.head_at(node, path)
+  claim graph.is_tree_of(node, :name(definitions[at].name), definitions)
 
-  written_out_has_the_heads(definitions, graph, names, definitions[at].body, node, path)
-  prove identical(body_of(definitions[at].name, definitions), some(definitions[at].body))
-  if definitions[at].body is :name(target) {
+  Definition { name, body } = definitions[at]
+  prove identical(body_of(name, definitions), some(body))
+  if body is :name(target) {
     prove definitions.size >= 2 and body_of(target, definitions) is some(:node(_, _))
   }
 
-  one_more_changes_nothing(definitions[at].body, definitions, definitions.size - 1)
+  one_more_changes_nothing(body, definitions, definitions.size - 1)
+  prove every walk: Walk {
+    graph.head_at(node, walk.path) == head_written_at(:name(name), definitions, walk.path)
+  } by {
+    written_out_has_the_heads(definitions, graph, names, body, node, walk.path)
+  }
 }
 
 proof fn defined_name_keeps_its_tree<Label: Key + Copy + Owned>(
@@ -111,7 +115,7 @@ proof fn defined_name_keeps_its_tree<Label: Key + Copy + Owned>(
       head_written_at(:name(name), folded.definitions, path)
         == head_written_at(:name(name), before, path)
     } by {
-      defined_name_has_the_heads(folded.definitions, schema.graph, names, at, node, path)
+      defined_name_has_its_node(folded.definitions, schema.graph, names, at, node)
       tree_has_the_head(schema.graph, node, :name(name), before, Walk { path })
     }
   }
@@ -159,4 +163,45 @@ proof fn fate_is_true<Label: Key + Copy + Owned>(
       tree_has_the_head(schema.graph, schema.nodes[at], :name(other), before, Walk { path })
     }
   }
+}
+
+proof fn written_schema_is_smallest<Label: Key + Copy + Owned>(
+  folded: FoldedSchema<Label>,
+  schema: Schema<Label>,
+  names: [Text?],
+  public: [Text],
+) {
+  require are_first(public, schema.public_count, schema.used),
+    schema.is_written_as(folded.definitions, names)
+  claim folded.repeats_no_part(public) and folded.needs_every_name(public)
+
+  prove every name in public { is_fold_of(folded.rooted_at(name), schema.graph, names) }
+  prove every name in public { folded.rooted_at(name).repeats_no_part() } by {
+    written_out_repeats_no_part(folded.rooted_at(name), schema.graph, names)
+  }
+
+  prove every each in folded.definitions {
+    every node in schema.root_count..names.size {
+      if defines(each, node, schema.graph, names) {
+        any name in public {
+          folded.rooted_at(name).is_part_of_root(each.body)
+            and folded.rooted_at(name).is_used_twice(each.name)
+        }
+      }
+    }
+  } by {
+    root = schema.graph.path_to(node, schema.root_count).0
+    at = schema.first_public_at(root)
+    rooted = folded.rooted_at(schema.used.key_at(at))
+    defined_name_has_its_node(folded.definitions, schema.graph, names, at, root)
+    is_in_the_tree(rooted, schema.graph, names, each.body, node, schema.root_count)
+    shared_is_used_twice(rooted, schema.graph, names, each.name, node)
+  }
+}
+
+spec fn Schema.first_public_at(self, root: Int) -> Int {
+  require 0 <= root < @root_count
+  claim 0 <= result < @public_count and @nodes[result] == root
+
+  @nodes.find_where(node => node == root) else never
 }

@@ -43,6 +43,12 @@ proof fn written_out_needs_every_name<Label: Key + Copy + Owned>(
     define_names_from(0, folded.definitions, graph, names)
   claim folded.needs_every_name()
 
+  prove every walk: Walk {
+    graph.head_at(0, walk.path) == head_written_at(folded.root, folded.definitions, walk.path)
+  } by {
+    written_out_has_the_heads(folded.definitions, graph, names, folded.root, 0, walk.path)
+  }
+
   prove every each in folded.definitions {
     every node in 0..names.size {
       if defines(each, node, graph, names) {
@@ -50,7 +56,7 @@ proof fn written_out_needs_every_name<Label: Key + Copy + Owned>(
       }
     }
   } by {
-    is_in_the_tree(folded, graph, names, each.body, node)
+    is_in_the_tree(folded, graph, names, each.body, node, 1)
     shared_is_used_twice(folded, graph, names, each.name, node)
   }
 }
@@ -188,14 +194,18 @@ spec fn Graph.first_use(self, node: Int) -> (Int, Int) {
   (user, @nodes[user].arguments.find_where(argument => argument == node) else never)
 }
 
-spec fn Graph.path_to(self, node: Int) -> List<Size> {
-  require @is_top_down(1), 0 <= node < @nodes.size
+// A root, and a path from there to the node.
+spec fn Graph.path_to(self, node: Int, root_count: Int) -> (Int, List<Size>) {
+  require @is_top_down(root_count), 0 <= node < @nodes.size
   decreases node
-  claim result.size <= node and @node_at(0, result) == node
+  claim 0 <= result.0 < root_count
+    and result.1.size <= node
+    and @node_at(result.0, result.1) == node
 
-  if node == 0 { return [] }
+  if node < root_count { return (node, []) }
   (user, at) = @first_use(node)
-  @path_to(user) + [Size(at)]
+  (root, path) = @path_to(user, root_count)
+  (root, path + [Size(at)])
 }
 
 proof fn is_in_the_tree<Label: Key + Copy + Owned>(
@@ -204,19 +214,21 @@ proof fn is_in_the_tree<Label: Key + Copy + Owned>(
   names: [Text?],
   term: Term<Label>,
   node: Int,
+  root_count: Int,
 ) {
   require is_fold_of(folded, graph, names), spells(term, node, graph, names)
-  require graph.is_top_down(1), spells(folded.root, 0, graph, names)
+  require graph.is_top_down(root_count)
+  require graph.is_tree_of(graph.path_to(node, root_count).0, folded.root, folded.definitions)
   claim folded.is_part_of_root(term)
 
-  path = graph.path_to(node)
+  (root, path) = graph.path_to(node, root_count)
   prove every rest: List<Size> {
     head_written_at(folded.root, folded.definitions, path + rest)
       == head_written_at(term, folded.definitions, rest)
   } by {
-    written_out_has_the_heads(folded.definitions, graph, names, folded.root, 0, path + rest)
+    tree_has_the_head(graph, root, folded.root, folded.definitions, Walk { path: path + rest })
     written_out_has_the_heads(folded.definitions, graph, names, term, node, rest)
-    walks_join(graph, 0, path, rest)
+    walks_join(graph, root, path, rest)
   }
 }
 
