@@ -1,11 +1,12 @@
 // Renaming or unrolling a definition gives the same tree, and equal trees get the same verdicts.
 // Unsound names never get a yes, and a comparison only blames names for a fault that they have.
+// Folding a folded schema changes nothing.
 // This file is only here for its proofs, and users can't import it.
 import ./unfolding {
   Definition, DefinitionError, Head, NameRefusal, Pairing, Step, Term, Tree, UnsoundNames,
-  all_expand, are_sound, body_of, by_case, by_field, constructors_in, expanded, has_fault,
-  head_written_at, heads_at, is_cycle, is_defined, is_real, is_required, is_subtype, mentions,
-  same_tree, unfold,
+  all_expand, are_sound, body_of, by_case, by_field, constructors_in, expanded, fold_schema,
+  has_fault, head_written_at, heads_at, is_cycle, is_defined, is_real, is_required, is_subtype,
+  mentions, same_tree, unfold,
 }
 
 part src/lemmas/rewriting
@@ -161,5 +162,15 @@ pub proof fn blamed_names_have_the_fault(
         :sub => has_fault(namings[sub.label].names, sub.arity, unsound.fault)
         :super => has_fault(namings[super.label].names, super.arity, unsound.fault)
       }
+  }
+}
+
+pub proof fn folding_a_schema_again_changes_nothing(
+  definitions: List<Definition<Int>>,
+  public: List<Text>,
+  prefix: Text,
+) {
+  claim if fold_schema(definitions, public, prefix) returns once {
+    identical(fold_schema(once.definitions, public, prefix).definitions, once.definitions)
   }
 }

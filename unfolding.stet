@@ -13,4 +13,4 @@ part src/trees, src/definitions, src/equality, src/subtyping, src/pairings
 part src/merging, src/folding, src/schemas, src/showing
 part src/lemmas/trees, src/lemmas/definitions, src/lemmas/equality, src/lemmas/subtyping
 part src/lemmas/merging, src/lemmas/folding, src/lemmas/smallest
-part src/lemmas/uses, src/lemmas/schemas
+part src/lemmas/uses, src/lemmas/schemas, src/lemmas/refolding

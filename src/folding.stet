@@ -207,6 +207,7 @@ fn Graph.write_out(self, names: [Text?]) -> Folded<Label> {
   proved require @can_be_written_with(names)
   claim refers_to(result.root, 0, self, names)
     and define_names_from(0, result.definitions, self, names)
+  claim are_in_node_order(result.definitions, 0, names)
 
   // A node with arguments and no name comes after its only user, so going backward writes it first.
   var bodies = List<Term<Label>?>.filled(@nodes.size, none), definitions = List<Definition<Label>>()
@@ -214,6 +215,10 @@ fn Graph.write_out(self, names: [Text?]) -> Folded<Label> {
     invariant bodies.size == @nodes.size and define_names_from(at, definitions, self, names)
     invariant every node in at..@nodes.size {
       if node == 0 or has_user_before(at, node, @nodes) { is_ready(node, bodies, self, names) }
+    }
+
+    invariant every newer, each in definitions {
+      every older in 0..newer { comes_before(each, definitions[older], names) }
     }
 
     proof inner_nodes_have_one_use(self, names, at)

@@ -22,6 +22,7 @@ fn Graph.reachable_from(self, edit found: Set<Size>) -> Graph<Label> {
   proved require found.size > 0 and every node in found { node < @nodes.size }
   claim (old found).keys().is_prefix_of(found.keys()) and result.maps_into(self, found.keys())
   claim result.is_top_down(old found.size) and result.has_no_equal_nodes()
+  claim are_in_order_of_use(result.nodes, old found.size)
 
   var nodes = List<Node<Label>>()
   while nodes.size < found.size {
@@ -34,6 +35,7 @@ fn Graph.reachable_from(self, edit found: Set<Size>) -> Graph<Label> {
       has_user_before(min(target, nodes.size), target, nodes)
     }
 
+    invariant are_in_order_of_use(nodes, old found.size)
     decreases @nodes.size - nodes.size
 
     proof pigeonhole_in_range(found.keys(), node => node, 0, @nodes.size)
@@ -131,11 +133,13 @@ fn number<T: Key + Copy>(edit seen: Set<T>, values: [T]) -> List<Size> {
   claim result.size == values.size and count_up(result, old seen.size)
   claim every at, each in result { each < seen.size and seen.key_at(each) == values[at] }
   claim every each in old seen.size..seen.size { result.has(each) }
+  claim skip_no_number(result, old seen.size)
 
   var numbers = List<Size>()
   numbers.reserve(values.size)
   for value in values {
     invariant every each in old seen.size..seen.size { numbers.has(each) }
+    invariant skip_no_number(numbers, old seen.size)
 
     if seen.position(value) is some(position) {
       numbers.push(position)

@@ -35,6 +35,12 @@ pub fn fold_schema<Label: Key + Copy + Owned>(
     result.repeats_no_part(public) and result.needs_every_name(public)
   }
 
+  // So folding the result again changes nothing, as proved.stet says.
+  claim if succeeds { is_folded(result.definitions, public) }
+  claim if succeeds and is_folded(definitions, public) {
+    identical(result.definitions, definitions)
+  }
+
   claim never panics
   claim terminates
 
@@ -59,6 +65,8 @@ pub fn fold_schema<Label: Key + Copy + Owned>(
     fate_is_true(each.name, folded, schema, names, definitions, public)
   }
 
+  prove schema.gives(folded.definitions, names, public)
+  proof folded_schema_is_unchanged(folded.definitions, schema, names, definitions, public)
   folded
 }
 
@@ -161,7 +169,7 @@ fn used_names<Label: Key + Copy + Owned>(
   definitions: [Definition<Label>],
   public: [Text],
 ) -> Set<Text> {
-  claim Set.of(public).keys().is_prefix_of(result.keys())
+  claim are_first(public, without_repeats(public).size, result)
   claim every name in result { public.has(name) or is_defined(name, definitions) }
   claim if definitions.all_distinct(each => each.name) {
     every each in definitions {
@@ -170,9 +178,9 @@ fn used_names<Label: Key + Copy + Owned>(
   }
 
   unused = unused_definitions(definitions, public)
-  var used = Set.of(public)
+  var used = listed_once(public)
   for done, each in definitions {
-    invariant Set.of(public).keys().is_prefix_of(used.keys())
+    invariant without_repeats(public).is_prefix_of(used.keys())
     invariant every name: Text {
       used.has(name)
         == (public.has(name) or is_defined(name, definitions[..done]) and not unused.has(name))
@@ -182,6 +190,14 @@ fn used_names<Label: Key + Copy + Owned>(
   }
 
   used
+}
+
+// A name that's listed twice counts once, at its first place.
+fn listed_once(public: [Text]) -> Set<Text> {
+  claim result.keys() == without_repeats(public)
+  claim every name: Text { result.has(name) == public.has(name) }
+
+  Set.of(public)
 }
 
 // This goes by the names that are written, since equal definitions share a node once they're
@@ -256,6 +272,8 @@ type Schema<Label: Key + Copy + Owned> {
   claim every at, node in @nodes {
     node < if at < @public_count { @root_count } else { @graph.nodes.size }
   }
+  claim skip_no_number(@nodes[..@public_count], 0)
+    and are_in_order_of_use(@graph.nodes, @root_count)
   claim every root in 0..@root_count {
     any at, node in @nodes { at < @public_count and node == root }
   }
@@ -273,16 +291,11 @@ fn Schema.read(definitions: [Definition<Label>], public: [Text]) -> Schema<Label
   }
 
   used = used_names(definitions, public)
-  prove every fault: DefinitionError {
-    is_real(fault, as_terms<Label>(used.keys()), definitions)
-      == is_real(fault, as_terms<Label>(public), definitions)
-  }
-
+  proof defined_names_add_no_fault(used.keys(), definitions, public)
   trees = unfold_names(used.keys(), definitions)
   if public.is_empty() { return none }
 
-  public_count = Set.of(public).size
-  prove are_first(public, public_count, used)
+  public_count = listed_once(public).size
   var found = Set<Size>()
   roots = number(edit found, trees[..public_count].map(tree => tree.root))
   root_count = found.size

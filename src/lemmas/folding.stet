@@ -196,6 +196,29 @@ spec fn define_names_from<Label: Key + Copy + Owned>(
     }
 }
 
+// The first definition's node comes before the second's.
+spec fn comes_before<Label: Key + Copy + Owned>(
+  first: Definition<Label>,
+  second: Definition<Label>,
+  names: [Text?],
+) -> Bool {
+  every a, left in names {
+    every b, right in names {
+      if left == first.name and right == second.name { a < b }
+    }
+  }
+}
+
+spec fn are_in_node_order<Label: Key + Copy + Owned>(
+  definitions: [Definition<Label>],
+  start: Size,
+  names: [Text?],
+) -> Bool {
+  every at, each in definitions {
+    every earlier in start..at { comes_before(definitions[earlier], each, names) }
+  }
+}
+
 // A public name that doesn't name its node is defined as a reference to it.
 spec fn points_at<Label: Key + Copy + Owned>(
   definition: Definition<Label>,

@@ -42,6 +42,30 @@ spec fn count_up(numbers: [Size], first: Int) -> Bool {
   }
 }
 
+// The same as `count_up`, but it says so of every smaller number, and not just the one before.
+spec fn skip_no_number(numbers: [Size], first: Int) -> Bool {
+  every at, each in numbers {
+    every smaller in first..each {
+      any earlier in 0..at { numbers[earlier] == smaller }
+    }
+  }
+}
+
+// Apart from the roots, no node is used before the earlier ones have been.
+spec fn are_in_order_of_use<Label: Key + Copy + Owned>(
+  nodes: [Node<Label>],
+  root_count: Int,
+) -> Bool {
+  every user, node in nodes {
+    every at, argument in node.arguments {
+      every smaller in root_count..argument {
+        has_user_before(user, smaller, nodes)
+          or any earlier in 0..at { node.arguments[earlier] == smaller }
+      }
+    }
+  }
+}
+
 // The second node is the first with its arguments renumbered.
 spec fn maps_to<Label: Key + Copy + Owned>(
   from: Node<Label>,

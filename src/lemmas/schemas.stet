@@ -14,9 +14,15 @@ spec fn Schema.describes(self, definitions: [Definition<Label>], public: [Text])
 
 // The public names are just the first `count` of the used ones.
 spec fn are_first(public: [Text], count: Int, used: Set<Text>) -> Bool {
-  0 <= count <= used.size and used.keys()[..count] == Set.of(public).keys() and every name: Text {
+  0 <= count <= used.size and used.keys()[..count] == without_repeats(public) and every name: Text {
     public.has(name) == (used.position(name) is some(at) and at < count)
   }
+}
+
+spec fn without_repeats(names: [Text]) -> [Text] {
+  last = names.last() else return []
+  before = without_repeats(names[..names.size - 1])
+  if before.has(last) { before } else { before + [last] }
 }
 
 // A used name only names its own node, and no later one names that node in its place.
@@ -33,6 +39,7 @@ spec fn Schema.is_named_by(self, names: [Text?]) -> Bool {
 spec fn Schema.is_written_as(self, definitions: [Definition<Label>], names: [Text?]) -> Bool {
   @is_named_by(names)
     and define_graph(definitions, @graph, names)
+    and are_in_node_order(definitions, @public_count, names)
     and definitions.size >= @public_count
     and every at, each in definitions {
       if at < @public_count {
@@ -54,6 +61,7 @@ spec fn Schema.is_partly_written_as(
 ) -> Bool {
   definitions.size >= @public_count
     and definitions.all_distinct(each => each.name)
+    and are_in_node_order(definitions, @public_count, names)
     and (every each in placed { is_defined(each.name, definitions) })
     and every at, each in definitions {
       if at < @public_count {
@@ -68,6 +76,30 @@ spec fn Schema.is_partly_written_as(
           and any node in @root_count..names.size { defines(each, node, @graph, names) }
       }
     }
+}
+
+proof fn defined_names_add_no_fault<Label: Key + Copy + Owned>(
+  used: [Text],
+  definitions: [Definition<Label>],
+  public: [Text],
+) {
+  require every name in public { used.has(name) }
+  require every name in used { public.has(name) or is_defined(name, definitions) }
+  claim every fault: DefinitionError {
+    is_real(fault, as_terms<Label>(used), definitions)
+      == is_real(fault, as_terms<Label>(public), definitions)
+  }
+
+  terms_mention_their_names<Label>(used)
+  terms_mention_their_names<Label>(public)
+}
+
+proof fn terms_mention_their_names<Label: Key + Copy + Owned>(names: [Text]) {
+  claim every name: Text {
+    names.has(name) == any root in as_terms<Label>(names) { mentions(root, name) }
+  }
+
+  prove every at, name in names { mentions(as_terms<Label>(names)[at], name) }
 }
 
 proof fn defined_name_has_its_node<Label: Key + Copy + Owned>(
