@@ -2,7 +2,7 @@
 
 A Stet package that treats recursive definitions as the infinite trees that they unfold to. It
 decides whether two are equal, or one is a subtype of the other, whatever their names and however
-far they're unrolled. It also folds a tree back into its smallest finite form.
+far they're unrolled. It also folds a tree, or a whole schema, back into its smallest finite form.
 
 Add it with `stet add DIR trees/unfolding`, where DIR is this folder.
 
@@ -66,9 +66,70 @@ A label can be of any type that can be a Map's key. A `Head` is a label and its 
 | `a.is_subtype_of(b, rule)` | Says whether the rule relates every pair of heads that it leads to. |
 | `a.subtype_mismatch(b, rule)` | Returns the nearest path at which it doesn't, with both heads and the direction there, or none. |
 | `tree.fold(prefix = "T")` | Returns a root term and definitions in which each different subtree is written once. Equal trees fold to the same result. |
+| `fold_schema(definitions, public, prefix = "T")` | Returns definitions that can replace yours and keep your public names, and a report of what became of each name. |
 
 A fold names a part if it has arguments and would otherwise be written twice, whether or not it's
 recursive. A constructor with no arguments never gets a name.
+
+## Folding a schema
+
+Give `fold_schema` your definitions, and the *public* names that other code refers to.
+
+```stet
+import trees/unfolding { Definition, Term }
+
+type Kind = int | list | record
+
+fn message(name: Str, first: Term<Kind>, item: Str) -> Definition<Kind> {
+  Definition { name, body: :node(:record, [first, :node(:list, [:name(item)])]) }
+}
+
+fn main() {
+  definitions = [
+    message("User", :node(:int, []), "Post"),  // User = record(int, list(Post))
+    message("Post", :name("User"), "Reply"),
+    message("Reply", :name("User"), "Post"),
+    message("Audit", :name("User"), "User"),
+  ]
+
+  folded = unfolding.fold_schema(definitions, ["User", "Post"])
+  Console.print("{folded}")  // User = record(int, T1); Post = record(User, T1); T1 = list(Post)
+  Console.print("{folded.report[0]}")  // User is kept
+  Console.print("{folded.report[2]}")  // Reply is merged into Post
+  Console.print("{folded.report[3]}")  // Audit is dropped
+
+  for entry in folded.report {
+    if entry.fate is :merged_into(other) {
+      Console.print("rename {entry.name} to {other}")  // rename Reply to Post
+    }
+  }
+}
+```
+
+test/readme.sh runs that example too. The call refuses what `unfold` refuses, even in an unused
+definition, and a public name that isn't defined. A name that's listed twice counts once, at its first
+place, and the list may be empty. A definition is *used* if it's public, or a used one mentions it.
+
+`folded.definitions` defines every public name, and has nothing that they don't lead to. Each
+different part with arguments is written once.
+- A public name's tree has that name everywhere. Of several equal public names, the first in your list
+  gets the body, and each later one is defined as that first name.
+- A constructor with no arguments is always written out, even if it's a public name's tree.
+- Any other part is only named if it would otherwise be written twice. It takes the name of your first
+  used definition that unfolds to it. If there's none, it gets the prefix and the next number from 1,
+  skipping any name that you defined, used or not.
+- The public names come first, in your list's order. The rest follow, nearest to the top of any public
+  tree first, and are numbered in that order. Ties go to the earlier public name, and then to the
+  leftmost path.
+
+`folded.report` has a `ReportEntry` for each of your definitions, in order, with its `name` and `fate`.
+
+| `fate` | It prints as | When |
+|-|-|-|
+| `:dropped` | Audit is dropped | It isn't used, even if it equals something that is. |
+| `:kept` | User is kept | The result defines the name with a constructor at its top. |
+| `:merged_into(other)` | Reply is merged into Post | Its tree has arguments, and is written under the other name. That includes a later equal public name. |
+| `:written_in_place` | Tags is written in place | It's any other used definition. |
 
 ## Writing a rule
 
@@ -105,7 +166,8 @@ a repeat. Parts that the rule never leads to aren't checked.
 ## Cost
 
 Unfolding, equality and folding take about n log n steps. On a million nodes, each takes from a
-fraction of a second to a few seconds (test/large.stet). No call limits the depth.
+fraction of a second to a few seconds (test/large.stet). No call limits the depth. That goes for a
+schema too, however many of its names are public.
 
 Unfolding merges equal subtrees, so unrolling adds nothing to the cost of the calls after it.
 Subtyping remembers each pair of subtrees that it meets, so at worst its time and memory grow with
@@ -113,7 +175,8 @@ the product of how many different ones the two trees have. There's no limit on t
 of about 3,000 parts each, with nothing to merge, can take 2 s and 560 MB.
 
 A fold copies the label of a constructor with no arguments to each of its uses. If yours are large,
-make them `Frozen`, so that the copies share their memory.
+make them `Frozen`, so that the copies share their memory. A folded schema also copies a name
+to each of its uses, and to each entry that's merged into it.
 
 ## What's proved
 
@@ -146,6 +209,19 @@ Folding:
 - No two of its parts that have arguments unfold to the same tree.
 - Each of its names stands for a part of the tree that has arguments, and is used in at least two places.
 
+Folding a schema:
+- It's refused exactly when a name is undefined, public or not, is defined twice, or only names itself.
+  The fault that's reported is really there.
+- The new definitions are accepted. Each name that's public or reported as kept is defined, and unfolds
+  to the tree that it had. A name that's reported as merged had the tree of the name that it's merged
+  into, which still has that tree.
+- The report has an entry for each definition, in order. It says dropped exactly when the definition
+  isn't used, and kept exactly when the result defines the name with a constructor at its top.
+- No two of the result's parts that have arguments unfold to the same tree.
+- Each name that isn't public stands for a part of a public tree that has arguments, and is used as an
+  argument in at least two places.
+- Folding the result again, with the same public names and prefix, gives exactly the same definitions.
+
 Each of those calls ends and doesn't panic, and the same goes for `head`, `at` and printing a `Term`.
 
 ### Where the proofs stop
@@ -154,17 +230,21 @@ They're checked for Int labels and field names, and for any rule. They suppose t
 run out, that Stet's own library is right, and that your rule, and any other code that you supply,
 returns without panicking.
 
-`stet add` doesn't run the proofs, so it reports the package's 3 calls of `panic`, its guards and its
+`stet add` doesn't run the proofs, so it reports the package's 4 calls of `panic`, its guards and its
 loops as unproved. To have them proved for your own labels, put `must not panic` and `must terminate`
 in your program, which adds a minute or two to its first release. slow/importer.sh does that. The
 package doesn't say `must not panic` itself, since every user's release would then wait for those
 proofs. For any label, `fold` also checks on every call that its result unfolds to the same tree.
+`fold_schema` has no such check.
 
 ### What's only tested
 
-The first four are tested against slow models, on drawn cases of up to 120 definitions.
+The first six are tested against slow models, on drawn cases of up to 120 definitions.
 - The path that's reported is the nearest, and stays the same after renaming or unrolling.
 - Among mismatches, bad pairings and unsound names, the nearest decides, and then the rule's order.
 - Equal trees fold to exactly the same result, with names numbered from the top.
 - The order of the definitions doesn't change a tree.
+- Which name each part of a folded schema gets, and the order of its definitions.
+- Whether a used name that isn't kept is reported as merged or as written in place.
+- Of several faults in a schema, `fold_schema` reports the one that `unfold_all` does for its public names.
 - The text that values print as, and the costs above.

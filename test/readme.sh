@@ -1,6 +1,6 @@
 #!/bin/sh
-# Builds README.md's example as a user would, since people copy it. It has to print just what the
-# comments on its `Console.print` lines show, and its rule has to pass the tests below.
+# Builds README.md's examples as a user would, since people copy them. Each has to print just what the
+# comments on its `Console.print` lines show, and the first one's rule has to pass the tests below.
 set -eu
 package=$(cd "$(dirname "$0")/.." && pwd)
 program=$(mktemp -d)
@@ -9,11 +9,18 @@ cd "$program"
 stet new . tool empty > /dev/null
 stet add "$package" trees/unfolding > /dev/null
 
-sed -n '/^```stet$/,/^```$/{ /^```/!p; }' "$package/README.md" > src/main.stet
-sed -n 's|^ *Console\.print(.*)  // ||p' src/main.stet > shown.txt
-test -s shown.txt
-stet run > printed.txt
-diff shown.txt printed.txt
+run_example() {
+  awk -v wanted="$1" '/^```/ { inside = $0 == "```stet" && ++count == wanted; next } inside' \
+    "$package/README.md" > src/main.stet
+  sed -n 's|^ *Console\.print(.*)  // ||p' src/main.stet > shown.txt
+  test -s shown.txt
+  stet run > printed.txt
+  diff shown.txt printed.txt
+}
+
+test "$(grep -c '^```stet$' "$package/README.md")" = 2
+run_example 2
+run_example 1
 
 cat > src/main.tests <<'END'
 import trees/unfolding { Mismatch, Step, Tree }
