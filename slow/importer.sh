@@ -13,7 +13,7 @@ cat > src/main.stet <<'END'
 must not panic
 must terminate
 
-import trees/unfolding { Definition, Folded, Head, Pairing, Term, Tree }
+import trees/unfolding { Definition, Folded, FoldedSchema, Head, Pairing, Term, Tree }
 
 type Kind = int | list | record(List<Text>) | union(List<Text>)
 
@@ -47,15 +47,25 @@ fn simplify(tree: Tree<Kind>) -> Folded<Kind> {
   tree.fold()
 }
 
+fn tidy(definitions: [Definition<Kind>], public: [Text]) -> FoldedSchema<Kind> {
+  claim if succeeds { result.can_replace(definitions, public) }
+  claim if succeeds { result.reports_on(definitions, public) }
+  claim if succeeds { result.repeats_no_part(public) and result.needs_every_name(public) }
+
+  unfolding.fold_schema(definitions, public)
+}
+
 fn main() {
   body: Term<Kind> = :node(:record(["next"]), [:node(:record(["next"]), [:name("A")])])
   chain = read_type(:name("A"), [Definition { name: "A", body }])
   rest = chain.at([0]) else return
   Console.print("{can_stand_in(chain, rest)} {chain.equals(rest)} {rest.head().arity}")
   Console.print("{simplify(chain)}")
+  Console.print("{tidy([Definition { name: "A", body }], ["A"])}")
 }
 END
 
 stet prove --thorough
 test "$(stet run)" = 'true true 1
-T1 where T1 = record(["next"])(T1)'
+T1 where T1 = record(["next"])(T1)
+A = record(["next"])(A)'

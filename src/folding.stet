@@ -160,7 +160,7 @@ fn Graph.choose_names(self, prefix: Str, take naming: Naming) -> List<Text?> {
 // Counts on to a number whose name isn't taken. A name that's skipped can't come up again, so it's
 // removed, and that's why the search ends.
 fn next_name(prefix: Str, edit count: Int, edit taken: Set<Text>) -> Text {
-  proved require 0 <= count and count + taken.size <= 1 << 60
+  proved require 0 <= count <= 1 << 60
   claim old count < count and count + taken.size == old count + old taken.size + 1
   claim is_numbered(result, prefix, count) and not is_numbered(result, prefix, old count)
   claim not (old taken).has(result)

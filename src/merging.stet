@@ -19,7 +19,7 @@ fn Tree.reachable_graph(self) -> Graph<Label> {
 // those nodes, each at its position in `found`.
 fn Graph.reachable_from(self, edit found: Set<Size>) -> Graph<Label> {
   proved require @has_no_equal_nodes()
-  proved require found.size > 0 and every node in found { node < @nodes.size }
+  proved require not found.is_empty() and every node in found { node < @nodes.size }
   claim (old found).keys().is_prefix_of(found.keys()) and result.maps_into(self, found.keys())
   claim result.is_top_down(old found.size) and result.has_no_equal_nodes()
   claim are_in_order_of_use(result.nodes, old found.size)

@@ -197,7 +197,15 @@ fn listed_once(public: [Text]) -> Set<Text> {
   claim result.keys() == without_repeats(public)
   claim every name: Text { result.has(name) == public.has(name) }
 
-  Set.of(public)
+  var names = Set<Text>()
+  for done, name in public {
+    invariant names.keys() == without_repeats(public[..done])
+
+    prove names.has(name) == names.keys().has(name)
+    names.add(name)
+  }
+
+  names
 }
 
 // This goes by the names that are written, since equal definitions share a node once they're
@@ -232,11 +240,19 @@ fn unused_definitions<Label: Key + Copy + Owned>(
   while pending.pop() is some(term) {
     invariant is_search_for_uses(unread, pending, definitions, public)
     invariant every name in public { not unread.has(name) }
-    decreases (unread.size, pending.sum(each => term_count(each)))
+    decreases (unread.size, terms_in(pending))
 
     match term {
       :name(name) => if unread.swap_remove(name) is some(body) { pending.push(body) }
-      :node(_, arguments) => for argument in arguments { pending.push(argument) }
+      :node(_, arguments) => {
+        spec before = terms_in(pending)
+        for done, argument in arguments {
+          // A constructor is replaced by its arguments, which are one term fewer.
+          invariant terms_in(pending) == before + arguments[..done].sum(each => term_count(each))
+
+          pending.push(argument)
+        }
+      }
     }
   }
 
@@ -295,25 +311,21 @@ fn Schema.read(definitions: [Definition<Label>], public: [Text]) -> Schema<Label
   trees = unfold_names(used.keys(), definitions)
   if public.is_empty() { return none }
 
+  (whole, tops) = (trees[0].graph, trees.map(tree => tree.root))
   public_count = listed_once(public).size
   var found = Set<Size>()
-  roots = number(edit found, trees[..public_count].map(tree => tree.root))
+  roots = number(edit found, tops[..public_count])
   root_count = found.size
-  graph = trees[0].graph.reachable_from(edit found)
-  prove every at, root in roots { root < root_count and found.key_at(root) == trees[at].root }
-  proof used_trees_are_found(
-    trees[0].graph,
-    graph,
-    found.keys(),
-    used,
-    public_count,
-    trees,
-    definitions,
-    public,
-  )
-  nodes = trees.map(
-    tree => Size(found.position(tree.root) else panic("a used name's tree is in a public one"))
-  )
+  graph = whole.reachable_from(edit found)
+  prove every at, root in roots { root < root_count and found.key_at(root) == tops[at] }
+  prove every at, name in used.keys() { whole.is_tree_of(tops[at], :name(name), definitions) } by {
+    prove tops[at] == trees[at].root
+  }
+
+  spec places = found.keys()
+  proof public_trees_are_found(whole, graph, places, used, public_count, tops, definitions, public)
+  proof used_trees_are_found(whole, graph, places, used, tops, definitions, public)
+  nodes = tops.map(top => Size(found.position(top) else panic("a used tree is in a public one")))
   prove every at, root in roots { nodes[at] == root }
   Schema { graph, root_count, used, public_count, nodes }
 }
@@ -372,8 +384,8 @@ fn Schema.choose_names(self, prefix: Str, take taken: Set<Text>) -> List<Text?> 
 }
 
 fn Schema.write_out(self, names: [Text?]) -> List<Definition<Label>> {
-  proved require @is_named_by(names)
-  claim @is_written_as(result, names)
+  proved require @graph.is_named_by(names, @root_count)
+  claim if @is_named_by(names) { @is_written_as(result, names) }
 
   // Each public name starts as a reference to its tree, and the one that names the tree gets its
   // body.
@@ -391,7 +403,8 @@ fn Schema.write_out(self, names: [Text?]) -> List<Definition<Label>> {
   written = @graph.write_out(names)
   spec all = written.definitions
   for done, each in take written.definitions {
-    invariant @is_partly_written_as(definitions, all[..done], names)
+    invariant definitions.size >= @public_count
+    invariant if @is_named_by(names) { @is_partly_written_as(definitions, all[..done], names) }
 
     if @used.position(each.name) is some(at) and at < @public_count {
       definitions[at] = each

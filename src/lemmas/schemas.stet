@@ -20,6 +20,8 @@ spec fn are_first(public: [Text], count: Int, used: Set<Text>) -> Bool {
 }
 
 spec fn without_repeats(names: [Text]) -> [Text] {
+  opaque
+
   last = names.last() else return []
   before = without_repeats(names[..names.size - 1])
   if before.has(last) { before } else { before + [last] }

@@ -10,6 +10,12 @@ spec fn are_bodies<Label: Key + Copy + Owned>(
   }
 }
 
+spec fn terms_in<Label: Key + Copy + Owned>(pending: [read Term<Label>]) -> Int {
+  claim result >= 0
+
+  pending.sum(each => term_count(each))
+}
+
 // The pending terms only mention names that are in use. And if a definition has been read, they
 // mention each unread name that it does.
 spec fn is_search_for_uses<Label: Key + Copy + Owned>(
@@ -221,65 +227,117 @@ proof fn used_tree_is_in_graph<Label: Key + Copy + Owned>(
   }
 }
 
-// `found` says where each of the part's nodes is in the whole graph, and `trees` says the same of
+// `found` says where each of the part's nodes is in the whole graph, and `tops` says the same of
 // each used name.
 proof fn used_trees_are_found<Label: Key + Copy + Owned>(
   whole: Graph<Label>,
   part: Graph<Label>,
   found: [Size],
   used: Set<Text>,
-  public_count: Int,
-  trees: [Tree<Label>],
+  tops: [Size],
   definitions: [Definition<Label>],
   public: [Text],
 ) {
   require definitions.all_distinct(each => each.name),
     part.maps_into(whole, found),
-    trees.size == used.size
+    tops.size == used.size
   require every at, name in used.keys() {
-    is_in_use(name, definitions, public)
-      and whole.is_tree_of(trees[at].root, :name(name), definitions)
+    is_in_use(name, definitions, public) and whole.is_tree_of(tops[at], :name(name), definitions)
   }
 
   require whole.has_no_equal_nodes()
-  require are_first(public, public_count, used),
-    every at in 0..public_count { found.has(trees[at].root) }
+  require every name in public { part.has_tree_of(name, definitions) }
 
-  claim every tree in trees { found.has(tree.root) }
-  claim every at, tree in trees {
+  claim every top in tops { found.has(top) }
+  claim every at, top in tops {
     every node, each in found {
-      if each == tree.root { part.is_tree_of(node, :name(used.key_at(at)), definitions) }
+      if each == top { part.is_tree_of(node, :name(used.key_at(at)), definitions) }
     }
   }
 
-  prove every node, each in found {
-    every walk: Walk {
-      part.head_at(node, walk.path) == whole.head_at(each, walk.path)
+  prove every at, top in tops {
+    found.has(top) and every node, each in found {
+      if each == top { part.is_tree_of(node, :name(used.key_at(at)), definitions) }
     }
   } by {
-    mapping_keeps_heads(part, whole, found, node, walk.path)
+    used_tree_is_found(whole, part, found, top, used.key_at(at), definitions, public)
+  }
+}
+
+proof fn public_trees_are_found<Label: Key + Copy + Owned>(
+  whole: Graph<Label>,
+  part: Graph<Label>,
+  found: [Size],
+  used: Set<Text>,
+  public_count: Int,
+  tops: [Size],
+  definitions: [Definition<Label>],
+  public: [Text],
+) {
+  require part.maps_into(whole, found),
+    tops.size == used.size,
+    are_first(public, public_count, used)
+  require every at in 0..public_count {
+    found.has(tops[at]) and whole.is_tree_of(tops[at], :name(used.key_at(at)), definitions)
   }
 
-  prove every at, tree in trees {
-    every node, each in found {
-      if each == tree.root { part.is_tree_of(node, :name(used.key_at(at)), definitions) }
+  claim every name in public { part.has_tree_of(name, definitions) } by {
+    if used.position(name) is some(at) and found.find(tops[at]) is some(node) {
+      mapping_keeps_trees(part, whole, found, node, :name(name), definitions)
     }
   }
+}
 
-  prove every name in used {
-    every steps: Steps {
-      if is_within(steps.count, name, definitions, public) { part.has_tree_of(name, definitions) }
-    }
+proof fn used_tree_is_found<Label: Key + Copy + Owned>(
+  whole: Graph<Label>,
+  part: Graph<Label>,
+  found: [Size],
+  top: Size,
+  name: Text,
+  definitions: [Definition<Label>],
+  public: [Text],
+) {
+  require definitions.all_distinct(each => each.name),
+    part.maps_into(whole, found),
+    whole.has_no_equal_nodes()
+  require every each in public { part.has_tree_of(each, definitions) }
+  require is_in_use(name, definitions, public), whole.is_tree_of(top, :name(name), definitions)
+  claim found.has(top)
+  claim every node, each in found {
+    if each == top { part.is_tree_of(node, :name(name), definitions) }
+  }
+
+  prove every steps: Steps {
+    if is_within(steps.count, name, definitions, public) { part.has_tree_of(name, definitions) }
   } by {
     used_tree_is_in_graph(part, steps.count, name, definitions, public)
   }
 
-  prove every at, tree in trees {
-    every node, each in found {
-      if part.is_tree_of(node, :name(used.key_at(at)), definitions) { each == tree.root }
-    }
+  prove every node, each in found {
+    part.is_tree_of(node, :name(name), definitions) == (each == top)
   } by {
-    term_has_one_node(whole, each, tree.root, :name(used.key_at(at)), definitions)
+    mapping_keeps_trees(part, whole, found, node, :name(name), definitions)
+    if part.is_tree_of(node, :name(name), definitions) {
+      term_has_one_node(whole, each, top, :name(name), definitions)
+    }
+  }
+}
+
+proof fn mapping_keeps_trees<Label: Key + Copy + Owned>(
+  from: Graph<Label>,
+  to: Graph<Label>,
+  numbers: [Size],
+  node: Int,
+  term: Term<Label>,
+  definitions: [Definition<Label>],
+) {
+  require from.maps_into(to, numbers), 0 <= node < from.nodes.size
+  claim from.is_tree_of(node, term, definitions) == to.is_tree_of(numbers[node], term, definitions)
+
+  prove every walk: Walk {
+    from.head_at(node, walk.path) == to.head_at(numbers[node], walk.path)
+  } by {
+    mapping_keeps_heads(from, to, numbers, node, walk.path)
   }
 }
 
