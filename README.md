@@ -239,12 +239,13 @@ proofs. For any label, `fold` also checks on every call that its result unfolds 
 
 ### What's only tested
 
-The first six are tested against slow models, on drawn cases of up to 120 definitions.
+The first seven are tested against slow models or other calls, on drawn cases of up to 120 definitions.
 - The path that's reported is the nearest, and stays the same after renaming or unrolling.
 - Among mismatches, bad pairings and unsound names, the nearest decides, and then the rule's order.
 - Equal trees fold to exactly the same result, with names numbered from the top.
 - The order of the definitions doesn't change a tree.
 - Which name each part of a folded schema gets, and the order of its definitions.
 - Whether a used name that isn't kept is reported as merged or as written in place.
-- Of several faults in a schema, `fold_schema` reports the one that `unfold_all` does for its public names.
+- Of several faults in a schema, `fold_schema` reports the one that `unfold_all` does for its public
+  names.
 - The text that values print as, and the costs above.
