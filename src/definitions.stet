@@ -116,14 +116,6 @@ pub fn unfold_all<Label: Key + Copy + Owned>(
 
   proof all_names_expand(definitions)
   prove every at, top in tops {
-    every path: List<Size> {
-      graph.head_at(top, path) == head_written_at(roots[at], definitions, path)
-    }
-  } by {
-    graph_follows_terms(graph, definitions, places, written, roots[at], top, path)
-  }
-
-  prove every at, top in tops {
     every walk: Walk {
       graph.head_at(top, walk.path) == head_written_at(roots[at], definitions, walk.path)
     }

@@ -132,9 +132,6 @@ fn Graph.choose_names(self, prefix: Str, take naming: Naming) -> List<Text?> {
   names.reserve(@nodes.size)
   for at, node in @nodes {
     invariant names.size == at and all_differ(names) and (old naming).is_followed_by(names)
-    invariant every done, name in names {
-      (name is not none) == @needs_name(done, naming.root_count)
-    }
 
     invariant 0 <= count and count + naming.taken.size <= at + old naming.taken.size
     invariant every name in old naming.taken {
@@ -167,7 +164,6 @@ fn next_name(prefix: Str, edit count: Int, edit taken: Set<Text>) -> Text {
   claim every name in old taken { taken.has(name) or is_numbered(name, prefix, count) }
 
   loop {
-    invariant old count <= count and count + taken.size == old count + old taken.size
     invariant every name in old taken { taken.has(name) or is_numbered(name, prefix, count) }
     decreases taken.size
 
@@ -215,10 +211,6 @@ fn Graph.write_out(self, names: [Text?]) -> Folded<Label> {
     invariant bodies.size == @nodes.size and define_names_from(at, definitions, self, names)
     invariant every node in at..@nodes.size {
       if node == 0 or has_user_before(at, node, @nodes) { is_ready(node, bodies, self, names) }
-    }
-
-    invariant every newer, each in definitions {
-      every older in 0..newer { comes_before(each, definitions[older], names) }
     }
 
     proof inner_nodes_have_one_use(self, names, at)

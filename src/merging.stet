@@ -35,6 +35,7 @@ fn Graph.reachable_from(self, edit found: Set<Size>) -> Graph<Label> {
       has_user_before(min(target, nodes.size), target, nodes)
     }
 
+    // This is what gives equal trees the same graph.
     invariant are_in_order_of_use(nodes, old found.size)
     decreases @nodes.size - nodes.size
 
@@ -68,14 +69,6 @@ fn Graph.trees_at(self, roots: [Size]) -> List<Tree<Label>> {
     every path: List<Size> { graph.head_at(places[root], path) == @head_at(root, path) }
   } by {
     mapping_keeps_heads(self, graph, places, root, path)
-  }
-
-  prove every root in roots {
-    every walk: Walk {
-      graph.head_at(places[root], walk.path) == @head_at(root, walk.path)
-    }
-  } by {
-    mapping_keeps_heads(self, graph, places, root, walk.path)
   }
 
   roots.map(root => Tree { graph, root: places[root] })
@@ -139,7 +132,6 @@ fn number<T: Key + Copy>(edit seen: Set<T>, values: [T]) -> List<Size> {
   numbers.reserve(values.size)
   for value in values {
     invariant every each in old seen.size..seen.size { numbers.has(each) }
-    invariant skip_no_number(numbers, old seen.size)
 
     if seen.position(value) is some(position) {
       numbers.push(position)

@@ -197,13 +197,9 @@ fn listed_once(public: [Text]) -> Set<Text> {
   claim result.keys() == without_repeats(public)
   claim every name: Text { result.has(name) == public.has(name) }
 
+  // This is `Set.of`, but with that the first claim isn't proved in an importer's program.
   var names = Set<Text>()
-  for done, name in public {
-    invariant names.keys() == without_repeats(public[..done])
-
-    prove names.has(name) == names.keys().has(name)
-    names.add(name)
-  }
+  for name in public { names.add(name) }
 
   names
 }

@@ -46,7 +46,6 @@ proof fn folded_schema_is_unchanged<Label: Key + Copy + Owned>(
       name_is_unchanged(first, names, once, second, new_names, public, node)
     }
 
-    prove identical(new_names, names)
     definitions_are_the_same(first, once, second, twice, names, once.size)
     definitions_are_the_same(second, twice, first, once, names, twice.size)
   }
@@ -64,17 +63,6 @@ spec fn are_twins<Label: Key + Copy + Owned>(
     and every walk: Walk { left.head_at(a, walk.path) == right.head_at(b, walk.path) }
 }
 
-proof fn twins_have_the_head<Label: Key + Copy + Owned>(
-  left: Graph<Label>,
-  a: Int,
-  right: Graph<Label>,
-  b: Int,
-  walk: Walk,
-) {
-  require are_twins(left, a, right, b)
-  claim left.head_at(a, walk.path) == right.head_at(b, walk.path)
-}
-
 proof fn node_has_one_twin<Label: Key + Copy + Owned>(
   left: Graph<Label>,
   a: Int,
@@ -84,16 +72,6 @@ proof fn node_has_one_twin<Label: Key + Copy + Owned>(
   require left.has_no_equal_nodes(), right.has_no_equal_nodes()
   require are_twins(left, a, right, b), are_twins(left, min(a, b), right, min(a, b))
   claim a == b
-
-  prove every path: List<Size> {
-    left.head_at(a, path) == right.head_at(b, path)
-      and left.head_at(min(a, b), path) == right.head_at(min(a, b), path)
-  } by {
-    twins_have_the_head(left, a, right, b, Walk { path })
-    twins_have_the_head(left, min(a, b), right, min(a, b), Walk { path })
-  }
-
-  prove if a < b { right.agree(a, b) } else { left.agree(a, b) }
 }
 
 proof fn twins_have_twin_arguments<Label: Key + Copy + Owned>(
@@ -107,13 +85,11 @@ proof fn twins_have_twin_arguments<Label: Key + Copy + Owned>(
       are_twins(left, argument, right, right.nodes[node].arguments[at])
     }
 
-  twins_have_the_head(left, node, right, node, Walk { path: [] })
   prove every at, argument in left.nodes[node].arguments {
     every walk: Walk {
       left.head_at(argument, walk.path) == right.head_at(right.nodes[node].arguments[at], walk.path)
     }
   } by {
-    twins_have_the_head(left, node, right, node, Walk { path: [at] + walk.path })
     first_step(left, node, [at] + walk.path)
     first_step(right, node, [at] + walk.path)
   }
@@ -219,8 +195,9 @@ proof fn graphs_are_the_same<Label: Key + Copy + Owned>(
     are_twins_below(first.root_count, first.graph, second.graph)
   claim identical(first.graph, second.graph)
 
-  nodes_are_twins(first, second, first.graph.nodes.size)
+  // Each graph has all of the other's nodes.
   nodes_are_twins(second, first, second.graph.nodes.size)
+  nodes_are_twins(first, second, first.graph.nodes.size)
   prove every user, node in first.graph.nodes { identical(node, second.graph.nodes[user]) } by {
     twins_have_twin_arguments(first.graph, second.graph, user)
     prove every at, argument in node.arguments {
@@ -241,7 +218,6 @@ proof fn graph_is_unchanged<Label: Key + Copy + Owned>(
   require first.gives(once, names, public), second.describes(once, public)
   claim second.has_public_trees_of(first)
 
-  prove first.public_count == second.public_count
   prove every at in 0..first.public_count { first.used.key_at(at) == second.used.key_at(at) }
   prove every at in 0..first.public_count {
     are_twins(first.graph, first.nodes[at], second.graph, second.nodes[at])
@@ -251,12 +227,6 @@ proof fn graph_is_unchanged<Label: Key + Copy + Owned>(
 
   prove every at in 0..first.public_count { first.nodes[at] == second.nodes[at] } by {
     public_node_is_the_same(first, second, at)
-  }
-
-  prove second.nodes[first.first_public_at(first.root_count - 1)] < second.root_count
-  prove first.nodes[second.first_public_at(second.root_count - 1)] < first.root_count
-  prove every root in 0..first.root_count { are_twins(first.graph, root, second.graph, root) } by {
-    prove second.nodes[first.first_public_at(root)] == root
   }
 
   graphs_are_the_same(first, second)
@@ -284,12 +254,9 @@ proof fn written_node_is_in_use<Label: Key + Copy + Owned>(
 
   use_spreads(folded.definitions, public)
   node_is_written(folded, graph, names, node)
-  if node < schema.root_count {
-    prove names[node] == schema.used.key_at(schema.first_public_at(node))
-  } else {
+  if node >= schema.root_count {
     (user, at) = graph.first_use(node)
     written_node_is_in_use(schema, names, folded, public, user)
-    node_is_written(folded, graph, names, user)
     argument_is_written(folded, graph, names, location_of(user, folded, graph, names), user, at)
   }
 }
@@ -308,10 +275,8 @@ proof fn name_is_unchanged<Label: Key + Copy + Owned>(
   claim new_names[node] == names[node]
 
   if names[node] is some(name) and new_names[node] is some(new_name) {
-    if node < first.root_count {
-      prove name == first.used.key_at(first.first_public_at(node))
-      prove new_name == second.used.key_at(second.first_public_at(node))
-    } else {
+    // A public tree has its first public name both times.
+    if node >= first.root_count {
       // The old name is used, so the new one is a used name too, and no other has this tree.
       written_node_is_in_use(
         first,

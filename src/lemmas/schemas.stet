@@ -91,17 +91,6 @@ proof fn defined_names_add_no_fault<Label: Key + Copy + Owned>(
     is_real(fault, as_terms<Label>(used), definitions)
       == is_real(fault, as_terms<Label>(public), definitions)
   }
-
-  terms_mention_their_names<Label>(used)
-  terms_mention_their_names<Label>(public)
-}
-
-proof fn terms_mention_their_names<Label: Key + Copy + Owned>(names: [Text]) {
-  claim every name: Text {
-    names.has(name) == any root in as_terms<Label>(names) { mentions(root, name) }
-  }
-
-  prove every at, name in names { mentions(as_terms<Label>(names)[at], name) }
 }
 
 proof fn defined_name_has_its_node<Label: Key + Copy + Owned>(
@@ -117,10 +106,6 @@ proof fn defined_name_has_its_node<Label: Key + Copy + Owned>(
   claim graph.is_tree_of(node, :name(definitions[at].name), definitions)
 
   Definition { name, body } = definitions[at]
-  prove identical(body_of(name, definitions), some(body))
-  if body is :name(target) {
-    prove definitions.size >= 2 and body_of(target, definitions) is some(:node(_, _))
-  }
 
   one_more_changes_nothing(body, definitions, definitions.size - 1)
   prove every walk: Walk {
@@ -150,7 +135,6 @@ proof fn defined_name_keeps_its_tree<Label: Key + Copy + Owned>(
         == head_written_at(:name(name), before, path)
     } by {
       defined_name_has_its_node(folded.definitions, schema.graph, names, at, node)
-      tree_has_the_head(schema.graph, node, :name(name), before, Walk { path })
     }
   }
 }

@@ -226,7 +226,6 @@ proof fn is_in_the_tree<Label: Key + Copy + Owned>(
     head_written_at(folded.root, folded.definitions, path + rest)
       == head_written_at(term, folded.definitions, rest)
   } by {
-    tree_has_the_head(graph, root, folded.root, folded.definitions, Walk { path: path + rest })
     written_out_has_the_heads(folded.definitions, graph, names, term, node, rest)
     walks_join(graph, root, path, rest)
   }

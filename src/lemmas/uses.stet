@@ -146,13 +146,11 @@ proof fn argument_has_its_tree<Label: Key + Copy + Owned>(
       and graph.is_tree_of(graph.nodes[node].arguments[at], arguments[at], definitions)
   }
 
-  tree_has_the_head(graph, node, term, definitions, Walk { path: [] })
   if term is :node(_, arguments) and 0 <= at < arguments.size {
     prove every walk: Walk {
       graph.head_at(graph.nodes[node].arguments[at], walk.path)
         == head_written_at(arguments[at], definitions, walk.path)
     } by {
-      tree_has_the_head(graph, node, term, definitions, Walk { path: [at] + walk.path })
       first_step(graph, node, [at] + walk.path)
     }
   }
@@ -168,7 +166,6 @@ proof fn body_has_its_tree<Label: Key + Copy + Owned>(
   require graph.is_tree_of(node, :name(definitions[at].name), definitions)
   claim graph.is_tree_of(node, definitions[at].body, definitions)
 
-  tree_has_the_head(graph, node, :name(definitions[at].name), definitions, Walk { path: [] })
   one_more_changes_nothing(definitions[at].body, definitions, definitions.size - 1)
 }
 
@@ -351,9 +348,4 @@ proof fn term_has_one_node<Label: Key + Copy + Owned>(
   require graph.has_no_equal_nodes()
   require graph.is_tree_of(a, term, definitions), graph.is_tree_of(b, term, definitions)
   claim a == b
-
-  prove every path: List<Size> { graph.head_at(a, path) == graph.head_at(b, path) } by {
-    tree_has_the_head(graph, a, term, definitions, Walk { path })
-    tree_has_the_head(graph, b, term, definitions, Walk { path })
-  }
 }
