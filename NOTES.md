@@ -1,7 +1,11 @@
 # Notes
 
 ## Open questions
-None.
+- What should become of a cycle of nothing but wrappers, such as `L = list(optional(L))` with both
+  labels listed and no public name on it? It can't be written in place, since that would never end
+  (rules 1 and 13). For now, just one of its wrappers keeps a name: the one that's nearest to the top,
+  which is named, ordered and reported like any other shared part. So that name is made up if none of
+  mine is for that wrapper, even if I have one for another on the cycle.
 
 ## Rules that must always hold
 1. Every comparison ends, and so do unfolding and folding. None of them panics.
@@ -22,10 +26,12 @@ None.
 13. A folded schema is accepted as definitions. Every name that's public or reported as kept unfolds
     to the tree that it had before, and a name reported as merged had the tree of the name that it's
     merged into.
-14. A folded schema writes no part with arguments twice, and has no name that it could do without,
-    other than my public ones.
-15. Folding a folded schema again, with the same public names and prefix, gives exactly the same
-    definitions.
+14. A wrapper, which has a label that I listed and exactly one argument, is the only part with
+    arguments that a folded schema ever writes twice. The schema has no name that it could do
+    without, other than my public ones.
+15. Folding a folded schema again, with the same public names, prefix and labels, gives exactly the
+    same definitions.
+16. With no labels listed, a schema folds just as it would if there were no such option.
 
 ## Other rules
 - All the definitions are checked, so a bad one is refused even if nothing uses it. Of several
