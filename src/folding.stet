@@ -19,7 +19,7 @@ pub fn Tree.fold(self, prefix: Str = "T") -> Folded<Label> {
 
   graph = @reachable_graph()
   names = graph.choose_names(prefix, Naming {})
-  folded = graph.write_out(names)
+  folded = graph.write_out(names, Set())
   proof written_out_is_accepted([folded.root], folded.definitions, graph, names)
   prove every path: List<Size> {
     head_written_at(folded.root, folded.definitions, path) == graph.head_at(0, path)
@@ -119,15 +119,21 @@ type Naming {
 
   // The names that numbering skips.
   taken: Set<Text> = Set(),
+
+  // The wrappers that get no name, though they're written more than once.
+  repeated: Set<Size> = Set(),
 }
 
 // Every cycle gets a name, since the node where it's entered is used from outside it and inside it.
+// If that's a repeated wrapper, the name goes to the next node that isn't one.
 fn Graph.choose_names(self, prefix: Str, take naming: Naming) -> List<Text?> {
   proved require @nodes.size > 0
   proved require naming.gives_taken_names_once()
   claim @is_named_by(result, old naming.root_count) and (old naming).is_followed_by(result)
 
-  is_shared = @find_shared()
+  var is_shared = @find_shared()
+  for wrapper in naming.repeated { is_shared[@nodes[wrapper].arguments[0]] = true }
+
   var names = List<Text?>(), count = 0
   names.reserve(@nodes.size)
   for at, node in @nodes {
@@ -142,7 +148,9 @@ fn Graph.choose_names(self, prefix: Str, take naming: Naming) -> List<Text?> {
       if name is some(text) { naming.given.has(done) or is_numbered(text, prefix, count) }
     }
 
-    if node.arguments.is_empty() or not (is_shared[at] or at < naming.root_count) {
+    if node.arguments.is_empty()
+        or not (is_shared[at] or at < naming.root_count)
+        or naming.repeated.has(at) {
       names.push(none)
     } else if naming.given.get(at) is some(name) {
       names.push(name)
@@ -199,7 +207,7 @@ fn Graph.find_shared(self) -> List<Bool> {
   is_shared
 }
 
-fn Graph.write_out(self, names: [Text?]) -> Folded<Label> {
+fn Graph.write_out(self, names: [Text?], repeated: Set<Size>) -> Folded<Label> {
   proved require @can_be_written_with(names)
   claim refers_to(result.root, 0, self, names)
     and define_names_from(0, result.definitions, self, names)
@@ -213,8 +221,11 @@ fn Graph.write_out(self, names: [Text?]) -> Folded<Label> {
       if node == 0 or has_user_before(at, node, @nodes) { is_ready(node, bodies, self, names) }
     }
 
+    // A repeated wrapper has many users, and each writes its own.
+    if repeated.has(at) { continue }
+
     proof inner_nodes_have_one_use(self, names, at)
-    body = @write_node(at, names, edit bodies)
+    body = @write_node(at, names, repeated, edit bodies)
     if names[at] is some(name) {
       definitions.push(Definition { name, body })
     } else {
@@ -223,13 +234,14 @@ fn Graph.write_out(self, names: [Text?]) -> Folded<Label> {
   }
 
   definitions.reverse()
-  Folded { root: @refer_to(0, names, edit bodies), definitions }
+  Folded { root: @refer_to(0, names, repeated, edit bodies), definitions }
 }
 
 fn Graph.write_node(
   self,
   node: Size,
   names: [Text?],
+  repeated: Set<Size>,
   edit bodies: List<Term<Label>?>,
 ) -> Term<Label> {
   proved require node < @nodes.size and names.size == @nodes.size and bodies.size == @nodes.size
@@ -247,7 +259,9 @@ fn Graph.write_node(
 
   var arguments = List<Term<Label>>()
   arguments.reserve(@nodes[node].arguments.size)
-  for child in @nodes[node].arguments { arguments.push(@refer_to(child, names, edit bodies)) }
+  for child in @nodes[node].arguments {
+    arguments.push(@refer_to(child, names, repeated, edit bodies))
+  }
 
   :node(@nodes[node].head.label, arguments)
 }
@@ -256,6 +270,7 @@ fn Graph.refer_to(
   self,
   node: Size,
   names: [Text?],
+  repeated: Set<Size>,
   edit bodies: List<Term<Label>?>,
 ) -> Term<Label> {
   proved require node < @nodes.size and names.size == @nodes.size and bodies.size == @nodes.size
@@ -268,5 +283,6 @@ fn Graph.refer_to(
 
   if names[node] is some(name) { return :name(name) }
   if @nodes[node].arguments.is_empty() { return :node(@nodes[node].head.label, []) }
+  if repeated.has(node) { return @write_wrappers(node, names) }
   bodies[node].take() else panic("a node with no name is written before its one use")
 }

@@ -18,10 +18,15 @@ pub type Fate = dropped | kept | merged_into(Text) | written_in_place
 // once. A part has the first public name that unfolds to it. Any other is only named if it would be
 // written twice, and then after the first used definition that unfolds to it, or else with the
 // prefix and a number. The public names come first, and the rest follow, nearest to the top first.
+//
+// A wrapper is a part that has one of the labels in `wrappers`, and exactly one argument. It's
+// written wherever it's used, unless it's a public tree, or the nearest on a cycle of nothing but
+// wrappers that has no public one.
 pub fn fold_schema<Label: Key + Copy + Owned>(
   definitions: [Definition<Label>],
   public: [Text],
   prefix: Str = "T",
+  wrappers: [Label] = [],
 ) -> FoldedSchema<Label> fails DefinitionError {
   // It's refused if anything is wrong, and only for something that is.
   claim every fault: DefinitionError {
@@ -44,7 +49,7 @@ pub fn fold_schema<Label: Key + Copy + Owned>(
   claim never panics
   claim terminates
 
-  schema = Schema.read(definitions, public) else {
+  schema = Schema.read(definitions, public, wrappers) else {
     prove every name: Text {
       every steps: Steps { not is_within(steps.count, name, definitions, public) }
     }
@@ -272,6 +277,9 @@ type Schema<Label: Key + Copy + Owned> {
   graph: Graph<Label>,
   root_count: Size,
 
+  // The wrappers that are written in place more than once.
+  repeated: Set<Size>,
+
   // The first `public_count` of these are public.
   used: Set<Text>,
   public_count: Size,
@@ -291,8 +299,11 @@ type Schema<Label: Key + Copy + Owned> {
   }
 
 // Returns none if there are no public names, though it still checks the definitions.
-fn Schema.read(definitions: [Definition<Label>], public: [Text]) -> Schema<Label>?
-    fails DefinitionError {
+fn Schema.read(
+  definitions: [Definition<Label>],
+  public: [Text],
+  wrappers: [Label],
+) -> Schema<Label>? fails DefinitionError {
   claim every fault: DefinitionError {
     if is_real(fault, as_terms<Label>(public), definitions) { fails }
   }
@@ -323,7 +334,8 @@ fn Schema.read(definitions: [Definition<Label>], public: [Text]) -> Schema<Label
   proof used_trees_are_found(whole, graph, places, used, tops, definitions, public)
   nodes = tops.map(top => Size(found.position(top) else panic("a used tree is in a public one")))
   prove every at, root in roots { nodes[at] == root }
-  Schema { graph, root_count, used, public_count, nodes }
+  repeated = graph.repeated_wrappers(root_count, wrappers)
+  Schema { graph, root_count, repeated, used, public_count, nodes }
 }
 
 fn unfold_names<Label: Key + Copy + Owned>(
@@ -376,7 +388,7 @@ fn Schema.choose_names(self, prefix: Str, take taken: Set<Text>) -> List<Text?> 
     if not given.has(node) { given[node] = @used.key_at(at) }
   }
 
-  @graph.choose_names(prefix, Naming { root_count: @root_count, given, taken })
+  @graph.choose_names(prefix, Naming { root_count: @root_count, given, taken, repeated: @repeated })
 }
 
 fn Schema.write_out(self, names: [Text?]) -> List<Definition<Label>> {
@@ -396,7 +408,7 @@ fn Schema.write_out(self, names: [Text?]) -> List<Definition<Label>> {
     Definition { name: @used.key_at(at), body }
   })
 
-  written = @graph.write_out(names)
+  written = @graph.write_out(names, @repeated)
   spec all = written.definitions
   for done, each in take written.definitions {
     invariant definitions.size >= @public_count

@@ -1,0 +1,120 @@
+import unfolding { DefinitionError, fold_schema }
+import ./notation { schema }
+
+fn folded(text: Str, public: [Text], wrappers: [Text]) -> Text {
+  "{fold_schema(schema(text), public, wrappers: wrappers)}"
+}
+
+fn report(text: Str, public: [Text], wrappers: [Text]) -> Text {
+  fold_schema(schema(text), public, wrappers: wrappers).report.map(entry => "{entry}").join("; ")
+}
+
+const shop = "User = record<nick tags orders>(optional(text), list(text), list(Order)); "
+  + "Order = record<buyer note tags>(User, optional(text), list(text))"
+
+test "lists and optionals are written where they're used" {
+  expect folded(shop, ["User", "Order"], ["list", "optional"]) == shop
+  expect report(shop, ["User", "Order"], ["list", "optional"]) == "User is kept; Order is kept"
+}
+
+test "only listed labels count, and one may be listed twice or not be in the schema" {
+  labels: List<List<Text>> = [["list"], ["set", "list", "list"]]
+  for wrappers in labels {
+    expect folded(shop, ["User", "Order"], wrappers)
+      == "User = record<nick tags orders>(T1, list(text), list(Order)); "
+        + "Order = record<buyer note tags>(User, T1, list(text)); T1 = optional(text)"
+    expect report(shop, ["User", "Order"], wrappers) == "User is kept; Order is kept"
+  }
+}
+
+const line = "Line = record<item count>(text, int)"
+
+test "a record inside a wrapper that's written twice gets a name" {
+  given = "Cart = record<now saved>(list(Line), list(Line)); {line}"
+  expect folded(given, ["Cart"], ["list"]) == given
+  expect report(given, ["Cart"], ["list"]) == "Cart is kept; Line is kept"
+  expect folded(given, ["Cart"], [])
+    == "Cart = record<now saved>(T1, T1); T1 = list(record<item count>(text, int))"
+}
+
+test "a record inside a wrapper that's written once gets none" {
+  given = "Cart = record<now>(list(Line)); {line}"
+  expect folded(given, ["Cart"], ["list"])
+    == "Cart = record<now>(list(record<item count>(text, int)))"
+  expect report(given, ["Cart"], ["list"]) == "Cart is kept; Line is written in place"
+}
+
+test "a cycle that's entered at a wrapper is named at its record" {
+  given = "Product = record<kind>(optional(Category)); "
+    + "Category = record<name parent>(text, optional(Category))"
+  expect folded(given, ["Product"], ["optional"]) == given
+  expect report(given, ["Product"], ["optional"]) == "Product is kept; Category is kept"
+}
+
+const post = "Tags = list(text); Words = list(text); Post = tuple(Tags, Words, list(text))"
+
+test "a definition of a wrapper is written in place" {
+  expect folded(post, ["Post"], ["list"]) == "Post = tuple(list(text), list(text), list(text))"
+  expect report(post, ["Post"], ["list"])
+    == "Tags is written in place; Words is written in place; Post is kept"
+}
+
+test "a public name still wins" {
+  expect folded(post, ["Post", "Tags"], ["list"])
+    == "Post = tuple(Tags, Tags, Tags); Tags = list(text)"
+  expect report(post, ["Post", "Tags"], ["list"])
+    == "Tags is kept; Words is merged into Tags; Post is kept"
+}
+
+test "a public wrapper is written once, so what's inside it needs no name" {
+  given = "A = tuple(B, B); B = list(optional(pair(int, int)))"
+  expect folded(given, ["A", "B"], ["list", "optional"]) == given
+}
+
+test "the name goes to the first part that isn't a wrapper" {
+  given = "A = tuple(list(optional(pair(int, int))), list(optional(pair(int, int))))"
+  expect folded(given, ["A"], ["list", "optional"])
+    == "A = tuple(list(optional(T1)), list(optional(T1))); T1 = pair(int, int)"
+  expect folded(given, ["A"], ["list"])
+    == "A = tuple(list(T1), list(T1)); T1 = optional(pair(int, int))"
+  expect folded(given, ["A"], ["optional"])
+    == "A = tuple(T1, T1); T1 = list(optional(pair(int, int)))"
+}
+
+test "a wrapper has exactly one argument, and counts as a step from the top" {
+  given = "A = tuple(list(pair(int, int)), list(pair(int, int)), tuple(int), tuple(int), "
+    + "tuple(text, text), tuple(text, text))"
+  expect folded(given, ["A"], ["list", "tuple"])
+    == "A = tuple(list(T2), list(T2), tuple(int), tuple(int), T1, T1); "
+      + "T1 = tuple(text, text); T2 = pair(int, int)"
+}
+
+test "a cycle of nothing but wrappers keeps one name" {
+  labels: List<Text> = ["list", "optional"]
+  expect folded("A = f(L); L = list(L)", ["A"], labels) == "A = f(L); L = list(L)"
+
+  given = "A = tuple(L, M, M); M = optional(L); L = list(M); Same = L"
+  expect folded(given, ["A"], labels)
+    == "A = tuple(L, optional(L), optional(L)); L = list(optional(L))"
+  expect report(given, ["A"], labels)
+    == "A is kept; M is written in place; L is kept; Same is dropped"
+
+  // A public name on the cycle is enough.
+  expect folded(given, ["A", "M"], labels) == "A = tuple(list(M), M, M); M = optional(list(M))"
+}
+
+test "that name goes to the cycle's nearest wrapper, and not to one that leads to it" {
+  labels: List<Text> = ["list", "optional", "set"]
+  expect folded(
+    "A = tuple(set(set(L)), set(set(L)), f(M)); L = list(M); M = optional(L)",
+    ["A"],
+    labels,
+  ) == "A = tuple(set(set(list(M))), set(set(list(M))), f(M)); M = optional(list(M))"
+  expect folded("A = f(optional(L)); L = list(optional(L))", ["A"], labels)
+    == "A = f(T1); T1 = optional(list(T1))"
+}
+
+test "listing labels changes no refusal" {
+  expect folded("A = list(B)", ["A"], ["list"]) fails DefinitionError.undefined("B")
+  expect folded("A = list(B); B = B", [], ["list"]) fails DefinitionError.only_names_itself(["B"])
+}
