@@ -227,16 +227,51 @@ fn parts_in_order(
   best.values().sorted_by(each => each.0).map(each => each.1)
 }
 
+// Returns the argument of each wrapper that's written in place, by their numbers. `parts` has those
+// that aren't public, nearest first.
+fn wrappers_in_place(
+  given: Source,
+  parts: [Term<Text>],
+  labels: [Text],
+  numbers: Map<Term<Text>, Int>,
+) -> Map<Int, Int> {
+  var inside = Map<Int, Int>()
+
+  // Each is put in place unless it would then be inside itself, and the nearest is tried last.
+  for part in reverse parts {
+    (head, arguments) = expand(given, part)
+    if labels.has(head.label)
+        and arguments is [argument]
+        and unwrapped(numbers[argument], inside) != numbers[part] {
+      inside[numbers[part]] = numbers[argument]
+    }
+  }
+
+  inside
+}
+
+fn unwrapped(tree: Int, inside: Map<Int, Int>) -> Int {
+  if inside.get(tree) is some(argument) { unwrapped(argument, inside) } else { tree }
+}
+
 pub fn fold_schema(
   definitions: [Definition<Text>],
   listed: [Text],
   prefix: Str,
+  wrappers: [Text] = [],
 ) -> FoldedSchema<Text> {
   defined = definitions.map(each => each.name)
   given = Source { root: :node("all", defined.map(name => Term<Text>.name(name))), definitions }
   (public, used, numbers) = (Set.of(listed).keys(), used_names(given, listed), tree_numbers(given))
   parts = parts_in_order(given, public, numbers)
-  uses = parts.flat_map(part => expand(given, part).1).map(term => numbers[term])
+  private = parts.filter(part => public.all(name => numbers[:name(name)] != numbers[part]))
+  inside = wrappers_in_place(given, private, wrappers, numbers)
+
+  // Each other part is written once, and uses what's inside the wrappers that are its arguments.
+  uses = parts
+    .filter(part => not inside.has(numbers[part]))
+    .flat_map(part => expand(given, part).1)
+    .map(term => unwrapped(numbers[term], inside))
 
   var names = Map<Int, Text>(), others = List<Term<Text>>(), count = 0
   for part in parts.filter(each => expand(given, each).0.arity > 0) {

@@ -59,6 +59,29 @@ pub fn repetitive_source(edit rng: Rng) -> Source {
   Source { root: :name("D0"), definitions }
 }
 
+// A record of up to 12 definitions. Most have one argument, so they often make chains and cycles of
+// wrappers, which are entered at several places.
+pub fn wrapped_source(edit rng: Rng) -> Source {
+  count = 1 + rng.below(12)
+  var definitions = List.filled_by(count, n => Definition<Text> {
+    name: "D{n}",
+    body: if rng.below(4) == 0 {
+      random_node(edit rng, count, 2)
+    } else {
+      :node(["list", "cell", "tuple"][rng.below(3)], [:name("D{rng.below(count)}")])
+    },
+  })
+
+  fields = List.filled_by(1 + rng.below(5), _ => random_term(edit rng, count, 2))
+  definitions.push(Definition { name: "Top", body: :node("record", fields) })
+  Source { root: :name("Top"), definitions }
+}
+
+// Some of the labels that random definitions have, in any order and perhaps repeated.
+pub fn some_labels(edit rng: Rng) -> List<Text> {
+  List.filled_by(rng.below(12), _ => constructors[rng.below(constructors.size)].0)
+}
+
 // Definitions that often have a fault: an alias may name anything, and a name may be left out or
 // given twice.
 pub fn careless_source(edit rng: Rng) -> Source {

@@ -1,5 +1,10 @@
+import random
 import unfolding { DefinitionError, fold_schema }
-import ./notation { schema }
+import ./model
+import ./notation { Source, schema }
+import ./samples {
+  disguised, repetitive_source, some_labels, some_names, tangled_source, wrapped_source,
+}
 
 fn folded(text: Str, public: [Text], wrappers: [Text]) -> Text {
   "{fold_schema(schema(text), public, wrappers: wrappers)}"
@@ -117,4 +122,60 @@ test "that name goes to the cycle's nearest wrapper, and not to one that leads t
 test "listing labels changes no refusal" {
   expect folded("A = list(B)", ["A"], ["list"]) fails DefinitionError.undefined("B")
   expect folded("A = list(B); B = B", [], ["list"]) fails DefinitionError.only_names_itself(["B"])
+}
+
+test "wrappers fold as the model's do, and folding again changes nothing" (seed: u64) {
+  var rng = random.new(seed)
+  small = wrapped_source(edit rng)
+  for given in [
+    small,
+    disguised(edit rng, small),
+    tangled_source(edit rng),
+    repetitive_source(edit rng),
+  ] {
+    (prefix, wrappers) = (["T", "D"][rng.below(2)], some_labels(edit rng))
+    var public = some_names(edit rng, given)
+
+    // With few public names, more cycles have none.
+    if rng.below(2) == 0 and given.root is :name(top) { public = [top] }
+    once = fold_schema(given.definitions, public, prefix, wrappers)
+    expect once == model.fold_schema(given.definitions, public, prefix, wrappers)
+    expect fold_schema(once.definitions, public, prefix, wrappers).definitions == once.definitions
+  }
+}
+
+test "every three small definitions of wrappers fold as the model's do" {
+  bodies = ["f(a)", "f(B)", "f(C)", "g(B)", "g(f(C))", "f(A)", "f(B, C)"]
+  labels: List<List<Text>> = [["f"], ["f", "g"]]
+  for a in ["f(B)", "h(B, C)", "h(f(C), f(C))", "h(g(g(C)), h(B))"] {
+    for b in bodies {
+      for c in bodies {
+        given = schema("A = {a}; B = {b}; C = {c}")
+        for wrappers in labels {
+          expect fold_schema(given, ["A"], "T", wrappers)
+            == model.fold_schema(given, ["A"], "T", wrappers)
+        }
+      }
+    }
+  }
+}
+
+test "listing labels keeps the tree, and only wrappers are written twice" (seed: u64) {
+  var rng = random.new(seed)
+  (given, wrappers) = (wrapped_source(edit rng), some_labels(edit rng))
+  after = Source {
+    ..given,
+    definitions: fold_schema(given.definitions, ["Top"], "T", wrappers).definitions,
+  }
+
+  expect model.difference(given, after) is none
+
+  terms = after.terms()
+  for term in terms {
+    if term is :node(label, arguments)
+        and arguments.size > 0
+        and terms.count(each => each == term) > 1 {
+      expect arguments.size == 1 and wrappers.has(label)
+    }
+  }
 }
