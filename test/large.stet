@@ -110,6 +110,42 @@ fn check_schemas() {
   })
 }
 
+// A is tuple(N0, N0), and each of `count` more names is a list of the next, down to an int.
+fn check_deep_lists(count: Int) {
+  (tuple, list, int) = (0, 1, 2)
+  var given =
+    schema(count, n => :node(list, [if n == count - 1 { :node(int, []) } else { name(n + 1) }]))
+  given.insert(0, Definition { name: "A", body: :node(tuple, [name(0), name(0)]) })
+  check("{count} lists, written twice", () => {
+    folded = unfolding.fold_schema(given, ["A"], wrappers: [list])
+    lists = "{"1(".repeat(count)}2{")".repeat(count)}"
+    "{folded}" == "A = 0({lists}, {lists})"
+      and folded.report == given.map(each => {
+        ReportEntry {
+          name: each.name,
+          fate: if each.name == "A" { :kept } else { :written_in_place },
+        }
+      })
+  })
+}
+
+fn check_wrappers() {
+  check_deep_lists(100_000)
+  check_deep_lists(size)
+  check("a cycle of a million wrappers, entered at two places", () => {
+    var given = schema(size, n => :node(if n == size - 1 { 1 } else { 0 }, [name((n + 1) % size)]))
+    given.push(Definition { name: "A", body: :node(2, [name(0), name(1)]) })
+    rest = "{"0(".repeat(size - 2)}1(N0){")".repeat(size - 2)}"
+    "{unfolding.fold_schema(given, ["A"], wrappers: [0, 1])}" == "A = 2(N0, {rest}); N0 = 0({rest})"
+  })
+
+  check("half a million labels, each on a wrapper that's written twice", () => {
+    given = schema(1, _ => :node(0, List.filled_by(size, at => Term<Int>.node(at / 2, [name(0)]))))
+    labels = List.filled_by(size / 2, n => n)
+    unfolding.fold_schema(given, ["N0"], wrappers: labels).definitions == given
+  })
+}
+
 fn main() {
   check("unfold a ring", () => ring(size, 1).head().label == 0)
   (plain, marked, longer) = (ring(size, 0), ring(size, 1), ring(size + 1, 0))
@@ -147,4 +183,5 @@ fn main() {
   })
 
   check_schemas()
+  check_wrappers()
 }
