@@ -169,8 +169,9 @@ pub proof fn folding_a_schema_again_changes_nothing(
   definitions: List<Definition<Int>>,
   public: List<Text>,
   prefix: Text,
+  wrappers: List<Int>,
 ) {
-  claim if fold_schema(definitions, public, prefix) returns once {
-    identical(fold_schema(once.definitions, public, prefix).definitions, once.definitions)
+  claim if fold_schema(definitions, public, prefix, wrappers) returns once {
+    identical(fold_schema(once.definitions, public, prefix, wrappers).definitions, once.definitions)
   }
 }

@@ -27,7 +27,7 @@ pub fn Tree.fold(self, prefix: Str = "T") -> Folded<Label> {
     written_out_has_the_heads(folded.definitions, graph, names, folded.root, 0, path)
   }
 
-  proof written_out_repeats_no_part(folded, graph, names)
+  proof written_out_only_repeats_wrappers(folded, graph, names, Set(), [])
   proof written_out_needs_every_name(folded, graph, names)
 
   // This is proved to pass, but only for the labels that the proofs were run on. A wrong result
@@ -55,7 +55,11 @@ pub spec fn Folded.term_at(self, location: Location) -> Term<Label>? {
 }
 
 // Nothing that has arguments is written twice, in any spelling of its infinite tree.
-pub spec fn Folded.repeats_no_part(self) -> Bool {
+pub spec fn Folded.repeats_no_part(self) -> Bool { @only_repeats_wrappers([]) }
+
+// The same, except for a wrapper with one of these labels that's nowhere a whole definition. So a
+// wrapper that has a name is only written once.
+pub spec fn Folded.only_repeats_wrappers(self, wrappers: [Label]) -> Bool {
   every a: Location {
     every b: Location {
       if @term_at(a) is some(first)
@@ -63,7 +67,7 @@ pub spec fn Folded.repeats_no_part(self) -> Bool {
           and has_arguments(first)
           and has_arguments(second)
           and unfold_alike(first, second, @definitions) {
-        a == b
+        a == b or is_wrapper(first, wrappers) and a.path.size > 0 and b.path.size > 0
       }
     }
   }
@@ -99,6 +103,10 @@ pub spec fn has_arguments<Label: Key + Copy + Owned>(term: Term<Label>) -> Bool 
   term is :node(_, arguments) and arguments.size > 0
 }
 
+pub spec fn is_wrapper<Label: Key + Copy + Owned>(term: Term<Label>, labels: [Label]) -> Bool {
+  term is :node(label, arguments) and arguments.size == 1 and labels.has(label)
+}
+
 pub spec fn unfold_alike<Label: Key + Copy + Owned>(
   a: Term<Label>,
   b: Term<Label>,
@@ -129,10 +137,23 @@ type Naming {
 fn Graph.choose_names(self, prefix: Str, take naming: Naming) -> List<Text?> {
   proved require @nodes.size > 0
   proved require naming.gives_taken_names_once()
-  claim @is_named_by(result, old naming.root_count) and (old naming).is_followed_by(result)
+  proved require every node in naming.repeated {
+    node < @nodes.size and @nodes[node].arguments.size == 1
+  }
+
+  claim @is_named_by(result, old naming.root_count, old naming.repeated)
+  claim (old naming).is_followed_by(result)
 
   var is_shared = @find_shared()
-  for wrapper in naming.repeated { is_shared[@nodes[wrapper].arguments[0]] = true }
+  for wrapper in naming.repeated {
+    invariant is_shared.size == @nodes.size and every node, flag in is_shared {
+      flag
+        == (@is_shared(node)
+          or any done in naming.repeated { not _rest.has(done) and @wraps(done, node) })
+    }
+
+    is_shared[@nodes[wrapper].arguments[0]] = true
+  }
 
   var names = List<Text?>(), count = 0
   names.reserve(@nodes.size)
@@ -208,7 +229,7 @@ fn Graph.find_shared(self) -> List<Bool> {
 }
 
 fn Graph.write_out(self, names: [Text?], repeated: Set<Size>) -> Folded<Label> {
-  proved require @can_be_written_with(names)
+  proved require @can_be_written_with(names) and @only_repeats(repeated, names)
   claim refers_to(result.root, 0, self, names)
     and define_names_from(0, result.definitions, self, names)
   claim are_in_node_order(result.definitions, 0, names)
@@ -218,13 +239,15 @@ fn Graph.write_out(self, names: [Text?], repeated: Set<Size>) -> Folded<Label> {
   for at, _ in reverse @nodes {
     invariant bodies.size == @nodes.size and define_names_from(at, definitions, self, names)
     invariant every node in at..@nodes.size {
-      if node == 0 or has_user_before(at, node, @nodes) { is_ready(node, bodies, self, names) }
+      if node == 0 or has_user_before(at, node, @nodes) {
+        is_ready(node, bodies, self, names, repeated)
+      }
     }
 
     // A repeated wrapper has many users, and each writes its own.
     if repeated.has(at) { continue }
 
-    proof inner_nodes_have_one_use(self, names, at)
+    proof inner_nodes_have_one_use(self, names, repeated, at)
     body = @write_node(at, names, repeated, edit bodies)
     if names[at] is some(name) {
       definitions.push(Definition { name, body })
@@ -245,15 +268,18 @@ fn Graph.write_node(
   edit bodies: List<Term<Label>?>,
 ) -> Term<Label> {
   proved require node < @nodes.size and names.size == @nodes.size and bodies.size == @nodes.size
+  proved require @only_repeats(repeated, names)
   spec children = @nodes[node].arguments
   proved require every at, child in children {
-    is_ready(child, bodies, self, names)
-      and if is_inner(child, self, names) { not children[..at].has(child) }
+    is_ready(child, bodies, self, names, repeated)
+      and if is_inner(child, self, names) and not repeated.has(child) {
+        not children[..at].has(child)
+      }
   }
 
   claim result is :node(_, _) and spells(result, node, self, names)
   claim bodies.size == @nodes.size and every other in 0..bodies.size {
-    children.has(other) and is_inner(other, self, names)
+    children.has(other) and is_inner(other, self, names) and not repeated.has(other)
       or identical(bodies[other], (old bodies)[other])
   }
 
@@ -274,15 +300,19 @@ fn Graph.refer_to(
   edit bodies: List<Term<Label>?>,
 ) -> Term<Label> {
   proved require node < @nodes.size and names.size == @nodes.size and bodies.size == @nodes.size
-  proved require is_ready(node, bodies, self, names)
+  proved require @only_repeats(repeated, names) and is_ready(node, bodies, self, names, repeated)
   claim refers_to(result, node, self, names)
   claim identical(
     bodies,
-    if is_inner(node, self, names) { (old bodies).with_item_at(node, none) } else { old bodies },
+    if is_inner(node, self, names) and not repeated.has(node) {
+      (old bodies).with_item_at(node, none)
+    } else {
+      old bodies
+    },
   )
 
   if names[node] is some(name) { return :name(name) }
   if @nodes[node].arguments.is_empty() { return :node(@nodes[node].head.label, []) }
-  if repeated.has(node) { return @write_wrappers(node, names) }
+  if repeated.has(node) { return @write_wrappers(node, names, repeated) }
   bodies[node].take() else panic("a node with no name is written before its one use")
 }

@@ -37,12 +37,14 @@ pub fn fold_schema<Label: Key + Copy + Owned>(
   claim if succeeds { result.can_replace(definitions, public) }
   claim if succeeds { result.reports_on(definitions, public) }
   claim if succeeds {
-    result.repeats_no_part(public) and result.needs_every_name(public)
+    result.only_repeats_wrappers(public, wrappers) and result.needs_every_name(public)
   }
 
+  claim if succeeds and wrappers.size == 0 { result.repeats_no_part(public) }
+
   // So folding the result again changes nothing, as proved.stet says.
-  claim if succeeds { is_folded(result.definitions, public) }
-  claim if succeeds and is_folded(definitions, public) {
+  claim if succeeds { is_folded(result.definitions, public, wrappers) }
+  claim if succeeds and is_folded(definitions, public, wrappers) {
     identical(result.definitions, definitions)
   }
 
@@ -63,7 +65,7 @@ pub fn fold_schema<Label: Key + Copy + Owned>(
     definitions.map(each => ReportEntry { name: each.name, fate: schema.fate_of(each.name, names) })
   folded = FoldedSchema { definitions: schema.write_out(names), report }
   proof written_schema_can_replace(folded, schema, names, definitions, public)
-  proof written_schema_is_smallest(folded, schema, names, public)
+  proof written_schema_is_smallest(folded, schema, names, public, wrappers)
   prove every each in definitions {
     folded.is_fate_of(schema.fate_of(each.name, names), each.name, definitions, public)
   } by {
@@ -71,7 +73,7 @@ pub fn fold_schema<Label: Key + Copy + Owned>(
   }
 
   prove schema.gives(folded.definitions, names, public)
-  proof folded_schema_is_unchanged(folded.definitions, schema, names, definitions, public)
+  proof folded_schema_is_unchanged(folded.definitions, schema, names, definitions, public, wrappers)
   folded
 }
 
@@ -126,6 +128,10 @@ pub spec fn FoldedSchema.rooted_at(self, name: Text) -> Folded<Label> {
 // Whichever name is the root, this covers all the definitions.
 pub spec fn FoldedSchema.repeats_no_part(self, public: [Text]) -> Bool {
   every name in public { @rooted_at(name).repeats_no_part() }
+}
+
+pub spec fn FoldedSchema.only_repeats_wrappers(self, public: [Text], wrappers: [Label]) -> Bool {
+  every name in public { @rooted_at(name).only_repeats_wrappers(wrappers) }
 }
 
 // Each name that isn't public stands for a part of a public tree that has arguments, and is used in
@@ -288,6 +294,7 @@ type Schema<Label: Key + Copy + Owned> {
   nodes: List<Size>,
 }
   claim @graph.is_top_down(@root_count) and @graph.has_no_equal_nodes()
+  claim @graph.can_repeat(@repeated, @root_count)
   claim 0 < @public_count <= @used.size and @nodes.size == @used.size
   claim every at, node in @nodes {
     node < if at < @public_count { @root_count } else { @graph.nodes.size }
@@ -310,7 +317,11 @@ fn Schema.read(
 
   claim if fails fault { is_real(fault, as_terms<Label>(public), definitions) }
   claim if succeeds {
-    if result is some(schema) { schema.describes(definitions, public) } else { public.size == 0 }
+    if result is some(schema) {
+      schema.describes(definitions, public) and schema.repeats(wrappers)
+    } else {
+      public.size == 0
+    }
   }
 
   used = used_names(definitions, public)
@@ -392,7 +403,7 @@ fn Schema.choose_names(self, prefix: Str, take taken: Set<Text>) -> List<Text?> 
 }
 
 fn Schema.write_out(self, names: [Text?]) -> List<Definition<Label>> {
-  proved require @graph.is_named_by(names, @root_count)
+  proved require @graph.is_named_by(names, @root_count, @repeated)
   claim if @is_named_by(names) { @is_written_as(result, names) }
 
   // Each public name starts as a reference to its tree, and the one that names the tree gets its

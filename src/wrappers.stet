@@ -5,15 +5,35 @@ part of unfolding
 // Returns the wrappers that are written in place more than once.
 fn Graph.repeated_wrappers(self, root_count: Size, labels: [Label]) -> Set<Size> {
   proved require @is_top_down(root_count)
+  claim @repeats(result, root_count, labels) and @can_repeat(result, root_count)
 
   if labels.is_empty() { return Set() }
   wrappers = @find_wrappers(root_count, labels)
 
   // A cycle of nothing but wrappers would be written forever, so its first node keeps its name.
   named = cycles.first_nodes(wrappers)
+  prove every node: Size { named.has(node) == @starts_cycle(node, root_count, labels) } by {
+    first_node_starts_cycle(self, wrappers, root_count, labels, node)
+  }
+
   var is_shared = @find_shared(), repeated = Set<Size>()
   for node in 0..@nodes.size {
+    invariant is_shared.size == @nodes.size
+      and every at, flag in is_shared { flag == @is_written_twice(at, repeated) }
+
+    invariant every done: Size {
+      repeated.has(done)
+        == (done < node
+          and wrappers.has(done)
+          and not named.has(done)
+          and @is_written_twice(done, repeated))
+    }
+
     if is_shared[node] and wrappers.get(node) is some(argument) and not named.has(node) {
+      prove if wrappers.has(argument) and not @is_shared(argument) { node < argument } by {
+        only_user_is_earlier(self, node, argument)
+      }
+
       repeated.add(node)
 
       // The argument is written as often as the wrapper. If this is its only use, it's a later
@@ -22,11 +42,17 @@ fn Graph.repeated_wrappers(self, root_count: Size, labels: [Label]) -> Set<Size>
     }
   }
 
+  prove every trap: List<Size> {
+    if @is_trap_among(trap, repeated) { cycles.is_trap(trap, wrappers) }
+  }
+
   repeated
 }
 
 // Returns the argument of each wrapper that isn't a root.
 fn Graph.find_wrappers(self, root_count: Size, labels: [Label]) -> Map<Size, Size> {
+  claim @has_wrappers(result, root_count, labels)
+
   listed = Set.of(labels)
   var wrappers = Map<Size, Size>()
   for at, node in @nodes {
@@ -40,11 +66,25 @@ fn Graph.find_wrappers(self, root_count: Size, labels: [Label]) -> Map<Size, Siz
 
 // Writes a repeated wrapper, and any that are inside it, down to a name or a constructor with no
 // arguments.
-fn Graph.write_wrappers(self, outermost: Size, names: [Text?]) -> Term<Label> {
+fn Graph.write_wrappers(self, outermost: Size, names: [Text?], repeated: Set<Size>) -> Term<Label> {
+  proved require names.size == @nodes.size and @only_repeats(repeated, names)
+  proved require repeated.has(outermost)
+  claim refers_to(result, outermost, self, names)
+
   var wrappers = List<Size>(), node = outermost
-  while names[node] is none and @nodes[node].arguments is [argument] {
+  while repeated.has(node) {
+    invariant node < @nodes.size and wrappers.all_distinct(each => each)
+    invariant (wrappers.first() else node) == outermost
+    invariant every at, wrapper in wrappers {
+      repeated.has(wrapper) and @wraps(wrapper, wrappers.get(at + 1) else node)
+    }
+
+    decreases @nodes.size - wrappers.size
+
+    proof pigeonhole_in_range(wrappers, each => each, 0, @nodes.size)
+    prove if wrappers.has(node) { @is_trap_among(wrappers, repeated) }
     wrappers.push(node)
-    node = argument
+    node = @nodes[node].arguments[0]
   }
 
   var term: Term<Label> = if names[node] is some(name) {
@@ -53,7 +93,11 @@ fn Graph.write_wrappers(self, outermost: Size, names: [Text?]) -> Term<Label> {
     :node(@nodes[node].head.label, [])
   }
 
-  for wrapper in reverse wrappers { term = :node(@nodes[wrapper].head.label, [term]) }
+  for at, wrapper in reverse wrappers {
+    invariant refers_to(term, wrappers.get(at) else node, self, names)
+
+    term = :node(@nodes[wrapper].head.label, [term])
+  }
 
   term
 }

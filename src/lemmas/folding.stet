@@ -36,26 +36,38 @@ spec fn Graph.are_counted_before(
   }
 }
 
-spec fn Graph.needs_name(self, node: Int, root_count: Int) -> Bool {
-  0 <= node < @nodes.size
+spec fn Graph.needs_name(self, node: Size, root_count: Int, repeated: Set<Size>) -> Bool {
+  node < @nodes.size
     and @nodes[node].arguments.size > 0
-    and (node < root_count or @is_shared(node))
+    and (node < root_count or @is_written_twice(node, repeated))
+    and not repeated.has(node)
 }
 
-spec fn Graph.is_named_by(self, names: [Text?], root_count: Int) -> Bool {
-  names.size == @nodes.size
-    and all_differ(names)
-    and every node, name in names { (name is not none) == @needs_name(node, root_count) }
+spec fn Graph.is_named_by(self, names: [Text?], root_count: Int, repeated: Set<Size>) -> Bool {
+  names.size == @nodes.size and all_differ(names) and every node, name in names {
+    (name is not none) == @needs_name(node, root_count, repeated)
+  }
 }
 
-// Only nodes with arguments have names. One that has none is used once, as the root or by an
-// earlier node.
+// Only nodes with arguments have names. One that has none is the root, or is used by an earlier
+// node.
 spec fn Graph.can_be_written_with(self, names: [Text?]) -> Bool {
   0 < names.size and names.size == @nodes.size and all_differ(names) and every node, name in names {
     if is_inner(node, self, names) {
-      not @is_shared(node) and (node == 0 or has_user_before(node, node, @nodes))
+      node == 0 or has_user_before(node, node, @nodes)
     } else {
       (name is none) == (@nodes[node].arguments.size == 0)
+    }
+  }
+}
+
+// These nodes have no names, and any other that's written in place is only written once.
+spec fn Graph.only_repeats(self, repeated: Set<Size>, names: [Text?]) -> Bool {
+  @can_repeat(repeated, 1) and every node, name in names {
+    if repeated.has(node) {
+      name is none
+    } else {
+      not (is_inner(node, self, names) and @is_written_twice(node, repeated))
     }
   }
 }
@@ -100,13 +112,16 @@ spec fn is_inner<Label: Key + Copy + Owned>(
 proof fn inner_nodes_have_one_use<Label: Key + Copy + Owned>(
   graph: Graph<Label>,
   names: [Text?],
+  repeated: Set<Size>,
   user: Int,
 ) {
-  require graph.can_be_written_with(names), 0 <= user < graph.nodes.size
+  require graph.can_be_written_with(names),
+    graph.only_repeats(repeated, names),
+    0 <= user < graph.nodes.size
 
   spec children = graph.nodes[user].arguments
   claim every at, child in children {
-    if is_inner(child, graph, names) {
+    if is_inner(child, graph, names) and not repeated.has(child) {
       child > user
         and not has_user_before(user, child, graph.nodes)
         and not children[..at].has(child)
@@ -115,7 +130,7 @@ proof fn inner_nodes_have_one_use<Label: Key + Copy + Owned>(
 
   // The node isn't shared, so this is its first use. And its first use is by an earlier node.
   prove every at, child in children {
-    if is_inner(child, graph, names) {
+    if is_inner(child, graph, names) and not repeated.has(child) {
       child > user
         and not has_user_before(user, child, graph.nodes)
         and not children[..at].has(child)
@@ -158,12 +173,13 @@ spec fn refers_to<Label: Key + Copy + Owned>(
 }
 
 spec fn is_ready<Label: Key + Copy + Owned>(
-  node: Int,
+  node: Size,
   bodies: [Term<Label>?],
   graph: Graph<Label>,
   names: [Text?],
+  repeated: Set<Size>,
 ) -> Bool {
-  if is_inner(node, graph, names) {
+  if is_inner(node, graph, names) and not repeated.has(node) {
     node < bodies.size and bodies[node] is some(body) and refers_to(body, node, graph, names)
   }
 }

@@ -7,12 +7,15 @@ part of unfolding
 internal spec fn is_folded<Label: Key + Copy + Owned>(
   definitions: [Definition<Label>],
   public: [Text],
+  wrappers: [Label],
 ) -> Bool {
   opaque
 
   if public.size == 0 { return definitions.size == 0 }
   any schema: Schema<Label> {
-    any names: List<Text?> { schema.gives(definitions, names, public) }
+    any names: List<Text?> {
+      schema.gives(definitions, names, public) and schema.repeats(wrappers)
+    }
   }
 }
 
@@ -31,17 +34,26 @@ proof fn folded_schema_is_unchanged<Label: Key + Copy + Owned>(
   new_names: [Text?],
   once: [Definition<Label>],
   public: [Text],
+  wrappers: [Label],
 ) {
-  require second.describes(once, public), second.gives(twice, new_names, public)
+  require second.describes(once, public),
+    second.gives(twice, new_names, public),
+    second.repeats(wrappers)
   require once.size <= 1 << 48
-  claim if is_folded(once, public) { identical(twice, once) }
+  claim if is_folded(once, public, wrappers) { identical(twice, once) }
 
   prove every first: Schema<Label> {
     every names: List<Text?> {
-      if first.gives(once, names, public) { identical(twice, once) }
+      if first.gives(once, names, public) and first.repeats(wrappers) { identical(twice, once) }
     }
   } by {
     graph_is_unchanged(first, names, once, second, public)
+    prove every node: Size { first.repeated.has(node) == second.repeated.has(node) } by {
+      same_wrappers_are_repeated(
+        first.graph, first.repeated, second.repeated, first.root_count, wrappers, node,
+      )
+    }
+
     prove every node in 0..names.size { new_names[node] == names[node] } by {
       name_is_unchanged(first, names, once, second, new_names, public, node)
     }
@@ -272,6 +284,7 @@ proof fn name_is_unchanged<Label: Key + Copy + Owned>(
 ) {
   require first.gives(once, names, public), second.describes(once, public), once.size <= 1 << 48
   require second.has_public_trees_of(first), second.is_named_by(new_names), 0 <= node < names.size
+  require every each: Size { first.repeated.has(each) == second.repeated.has(each) }
   claim new_names[node] == names[node]
 
   if names[node] is some(name) and new_names[node] is some(new_name) {

@@ -27,9 +27,13 @@ spec fn without_repeats(names: [Text]) -> [Text] {
   if before.has(last) { before } else { before + [last] }
 }
 
+spec fn Schema.repeats(self, wrappers: [Label]) -> Bool {
+  @graph.repeats(@repeated, @root_count, wrappers)
+}
+
 // A used name only names its own node, and no later one names that node in its place.
 spec fn Schema.is_named_by(self, names: [Text?]) -> Bool {
-  @graph.is_named_by(names, @root_count)
+  @graph.is_named_by(names, @root_count, @repeated)
     and (every node, name in names {
       if name is some(text) and @used.position(text) is some(at) { @nodes[at] == node }
     })
@@ -188,14 +192,27 @@ proof fn written_schema_is_smallest<Label: Key + Copy + Owned>(
   schema: Schema<Label>,
   names: [Text?],
   public: [Text],
+  wrappers: [Label],
 ) {
   require are_first(public, schema.public_count, schema.used),
     schema.is_written_as(folded.definitions, names)
-  claim folded.repeats_no_part(public) and folded.needs_every_name(public)
+  require schema.repeats(wrappers)
+  claim folded.only_repeats_wrappers(public, wrappers) and folded.needs_every_name(public)
+
+  prove schema.graph.only_repeats(schema.repeated, names)
+  prove every node in schema.repeated {
+    schema.graph.is_wrapper(node, wrappers) and schema.graph.is_written_twice(node, schema.repeated)
+  }
 
   prove every name in public { is_fold_of(folded.rooted_at(name), schema.graph, names) }
-  prove every name in public { folded.rooted_at(name).repeats_no_part() } by {
-    written_out_repeats_no_part(folded.rooted_at(name), schema.graph, names)
+  prove every name in public { folded.rooted_at(name).only_repeats_wrappers(wrappers) } by {
+    written_out_only_repeats_wrappers(
+      folded.rooted_at(name),
+      schema.graph,
+      names,
+      schema.repeated,
+      wrappers,
+    )
   }
 
   prove every each in folded.definitions {
@@ -213,7 +230,8 @@ proof fn written_schema_is_smallest<Label: Key + Copy + Owned>(
     rooted = folded.rooted_at(schema.used.key_at(at))
     defined_name_has_its_node(folded.definitions, schema.graph, names, at, root)
     is_in_the_tree(rooted, schema.graph, names, each.body, node, schema.root_count)
-    shared_is_used_twice(rooted, schema.graph, names, each.name, node)
+    written_twice_has_two_references(rooted, schema.graph, names, schema.repeated, node)
+    name_is_used_twice(rooted, schema.graph, names, each.name, node)
   }
 }
 

@@ -1,5 +1,5 @@
 // Why a fold repeats no part and has no spare name: each node that has arguments is written at
-// exactly one location, and no two nodes are equal.
+// exactly one location, unless it's a repeated wrapper, and no two nodes are equal.
 part of unfolding
 
 spec fn is_fold_of<Label: Key + Copy + Owned>(
@@ -10,13 +10,17 @@ spec fn is_fold_of<Label: Key + Copy + Owned>(
   graph.can_be_written_with(names) and is_written_out(folded, graph, names)
 }
 
-proof fn written_out_repeats_no_part<Label: Key + Copy + Owned>(
+proof fn written_out_only_repeats_wrappers<Label: Key + Copy + Owned>(
   folded: Folded<Label>,
   graph: Graph<Label>,
   names: [Text?],
+  repeated: Set<Size>,
+  wrappers: [Label],
 ) {
   require is_fold_of(folded, graph, names), graph.has_no_equal_nodes()
-  claim folded.repeats_no_part()
+  require graph.only_repeats(repeated, names),
+    every node in repeated { graph.is_wrapper(node, wrappers) }
+  claim folded.only_repeats_wrappers(wrappers)
 
   prove every a: Location {
     every b: Location {
@@ -25,11 +29,11 @@ proof fn written_out_repeats_no_part<Label: Key + Copy + Owned>(
           and has_arguments(first)
           and has_arguments(second)
           and unfold_alike(first, second, folded.definitions) {
-        a == b
+        a == b or is_wrapper(first, wrappers) and a.path.size > 0 and b.path.size > 0
       }
     }
   } by {
-    equal_parts_are_one(folded, graph, names, a, b)
+    equal_parts_are_one(folded, graph, names, repeated, wrappers, a, b)
   }
 }
 
@@ -38,7 +42,7 @@ proof fn written_out_needs_every_name<Label: Key + Copy + Owned>(
   graph: Graph<Label>,
   names: [Text?],
 ) {
-  require is_fold_of(folded, graph, names), graph.is_top_down(1), graph.is_named_by(names, 0)
+  require is_fold_of(folded, graph, names), graph.is_top_down(1), graph.is_named_by(names, 0, Set())
   require refers_to(folded.root, 0, graph, names),
     define_names_from(0, folded.definitions, graph, names)
   claim folded.needs_every_name()
@@ -57,7 +61,8 @@ proof fn written_out_needs_every_name<Label: Key + Copy + Owned>(
     }
   } by {
     is_in_the_tree(folded, graph, names, each.body, node, 1)
-    shared_is_used_twice(folded, graph, names, each.name, node)
+    shared_has_two_references(folded, graph, names, node)
+    name_is_used_twice(folded, graph, names, each.name, node)
   }
 }
 
@@ -111,16 +116,24 @@ proof fn equal_parts_are_one<Label: Key + Copy + Owned>(
   folded: Folded<Label>,
   graph: Graph<Label>,
   names: [Text?],
+  repeated: Set<Size>,
+  wrappers: [Label],
   a: Location,
   b: Location,
 ) {
   require is_fold_of(folded, graph, names), graph.has_no_equal_nodes()
+  require graph.only_repeats(repeated, names),
+    every node in repeated { graph.is_wrapper(node, wrappers) }
   require folded.term_at(a) is some(first)
     and folded.term_at(b) is some(second)
     and has_arguments(first)
     and has_arguments(second)
     and unfold_alike(first, second, folded.definitions)
   claim a == b
+    or folded.term_at(a) is some(term)
+      and is_wrapper(term, wrappers)
+      and a.path.size > 0
+      and b.path.size > 0
 
   location_spells_its_node(folded, graph, names, a)
   location_spells_its_node(folded, graph, names, b)
@@ -133,7 +146,8 @@ proof fn equal_parts_are_one<Label: Key + Copy + Owned>(
       written_out_has_the_heads(folded.definitions, graph, names, second, right, path)
     }
 
-    node_is_written_once(folded, graph, names, a, b)
+    prove left == right
+    if not repeated.has(Size(left)) { node_is_written_once(folded, graph, names, repeated, a, b) }
   }
 }
 
@@ -141,36 +155,43 @@ proof fn node_is_written_once<Label: Key + Copy + Owned>(
   folded: Folded<Label>,
   graph: Graph<Label>,
   names: [Text?],
+  repeated: Set<Size>,
   a: Location,
   b: Location,
 ) {
-  require is_fold_of(folded, graph, names)
+  require is_fold_of(folded, graph, names), graph.only_repeats(repeated, names)
   require folded.term_at(a) is some(first) and has_arguments(first)
   require folded.term_at(b) is some(second) and has_arguments(second)
   require node_of(a, folded, graph, names) == node_of(b, folded, graph, names)
+  require node_of(a, folded, graph, names) is some(node) and not repeated.has(node)
   decreases a.path.size
   claim a == b
 
-  inner_part_has_one_use(folded, graph, names, a)
-  inner_part_has_one_use(folded, graph, names, b)
+  inner_part_has_one_use(folded, graph, names, repeated, a)
+  inner_part_has_one_use(folded, graph, names, repeated, b)
   if a.path.size > 0 and b.path.size > 0 {
-    node_is_written_once(folded, graph, names, a.parent(), b.parent())
+    node_is_written_once(folded, graph, names, repeated, a.parent(), b.parent())
   }
 }
 
-// A part that's written inside another isn't the root or named, and that's its node's only use.
+// A part that's written inside another isn't the root or named. If it isn't repeated, then nor is
+// the other, and that's its node's only use.
 proof fn inner_part_has_one_use<Label: Key + Copy + Owned>(
   folded: Folded<Label>,
   graph: Graph<Label>,
   names: [Text?],
+  repeated: Set<Size>,
   location: Location,
 ) {
-  require is_fold_of(folded, graph, names),
-    folded.term_at(location) is some(term) and has_arguments(term)
+  require is_fold_of(folded, graph, names), graph.only_repeats(repeated, names)
+  require folded.term_at(location) is some(term) and has_arguments(term)
+  require node_of(location, folded, graph, names) is some(inner) and not repeated.has(inner)
   claim if location.path.size > 0 {
     folded.term_at(location.parent()) is some(outer)
       and has_arguments(outer)
       and node_of(location, folded, graph, names) is some(node)
+      and node_of(location.parent(), folded, graph, names) is some(outer_node)
+      and not repeated.has(outer_node)
       and node != 0
       and names[node] is none
       and every user, each in graph.nodes {
@@ -298,20 +319,48 @@ proof fn argument_is_written<Label: Key + Copy + Owned>(
   location_spells_its_node(folded, graph, names, location)
 }
 
-proof fn shared_is_used_twice<Label: Key + Copy + Owned>(
+spec fn is_reference<Label: Key + Copy + Owned>(
+  location: Location,
+  node: Int,
   folded: Folded<Label>,
   graph: Graph<Label>,
   names: [Text?],
-  name: Text,
+) -> Bool {
+  folded.term_at(location) is some(term)
+    and refers_to(term, node, graph, names)
+    and node_of(location, folded, graph, names) == node
+}
+
+spec fn has_two_references<Label: Key + Copy + Owned>(
+  node: Int,
+  folded: Folded<Label>,
+  graph: Graph<Label>,
+  names: [Text?],
+) -> Bool {
+  any a: Location {
+    any b: Location {
+      a != b
+        and is_reference(a, node, folded, graph, names)
+        and is_reference(b, node, folded, graph, names)
+    }
+  }
+}
+
+proof fn shared_has_two_references<Label: Key + Copy + Owned>(
+  folded: Folded<Label>,
+  graph: Graph<Label>,
+  names: [Text?],
   node: Int,
 ) {
-  require is_fold_of(folded, graph, names), 0 <= node < names.size, names[node] == name
+  require is_fold_of(folded, graph, names), 0 <= node < names.size
   require graph.is_shared(node), node > 0 or refers_to(folded.root, 0, graph, names)
-  claim folded.is_used_twice(name)
+  claim has_two_references(node, folded, graph, names)
 
   prove every user, each in graph.nodes {
     every at, argument in each.arguments {
-      if argument == node and graph.is_used_before(user, at, node) { folded.is_used_twice(name) }
+      if argument == node and graph.is_used_before(user, at, node) {
+        has_two_references(node, folded, graph, names)
+      }
     }
   } by {
     second = location_of(user, folded, graph, names)
@@ -319,22 +368,89 @@ proof fn shared_is_used_twice<Label: Key + Copy + Owned>(
     argument_is_written(folded, graph, names, second, user, at)
 
     // This is the later use. The earlier one is the root, or another argument.
-    prove folded.is_used_at(name, second.child(at))
+    prove is_reference(second.child(at), node, folded, graph, names)
     if node == 0 {
-      prove folded.is_used_at(name, Location { definition: none, path: [] })
+      prove is_reference(Location { definition: none, path: [] }, node, folded, graph, names)
     }
 
     prove every earlier, other in graph.nodes {
       every position, target in other.arguments {
-        if target == node and (earlier != user or position != at) { folded.is_used_twice(name) }
+        if target == node and (earlier != user or position != at) {
+          has_two_references(node, folded, graph, names)
+        }
       }
     } by {
       first = location_of(earlier, folded, graph, names)
+      node_is_written(folded, graph, names, earlier)
       argument_is_written(folded, graph, names, first, earlier, position)
 
       // The two uses are at different locations, since their users or their positions differ.
-      prove folded.is_used_at(name, first.child(position))
+      prove is_reference(first.child(position), node, folded, graph, names)
         and first.child(position) != second.child(at)
     }
+  }
+}
+
+// The argument of a repeated wrapper is in each of its copies.
+proof fn written_twice_has_two_references<Label: Key + Copy + Owned>(
+  folded: Folded<Label>,
+  graph: Graph<Label>,
+  names: [Text?],
+  repeated: Set<Size>,
+  node: Int,
+) {
+  require is_fold_of(folded, graph, names), graph.only_repeats(repeated, names)
+  require every wrapper in repeated { graph.is_written_twice(wrapper, repeated) }
+  require 0 <= node < names.size, graph.is_written_twice(node, repeated)
+  require if node == 0 {
+    refers_to(folded.root, 0, graph, names)
+  } else {
+    has_user_before(node, node, graph.nodes)
+  }
+
+  decreases node
+  claim has_two_references(node, folded, graph, names)
+
+  if graph.is_shared(node) {
+    shared_has_two_references(folded, graph, names, node)
+  } else {
+    prove every user in repeated {
+      if graph.wraps(user, node) { has_two_references(node, folded, graph, names) }
+    } by {
+      only_user_is_earlier(graph, user, node)
+      written_twice_has_two_references(folded, graph, names, repeated, user)
+      prove every a: Location {
+        every b: Location {
+          if a != b
+              and is_reference(a, user, folded, graph, names)
+              and is_reference(b, user, folded, graph, names) {
+            has_two_references(node, folded, graph, names)
+          }
+        }
+      } by {
+        argument_is_written(folded, graph, names, a, user, 0)
+        argument_is_written(folded, graph, names, b, user, 0)
+        prove a.child(0) != b.child(0)
+          and is_reference(a.child(0), node, folded, graph, names)
+          and is_reference(b.child(0), node, folded, graph, names)
+      }
+    }
+  }
+}
+
+proof fn name_is_used_twice<Label: Key + Copy + Owned>(
+  folded: Folded<Label>,
+  graph: Graph<Label>,
+  names: [Text?],
+  name: Text,
+  node: Int,
+) {
+  require 0 <= node < names.size,
+    names[node] == name,
+    has_two_references(node, folded, graph, names)
+  claim folded.is_used_twice(name)
+
+  prove every location: Location {
+    if is_reference(location, node, folded, graph, names) { folded.is_used_at(name, location) }
   }
 }

@@ -1,0 +1,123 @@
+// Why repeated wrappers can be written in place, and why one graph only has one set of them.
+part of unfolding
+
+// The node is shared, or it's the argument of a repeated wrapper.
+spec fn Graph.is_written_twice(self, node: Int, repeated: Set<Size>) -> Bool {
+  @is_shared(node) or any user in repeated { @wraps(user, node) }
+}
+
+spec fn Graph.wraps(self, wrapper: Int, node: Int) -> Bool {
+  0 <= wrapper < @nodes.size
+    and @nodes[wrapper].arguments.size == 1
+    and @nodes[wrapper].arguments[0] == node
+}
+
+spec fn Graph.is_wrapper(self, node: Int, labels: [Label]) -> Bool {
+  0 <= node < @nodes.size
+    and @nodes[node].arguments.size == 1
+    and labels.has(@nodes[node].head.label)
+}
+
+// Each of these nodes has one argument and isn't a root, and no walk stays among them forever.
+spec fn Graph.can_repeat(self, repeated: Set<Size>, root_count: Int) -> Bool {
+  (every node in repeated {
+    root_count <= node < @nodes.size and @nodes[node].arguments.size == 1
+  }) and every trap: List<Size> { not @is_trap_among(trap, repeated) }
+}
+
+spec fn Graph.is_trap_among(self, trap: [Size], repeated: Set<Size>) -> Bool {
+  trap.size > 0 and every node in trap {
+    repeated.has(node) and any inside in trap { @wraps(node, inside) }
+  }
+}
+
+// `inside` has the argument of each wrapper that isn't a root.
+spec fn Graph.has_wrappers(
+  self,
+  inside: Map<Size, Size>,
+  root_count: Size,
+  labels: [Label],
+) -> Bool {
+  every node: Size {
+    inside.get(node)
+      == if node >= root_count and @is_wrapper(node, labels) {
+        @nodes[node].arguments[0]
+      } else {
+        none
+      }
+  }
+}
+
+// The node is the first on a cycle of nothing but wrappers, none of which is a root.
+spec fn Graph.starts_cycle(self, node: Size, root_count: Size, labels: [Label]) -> Bool {
+  any inside: Map<Size, Size> {
+    @has_wrappers(inside, root_count, labels) and cycles.is_first(node, inside)
+  }
+}
+
+// A wrapper is repeated if it's written twice, unless it's a root or it starts a cycle.
+spec fn Graph.repeats(self, repeated: Set<Size>, root_count: Size, labels: [Label]) -> Bool {
+  every node: Size {
+    repeated.has(node)
+      == (node >= root_count
+        and @is_wrapper(node, labels)
+        and not @starts_cycle(node, root_count, labels)
+        and @is_written_twice(node, repeated))
+  }
+}
+
+proof fn first_node_starts_cycle<Label: Key + Copy + Owned>(
+  graph: Graph<Label>,
+  inside: Map<Size, Size>,
+  root_count: Size,
+  labels: [Label],
+  node: Size,
+) {
+  require graph.has_wrappers(inside, root_count, labels)
+  claim graph.starts_cycle(node, root_count, labels) == cycles.is_first(node, inside)
+
+  prove every other: Map<Size, Size> {
+    every cycle: List<Size> {
+      if graph.has_wrappers(other, root_count, labels) and cycles.is_first_of(cycle, node, other) {
+        cycles.is_first_of(cycle, node, inside)
+      }
+    }
+  }
+}
+
+// If a node isn't shared, then whatever wraps it is its only user, which comes before it.
+proof fn only_user_is_earlier<Label: Key + Copy + Owned>(
+  graph: Graph<Label>,
+  user: Int,
+  node: Int,
+) {
+  require graph.wraps(user, node),
+    not graph.is_shared(node),
+    has_user_before(node, node, graph.nodes)
+  claim user < node
+
+  prove not graph.is_used_before(user, 0, node)
+}
+
+proof fn same_wrappers_are_repeated<Label: Key + Copy + Owned>(
+  graph: Graph<Label>,
+  first: Set<Size>,
+  second: Set<Size>,
+  root_count: Size,
+  labels: [Label],
+  node: Size,
+) {
+  require graph.is_top_down(root_count)
+  require graph.repeats(first, root_count, labels), graph.repeats(second, root_count, labels)
+  decreases node
+  claim first.has(node) == second.has(node)
+
+  if root_count <= node < graph.nodes.size and not graph.is_shared(node) {
+    prove every user: Size {
+      if graph.wraps(user, node) { first.has(user) == second.has(user) }
+    } by {
+      only_user_is_earlier(graph, user, node)
+      same_wrappers_are_repeated(graph, first, second, root_count, labels, user)
+    }
+  }
+}
