@@ -41,6 +41,7 @@ pub fn fold_schema<Label: Key + Copy + Owned>(
   }
 
   claim if succeeds and wrappers.size == 0 { result.repeats_no_part(public) }
+  claim if succeeds { result.writes_wrappers_in_place(public, wrappers) }
 
   // So folding the result again changes nothing, as proved.stet says.
   claim if succeeds { is_folded(result.definitions, public, wrappers) }
@@ -66,6 +67,7 @@ pub fn fold_schema<Label: Key + Copy + Owned>(
   folded = FoldedSchema { definitions: schema.write_out(names), report }
   proof written_schema_can_replace(folded, schema, names, definitions, public)
   proof written_schema_is_smallest(folded, schema, names, public, wrappers)
+  proof written_wrappers_are_in_place(folded, schema, names, public, wrappers)
   prove every each in definitions {
     folded.is_fate_of(schema.fate_of(each.name, names), each.name, definitions, public)
   } by {
@@ -145,6 +147,27 @@ pub spec fn FoldedSchema.needs_every_name(self, public: [Text]) -> Bool {
         @rooted_at(name).is_part_of_root(each.body) and @rooted_at(name).is_used_twice(each.name)
       }
     }
+  }
+}
+
+// A wrapper only has a name that isn't public if it's nothing but wrappers around that same name.
+// Writing that in place would never end.
+pub spec fn FoldedSchema.writes_wrappers_in_place(self, public: [Text], wrappers: [Label]) -> Bool {
+  every each in @definitions {
+    if is_wrapper(each.body, wrappers) and not public.has(each.name) {
+      only_wraps(each.body, each.name, wrappers)
+    }
+  }
+}
+
+pub spec fn only_wraps<Label: Key + Copy + Owned>(
+  term: Term<Label>,
+  name: Text,
+  wrappers: [Label],
+) -> Bool {
+  match term {
+    :name(used) => used == name
+    :node(_, arguments) => is_wrapper(term, wrappers) and only_wraps(arguments[0], name, wrappers)
   }
 }
 

@@ -1,4 +1,5 @@
-// Why repeated wrappers can be written in place, and why one graph only has one set of them.
+// Why repeated wrappers can be written in place, why one graph only has one set of them, and why a
+// wrapper that keeps a name needs it.
 part of unfolding
 
 // The node is shared, or it's the argument of a repeated wrapper.
@@ -119,5 +120,93 @@ proof fn same_wrappers_are_repeated<Label: Key + Copy + Owned>(
       only_user_is_earlier(graph, user, node)
       same_wrappers_are_repeated(graph, first, second, root_count, labels, user)
     }
+  }
+}
+
+proof fn written_wrappers_are_in_place<Label: Key + Copy + Owned>(
+  folded: FoldedSchema<Label>,
+  schema: Schema<Label>,
+  names: [Text?],
+  public: [Text],
+  labels: [Label],
+) {
+  require are_first(public, schema.public_count, schema.used)
+  require schema.is_written_as(folded.definitions, names), schema.repeats(labels)
+  claim folded.writes_wrappers_in_place(public, labels)
+
+  prove every each in folded.definitions {
+    every node in schema.root_count..names.size {
+      if defines(each, node, schema.graph, names) and is_wrapper(each.body, labels) {
+        only_wraps(each.body, each.name, labels)
+      }
+    }
+  } by {
+    named_wrapper_wraps_itself(each, Size(node), schema, names, labels)
+  }
+}
+
+// It starts a cycle, so no other node on that cycle does, and none of those has a name.
+proof fn named_wrapper_wraps_itself<Label: Key + Copy + Owned>(
+  definition: Definition<Label>,
+  node: Size,
+  schema: Schema<Label>,
+  names: [Text?],
+  labels: [Label],
+) {
+  spec graph = schema.graph
+
+  require graph.is_named_by(names, schema.root_count, schema.repeated), schema.repeats(labels)
+  require node >= schema.root_count,
+    defines(definition, node, graph, names),
+    is_wrapper(definition.body, labels)
+
+  claim only_wraps(definition.body, definition.name, labels)
+
+  prove graph.starts_cycle(node, schema.root_count, labels)
+  prove every inside: Map<Size, Size> {
+    every cycle: List<Size> {
+      if graph.has_wrappers(inside, schema.root_count, labels)
+          and cycles.is_first_of(cycle, node, inside) {
+        only_wraps(definition.body, definition.name, labels)
+      }
+    }
+  } by {
+    cycles.cycle_has_one_first(cycle, node, inside)
+    prove every other in cycle { other == node or names[other] is none } by {
+      first_node_starts_cycle(graph, inside, schema.root_count, labels, other)
+    }
+
+    trap_is_written_as_wrappers(definition.body, node, definition.name, cycle, graph, names, labels)
+  }
+}
+
+proof fn trap_is_written_as_wrappers<Label: Key + Copy + Owned>(
+  term: Term<Label>,
+  node: Size,
+  name: Text,
+  trap: [Size],
+  graph: Graph<Label>,
+  names: [Text?],
+  labels: [Label],
+) {
+  require spells(term, node, graph, names), trap.has(node)
+  require every each in trap {
+    graph.is_wrapper(each, labels)
+      and trap.has(graph.nodes[each].arguments[0])
+      and (names[each] is none or names[each] == name)
+  }
+
+  claim only_wraps(term, name, labels)
+
+  if term is :node(_, arguments) {
+    trap_is_written_as_wrappers(
+      arguments[0],
+      graph.nodes[node].arguments[0],
+      name,
+      trap,
+      graph,
+      names,
+      labels,
+    )
   }
 }
