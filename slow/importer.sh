@@ -55,6 +55,14 @@ fn tidy(definitions: [Definition<Kind>], public: [Text]) -> FoldedSchema<Kind> {
   unfolding.fold_schema(definitions, public)
 }
 
+fn tidy_lists(definitions: [Definition<Kind>], public: [Text]) -> FoldedSchema<Kind> {
+  claim if succeeds { result.can_replace(definitions, public) }
+  claim if succeeds { result.only_repeats_wrappers(public, [:list]) }
+  claim if succeeds { result.writes_wrappers_in_place(public, [:list]) }
+
+  unfolding.fold_schema(definitions, public, wrappers: [:list])
+}
+
 fn main() {
   body: Term<Kind> = :node(:record(["next"]), [:node(:record(["next"]), [:name("A")])])
   chain = read_type(:name("A"), [Definition { name: "A", body }])
@@ -62,10 +70,15 @@ fn main() {
   Console.print("{can_stand_in(chain, rest)} {chain.equals(rest)} {rest.head().arity}")
   Console.print("{simplify(chain)}")
   Console.print("{tidy([Definition { name: "A", body }], ["A"])}")
+
+  ints: Term<Kind> = :node(:list, [:node(:int, [])])
+  lists = Definition<Kind> { name: "B", body: :node(:record(["a", "b"]), [ints, ints]) }
+  Console.print("{tidy_lists([lists], ["B"])}")
 }
 END
 
 stet prove --thorough
 test "$(stet run)" = 'true true 1
 T1 where T1 = record(["next"])(T1)
-A = record(["next"])(A)'
+A = record(["next"])(A)
+B = record(["a", "b"])(list(int), list(int))'

@@ -18,8 +18,9 @@ pub fn Tree.fold(self, prefix: Str = "T") -> Folded<Label> {
   claim terminates
 
   graph = @reachable_graph()
-  names = graph.choose_names(prefix, Naming {})
-  folded = graph.write_out(names, Set())
+  repeated = List.filled(graph.nodes.size, false)
+  names = graph.choose_names(prefix, repeated, Naming {})
+  folded = graph.write_out(names, repeated)
   proof written_out_is_accepted([folded.root], folded.definitions, graph, names)
   prove every path: List<Size> {
     head_written_at(folded.root, folded.definitions, path) == graph.head_at(0, path)
@@ -27,8 +28,8 @@ pub fn Tree.fold(self, prefix: Str = "T") -> Folded<Label> {
     written_out_has_the_heads(folded.definitions, graph, names, folded.root, 0, path)
   }
 
-  proof written_out_only_repeats_wrappers(folded, graph, names, Set(), [])
-  proof written_out_needs_every_name(folded, graph, names)
+  proof written_out_only_repeats_wrappers(folded, graph, names, repeated, [])
+  proof written_out_needs_every_name(folded, graph, names, repeated)
 
   // This is proved to pass, but only for the labels that the proofs were run on. A wrong result
   // would silently change the caller's types, and checking it only takes n log n steps.
@@ -127,32 +128,24 @@ type Naming {
 
   // The names that numbering skips.
   taken: Set<Text> = Set(),
-
-  // The wrappers that get no name, though they're written more than once.
-  repeated: Set<Size> = Set(),
 }
 
 // Every cycle gets a name, since the node where it's entered is used from outside it and inside it.
-// If that's a repeated wrapper, the name goes to the next node that isn't one.
-fn Graph.choose_names(self, prefix: Str, take naming: Naming) -> List<Text?> {
+// A wrapper that's `repeated` gets none, and passes that on to its argument.
+fn Graph.choose_names(self, prefix: Str, repeated: [Bool], take naming: Naming) -> List<Text?> {
   proved require @nodes.size > 0
   proved require naming.gives_taken_names_once()
-  proved require every node in naming.repeated {
-    node < @nodes.size and @nodes[node].arguments.size == 1
-  }
-
-  claim @is_named_by(result, old naming.root_count, old naming.repeated)
-  claim (old naming).is_followed_by(result)
+  proved require @can_repeat(repeated, 1)
+  claim @is_named_by(result, old naming.root_count, repeated)
+    and (old naming).is_followed_by(result)
 
   var is_shared = @find_shared()
-  for wrapper in naming.repeated {
+  for at, is_repeated in repeated {
     invariant is_shared.size == @nodes.size and every node, flag in is_shared {
-      flag
-        == (@is_shared(node)
-          or any done in naming.repeated { not _rest.has(done) and @wraps(done, node) })
+      flag == (@is_shared(node) or any done in 0..at { repeated[done] and @wraps(done, node) })
     }
 
-    is_shared[@nodes[wrapper].arguments[0]] = true
+    if is_repeated { is_shared[@nodes[at].arguments[0]] = true }
   }
 
   var names = List<Text?>(), count = 0
@@ -169,9 +162,7 @@ fn Graph.choose_names(self, prefix: Str, take naming: Naming) -> List<Text?> {
       if name is some(text) { naming.given.has(done) or is_numbered(text, prefix, count) }
     }
 
-    if node.arguments.is_empty()
-        or not (is_shared[at] or at < naming.root_count)
-        or naming.repeated.has(at) {
+    if node.arguments.is_empty() or repeated[at] or not (is_shared[at] or at < naming.root_count) {
       names.push(none)
     } else if naming.given.get(at) is some(name) {
       names.push(name)
@@ -228,7 +219,7 @@ fn Graph.find_shared(self) -> List<Bool> {
   is_shared
 }
 
-fn Graph.write_out(self, names: [Text?], repeated: Set<Size>) -> Folded<Label> {
+fn Graph.write_out(self, names: [Text?], repeated: [Bool]) -> Folded<Label> {
   proved require @can_be_written_with(names) and @only_repeats(repeated, names)
   claim refers_to(result.root, 0, self, names)
     and define_names_from(0, result.definitions, self, names)
@@ -245,7 +236,7 @@ fn Graph.write_out(self, names: [Text?], repeated: Set<Size>) -> Folded<Label> {
     }
 
     // A repeated wrapper has many users, and each writes its own.
-    if repeated.has(at) { continue }
+    if repeated[at] { continue }
 
     proof inner_nodes_have_one_use(self, names, repeated, at)
     body = @write_node(at, names, repeated, edit bodies)
@@ -264,7 +255,7 @@ fn Graph.write_node(
   self,
   node: Size,
   names: [Text?],
-  repeated: Set<Size>,
+  repeated: [Bool],
   edit bodies: List<Term<Label>?>,
 ) -> Term<Label> {
   proved require node < @nodes.size and names.size == @nodes.size and bodies.size == @nodes.size
@@ -272,14 +263,12 @@ fn Graph.write_node(
   spec children = @nodes[node].arguments
   proved require every at, child in children {
     is_ready(child, bodies, self, names, repeated)
-      and if is_inner(child, self, names) and not repeated.has(child) {
-        not children[..at].has(child)
-      }
+      and if is_inner(child, self, names) and not repeated[child] { not children[..at].has(child) }
   }
 
   claim result is :node(_, _) and spells(result, node, self, names)
   claim bodies.size == @nodes.size and every other in 0..bodies.size {
-    children.has(other) and is_inner(other, self, names) and not repeated.has(other)
+    children.has(other) and is_inner(other, self, names) and not repeated[other]
       or identical(bodies[other], (old bodies)[other])
   }
 
@@ -296,7 +285,7 @@ fn Graph.refer_to(
   self,
   node: Size,
   names: [Text?],
-  repeated: Set<Size>,
+  repeated: [Bool],
   edit bodies: List<Term<Label>?>,
 ) -> Term<Label> {
   proved require node < @nodes.size and names.size == @nodes.size and bodies.size == @nodes.size
@@ -304,7 +293,7 @@ fn Graph.refer_to(
   claim refers_to(result, node, self, names)
   claim identical(
     bodies,
-    if is_inner(node, self, names) and not repeated.has(node) {
+    if is_inner(node, self, names) and not repeated[node] {
       (old bodies).with_item_at(node, none)
     } else {
       old bodies
@@ -313,6 +302,6 @@ fn Graph.refer_to(
 
   if names[node] is some(name) { return :name(name) }
   if @nodes[node].arguments.is_empty() { return :node(@nodes[node].head.label, []) }
-  if repeated.has(node) { return @write_wrappers(node, names, repeated) }
+  if repeated[node] { return @write_wrappers(node, names, repeated) }
   bodies[node].take() else panic("a node with no name is written before its one use")
 }

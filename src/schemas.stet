@@ -306,8 +306,8 @@ type Schema<Label: Key + Copy + Owned> {
   graph: Graph<Label>,
   root_count: Size,
 
-  // The wrappers that are written in place more than once.
-  repeated: Set<Size>,
+  // Whether each node is a wrapper that's written in place more than once.
+  repeated: List<Bool>,
 
   // The first `public_count` of these are public.
   used: Set<Text>,
@@ -422,7 +422,7 @@ fn Schema.choose_names(self, prefix: Str, take taken: Set<Text>) -> List<Text?> 
     if not given.has(node) { given[node] = @used.key_at(at) }
   }
 
-  @graph.choose_names(prefix, Naming { root_count: @root_count, given, taken, repeated: @repeated })
+  @graph.choose_names(prefix, @repeated, Naming { root_count: @root_count, given, taken })
 }
 
 fn Schema.write_out(self, names: [Text?]) -> List<Definition<Label>> {

@@ -2,12 +2,13 @@
 // is like any other part that has no name, so this is about those that are repeated.
 part of unfolding
 
-// Returns the wrappers that are written in place more than once.
-fn Graph.repeated_wrappers(self, root_count: Size, labels: [Label]) -> Set<Size> {
+// Says which nodes are wrappers that are written in place more than once.
+fn Graph.repeated_wrappers(self, root_count: Size, labels: [Label]) -> List<Bool> {
   proved require @is_top_down(root_count)
   claim @repeats(result, root_count, labels) and @can_repeat(result, root_count)
 
-  if labels.is_empty() { return Set() }
+  var repeated = List.filled(@nodes.size, false)
+  if labels.is_empty() { return repeated }
   wrappers = @find_wrappers(root_count, labels)
 
   // A cycle of nothing but wrappers would be written forever, so its first node keeps its name.
@@ -16,13 +17,13 @@ fn Graph.repeated_wrappers(self, root_count: Size, labels: [Label]) -> Set<Size>
     first_node_starts_cycle(self, wrappers, root_count, labels, node)
   }
 
-  var is_shared = @find_shared(), repeated = Set<Size>()
+  var is_shared = @find_shared()
   for node in 0..@nodes.size {
     invariant is_shared.size == @nodes.size
       and every at, flag in is_shared { flag == @is_written_twice(at, repeated) }
 
-    invariant every done: Size {
-      repeated.has(done)
+    invariant repeated.size == @nodes.size and every done, flag in repeated {
+      flag
         == (done < node
           and wrappers.has(done)
           and not named.has(done)
@@ -34,7 +35,7 @@ fn Graph.repeated_wrappers(self, root_count: Size, labels: [Label]) -> Set<Size>
         only_user_is_earlier(self, node, argument)
       }
 
-      repeated.add(node)
+      repeated[node] = true
 
       // The argument is written as often as the wrapper. If this is its only use, it's a later
       // node.
@@ -66,17 +67,17 @@ fn Graph.find_wrappers(self, root_count: Size, labels: [Label]) -> Map<Size, Siz
 
 // Writes a repeated wrapper, and any that are inside it, down to a name or a constructor with no
 // arguments.
-fn Graph.write_wrappers(self, outermost: Size, names: [Text?], repeated: Set<Size>) -> Term<Label> {
+fn Graph.write_wrappers(self, outermost: Size, names: [Text?], repeated: [Bool]) -> Term<Label> {
   proved require names.size == @nodes.size and @only_repeats(repeated, names)
-  proved require repeated.has(outermost)
+  proved require outermost < @nodes.size and repeated[outermost]
   claim refers_to(result, outermost, self, names)
 
   var wrappers = List<Size>(), node = outermost
-  while repeated.has(node) {
+  while repeated[node] {
     invariant node < @nodes.size and wrappers.all_distinct(each => each)
     invariant (wrappers.first() else node) == outermost
     invariant every at, wrapper in wrappers {
-      repeated.has(wrapper) and @wraps(wrapper, wrappers.get(at + 1) else node)
+      @wraps(wrapper, wrappers.get(at + 1) else node) and repeated[wrapper]
     }
 
     decreases @nodes.size - wrappers.size

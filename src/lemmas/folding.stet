@@ -36,14 +36,14 @@ spec fn Graph.are_counted_before(
   }
 }
 
-spec fn Graph.needs_name(self, node: Size, root_count: Int, repeated: Set<Size>) -> Bool {
-  node < @nodes.size
+spec fn Graph.needs_name(self, node: Int, root_count: Int, repeated: [Bool]) -> Bool {
+  0 <= node < @nodes.size
     and @nodes[node].arguments.size > 0
     and (node < root_count or @is_written_twice(node, repeated))
-    and not repeated.has(node)
+    and repeated.get(node) == false
 }
 
-spec fn Graph.is_named_by(self, names: [Text?], root_count: Int, repeated: Set<Size>) -> Bool {
+spec fn Graph.is_named_by(self, names: [Text?], root_count: Int, repeated: [Bool]) -> Bool {
   names.size == @nodes.size and all_differ(names) and every node, name in names {
     (name is not none) == @needs_name(node, root_count, repeated)
   }
@@ -61,10 +61,10 @@ spec fn Graph.can_be_written_with(self, names: [Text?]) -> Bool {
   }
 }
 
-// These nodes have no names, and any other that's written in place is only written once.
-spec fn Graph.only_repeats(self, repeated: Set<Size>, names: [Text?]) -> Bool {
-  @can_repeat(repeated, 1) and every node, name in names {
-    if repeated.has(node) {
+// The repeated nodes have no names, and any other that's written in place is only written once.
+spec fn Graph.only_repeats(self, repeated: [Bool], names: [Text?]) -> Bool {
+  @can_repeat(repeated, 1) and names.size == @nodes.size and every node, name in names {
+    if repeated[node] {
       name is none
     } else {
       not (is_inner(node, self, names) and @is_written_twice(node, repeated))
@@ -112,7 +112,7 @@ spec fn is_inner<Label: Key + Copy + Owned>(
 proof fn inner_nodes_have_one_use<Label: Key + Copy + Owned>(
   graph: Graph<Label>,
   names: [Text?],
-  repeated: Set<Size>,
+  repeated: [Bool],
   user: Int,
 ) {
   require graph.can_be_written_with(names),
@@ -121,7 +121,7 @@ proof fn inner_nodes_have_one_use<Label: Key + Copy + Owned>(
 
   spec children = graph.nodes[user].arguments
   claim every at, child in children {
-    if is_inner(child, graph, names) and not repeated.has(child) {
+    if is_inner(child, graph, names) and not repeated[child] {
       child > user
         and not has_user_before(user, child, graph.nodes)
         and not children[..at].has(child)
@@ -130,7 +130,7 @@ proof fn inner_nodes_have_one_use<Label: Key + Copy + Owned>(
 
   // The node isn't shared, so this is its first use. And its first use is by an earlier node.
   prove every at, child in children {
-    if is_inner(child, graph, names) and not repeated.has(child) {
+    if is_inner(child, graph, names) and not repeated[child] {
       child > user
         and not has_user_before(user, child, graph.nodes)
         and not children[..at].has(child)
@@ -173,13 +173,13 @@ spec fn refers_to<Label: Key + Copy + Owned>(
 }
 
 spec fn is_ready<Label: Key + Copy + Owned>(
-  node: Size,
+  node: Int,
   bodies: [Term<Label>?],
   graph: Graph<Label>,
   names: [Text?],
-  repeated: Set<Size>,
+  repeated: [Bool],
 ) -> Bool {
-  if is_inner(node, graph, names) and not repeated.has(node) {
+  if is_inner(node, graph, names) and repeated.get(node) == false {
     node < bodies.size and bodies[node] is some(body) and refers_to(body, node, graph, names)
   }
 }

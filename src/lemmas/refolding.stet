@@ -48,7 +48,7 @@ proof fn folded_schema_is_unchanged<Label: Key + Copy + Owned>(
     }
   } by {
     graph_is_unchanged(first, names, once, second, public)
-    prove every node: Size { first.repeated.has(node) == second.repeated.has(node) } by {
+    prove every node, flag in first.repeated { flag == second.repeated[node] } by {
       same_wrappers_are_repeated(
         first.graph, first.repeated, second.repeated, first.root_count, wrappers, node,
       )
@@ -284,7 +284,7 @@ proof fn name_is_unchanged<Label: Key + Copy + Owned>(
 ) {
   require first.gives(once, names, public), second.describes(once, public), once.size <= 1 << 48
   require second.has_public_trees_of(first), second.is_named_by(new_names), 0 <= node < names.size
-  require every each: Size { first.repeated.has(each) == second.repeated.has(each) }
+  require first.repeated == second.repeated
   claim new_names[node] == names[node]
 
   if names[node] is some(name) and new_names[node] is some(new_name) {

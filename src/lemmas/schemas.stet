@@ -200,8 +200,11 @@ proof fn written_schema_is_smallest<Label: Key + Copy + Owned>(
   claim folded.only_repeats_wrappers(public, wrappers) and folded.needs_every_name(public)
 
   prove schema.graph.only_repeats(schema.repeated, names)
-  prove every node in schema.repeated {
-    schema.graph.is_wrapper(node, wrappers) and schema.graph.is_written_twice(node, schema.repeated)
+  prove every node, flag in schema.repeated {
+    if flag {
+      schema.graph.is_wrapper(node, wrappers)
+        and schema.graph.is_written_twice(node, schema.repeated)
+    }
   }
 
   prove every name in public { is_fold_of(folded.rooted_at(name), schema.graph, names) }

@@ -14,12 +14,11 @@ proof fn written_out_only_repeats_wrappers<Label: Key + Copy + Owned>(
   folded: Folded<Label>,
   graph: Graph<Label>,
   names: [Text?],
-  repeated: Set<Size>,
+  repeated: [Bool],
   wrappers: [Label],
 ) {
   require is_fold_of(folded, graph, names), graph.has_no_equal_nodes()
-  require graph.only_repeats(repeated, names),
-    every node in repeated { graph.is_wrapper(node, wrappers) }
+  require graph.only_repeats(repeated, names), graph.are_wrappers(repeated, wrappers)
   claim folded.only_repeats_wrappers(wrappers)
 
   prove every a: Location {
@@ -41,8 +40,10 @@ proof fn written_out_needs_every_name<Label: Key + Copy + Owned>(
   folded: Folded<Label>,
   graph: Graph<Label>,
   names: [Text?],
+  repeated: [Bool],
 ) {
-  require is_fold_of(folded, graph, names), graph.is_top_down(1), graph.is_named_by(names, 0, Set())
+  require is_fold_of(folded, graph, names), graph.is_top_down(1)
+  require graph.is_named_by(names, 0, repeated), not repeated.has(true)
   require refers_to(folded.root, 0, graph, names),
     define_names_from(0, folded.definitions, graph, names)
   claim folded.needs_every_name()
@@ -116,14 +117,13 @@ proof fn equal_parts_are_one<Label: Key + Copy + Owned>(
   folded: Folded<Label>,
   graph: Graph<Label>,
   names: [Text?],
-  repeated: Set<Size>,
+  repeated: [Bool],
   wrappers: [Label],
   a: Location,
   b: Location,
 ) {
   require is_fold_of(folded, graph, names), graph.has_no_equal_nodes()
-  require graph.only_repeats(repeated, names),
-    every node in repeated { graph.is_wrapper(node, wrappers) }
+  require graph.only_repeats(repeated, names), graph.are_wrappers(repeated, wrappers)
   require folded.term_at(a) is some(first)
     and folded.term_at(b) is some(second)
     and has_arguments(first)
@@ -147,7 +147,7 @@ proof fn equal_parts_are_one<Label: Key + Copy + Owned>(
     }
 
     prove left == right
-    if not repeated.has(Size(left)) { node_is_written_once(folded, graph, names, repeated, a, b) }
+    if not repeated[left] { node_is_written_once(folded, graph, names, repeated, a, b) }
   }
 }
 
@@ -155,7 +155,7 @@ proof fn node_is_written_once<Label: Key + Copy + Owned>(
   folded: Folded<Label>,
   graph: Graph<Label>,
   names: [Text?],
-  repeated: Set<Size>,
+  repeated: [Bool],
   a: Location,
   b: Location,
 ) {
@@ -163,7 +163,7 @@ proof fn node_is_written_once<Label: Key + Copy + Owned>(
   require folded.term_at(a) is some(first) and has_arguments(first)
   require folded.term_at(b) is some(second) and has_arguments(second)
   require node_of(a, folded, graph, names) == node_of(b, folded, graph, names)
-  require node_of(a, folded, graph, names) is some(node) and not repeated.has(node)
+  require node_of(a, folded, graph, names) is some(node) and not repeated[node]
   decreases a.path.size
   claim a == b
 
@@ -180,18 +180,18 @@ proof fn inner_part_has_one_use<Label: Key + Copy + Owned>(
   folded: Folded<Label>,
   graph: Graph<Label>,
   names: [Text?],
-  repeated: Set<Size>,
+  repeated: [Bool],
   location: Location,
 ) {
   require is_fold_of(folded, graph, names), graph.only_repeats(repeated, names)
   require folded.term_at(location) is some(term) and has_arguments(term)
-  require node_of(location, folded, graph, names) is some(inner) and not repeated.has(inner)
+  require node_of(location, folded, graph, names) is some(inner) and not repeated[inner]
   claim if location.path.size > 0 {
     folded.term_at(location.parent()) is some(outer)
       and has_arguments(outer)
       and node_of(location, folded, graph, names) is some(node)
       and node_of(location.parent(), folded, graph, names) is some(outer_node)
-      and not repeated.has(outer_node)
+      and not repeated[outer_node]
       and node != 0
       and names[node] is none
       and every user, each in graph.nodes {
@@ -396,11 +396,14 @@ proof fn written_twice_has_two_references<Label: Key + Copy + Owned>(
   folded: Folded<Label>,
   graph: Graph<Label>,
   names: [Text?],
-  repeated: Set<Size>,
+  repeated: [Bool],
   node: Int,
 ) {
   require is_fold_of(folded, graph, names), graph.only_repeats(repeated, names)
-  require every wrapper in repeated { graph.is_written_twice(wrapper, repeated) }
+  require every at, flag in repeated {
+    if flag { graph.is_written_twice(at, repeated) }
+  }
+
   require 0 <= node < names.size, graph.is_written_twice(node, repeated)
   require if node == 0 {
     refers_to(folded.root, 0, graph, names)
@@ -414,8 +417,8 @@ proof fn written_twice_has_two_references<Label: Key + Copy + Owned>(
   if graph.is_shared(node) {
     shared_has_two_references(folded, graph, names, node)
   } else {
-    prove every user in repeated {
-      if graph.wraps(user, node) { has_two_references(node, folded, graph, names) }
+    prove every user, flag in repeated {
+      if flag and graph.wraps(user, node) { has_two_references(node, folded, graph, names) }
     } by {
       only_user_is_earlier(graph, user, node)
       written_twice_has_two_references(folded, graph, names, repeated, user)

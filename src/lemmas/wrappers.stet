@@ -3,8 +3,8 @@
 part of unfolding
 
 // The node is shared, or it's the argument of a repeated wrapper.
-spec fn Graph.is_written_twice(self, node: Int, repeated: Set<Size>) -> Bool {
-  @is_shared(node) or any user in repeated { @wraps(user, node) }
+spec fn Graph.is_written_twice(self, node: Int, repeated: [Bool]) -> Bool {
+  @is_shared(node) or any user, flag in repeated { flag and @wraps(user, node) }
 }
 
 spec fn Graph.wraps(self, wrapper: Int, node: Int) -> Bool {
@@ -19,16 +19,24 @@ spec fn Graph.is_wrapper(self, node: Int, labels: [Label]) -> Bool {
     and labels.has(@nodes[node].head.label)
 }
 
-// Each of these nodes has one argument and isn't a root, and no walk stays among them forever.
-spec fn Graph.can_repeat(self, repeated: Set<Size>, root_count: Int) -> Bool {
-  (every node in repeated {
-    root_count <= node < @nodes.size and @nodes[node].arguments.size == 1
-  }) and every trap: List<Size> { not @is_trap_among(trap, repeated) }
+spec fn Graph.are_wrappers(self, repeated: [Bool], labels: [Label]) -> Bool {
+  every node, flag in repeated {
+    if flag { @is_wrapper(node, labels) }
+  }
 }
 
-spec fn Graph.is_trap_among(self, trap: [Size], repeated: Set<Size>) -> Bool {
+// Each repeated node has one argument and isn't a root, and no walk stays among them forever.
+spec fn Graph.can_repeat(self, repeated: [Bool], root_count: Int) -> Bool {
+  repeated.size == @nodes.size
+    and (every node, flag in repeated {
+      if flag { node >= root_count and @nodes[node].arguments.size == 1 }
+    })
+    and every trap: List<Size> { not @is_trap_among(trap, repeated) }
+}
+
+spec fn Graph.is_trap_among(self, trap: [Size], repeated: [Bool]) -> Bool {
   trap.size > 0 and every node in trap {
-    repeated.has(node) and any inside in trap { @wraps(node, inside) }
+    repeated.get(node) == true and any inside in trap { @wraps(node, inside) }
   }
 }
 
@@ -57,9 +65,9 @@ spec fn Graph.starts_cycle(self, node: Size, root_count: Size, labels: [Label]) 
 }
 
 // A wrapper is repeated if it's written twice, unless it's a root or it starts a cycle.
-spec fn Graph.repeats(self, repeated: Set<Size>, root_count: Size, labels: [Label]) -> Bool {
-  every node: Size {
-    repeated.has(node)
+spec fn Graph.repeats(self, repeated: [Bool], root_count: Size, labels: [Label]) -> Bool {
+  repeated.size == @nodes.size and every node, flag in repeated {
+    flag
       == (node >= root_count
         and @is_wrapper(node, labels)
         and not @starts_cycle(node, root_count, labels)
@@ -102,20 +110,20 @@ proof fn only_user_is_earlier<Label: Key + Copy + Owned>(
 
 proof fn same_wrappers_are_repeated<Label: Key + Copy + Owned>(
   graph: Graph<Label>,
-  first: Set<Size>,
-  second: Set<Size>,
+  first: [Bool],
+  second: [Bool],
   root_count: Size,
   labels: [Label],
   node: Size,
 ) {
-  require graph.is_top_down(root_count)
+  require graph.is_top_down(root_count), node < graph.nodes.size
   require graph.repeats(first, root_count, labels), graph.repeats(second, root_count, labels)
   decreases node
-  claim first.has(node) == second.has(node)
+  claim first[node] == second[node]
 
-  if root_count <= node < graph.nodes.size and not graph.is_shared(node) {
-    prove every user: Size {
-      if graph.wraps(user, node) { first.has(user) == second.has(user) }
+  if node >= root_count and not graph.is_shared(node) {
+    prove every user, flag in first {
+      if graph.wraps(user, node) { flag == second[user] }
     } by {
       only_user_is_earlier(graph, user, node)
       same_wrappers_are_repeated(graph, first, second, root_count, labels, user)
