@@ -66,10 +66,11 @@ A label can be of any type that can be a Map's key. A `Head` is a label and its 
 | `a.is_subtype_of(b, rule)` | Says whether the rule relates every pair of heads that it leads to. |
 | `a.subtype_mismatch(b, rule)` | Returns the nearest path at which it doesn't, with both heads and the direction there, or none. |
 | `tree.fold(prefix = "T")` | Returns a root term and definitions in which each different subtree is written once. Equal trees fold to the same result. |
-| `fold_schema(definitions, public, prefix = "T")` | Returns definitions that can replace yours and keep your public names, and a report of what became of each name. |
+| `fold_schema(definitions, public, prefix = "T", wrappers = [])` | Returns definitions that can replace yours and keep your public names, and a report of what became of each name. `wrappers` has labels to write in place, such as list and optional. |
 
 A fold names a part if it has arguments and would otherwise be written twice, whether or not it's
-recursive. A constructor with no arguments never gets a name.
+recursive. A constructor with no arguments never gets a name. For a schema, you can ask for lists and
+optionals to be written in place too.
 
 ## Folding a schema
 
@@ -103,6 +104,9 @@ fn main() {
       Console.print("rename {entry.name} to {other}")  // rename Reply to Post
     }
   }
+
+  plainer = unfolding.fold_schema(definitions, ["User", "Post"], wrappers: [:list])
+  Console.print("{plainer}")  // User = record(int, list(Post)); Post = record(User, list(Post))
 }
 ```
 
@@ -111,7 +115,7 @@ definition, and a public name that isn't defined. A name that's listed twice cou
 place, and the list may be empty. A definition is *used* if it's public, or a used one mentions it.
 
 `folded.definitions` defines every public name, and has nothing that they don't lead to. Each
-different part with arguments is written once.
+different part with arguments is written once, apart from wrappers (below).
 - A public name's tree has that name everywhere. Of several equal public names, the first in your list
   gets the body, and each later one is defined as that first name.
 - A constructor with no arguments is always written out, even if it's a public name's tree.
@@ -130,6 +134,21 @@ different part with arguments is written once.
 | `:kept` | User is kept | The result defines the name with a constructor at its top. |
 | `:merged_into(other)` | Reply is merged into Post | Its tree has arguments, and is written under the other name. That includes a later equal public name. |
 | `:written_in_place` | Tags is written in place | It's any other used definition. |
+
+### Writing lists and optionals in place
+
+A *wrapper* is a part that has exactly one argument, and a label that you list in `wrappers`. It's
+written wherever it's used, however often that is, and gets no name. You may list a label twice, or one
+that the schema doesn't have, and a listed label changes nothing for a part with any other number of
+arguments.
+- A public name still wins. If a wrapper is a public name's tree, it has that name everywhere.
+- Any other definition of yours for a wrapper that's written in place is reported as `:written_in_place`,
+  if it's used.
+- The other parts are named, ordered and numbered as above. So a record inside a wrapper that's written
+  twice gets a name, and a wrapper counts as a step from the top.
+- A cycle of nothing but wrappers can't be written without a name. If it has no public one, its wrapper
+  that's nearest to the top is named like any other part. So `A = tuple(L, M); L = list(M); M = optional(L)`,
+  with A public and both labels listed, gives `A = tuple(L, optional(L)); L = list(optional(L))`.
 
 ## Writing a rule
 
@@ -178,6 +197,10 @@ A fold copies the label of a constructor with no arguments to each of its uses. 
 make them `Frozen`, so that the copies share their memory. A folded schema also copies a name
 to each of its uses, and to each entry that's merged into it.
 
+Each use of a wrapper gets its own copy, so with `wrappers` a result can be larger than the schema that
+you gave, and takes time and memory to match. A thousand nested lists that are used in a thousand places
+make a million nodes. There's no limit on that.
+
 ## What's proved
 
 Unfolding:
@@ -209,7 +232,7 @@ Folding:
 - No two of its parts that have arguments unfold to the same tree.
 - Each of its names stands for a part of the tree that has arguments, and is used in at least two places.
 
-Folding a schema:
+Folding a schema, with any labels listed or none:
 - It's refused exactly when a name is undefined, public or not, is defined twice, or only names itself.
   The fault that's reported is really there.
 - The new definitions are accepted. Each name that's public or reported as kept is defined, and unfolds
@@ -217,10 +240,15 @@ Folding a schema:
   into, which still has that tree.
 - The report has an entry for each definition, in order. It says dropped exactly when the definition
   isn't used, and kept exactly when the result defines the name with a constructor at its top.
-- No two of the result's parts that have arguments unfold to the same tree.
+- No two of the result's parts that have arguments unfold to the same tree, unless they're wrappers. With
+  no labels listed, there's no exception.
+- A wrapper that has a name, public or not, is only written once.
+- A wrapper only has a name that isn't public if its definition is nothing but wrappers around that same
+  name. Every other is written in place.
 - Each name that isn't public stands for a part of a public tree that has arguments, and is used as an
   argument in at least two places.
-- Folding the result again, with the same public names and prefix, gives exactly the same definitions.
+- Folding the result again, with the same public names, prefix and labels, gives exactly the same
+  definitions.
 
 Each of those calls ends and doesn't panic, and the same goes for `head`, `at` and printing a `Term`.
 
@@ -239,12 +267,14 @@ proofs. For any label, `fold` also checks on every call that its result unfolds 
 
 ### What's only tested
 
-The first seven are tested against slow models or other calls, on drawn cases of up to 120 definitions.
+The first eight are tested against slow models or other calls, on drawn cases of up to 120 definitions.
 - The path that's reported is the nearest, and stays the same after renaming or unrolling.
 - Among mismatches, bad pairings and unsound names, the nearest decides, and then the rule's order.
 - Equal trees fold to exactly the same result, with names numbered from the top.
 - The order of the definitions doesn't change a tree.
-- Which name each part of a folded schema gets, and the order of its definitions.
+- Which name each part of a folded schema gets, and the order of its definitions. So it's only tested
+  that a wrapper counts as a step from the top, and that listing no labels changes neither.
+- Which wrapper keeps a name, on a cycle of nothing but wrappers.
 - Whether a used name that isn't kept is reported as merged or as written in place.
 - Of several faults in a schema, `fold_schema` reports the one that `unfold_all` does for its public
   names.
