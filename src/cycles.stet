@@ -22,7 +22,6 @@ pub fn first_nodes(next: Map<Size, Size>) -> Set<Size> {
     while unseen.swap_remove(node) is some(after) {
       invariant is_walk(path, node, next)
       invariant node == start or path.has(start)
-      invariant every each in path { before.has(each) }
       invariant every each: Size {
         unseen.get(each) == if path.has(each) { none } else { before.get(each) }
       }
@@ -37,7 +36,6 @@ pub fn first_nodes(next: Map<Size, Size>) -> Set<Size> {
     if path.find(node) is some(at) and path[at..].min() is some(first) {
       proof smallest_is_first(path[at..], first, next)
       firsts.add(first)
-      prove firsts.has(first) and path[at..].has(first)
     }
 
     prove every trap: List<Size> {
@@ -47,7 +45,6 @@ pub fn first_nodes(next: Map<Size, Size>) -> Set<Size> {
     } by {
       trap_has_the_end(trap, path, node, next)
       if path.find(node) is some(at) and path[at..].min() is some(first) {
-        prove is_cycle(path[at..], next)
         trap_has_the_cycle(trap, path[at..], next)
         prove trap.has(first) and firsts.has(first)
       } else {
@@ -56,7 +53,6 @@ pub fn first_nodes(next: Map<Size, Size>) -> Set<Size> {
     }
   }
 
-  prove every node: Size { not unseen.has(node) }
   prove meets_every_trap(firsts, next)
   prove every node: Size {
     if is_first(node, next) { firsts.has(node) }

@@ -21,7 +21,7 @@ pub type Fate = dropped | kept | merged_into(Text) | written_in_place
 //
 // A wrapper is a part that has one of the labels in `wrappers`, and exactly one argument. It's
 // written wherever it's used, unless it's a public tree, or the nearest on a cycle of nothing but
-// wrappers that has no public one.
+// wrappers, none of which is public.
 pub fn fold_schema<Label: Key + Copy + Owned>(
   definitions: [Definition<Label>],
   public: [Text],

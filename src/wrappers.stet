@@ -74,6 +74,7 @@ fn Graph.write_wrappers(self, outermost: Size, names: [Text?], repeated: [Bool])
 
   var wrappers = List<Size>(), node = outermost
   while repeated[node] {
+    // No wrapper comes up twice, so the loop ends.
     invariant node < @nodes.size and wrappers.all_distinct(each => each)
     invariant (wrappers.first() else node) == outermost
     invariant every at, wrapper in wrappers {
@@ -83,6 +84,8 @@ fn Graph.write_wrappers(self, outermost: Size, names: [Text?], repeated: [Bool])
     decreases @nodes.size - wrappers.size
 
     proof pigeonhole_in_range(wrappers, each => each, 0, @nodes.size)
+
+    // If one did, it would be on a cycle that has no name.
     prove if wrappers.has(node) { @is_trap_among(wrappers, repeated) }
     wrappers.push(node)
     node = @nodes[node].arguments[0]

@@ -33,9 +33,6 @@ proof fn trap_has_the_cycle(trap: [Size], cycle: [Size], next: Map<Size, Size>) 
   claim every node in cycle { trap.has(node) }
 
   trap_has_the_end(trap, cycle, cycle[0], next)
-  prove every at in 1..cycle.size { trap.has(cycle[at]) } by {
-    trap_has_the_end(trap, cycle[..at], cycle[at], next)
-  }
 }
 
 // Two cycles that meet have the same nodes.
@@ -46,13 +43,11 @@ pub proof fn cycle_has_one_first(cycle: [Size], first: Size, next: Map<Size, Siz
     if is_first(node, next) { node == first }
   }
 
-  prove is_trap(cycle, next)
   prove every node in cycle {
     every other: List<Size> {
       if is_first_of(other, node, next) { node == first }
     }
   } by {
-    prove is_trap(other, next)
     trap_has_the_cycle(other, cycle, next)
   }
 }

@@ -381,7 +381,6 @@ proof fn shared_has_two_references<Label: Key + Copy + Owned>(
       }
     } by {
       first = location_of(earlier, folded, graph, names)
-      node_is_written(folded, graph, names, earlier)
       argument_is_written(folded, graph, names, first, earlier, position)
 
       // The two uses are at different locations, since their users or their positions differ.
@@ -420,7 +419,6 @@ proof fn written_twice_has_two_references<Label: Key + Copy + Owned>(
     prove every user, flag in repeated {
       if flag and graph.wraps(user, node) { has_two_references(node, folded, graph, names) }
     } by {
-      only_user_is_earlier(graph, user, node)
       written_twice_has_two_references(folded, graph, names, repeated, user)
       prove every a: Location {
         every b: Location {
@@ -433,9 +431,6 @@ proof fn written_twice_has_two_references<Label: Key + Copy + Owned>(
       } by {
         argument_is_written(folded, graph, names, a, user, 0)
         argument_is_written(folded, graph, names, b, user, 0)
-        prove a.child(0) != b.child(0)
-          and is_reference(a.child(0), node, folded, graph, names)
-          and is_reference(b.child(0), node, folded, graph, names)
       }
     }
   }
@@ -452,8 +447,4 @@ proof fn name_is_used_twice<Label: Key + Copy + Owned>(
     names[node] == name,
     has_two_references(node, folded, graph, names)
   claim folded.is_used_twice(name)
-
-  prove every location: Location {
-    if is_reference(location, node, folded, graph, names) { folded.is_used_at(name, location) }
-  }
 }

@@ -84,14 +84,6 @@ proof fn first_node_starts_cycle<Label: Key + Copy + Owned>(
 ) {
   require graph.has_wrappers(inside, root_count, labels)
   claim graph.starts_cycle(node, root_count, labels) == cycles.is_first(node, inside)
-
-  prove every other: Map<Size, Size> {
-    every cycle: List<Size> {
-      if graph.has_wrappers(other, root_count, labels) and cycles.is_first_of(cycle, node, other) {
-        cycles.is_first_of(cycle, node, inside)
-      }
-    }
-  }
 }
 
 // If a node isn't shared, then whatever wraps it is its only user, which comes before it.
@@ -104,8 +96,6 @@ proof fn only_user_is_earlier<Label: Key + Copy + Owned>(
     not graph.is_shared(node),
     has_user_before(node, node, graph.nodes)
   claim user < node
-
-  prove not graph.is_used_before(user, 0, node)
 }
 
 proof fn same_wrappers_are_repeated<Label: Key + Copy + Owned>(
@@ -125,7 +115,6 @@ proof fn same_wrappers_are_repeated<Label: Key + Copy + Owned>(
     prove every user, flag in first {
       if graph.wraps(user, node) { flag == second[user] }
     } by {
-      only_user_is_earlier(graph, user, node)
       same_wrappers_are_repeated(graph, first, second, root_count, labels, user)
     }
   }
@@ -170,7 +159,6 @@ proof fn named_wrapper_wraps_itself<Label: Key + Copy + Owned>(
 
   claim only_wraps(definition.body, definition.name, labels)
 
-  prove graph.starts_cycle(node, schema.root_count, labels)
   prove every inside: Map<Size, Size> {
     every cycle: List<Size> {
       if graph.has_wrappers(inside, schema.root_count, labels)
