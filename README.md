@@ -214,7 +214,9 @@ Unfolding:
 Comparing:
 - Two trees are called equal exactly when they have the same head at every path.
 - A tree is called a subtype exactly when the rule relates the heads at every path that it leads to.
-  So equal trees get the same verdicts, and renaming or unrolling never changes one.
+- Equal trees get the same verdicts, so renaming or unrolling never changes one. For subtyping, what's
+  proved is whether the answer is yes. If your rule leads both to a mismatch and to a bad pairing or
+  unsound names, whether you get a no or a failure is only tested.
 - The path of a difference or a mismatch leads to the two heads that are reported, and those really
   differ or don't relate. `is_subtype_of` only says false if there's such a mismatch, and a
   `BadPairing` is real too.
@@ -223,14 +225,15 @@ Comparing:
   when one has no partner.
 - `by_field` and `by_case` fail exactly when a side's names aren't sound, and report the first fault.
   They only leave out an argument if it has a name of its own, which the other side doesn't have.
-- If the rule fails at a path that it leads to, the answer is never yes. An `UnsoundNames` has such a
-  path, with the side and the fault that the rule failed with there. So if your rule passes each
-  head's own names and lets the failure through, the names at that path really have that fault.
+- A comparison never says yes if your rule leads it to unsound names. If it fails with `UnsoundNames`,
+  the names at that path, on that side, really have that fault. Both need your rule to pass each
+  head's own names to `by_field` or `by_case`, and not to catch their failure.
 
 Folding:
 - A fold's definitions are accepted, and unfold to the tree that you gave.
 - No two of its parts that have arguments unfold to the same tree.
 - Each of its names stands for a part of the tree that has arguments, and is used in at least two places.
+  The root term counts as one.
 
 Folding a schema, with any labels listed or none:
 - It's refused exactly when a name is undefined, public or not, is defined twice, or only names itself.
@@ -243,8 +246,8 @@ Folding a schema, with any labels listed or none:
 - No two of the result's parts that have arguments unfold to the same tree, unless they're wrappers. With
   no labels listed, there's no exception.
 - A wrapper that has a name, public or not, is only written once.
-- A wrapper only has a name that isn't public if its definition is nothing but wrappers around that same
-  name. Every other is written in place.
+- A wrapper is written in place unless it has a public name, or its definition is nothing but wrappers
+  around its own name, as in `L = list(optional(L))`.
 - Each name that isn't public stands for a part of a public tree that has arguments, and is used as an
   argument in at least two places.
 - Folding the result again, with the same public names, prefix and labels, gives exactly the same
@@ -254,16 +257,17 @@ Each of those calls ends and doesn't panic, and the same goes for `head`, `at` a
 
 ### Where the proofs stop
 
-They're checked for Int labels and field names, and for any rule. They suppose that memory doesn't
-run out, that Stet's own library is right, and that your rule, and any other code that you supply,
-returns without panicking.
+The proofs are checked for Int labels and field names, and for any rule. They suppose that memory
+doesn't run out, that Stet's own library is right, and that your rule, and any other code that you
+supply, returns without panicking. For any label, `fold` also checks on every call that its result
+unfolds to the same tree, and panics if it doesn't. `fold_schema` has no such check.
 
 `stet add` doesn't run the proofs, so it reports the package's 4 calls of `panic`, its guards and its
-loops as unproved. To have them proved for your own labels, put `must not panic` and `must terminate`
-in your program, which adds a minute or two to its first release. slow/importer.sh does that. The
-package doesn't say `must not panic` itself, since every user's release would then wait for those
-proofs. For any label, `fold` also checks on every call that its result unfolds to the same tree.
-`fold_schema` has no such check.
+loops as unproved. You can ask for two kinds of proof for your own labels, and slow/importer.sh shows both.
+- To prove that the calls end and don't panic, put `must not panic` and `must terminate` in your program.
+  That adds a minute or two to its first release, which is why the package leaves the choice to you.
+- To prove that an answer is right, such as that a folded schema keeps your trees, claim that on a
+  function of yours that makes the call. The two `must` lines don't ask for that.
 
 ### What's only tested
 
