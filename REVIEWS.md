@@ -37,3 +37,41 @@ All of it ran in a separate program that added the package, as a user would.
 
 Subtyping two cycles of 3,000 and 3,001 parts took 1.6 s and 562 MB, as README says. The owner has
 already chosen to leave that work without a limit.
+
+## 2027-01-08, at e9e54e2
+
+No bug found. This second review looked where the one above didn't, and its three questions still stand.
+
+### What I tried
+All of it ran in separate programs that added the package.
+- 17 types of label, among them `()`, optionals, tuples, Box, Frozen, Decimal and a recursive variant.
+  On 3,689 drawn schemas each, the folds, reports and paths were the same as with Int labels.
+- Known answers at the ticket's size: 1,000 schemas of 300 linked messages, each hidden by copies,
+  aliases, unrolling and shuffling. With list and optional listed, each came back exactly as it began,
+  even after a fold with no labels. Each was a subtype of a copy with floats for ints and its fields in
+  reverse order, and every mismatch the other way led to a float and an int.
+- Terms 300,000 deep on the first, middle, last or alternate arguments, in `stet build`, `stet run` and
+  parallel tasks. In JavaScript and Wasm builds, unfolding, folding and printing worked 100,000 deep.
+- Hard shapes for merging and hashing, at 100,000 and 400,000 definitions: a Thue-Morse ring, shift and
+  counter graphs, labels 2^32 apart, and long chains and loops of aliases. Each took under 2 s, and time
+  grew about in step with size. So did many small calls on one large graph, and eight tasks folding one tree.
+- `must not panic` and `must terminate`, in both of README's examples and with Text and Frozen labels.
+  Each was proved in under a minute. With Text labels, `stet release` and `stet prove deps` passed too.
+- Two gaps that README and NOTES.md name: records whose fields are in another order aren't merged, and
+  unsound names in a field that the rule never leads to aren't refused. Both behave as described.
+
+### For the owner to decide
+1. **A made-up name can print just like a label, so different trees print the same.** With Text labels,
+   let T1 be a constructor with no arguments, as a type variable might be. `L = pair(T1, L)` and
+   `L = pair(L, L)` aren't equal, yet both folds print as `T1 where T1 = pair(T1, T1)`. Likewise the
+   schema `A = pair(list(T1), list(T1))` prints as `A = pair(T1, T1); T1 = list(T1)`, which reads as an
+   endless list. Only the text misleads, and another prefix avoids it. NOTES.md says that nothing printed
+   is escaped, but README doesn't. It would hurt someone who saves or compares the text.
+2. **README says that a label can be of any type that can be a Map's key, but it also has to own its
+   data.** `Term<Str>` doesn't compile, though `Map<Str, Int>` does. The compiler says to use Text, so
+   only that sentence needs to change.
+3. **In JavaScript and Wasm, `==` on a very deep result runs out of stack.** Fold a chain of 10,000
+   definitions, each with the next as its argument, twice, and compare the two `definitions` with `==`.
+   The call throws `Aborted`. A depth of 3,000 worked. That's Stet's limit on comparing deep values, in
+   the caller's code, and no call of the package failed. But a fold can turn shallow definitions into
+   one deep term, and README only says that no call limits the depth.
