@@ -1,5 +1,6 @@
 // Lets tests write "L where L = cons(int, L); M = L". A name begins with a capital letter.
-// A label may have field or case names, as in "record<a b>(int, text)".
+// A label that does too is quoted, as in "pair('T1', L)". A label may have field or case names, as
+// in "record<a b>(int, text)".
 import scan
 import unfolding { Definition, Term, Tree }
 
@@ -43,8 +44,9 @@ pub fn source(text: Str) -> Source {
 }
 
 fn read_term(edit input: scan.Scanner) -> Term<Text> {
+  is_quoted = input.eat_token("'")
   word = input.eat_word(word_bytes)
-  if word[0] is 'A'..='Z' { return :name(word) }
+  if is_quoted { input.expect_token("'") } else if word[0] is 'A'..='Z' { return :name(word) }
   var label: Text = word, arguments = List<Term<Text>>()
   if input.eat("<") {
     label.add("<{input.eat_until('>')}>")

@@ -1,12 +1,54 @@
 import random
-import unfolding { BadPairing, Head, Mismatch, Pairing, Step, UnsoundNames }
-import ./notation { source, tree }
+import unfolding {
+  BadPairing, Definition, Head, Mismatch, Pairing, Step, Term, UnsoundNames, fold_schema,
+}
+import ./notation { schema, source, tree }
 import ./samples { random_source, ring }
 
 expect "{tree("f(g(h(a), b), c)").fold()}" == "f(g(h(a), b), c)"
 
 expect "{tree("p(A, B) where A = l(A); B = s(B)").fold()}"
   == "p(T1, T2) where T1 = l(T1); T2 = s(T2)"
+
+test "a constructor that prints as a made-up name gets empty parentheses" {
+  variable = tree("L where L = pair('T1', L)")
+  expect "{variable.fold()}" == "T1 where T1 = pair(T1(), T1)"
+  expect "{variable.fold("R")}" == "R1 where R1 = pair(T1, R1)"
+  expect "{tree("L where L = pair(L, L)").fold()}" == "T1 where T1 = pair(T1, T1)"
+}
+
+test "so does one in the root, but not if it has arguments or its name isn't defined" {
+  expect "{tree("tuple('T1', 'T2'(int), 'T2'(int), 'T2')").fold()}"
+    == "tuple(T1(), T1, T1, T2) where T1 = T2(int)"
+  expect "{tree("L where L = 'T1'(L)").fold()}" == "T1 where T1 = T1(T1)"
+  expect "{tree("'T1'").fold()}" == "T1"
+}
+
+test "a schema is marked too, but not a definition or a term that's printed alone" {
+  given = schema("A = pair(list('T1'), list('T1'))")
+  folded = fold_schema(given, ["A"])
+  expect "{folded}" == "A = pair(T1, T1); T1 = list(T1())"
+  expect "{folded.definitions[1]}" == "T1 = list(T1)"
+  expect "{folded.definitions[1].body}" == "list(T1)"
+  expect "{fold_schema(given, ["A"], wrappers: ["list"])}" == "A = pair(list(T1), list(T1))"
+}
+
+test "a name of my own counts, if the result defines it" {
+  given = schema("Day = 'Day'; Log = pair(Day, Log)")
+  both = fold_schema(given, ["Day", "Log"])
+  expect "{both}" == "Day = Day(); Log = pair(Day(), Log)"
+  expect "{both.report}" == "[Day is kept, Log is kept]"
+
+  one = fold_schema(given, ["Log"])
+  expect "{one}" == "Log = pair(Day, Log)"
+  expect "{one.report}" == "[Day is written in place, Log is kept]"
+}
+
+test "a label of any type is marked by how it prints" {
+  body: Term<Int> = :node(0, [:node(1, []), :node(2, []), :name("L")])
+  folded = unfolding.unfold(:name("L"), [Definition { name: "L", body }]).fold("")
+  expect "{folded}" == "1 where 1 = 0(1(), 2, 1)"
+}
 
 test "a difference says what and where" {
   expect "{try tree("f(a, g(b))").difference(tree("f(a, g)"))}" == "g/1 differs from g, at [1]"
