@@ -30,23 +30,31 @@ pub fn tree(text: Str) -> Tree<Text> { source(text).tree() }
 // Definitions with no root, as in "L = cons(int, L); M = L".
 pub fn schema(text: Str) -> List<Definition<Text>> { source("int where {text}").definitions }
 
-pub fn source(text: Str) -> Source {
+pub fn source(text: Str) -> Source { read_source(text, word => word[0] is 'A'..='Z') }
+
+// Reads text as someone would who doesn't know the labels: a bare word is a name if it's defined.
+pub fn printed_source(text: Str) -> Source {
+  read_source(text, word => text.contains(" {word} = "))
+}
+
+fn read_source(text: Str, is_name: fn(Str) -> Bool) -> Source {
   var input = scan.new(text), definitions = List<Definition<Text>>()
-  root = read_term(edit input)
+  root = read_term(edit input, is_name)
   while input.eat_token("where") or input.eat_token(";") {
     name = input.eat_word(word_bytes)
     input.expect_token("=")
-    definitions.push(Definition { name, body: read_term(edit input) })
+    definitions.push(Definition { name, body: read_term(edit input, is_name) })
   }
 
   input.expect_end()
   Source { root, definitions }
 }
 
-fn read_term(edit input: scan.Scanner) -> Term<Text> {
+fn read_term(edit input: scan.Scanner, is_name: fn(Str) -> Bool) -> Term<Text> {
   is_quoted = input.eat_token("'")
   word = input.eat_word(word_bytes)
-  if is_quoted { input.expect_token("'") } else if word[0] is 'A'..='Z' { return :name(word) }
+  if is_quoted { input.expect_token("'") }
+  if not is_quoted and input.peek() != '(' and is_name(word) { return :name(word) }
   var label: Text = word, arguments = List<Term<Text>>()
   if input.eat("<") {
     label.add("<{input.eat_until('>')}>")
@@ -54,8 +62,8 @@ fn read_term(edit input: scan.Scanner) -> Term<Text> {
   }
 
   if input.eat_token("(") and not input.eat_token(")") {
-    arguments.push(read_term(edit input))
-    while input.eat_token(",") { arguments.push(read_term(edit input)) }
+    arguments.push(read_term(edit input, is_name))
+    while input.eat_token(",") { arguments.push(read_term(edit input, is_name)) }
     input.expect_token(")")
   }
 

@@ -221,6 +221,24 @@ fn mutate(edit rng: Rng, edit term: Term<Text>) {
   }
 }
 
+// The same shapes, but many labels are spelled like the source's names or like made-up ones.
+pub fn with_labels_like_names(edit rng: Rng, given: Source) -> Source {
+  var changed = copy given
+  spell_like_names(edit rng, edit changed.root)
+  for edit definition in changed.definitions { spell_like_names(edit rng, edit definition.body) }
+  changed
+}
+
+fn spell_like_names(edit rng: Rng, edit term: Term<Text>) {
+  if edit term is :node(label, arguments) {
+    if rng.below(if arguments.is_empty() { 2 } else { 8 }) == 0 {
+      label = ["T1", "T2", "T11", "D0", "D1", "D2"][rng.below(6)]
+    }
+
+    for edit argument in arguments { spell_like_names(edit rng, edit argument) }
+  }
+}
+
 // A cycle of `size` definitions, each a "list" of the next, except that the last has its own label.
 pub fn ring(size: Int, last_label: Str) -> Tree<Text> {
   definitions = List.filled_by(size, n => Definition<Text> {

@@ -2,8 +2,10 @@ import random
 import unfolding {
   BadPairing, Definition, Head, Mismatch, Pairing, Step, Term, UnsoundNames, fold_schema,
 }
-import ./notation { schema, source, tree }
-import ./samples { random_source, ring }
+import ./notation { Source, printed_source, schema, source, tree }
+import ./samples {
+  random_source, repetitive_source, ring, some_labels, some_names, with_labels_like_names,
+}
 
 expect "{tree("f(g(h(a), b), c)").fold()}" == "f(g(h(a), b), c)"
 
@@ -89,4 +91,37 @@ test "a fold's text reads back as the same terms" (seed: u64) {
   folded = random_source(edit rng).tree().fold()
   reread = source("{folded}")
   expect reread.root == folded.root and reread.definitions == folded.definitions
+}
+
+// If the text reads back as just these terms, then no others print the same.
+fn expect_plain_and_clear(text: Str, terms: Source) {
+  expect printed_source(text) == terms
+
+  // Nothing else is marked, and the marks are all that's added to the parts' own text.
+  expect text.count("()") == terms.terms().count(term => {
+    term is :node(label, []) and terms.definitions.any(each => each.name == label)
+  })
+
+  alone = terms.definitions.map(each => "{each}").join("; ")
+  expect text.replace("()", "")
+    == if alone == "" { "{terms.root}" } else { "{terms.root} where {alone}" }
+}
+
+test "a fold or a schema can be read back, even if its labels look like names" (seed: u64) {
+  var rng = random.new(seed)
+  for plain in [random_source(edit rng), repetitive_source(edit rng)] {
+    (given, prefix) = (with_labels_like_names(edit rng, plain), ["T", "D"][rng.below(2)])
+    folded = given.tree().fold(prefix)
+    expect_plain_and_clear("{folded}", Source {
+      root: folded.root,
+      definitions: folded.definitions,
+    })
+
+    public = some_names(edit rng, given) + ["D0"]
+    whole = fold_schema(given.definitions, public, prefix, some_labels(edit rng))
+    expect_plain_and_clear("root where {whole}", Source {
+      root: :node("root", []),
+      definitions: whole.definitions,
+    })
+  }
 }
