@@ -32,6 +32,8 @@
 15. Folding a folded schema again, with the same public names, prefix and labels, gives exactly the
     same definitions.
 16. With no labels listed, a schema folds just as it would if there were no such option.
+17. Two different folds never print the same, so long as names and labels print as plain words, and
+    different labels differently.
 
 ## Other rules
 - All the definitions are checked, so a bad one is refused even if nothing uses it. Of several
@@ -44,4 +46,4 @@
   whether the comparison says no or fails, and how.
 - Folding one tree doesn't keep the names that it was given. It numbers its own, nearest to the top
   first. Folding a schema keeps the public names, and any other of mine that a shared part needs.
-- Printed text is for people. Nothing in it is escaped, and nothing reads it back.
+- Printed text is for people, and no call reads it back.

@@ -150,6 +150,17 @@ arguments.
   that's nearest to the top is named like any other part. So `A = tuple(L, M); L = list(M); M = optional(L)`,
   with A public and both labels listed, gives `A = tuple(L, optional(L)); L = list(optional(L))`.
 
+## Printing
+
+When a fold or a folded schema is printed whole, a constructor with no arguments gets empty parentheses
+if its label prints exactly as a name that the result defines, whether that's yours or made up. So if T1
+is a constructor, `L = pair(T1, L)` folds to `T1 where T1 = pair(T1(), T1)`, while `L = pair(L, L)` folds
+to `T1 where T1 = pair(T1, T1)`. Two different folds never print the same, so long as names and labels
+print as plain words, and different labels print differently.
+- Nothing is escaped, so a name or a label that has punctuation or a space in it can still mislead.
+- A term or a definition that's printed alone isn't marked, and nor is a list of them. The first fold's
+  definition prints as `T1 = pair(T1, T1)`.
+
 ## Writing a rule
 
 A rule is given the heads of a would-be subtype and supertype. It returns none if they don't relate,
@@ -282,4 +293,6 @@ The first eight are tested against slow models or other calls, on drawn cases of
 - Whether a used name that isn't kept is reported as merged or as written in place.
 - Of several faults in a schema, `fold_schema` reports the one that `unfold_all` does for its public
   names.
-- The text that values print as, and the costs above.
+- Which constructors get empty parentheses, and that different folds print differently. Drawn folds and
+  schemas, with labels that look like names, are printed and read back.
+- Any other text that values print as, and the costs above.

@@ -7,35 +7,50 @@ Term<Label: Key + Copy + Owned + Shown> is Shown {
     claim never panics
     claim terminates
 
-    // `open` has the arguments that are left in each open parenthesis.
-    var text = "", open = List<[Term<Label>]>(), term: read Term<Label> = self
-    loop {
-      decreases term_count(term) + terms_left(open)
+    var text = ""
+    add_term(edit text, self, Set())
+    text
+  }
+}
 
-      spec before = open
-      match term {
-        :name(name) => text.add(name)
-        :node(label, []) => text.add("{label}")
-        :node(label, arguments) => {
-          text.add("{label}(")
-          open.push(arguments[1..])
-          term = arguments[0]
-          continue
-        }
+// A constructor with no arguments gets empty parentheses if it would read as one of the names.
+fn add_term<Label: Key + Copy + Owned + Shown>(
+  edit text: Text,
+  whole: Term<Label>,
+  names: Set<Str>,
+) {
+  // `open` has the arguments that are left in each open parenthesis.
+  var open = List<[Term<Label>]>(), term: read Term<Label> = whole
+  loop {
+    decreases term_count(term) + terms_left(open)
+
+    spec before = open
+    match term {
+      :name(name) => text.add(name)
+      :node(label, []) => {
+        word = "{label}"
+        text.add(word)
+        if names.has(word) { text.add("()") }
       }
-
-      while open.last() is some([]) {
-        invariant terms_left(open) == terms_left(before)
-
-        text.add(")")
-        _ = open.pop()
+      :node(label, arguments) => {
+        text.add("{label}(")
+        open.push(arguments[1..])
+        term = arguments[0]
+        continue
       }
-
-      rest = open.pop() else return text
-      text.add(", ")
-      open.push(rest[1..])
-      term = rest[0]
     }
+
+    while open.last() is some([]) {
+      invariant terms_left(open) == terms_left(before)
+
+      text.add(")")
+      _ = open.pop()
+    }
+
+    rest = open.pop() else return
+    text.add(", ")
+    open.push(rest[1..])
+    term = rest[0]
   }
 }
 
@@ -58,18 +73,42 @@ Definition<Label: Key + Copy + Owned + Shown> is Shown {
 // As in "pair(T1, T2) where T1 = list(T1); T2 = set(T2)".
 Folded<Label: Key + Copy + Owned + Shown> is Shown {
   fn text(self) -> Text {
-    if @definitions.is_empty() { return "{@root}" }
-    "{@root} where {joined(@definitions)}"
+    names = names_of(@definitions)
+    var text = ""
+    add_term(edit text, @root, names)
+    if not @definitions.is_empty() { text.add(" where ") }
+    add_definitions(edit text, @definitions, names)
+    text
   }
 }
 
 // As in "User = record(int, T1); T1 = list(User)".
 FoldedSchema<Label: Key + Copy + Owned + Shown> is Shown {
-  fn text(self) -> Text { joined(@definitions) }
+  fn text(self) -> Text {
+    var text = ""
+    add_definitions(edit text, @definitions, names_of(@definitions))
+    text
+  }
 }
 
-fn joined<Label: Key + Copy + Owned + Shown>(definitions: [Definition<Label>]) -> Text {
-  definitions.map(each => "{each}").join("; ")
+fn names_of<Label: Key + Copy + Owned>(definitions: [Definition<Label>]) -> Set<Str> {
+  var names = Set<Str>()
+  names.reserve(definitions.size)
+  for each in definitions { names.add(each.name) }
+
+  names
+}
+
+fn add_definitions<Label: Key + Copy + Owned + Shown>(
+  edit text: Text,
+  definitions: [Definition<Label>],
+  names: Set<Str>,
+) {
+  for at, each in definitions {
+    if at > 0 { text.add("; ") }
+    text.add("{each.name} = ")
+    add_term(edit text, each.body, names)
+  }
 }
 
 ReportEntry is Shown {
