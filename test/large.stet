@@ -129,7 +129,24 @@ fn check_deep_lists(count: Int) {
   })
 }
 
+// A is a tuple of optional(N0) and so on, and each of those names is its own wrapper around that.
+fn check_many_cycles(count: Int) {
+  (tuple, optional) = (count, count + 1)
+  entries = List.filled_by(count, n => Term<Int>.node(optional, [name(n)]))
+  var given = schema(count, n => :node(n, [entries[n]]))
+  given.insert(0, Definition { name: "A", body: :node(tuple, entries) })
+  labels = List.filled_by(count, n => n) + [optional]
+  check("{count} cycles of wrappers, each entered before its name", () => {
+    folded = unfolding.fold_schema(given, ["A"], wrappers: labels)
+    folded.definitions == given
+      and folded.report.all(entry => entry.fate == :kept)
+      and "{folded}" == given.map(each => "{each}").join("; ")
+  })
+}
+
 fn check_wrappers() {
+  check_many_cycles(50_000)
+  check_many_cycles(size / 2)
   check_deep_lists(100_000)
   check_deep_lists(size)
   check("a cycle of a million wrappers, entered at two places", () => {

@@ -115,8 +115,49 @@ test "that name goes to the cycle's nearest wrapper, and not to one that leads t
     ["A"],
     labels,
   ) == "A = tuple(set(set(list(M))), set(set(list(M))), f(M)); M = optional(list(M))"
-  expect folded("A = f(optional(L)); L = list(optional(L))", ["A"], labels)
-    == "A = f(T1); T1 = optional(list(T1))"
+}
+
+test "a cycle that's entered at a wrapper with no name of mine keeps the name that I gave it" {
+  given = each(
+    "A = tuple(optional(L), L); L = list(optional(L))",
+    "A = tuple(optional(L)); L = list(optional(L))",
+    "A = f(optional(L)); L = list(optional(L))",
+  )
+  expect folded(given, ["A"], ["list", "optional"]) == given
+  expect report(given, ["A"], ["list", "optional"]) == "A is kept; L is kept"
+}
+
+test "with no labels listed, that cycle is named where it's entered" {
+  expect folded("A = tuple(optional(L)); L = list(optional(L))", ["A"], [])
+    == "A = tuple(T1); T1 = optional(list(T1))"
+}
+
+const three = "S = set(L); M = optional(set(L)); L = list(M)"
+
+test "an unused definition doesn't name a cycle, and the nearest used one does" {
+  labels: List<Text> = ["list", "optional", "set"]
+  given = "A = tuple(set(L)); {three}"
+  expected = "A = tuple(set(L)); L = list(optional(set(L)))"
+  expect folded(given, ["A"], labels) == expected
+  expect folded(expected, ["A"], labels) == expected
+  expect report(given, ["A"], labels) == "A is kept; S is dropped; M is written in place; L is kept"
+  expect folded(given, ["A", "M"], labels) == "A = tuple(set(list(M))); M = optional(set(list(M)))"
+}
+
+test "a cycle that's entered at a used definition keeps that name" {
+  labels: List<Text> = ["list", "optional", "set"]
+  given = "A = tuple(S); {three}"
+  expect folded(given, ["A"], labels) == "A = tuple(S); S = set(list(optional(S)))"
+  expect report(given, ["A"], labels)
+    == "A is kept; S is kept; M is written in place; L is written in place"
+}
+
+test "a cycle's name is ordered by its own wrapper, and is that wrapper's first used one" {
+  labels: List<Text> = ["list", "optional"]
+  given = "A = tuple(optional(L), f(a), f(a)); K = list(optional(L)); L = list(optional(K))"
+  expect folded(given, ["A"], labels)
+    == "A = tuple(optional(K), T1, T1); T1 = f(a); K = list(optional(K))"
+  expect report(given, ["A"], labels) == "A is kept; K is kept; L is merged into K"
 }
 
 test "listing labels changes no refusal" {
