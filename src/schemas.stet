@@ -42,6 +42,9 @@ pub fn fold_schema<Label: Key + Copy + Owned>(
 
   claim if succeeds and wrappers.size == 0 { result.repeats_no_part(public) }
   claim if succeeds { result.writes_wrappers_in_place(public, wrappers) }
+  claim if succeeds {
+    result.makes_up_no_wrapper_name(definitions, public, wrappers)
+  }
 
   // So folding the result again changes nothing, as proved.stet says.
   claim if succeeds { is_folded(result.definitions, public, wrappers) }
@@ -168,6 +171,20 @@ pub spec fn only_wraps<Label: Key + Copy + Owned>(
   match term {
     :name(used) => used == name
     :node(_, arguments) => is_wrapper(term, wrappers) and only_wraps(arguments[0], name, wrappers)
+  }
+}
+
+// A wrapper that has a name has that of a used definition, which unfolded to the same tree.
+pub spec fn FoldedSchema.makes_up_no_wrapper_name(
+  self,
+  before: [Definition<Label>],
+  public: [Text],
+  wrappers: [Label],
+) -> Bool {
+  every each in @definitions {
+    if is_wrapper(each.body, wrappers) {
+      is_in_use(each.name, before, public) and @keeps_tree_of(each.name, before)
+    }
   }
 }
 

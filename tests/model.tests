@@ -228,7 +228,7 @@ fn parts_in_order(
 }
 
 // Returns the argument of each wrapper that's written in place, by their numbers. `parts` has those
-// that aren't public, nearest first.
+// that aren't public, with the one that has the best right to a name first.
 fn wrappers_in_place(
   given: Source,
   parts: [Term<Text>],
@@ -237,7 +237,7 @@ fn wrappers_in_place(
 ) -> Map<Int, Int> {
   var inside = Map<Int, Int>()
 
-  // Each is put in place unless it would then be inside itself, and the nearest is tried last.
+  // Each is put in place unless it would then be inside itself, and the first is tried last.
   for part in reverse parts {
     (head, arguments) = expand(given, part)
     if labels.has(head.label)
@@ -265,7 +265,10 @@ pub fn fold_schema(
   (public, used, numbers) = (Set.of(listed).keys(), used_names(given, listed), tree_numbers(given))
   parts = parts_in_order(given, public, numbers)
   private = parts.filter(part => public.all(name => numbers[:name(name)] != numbers[part]))
-  inside = wrappers_in_place(given, private, wrappers, numbers)
+
+  // A cycle's name goes to a part that a used definition unfolds to, and then to the nearest.
+  ranked = private.sorted_by(part => not used.any(name => numbers[:name(name)] == numbers[part]))
+  inside = wrappers_in_place(given, ranked, wrappers, numbers)
 
   // Each other part is written once, and uses what's inside the wrappers that are its arguments.
   uses = parts

@@ -77,6 +77,24 @@ pub fn wrapped_source(edit rng: Rng) -> Source {
   Source { root: :name("Top"), definitions }
 }
 
+// A tuple, and up to 8 definitions that are one to three wrappers around a name. So a cycle is
+// often entered at a wrapper that has no definition, or just an unused one.
+pub fn cyclic_source(edit rng: Rng) -> Source {
+  count = 1 + rng.below(8)
+  var definitions = List.filled_by(count, n => {
+    Definition { name: "D{n}", body: wrapped_name(edit rng, count, 1 + rng.below(3)) }
+  })
+
+  fields = List.filled_by(1 + rng.below(4), _ => wrapped_name(edit rng, count, rng.below(3)))
+  definitions.push(Definition { name: "Top", body: :node("tuple", fields) })
+  Source { root: :name("Top"), definitions }
+}
+
+fn wrapped_name(edit rng: Rng, names: Int, depth: Int) -> Term<Text> {
+  if depth == 0 { return :name("D{rng.below(names)}") }
+  :node(["list", "cell"][rng.below(2)], [wrapped_name(edit rng, names, depth - 1)])
+}
+
 // Some of the labels that random definitions have, in any order and perhaps repeated.
 pub fn some_labels(edit rng: Rng) -> List<Text> {
   List.filled_by(rng.below(12), _ => constructors[rng.below(constructors.size)].0)

@@ -1,9 +1,10 @@
 import random
-import unfolding { DefinitionError, fold_schema }
+import unfolding { Definition, DefinitionError, ReportEntry, fold_schema }
 import ./model
 import ./notation { Source, schema }
 import ./samples {
-  disguised, repetitive_source, some_labels, some_names, tangled_source, wrapped_source,
+  cyclic_source, disguised, repetitive_source, some_labels, some_names, tangled_source,
+  wrapped_source,
 }
 
 fn folded(text: Str, public: [Text], wrappers: [Text]) -> Text {
@@ -182,6 +183,25 @@ test "wrappers fold as the model's do, and folding again changes nothing" (seed:
     once = fold_schema(given.definitions, public, prefix, wrappers)
     expect once == model.fold_schema(given.definitions, public, prefix, wrappers)
     expect fold_schema(once.definitions, public, prefix, wrappers).definitions == once.definitions
+  }
+}
+
+test "a wrapper never gets a made-up name, and a cycle keeps the model's" (seed: u64) {
+  var rng = random.new(seed)
+  labels: List<Text> = ["list", "cell"]
+  small = cyclic_source(edit rng)
+  for given in [small, disguised(edit rng, small)] {
+    var public = some_names(edit rng, given)
+    if rng.below(4) > 0 and given.root is :name(top) { public = [top] }
+    once = fold_schema(given.definitions, public, "T", labels)
+    for Definition { name, body } in once.definitions {
+      if body is :node(label, [_]) and labels.has(label) {
+        expect once.report.has(ReportEntry { name, fate: :kept })
+      }
+    }
+
+    expect once == model.fold_schema(given.definitions, public, "T", labels)
+    expect fold_schema(once.definitions, public, "T", labels).definitions == once.definitions
   }
 }
 
