@@ -1,11 +1,7 @@
 # Notes
 
 ## Open questions
-- What should become of a cycle of nothing but wrappers, such as `L = list(optional(L))` with both
-  labels listed and no public name on it? It can't be written in place, since that would never end
-  (rules 1 and 13). For now, just one of its wrappers keeps a name: the one that's nearest to the top,
-  which is named, ordered and reported like any other shared part. So that name is made up if none of
-  mine is for that wrapper, even if I have one for another on the cycle.
+None.
 
 ## Rules that must always hold
 1. Every comparison ends, and so do unfolding and folding. None of them panics.
@@ -34,6 +30,7 @@
 16. With no labels listed, a schema folds just as it would if there were no such option.
 17. Two different folds never print the same, so long as names and labels print as plain words, and
     different labels differently.
+18. A wrapper never gets a made-up name.
 
 ## Other rules
 - All the definitions are checked, so a bad one is refused even if nothing uses it. Of several

@@ -146,9 +146,11 @@ arguments.
   if it's used.
 - The other parts are named, ordered and numbered as above. So a record inside a wrapper that's written
   twice gets a name, and a wrapper counts as a step from the top.
-- A cycle of nothing but wrappers can't be written without a name. If it has no public one, its wrapper
-  that's nearest to the top is named like any other part. So `A = tuple(L, M); L = list(M); M = optional(L)`,
-  with A public and both labels listed, gives `A = tuple(L, optional(L)); L = list(optional(L))`.
+- A cycle of nothing but wrappers can't be written without a name. If it has no public one, exactly one
+  of its wrappers keeps a name. Of those that a used definition of yours unfolds to, it's the nearest to
+  the top, with ties settled as above. That one is named, ordered and reported like any other shared part,
+  and the rest are written in place. So `A = tuple(optional(L), L); L = list(optional(L))`, with A public
+  and both labels listed, comes back as given, and a wrapper never gets a made-up name.
 
 ## Printing
 
@@ -258,7 +260,10 @@ Folding a schema, with any labels listed or none:
   no labels listed, there's no exception.
 - A wrapper that has a name, public or not, is only written once.
 - A wrapper is written in place unless it has a public name, or its definition is nothing but wrappers
-  around its own name, as in `L = list(optional(L))`.
+  around its own name, as in `L = list(optional(L))`. So a cycle of wrappers with no public name has just
+  one name.
+- A wrapper never gets a made-up name. If it has a name, that's one of your used definitions, and it had
+  the same tree.
 - Each name that isn't public stands for a part of a public tree that has arguments, and is used as an
   argument in at least two places.
 - Folding the result again, with the same public names, prefix and labels, gives exactly the same
@@ -289,7 +294,8 @@ The first eight are tested against slow models or other calls, on drawn cases of
 - The order of the definitions doesn't change a tree.
 - Which name each part of a folded schema gets, and the order of its definitions. So it's only tested
   that a wrapper counts as a step from the top, and that listing no labels changes neither.
-- Which wrapper keeps a name, on a cycle of nothing but wrappers.
+- That on a cycle of nothing but wrappers, it's the nearest of those with a used definition that keeps
+  a name.
 - Whether a used name that isn't kept is reported as merged or as written in place.
 - Of several faults in a schema, `fold_schema` reports the one that `unfold_all` does for its public
   names.

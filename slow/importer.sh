@@ -59,6 +59,7 @@ fn tidy_lists(definitions: [Definition<Kind>], public: [Text]) -> FoldedSchema<K
   claim if succeeds { result.can_replace(definitions, public) }
   claim if succeeds { result.only_repeats_wrappers(public, [:list]) }
   claim if succeeds { result.writes_wrappers_in_place(public, [:list]) }
+  claim if succeeds { result.makes_up_no_wrapper_name(definitions, public, [:list]) }
 
   unfolding.fold_schema(definitions, public, wrappers: [:list])
 }

@@ -3,18 +3,20 @@
 
 part lemmas/cycles
 
-// Returns the smallest node of each cycle.
-pub fn first_nodes(next: Map<Size, Size>) -> Set<Size> {
-  claim every node: Size { result.has(node) == is_first(node, next) }
+// Returns the smallest of the candidates on each cycle. Every cycle has to have one.
+pub fn first_nodes(next: Map<Size, Size>, candidates: [Size]) -> Set<Size> {
+  proved require meets_every_trap(candidates, next)
+  claim every node: Size { result.has(node) == is_first(node, next, candidates) }
 
   // So every walk that doesn't end comes to one of them.
-  claim meets_every_trap(result, next)
+  claim meets_every_trap(result.keys(), next)
   claim terminates
 
+  eligible = Set.of(candidates)
   var unseen = copy next, firsts = Set<Size>()
   for start, _ in next {
     invariant every node, after in unseen { next.get(node) == after and _rest.has(node) }
-    invariant every node in firsts { is_first(node, next) }
+    invariant every node in firsts { is_first(node, next, candidates) }
     invariant marks_seen_traps(firsts, unseen, next)
 
     spec before = unseen
@@ -33,9 +35,14 @@ pub fn first_nodes(next: Map<Size, Size>) -> Set<Size> {
     }
 
     // A walk that ends on its own path has found a new cycle.
-    if path.find(node) is some(at) and path[at..].min() is some(first) {
-      proof smallest_is_first(path[at..], first, next)
-      firsts.add(first)
+    if path.find(node) is some(at) {
+      proof cycle_has_a_candidate(path[at..], next, candidates)
+      if smallest_among(path[at..], eligible) is some(first) {
+        proof smallest_is_first(path[at..], first, next, candidates)
+        firsts.add(first)
+      }
+
+      prove any each in path[at..] { firsts.has(each) }
     }
 
     prove every trap: List<Size> {
@@ -44,31 +51,46 @@ pub fn first_nodes(next: Map<Size, Size>) -> Set<Size> {
       }
     } by {
       trap_has_the_end(trap, path, node, next)
-      if path.find(node) is some(at) and path[at..].min() is some(first) {
+      if path.find(node) is some(at) {
         trap_has_the_cycle(trap, path[at..], next)
-        prove trap.has(first) and firsts.has(first)
       } else {
         prove not before.has(node)
       }
     }
   }
 
-  prove meets_every_trap(firsts, next)
+  prove meets_every_trap(firsts.keys(), next)
   prove every node: Size {
-    if is_first(node, next) { firsts.has(node) }
+    if is_first(node, next, candidates) { firsts.has(node) }
   } by {
-    first_is_marked(node, firsts, next)
+    first_is_marked(node, firsts, next, candidates)
   }
 
   firsts
 }
 
-pub spec fn is_first(node: Size, next: Map<Size, Size>) -> Bool {
-  any cycle: List<Size> { is_first_of(cycle, node, next) }
+fn smallest_among(nodes: [Size], eligible: Set<Size>) -> Size? {
+  claim if result is some(first) { nodes.has(first) and eligible.has(first) }
+  claim every node in nodes {
+    if eligible.has(node) { result is some(first) and first <= node }
+  }
+
+  nodes.filter(node => eligible.has(node)).min()
 }
 
-pub spec fn is_first_of(cycle: [Size], node: Size, next: Map<Size, Size>) -> Bool {
-  is_cycle(cycle, next) and cycle.has(node) and every other in cycle { node <= other }
+pub spec fn is_first(node: Size, next: Map<Size, Size>, candidates: [Size]) -> Bool {
+  any cycle: List<Size> { is_first_of(cycle, node, next, candidates) }
+}
+
+pub spec fn is_first_of(
+  cycle: [Size],
+  node: Size,
+  next: Map<Size, Size>,
+  candidates: [Size],
+) -> Bool {
+  is_cycle(cycle, next) and cycle.has(node) and candidates.has(node) and every other in cycle {
+    if candidates.has(other) { node <= other }
+  }
 }
 
 pub spec fn is_cycle(nodes: [Size], next: Map<Size, Size>) -> Bool {
@@ -87,7 +109,7 @@ pub spec fn is_trap(nodes: [Size], next: Map<Size, Size>) -> Bool {
   nodes.size > 0 and every node in nodes { next.get(node) is some(after) and nodes.has(after) }
 }
 
-pub spec fn meets_every_trap(nodes: Set<Size>, next: Map<Size, Size>) -> Bool {
+pub spec fn meets_every_trap(nodes: [Size], next: Map<Size, Size>) -> Bool {
   every trap: List<Size> {
     if is_trap(trap, next) {
       any node in trap { nodes.has(node) }

@@ -20,8 +20,8 @@ pub type Fate = dropped | kept | merged_into(Text) | written_in_place
 // prefix and a number. The public names come first, and the rest follow, nearest to the top first.
 //
 // A wrapper is a part that has one of the labels in `wrappers`, and exactly one argument. It's
-// written wherever it's used, unless it's a public tree, or the nearest on a cycle of nothing but
-// wrappers, none of which is public.
+// written wherever it's used, unless it's a public tree. On a cycle of nothing but wrappers, none
+// of which is public, the nearest that a used definition unfolds to is named like any other part.
 pub fn fold_schema<Label: Key + Copy + Owned>(
   definitions: [Definition<Label>],
   public: [Text],
@@ -71,6 +71,7 @@ pub fn fold_schema<Label: Key + Copy + Owned>(
   proof written_schema_can_replace(folded, schema, names, definitions, public)
   proof written_schema_is_smallest(folded, schema, names, public, wrappers)
   proof written_wrappers_are_in_place(folded, schema, names, public, wrappers)
+  proof written_wrappers_have_used_names(folded, schema, names, definitions, public, wrappers)
   prove every each in definitions {
     folded.is_fate_of(schema.fate_of(each.name, names), each.name, definitions, public)
   } by {
@@ -334,7 +335,7 @@ type Schema<Label: Key + Copy + Owned> {
   nodes: List<Size>,
 }
   claim @graph.is_top_down(@root_count) and @graph.has_no_equal_nodes()
-  claim @graph.can_repeat(@repeated, @root_count)
+  claim @graph.can_repeat(@repeated, @root_count) and @graph.cycles_pass_through(@nodes)
   claim 0 < @public_count <= @used.size and @nodes.size == @used.size
   claim every at, node in @nodes {
     node < if at < @public_count { @root_count } else { @graph.nodes.size }
@@ -385,7 +386,8 @@ fn Schema.read(
   proof used_trees_are_found(whole, graph, places, used, tops, definitions, public)
   nodes = tops.map(top => Size(found.position(top) else panic("a used tree is in a public one")))
   prove every at, root in roots { nodes[at] == root }
-  repeated = graph.repeated_wrappers(root_count, wrappers)
+  proof cycles_have_used_names(graph, root_count, nodes, used, definitions, public)
+  repeated = graph.repeated_wrappers(root_count, wrappers, nodes)
   Schema { graph, root_count, repeated, used, public_count, nodes }
 }
 

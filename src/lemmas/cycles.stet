@@ -1,4 +1,4 @@
-// Why the walks find just the first node of each cycle.
+// Why the walks find just the first candidate of each cycle.
 part of cycles
 
 // Each trap that has been entered has one of the first nodes.
@@ -14,9 +14,21 @@ spec fn marks_seen_traps(
   }
 }
 
-proof fn smallest_is_first(cycle: List<Size>, node: Size, next: Map<Size, Size>) {
-  require is_first_of(cycle, node, next)
-  claim is_first(node, next)
+proof fn smallest_is_first(
+  cycle: List<Size>,
+  node: Size,
+  next: Map<Size, Size>,
+  candidates: [Size],
+) {
+  require is_first_of(cycle, node, next, candidates), cycle.size <= Size.max_items()
+  claim is_first(node, next, candidates)
+}
+
+proof fn cycle_has_a_candidate(cycle: List<Size>, next: Map<Size, Size>, candidates: [Size]) {
+  require is_cycle(cycle, next), meets_every_trap(candidates, next), cycle.size <= Size.max_items()
+  claim any node in cycle { candidates.has(node) }
+
+  prove is_trap(cycle, next)
 }
 
 proof fn trap_has_the_end(trap: [Size], walk: [Size], end: Size, next: Map<Size, Size>) {
@@ -36,31 +48,60 @@ proof fn trap_has_the_cycle(trap: [Size], cycle: [Size], next: Map<Size, Size>) 
 }
 
 // Two cycles that meet have the same nodes.
-pub proof fn cycle_has_one_first(cycle: [Size], first: Size, next: Map<Size, Size>) {
-  require is_first_of(cycle, first, next)
+pub proof fn cycle_has_one_first(
+  cycle: [Size],
+  first: Size,
+  next: Map<Size, Size>,
+  candidates: [Size],
+) {
+  require is_first_of(cycle, first, next, candidates)
   claim is_trap(cycle, next)
   claim every node in cycle {
-    if is_first(node, next) { node == first }
+    if is_first(node, next, candidates) { node == first }
   }
 
   prove every node in cycle {
     every other: List<Size> {
-      if is_first_of(other, node, next) { node == first }
+      if is_first_of(other, node, next, candidates) { node == first }
     }
   } by {
     trap_has_the_cycle(other, cycle, next)
   }
 }
 
-proof fn first_is_marked(first: Size, firsts: Set<Size>, next: Map<Size, Size>) {
-  require is_first(first, next), every node in firsts { is_first(node, next) }
-  require meets_every_trap(firsts, next)
+proof fn first_is_marked(
+  first: Size,
+  firsts: Set<Size>,
+  next: Map<Size, Size>,
+  candidates: [Size],
+) {
+  require is_first(first, next, candidates),
+    every node in firsts { is_first(node, next, candidates) }
+  require meets_every_trap(firsts.keys(), next)
 
   claim firsts.has(first)
 
   prove every cycle: List<Size> {
-    if is_first_of(cycle, first, next) { firsts.has(first) }
+    if is_first_of(cycle, first, next, candidates) { firsts.has(first) }
   } by {
-    cycle_has_one_first(cycle, first, next)
+    cycle_has_one_first(cycle, first, next, candidates)
+  }
+}
+
+// Leaving out the candidates that weren't first changes nothing.
+pub proof fn firsts_stay_first(node: Size, next: Map<Size, Size>, before: [Size], after: [Size]) {
+  require meets_every_trap(after, next)
+  require every each in after {
+    if next.has(each) { is_first(each, next, before) }
+  }
+
+  claim is_first(node, next, after) == is_first(node, next, before)
+
+  prove every cycle: List<Size> {
+    if is_first_of(cycle, node, next, before) { is_first(node, next, after) }
+  } by {
+    cycle_has_one_first(cycle, node, next, before)
+    cycle_has_a_candidate(cycle, next, after)
+    smallest_is_first(cycle, node, next, after)
   }
 }

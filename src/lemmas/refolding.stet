@@ -48,10 +48,14 @@ proof fn folded_schema_is_unchanged<Label: Key + Copy + Owned>(
     }
   } by {
     graph_is_unchanged(first, names, once, second, public)
+    prove every at, node in second.nodes { node < first.root_count or names[node] is not none } by {
+      if at >= second.public_count {
+        used_name_keeps_its_node(first, names, once, second, public, second.used.key_at(at))
+      }
+    }
+
     prove every node, flag in first.repeated { flag == second.repeated[node] } by {
-      same_wrappers_are_repeated(
-        first.graph, first.repeated, second.repeated, first.root_count, wrappers, node,
-      )
+      same_wrappers_are_repeated(first, second, wrappers, node)
     }
 
     prove every node in 0..names.size { new_names[node] == names[node] } by {

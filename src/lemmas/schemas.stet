@@ -28,7 +28,7 @@ spec fn without_repeats(names: [Text]) -> [Text] {
 }
 
 spec fn Schema.repeats(self, wrappers: [Label]) -> Bool {
-  @graph.repeats(@repeated, @root_count, wrappers)
+  @graph.repeats(@repeated, @root_count, wrappers, @nodes)
 }
 
 // A used name only names its own node, and no later one names that node in its place.

@@ -1,5 +1,5 @@
 // Why repeated wrappers can be written in place, why one graph only has one set of them, and why a
-// wrapper that keeps a name needs it.
+// wrapper that keeps a name needs it, and has it from a used definition.
 part of unfolding
 
 // The node is shared, or it's the argument of a repeated wrapper.
@@ -40,6 +40,21 @@ spec fn Graph.is_trap_among(self, trap: [Size], repeated: [Bool]) -> Bool {
   }
 }
 
+// Each of these nodes has one argument, which is among them too.
+spec fn Graph.is_trap(self, trap: [Size]) -> Bool {
+  trap.size > 0 and every node in trap {
+    any inside in trap { @wraps(node, inside) }
+  }
+}
+
+spec fn Graph.cycles_pass_through(self, defined: [Size]) -> Bool {
+  every trap: List<Size> {
+    if @is_trap(trap) {
+      any node in trap { defined.has(node) }
+    }
+  }
+}
+
 // `inside` has the argument of each wrapper that isn't a root.
 spec fn Graph.has_wrappers(
   self,
@@ -57,33 +72,62 @@ spec fn Graph.has_wrappers(
   }
 }
 
-// The node is the first on a cycle of nothing but wrappers, none of which is a root.
-spec fn Graph.starts_cycle(self, node: Size, root_count: Size, labels: [Label]) -> Bool {
+// The node is the first defined one on a cycle of nothing but wrappers, none of which is a root.
+spec fn Graph.names_cycle(
+  self,
+  node: Size,
+  root_count: Size,
+  labels: [Label],
+  defined: [Size],
+) -> Bool {
   any inside: Map<Size, Size> {
-    @has_wrappers(inside, root_count, labels) and cycles.is_first(node, inside)
+    @has_wrappers(inside, root_count, labels) and cycles.is_first(node, inside, defined)
   }
 }
 
-// A wrapper is repeated if it's written twice, unless it's a root or it starts a cycle.
-spec fn Graph.repeats(self, repeated: [Bool], root_count: Size, labels: [Label]) -> Bool {
+// A wrapper is repeated if it's written twice, unless it's a root or it names a cycle.
+spec fn Graph.repeats(
+  self,
+  repeated: [Bool],
+  root_count: Size,
+  labels: [Label],
+  defined: [Size],
+) -> Bool {
   repeated.size == @nodes.size and every node, flag in repeated {
     flag
       == (node >= root_count
         and @is_wrapper(node, labels)
-        and not @starts_cycle(node, root_count, labels)
+        and not @names_cycle(node, root_count, labels, defined)
         and @is_written_twice(node, repeated))
   }
 }
 
-proof fn first_node_starts_cycle<Label: Key + Copy + Owned>(
+proof fn wrapper_cycles_pass_through<Label: Key + Copy + Owned>(
   graph: Graph<Label>,
   inside: Map<Size, Size>,
   root_count: Size,
   labels: [Label],
+  defined: [Size],
+) {
+  require graph.has_wrappers(inside, root_count, labels), graph.cycles_pass_through(defined)
+  claim cycles.meets_every_trap(defined, inside)
+
+  prove every trap: List<Size> {
+    if cycles.is_trap(trap, inside) { graph.is_trap(trap) }
+  }
+}
+
+proof fn first_node_names_cycle<Label: Key + Copy + Owned>(
+  graph: Graph<Label>,
+  inside: Map<Size, Size>,
+  root_count: Size,
+  labels: [Label],
+  defined: [Size],
   node: Size,
 ) {
   require graph.has_wrappers(inside, root_count, labels)
-  claim graph.starts_cycle(node, root_count, labels) == cycles.is_first(node, inside)
+  claim graph.names_cycle(node, root_count, labels, defined)
+    == cycles.is_first(node, inside, defined)
 }
 
 // If a node isn't shared, then whatever wraps it is its only user, which comes before it.
@@ -99,24 +143,96 @@ proof fn only_user_is_earlier<Label: Key + Copy + Owned>(
 }
 
 proof fn same_wrappers_are_repeated<Label: Key + Copy + Owned>(
-  graph: Graph<Label>,
-  first: [Bool],
-  second: [Bool],
-  root_count: Size,
+  first: Schema<Label>,
+  second: Schema<Label>,
   labels: [Label],
   node: Size,
 ) {
-  require graph.is_top_down(root_count), node < graph.nodes.size
-  require graph.repeats(first, root_count, labels), graph.repeats(second, root_count, labels)
-  decreases node
-  claim first[node] == second[node]
+  spec graph = first.graph
 
-  if node >= root_count and not graph.is_shared(node) {
-    prove every user, flag in first {
-      if graph.wraps(user, node) { flag == second[user] }
-    } by {
-      same_wrappers_are_repeated(graph, first, second, root_count, labels, user)
+  require second.has_public_trees_of(first), node < graph.nodes.size
+  require first.repeats(labels), second.repeats(labels)
+  require every each in second.nodes {
+    if each >= first.root_count {
+      not first.repeated[each] and graph.is_written_twice(each, first.repeated)
     }
+  }
+
+  decreases node
+
+  claim first.repeated[node] == second.repeated[node]
+
+  same_node_names_cycle(first, second, labels, node)
+  if node >= first.root_count and not graph.is_shared(node) {
+    prove every user, flag in first.repeated {
+      if graph.wraps(user, node) { flag == second.repeated[user] }
+    } by {
+      same_wrappers_are_repeated(first, second, labels, user)
+    }
+  }
+}
+
+// The second schema only defines the nodes that the first named, so each cycle has one choice left.
+proof fn same_node_names_cycle<Label: Key + Copy + Owned>(
+  first: Schema<Label>,
+  second: Schema<Label>,
+  labels: [Label],
+  node: Size,
+) {
+  spec graph = first.graph
+  spec root_count = first.root_count
+
+  require second.has_public_trees_of(first), first.repeats(labels)
+  require every each in second.nodes {
+    if each >= first.root_count {
+      not first.repeated[each] and graph.is_written_twice(each, first.repeated)
+    }
+  }
+
+  claim graph.names_cycle(node, root_count, labels, first.nodes)
+    == graph.names_cycle(node, root_count, labels, second.nodes)
+
+  prove every inside: Map<Size, Size> {
+    if graph.has_wrappers(inside, root_count, labels) {
+      cycles.is_first(node, inside, first.nodes) == cycles.is_first(node, inside, second.nodes)
+    }
+  } by {
+    prove every each in second.nodes {
+      if inside.has(each) { cycles.is_first(each, inside, first.nodes) }
+    } by {
+      first_node_names_cycle(graph, inside, root_count, labels, first.nodes, each)
+    }
+
+    wrapper_cycles_pass_through(graph, inside, root_count, labels, second.nodes)
+    cycles.firsts_stay_first(node, inside, first.nodes, second.nodes)
+  }
+}
+
+proof fn written_wrappers_have_used_names<Label: Key + Copy + Owned>(
+  folded: FoldedSchema<Label>,
+  schema: Schema<Label>,
+  names: [Text?],
+  before: [Definition<Label>],
+  public: [Text],
+  labels: [Label],
+) {
+  require schema.describes(before, public)
+  require schema.is_written_as(folded.definitions, names), schema.repeats(labels)
+  claim folded.makes_up_no_wrapper_name(before, public, labels)
+
+  // One that isn't public names a cycle, so a used definition unfolds to it.
+  prove every node, name in names {
+    if node >= schema.root_count and name is some(text) and schema.graph.is_wrapper(node, labels) {
+      schema.nodes.has(node) and schema.used.has(text)
+    }
+  }
+
+  prove every each in folded.definitions {
+    if is_wrapper(each.body, labels) {
+      is_in_use(each.name, before, public) and folded.keeps_tree_of(each.name, before)
+    }
+  } by {
+    defined_name_keeps_its_tree(each.name, folded, schema, names, before, public)
   }
 }
 
@@ -142,7 +258,7 @@ proof fn written_wrappers_are_in_place<Label: Key + Copy + Owned>(
   }
 }
 
-// It starts a cycle, so no other node on that cycle does, and none of those has a name.
+// It names a cycle, so no other node on that cycle does, and none of those has a name.
 proof fn named_wrapper_wraps_itself<Label: Key + Copy + Owned>(
   definition: Definition<Label>,
   node: Size,
@@ -162,14 +278,14 @@ proof fn named_wrapper_wraps_itself<Label: Key + Copy + Owned>(
   prove every inside: Map<Size, Size> {
     every cycle: List<Size> {
       if graph.has_wrappers(inside, schema.root_count, labels)
-          and cycles.is_first_of(cycle, node, inside) {
+          and cycles.is_first_of(cycle, node, inside, schema.nodes) {
         only_wraps(definition.body, definition.name, labels)
       }
     }
   } by {
-    cycles.cycle_has_one_first(cycle, node, inside)
+    cycles.cycle_has_one_first(cycle, node, inside, schema.nodes)
     prove every other in cycle { other == node or names[other] is none } by {
-      first_node_starts_cycle(graph, inside, schema.root_count, labels, other)
+      first_node_names_cycle(graph, inside, schema.root_count, labels, schema.nodes, other)
     }
 
     trap_is_written_as_wrappers(definition.body, node, definition.name, cycle, graph, names, labels)
