@@ -202,9 +202,19 @@ fraction of a second to a few seconds (test/large.stet). No call limits the dept
 schema too, however many of its names are public.
 
 Unfolding merges equal subtrees, so unrolling adds nothing to the cost of the calls after it.
-Subtyping remembers each pair of subtrees that it meets, so at worst its time and memory grow with
-the product of how many different ones the two trees have. There's no limit on that work. Two cycles
-of about 3,000 parts each, with nothing to merge, can take 2 s and 560 MB.
+
+Subtyping remembers each pair of subtrees that it meets, and calls your rule once for each direction in
+which it meets them. So if the trees have m and n different subtrees, there are at most 2mn calls.
+- Its time is all the time that those calls spend in your rule, plus a step for each call and for each
+  pairing that it returns. Its memory grows with the number of calls, plus what one call needs.
+- A call of `by_position`, `by_field` or `by_case` can take a step for every argument of both heads,
+  however few it pairs. The last two also hash each name.
+- So with a rule that does no more than that, and short names, the time grows at worst with the product
+  of the two trees' *sizes*, where a size counts each different subtree and each of its arguments.
+
+There's no limit on that work. Two cycles of about 3,000 parts each, with nothing to merge, can take 2 s
+and 560 MB. Comparing 10,000 different one-case unions to one union of 10,000 cases reads 100 million
+names, which takes seconds, and twice as many take four times as long.
 
 A fold copies the label of a constructor with no arguments to each of its uses. If yours are large,
 make them `Frozen`, so that the copies share their memory. A folded schema also copies a name
@@ -301,4 +311,5 @@ The first eight are tested against slow models or other calls, on drawn cases of
   names.
 - Which constructors get empty parentheses, and that different folds print differently. Drawn folds and
   schemas, with labels that look like names, are printed and read back.
-- Any other text that values print as, and the costs above.
+- Any other text that values print as.
+- The costs above. Their bounds are worked out from the code, and a few large cases are timed.

@@ -85,6 +85,30 @@ fn check_public_ring(count: Int) {
   })
 }
 
+// A tuple of `count` different one-case unions, and a tuple that has one union of all those cases
+// `count` times. The rule reads the wide union's names for each, so this alone is quadratic.
+fn check_wide_union(count: Int) {
+  (tuple, int, all) = (-1, -2, -3)
+  leaf = Term<Int>.node(int, [])
+  narrow = numbered(1, _ => :node(tuple, List.filled_by(count, n => Term<Int>.node(n, [leaf]))))
+  wide = numbered(2, n => if n == 0 {
+    :node(tuple, List.filled(count, name(1)))
+  } else {
+    :node(all, List.filled(count, leaf))
+  })
+
+  cases = List.filled_by(count, n => n)
+  check("{count} unions against one of {count} cases", () => {
+    narrow.is_subtype_of(wide, (sub, super) => {
+      if super.label == all {
+        unfolding.by_case(sub, super, [sub.label], cases)
+      } else {
+        unfolding.by_position(sub, super, _ => :covariant)
+      }
+    })
+  })
+}
+
 fn check_schemas() {
   check_public_ring(100_000)
   check_public_ring(size)
@@ -199,6 +223,8 @@ fn main() {
     false
   })
 
+  check_wide_union(5_000)
+  check_wide_union(10_000)
   check_schemas()
   check_wrappers()
 }
