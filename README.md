@@ -198,8 +198,13 @@ a repeat. Parts that the rule never leads to aren't checked.
 ## Cost
 
 Unfolding, equality and folding take about n log n steps. On a million nodes, each takes from a
-fraction of a second to a few seconds (test/large.stet). No call limits the depth. That goes for a
-schema too, however many of its names are public.
+fraction of a second to a few seconds (test/large.stet). No call of this package limits the depth.
+That goes for a schema too, however many of its names are public.
+
+But a fold can turn shallow definitions into one deep term, and your own `==` on that can run out of
+stack. In JavaScript or Wasm it does for a chain of 10,000 definitions, each with the next as its
+argument. To compare two results, unfold both and call `equals`, which works at that depth
+(test/web.sh). For schemas, do that for each public name. It compares the trees, and not their names.
 
 Unfolding merges equal subtrees, so unrolling adds nothing to the cost of the calls after it.
 
