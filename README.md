@@ -54,7 +54,12 @@ new versions of a message against the old one.
 
 ## Calls
 
-A label can be of any type that can be a Map's key. A `Head` is a label and its number of arguments.
+A label's type has to be `Key + Copy + Owned`: it can be a Map's key, it can be copied, and it borrows
+nothing. Integers and Text will do, as will lists, tuples, records and variants of them. A `Str` or a
+slice won't, even inside another type, so use Text or a List. Nor will a float, a Map or a Set. To print
+anything that has labels in it, their type has to be `Shown` too.
+
+A `Head` is a label and its number of arguments.
 
 | Call | What it does |
 |-|-|
