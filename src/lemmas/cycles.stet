@@ -27,8 +27,6 @@ proof fn smallest_is_first(
 proof fn cycle_has_a_candidate(cycle: List<Size>, next: Map<Size, Size>, candidates: [Size]) {
   require is_cycle(cycle, next), meets_every_trap(candidates, next), cycle.size <= Size.max_items()
   claim any node in cycle { candidates.has(node) }
-
-  prove is_trap(cycle, next)
 }
 
 proof fn trap_has_the_end(trap: [Size], walk: [Size], end: Size, next: Map<Size, Size>) {
@@ -101,6 +99,8 @@ pub proof fn firsts_stay_first(node: Size, next: Map<Size, Size>, before: [Size]
     if is_first_of(cycle, node, next, before) { is_first(node, next, after) }
   } by {
     cycle_has_one_first(cycle, node, next, before)
+
+    // The cycle still has a candidate, which can only be this node.
     cycle_has_a_candidate(cycle, next, after)
     smallest_is_first(cycle, node, next, after)
   }

@@ -482,9 +482,6 @@ proof fn node_has_used_term<Label: Key + Copy + Owned>(
       expanded_term_is_used(term, definitions, public, definitions.size)
       tree_has_the_head(graph, user, term, definitions, Walk { path: [] })
       argument_has_its_tree(graph, user, top, definitions, at)
-      if top is :node(_, arguments) {
-        term_is_used(graph, node, arguments[at], definitions, public)
-      }
     }
   }
 }
@@ -512,7 +509,6 @@ proof fn term_ends_in_a_name<Label: Key + Copy + Owned>(
   claim any each in trap { nodes.has(each) }
 
   if term is :node(_, arguments) {
-    tree_has_the_head(graph, node, term, definitions, Walk { path: [] })
     argument_has_its_tree(graph, node, term, definitions, 0)
     term_ends_in_a_name(
       graph,

@@ -111,10 +111,6 @@ proof fn wrapper_cycles_pass_through<Label: Key + Copy + Owned>(
 ) {
   require graph.has_wrappers(inside, root_count, labels), graph.cycles_pass_through(defined)
   claim cycles.meets_every_trap(defined, inside)
-
-  prove every trap: List<Size> {
-    if cycles.is_trap(trap, inside) { graph.is_trap(trap) }
-  }
 }
 
 proof fn first_node_names_cycle<Label: Key + Copy + Owned>(
