@@ -224,7 +224,7 @@ which it meets them. So if the trees have m and n different subtrees, there are 
 
 There's no limit on that work. Two cycles of about 3,000 parts each, with nothing to merge, can take 2 s
 and 560 MB. Comparing 10,000 different one-case unions to one union of 10,000 cases reads 100 million
-names, which takes seconds, and twice as many take four times as long.
+names, which takes from one to a few seconds, and twice as many take four times as long.
 
 A fold copies the label of a constructor with no arguments to each of its uses. If yours are large,
 make them `Frozen`, so that the copies share their memory. A folded schema also copies a name
