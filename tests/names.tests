@@ -35,6 +35,24 @@ fn refusal(sub: Str, super: Str) -> UnsoundNames? {
 
 fn at_top(side: Side, fault: NameFault) -> UnsoundNames { UnsoundNames { path: [], side, fault } }
 
+test "records whose fields are in another order are subtypes of each other, but aren't equal" {
+  (first, second) = ("record<a b>(int, text)", "record<b a>(text, int)")
+  expect holds(first, second) and holds(second, first)
+  expect tree(first).difference(tree(second))?.path == []
+
+  both = "tuple({first}, {second})"
+  expect "{tree(both).fold()}" == both
+}
+
+test "fields are compared in the supertype's order, and cases in the subtype's" {
+  (kind, place) = each(
+    ("record", "[1] on the left and [0] on the right"),
+    ("union", "[0] on the left and [1] on the right"),
+  )
+  mismatch = tree("{kind}<a b>(float, float)").subtype_mismatch(tree("{kind}<b a>(int, int)"), rule)
+  expect "{try mismatch}" == "float isn't a subtype of int, at {place}"
+}
+
 test "an argument with no name gets no verdict" {
   kind = each("record", "union")
   expect refusal("{kind}<id>(int, int)", "{kind}<id>(int, text)") == at_top(:sub, :wrong_number)

@@ -67,6 +67,12 @@ test "numbering skips every name that was defined, and uses the prefix" {
     == "T3 = tuple(Part1, Part1, Part2, Part2); Part1 = list(int); Part2 = list(text)"
 }
 
+test "the prefix may be empty" {
+  numbered = fold_schema(schema("A = tuple(list(int), list(int)); B = int"), ["A"], "")
+  expect "{numbered}" == "A = tuple(1, 1); 1 = list(int)"
+  expect "{numbered.report}" == "[A is kept, B is dropped]"
+}
+
 test "the part that's nearest to the top of any public tree comes first" {
   given = "A = tuple(list(list(int)), list(float)); "
     + "B = tuple(list(text), list(text), list(float), stream(list(int), int))"

@@ -46,6 +46,14 @@ test "a name of my own counts, if the result defines it" {
   expect "{one.report}" == "[Day is written in place, Log is kept]"
 }
 
+test "a merged name counts only if it's public, and so is still defined" {
+  given = schema("A = pair('B', B); B = pair('B', A)")
+  (both, one) = (fold_schema(given, ["A", "B"]), fold_schema(given, ["A"]))
+  expect "{both}" == "A = pair(B(), A); B = A"
+  expect "{one}" == "A = pair(B, A)"
+  expect "{both.report}" == "[A is kept, B is merged into A]" and one.report == both.report
+}
+
 test "a label of any type is marked by how it prints" {
   body: Term<Int> = :node(0, [:node(1, []), :node(2, []), :name("L")])
   folded = unfolding.unfold(:name("L"), [Definition { name: "L", body }]).fold("")

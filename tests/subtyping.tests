@@ -7,7 +7,7 @@ import ./samples { disguised, nearby, random_source, relabeled, ring, tangled_so
 // A tuple's supertype has some of its last items, so the two positions of a pairing can differ.
 fn rule(sub: Head<Text>, super: Head<Text>) -> List<Pairing>? {
   match (sub.label, super.label) {
-    (_, "top") | ("int", "int") | ("int", "float") | ("float", "float") => []
+    (_, "top") | ("int", "int") | ("int", "float") | ("float", "float") | ("text", "text") => []
     ("list", "list") | ("cell", "list") => [Pairing { sub: 0, super: 0 }]
     ("cell", "cell") => [Pairing { sub: 0, super: 0, variance: :invariant }]
     ("fn", "fn") => [
@@ -33,6 +33,14 @@ expect holds("fn(float, int)", "fn(int, float)") and not holds("fn(int, int)", "
 expect holds("fn(fn(int, int), int)", "fn(fn(float, int), int)")
 expect holds("cell(int)", "cell(int)") and holds("cell(int)", "list(float)")
 expect not holds("cell(int)", "cell(float)") and not holds("cell(float)", "cell(int)")
+
+test "an invariant pairing is tried in the current direction first" {
+  ints = tree("cell(int)")
+  expect "{try ints.subtype_mismatch(tree("cell(text)"), rule)}"
+    == "int isn't a subtype of text, at [0]"
+  expect "{try ints.subtype_mismatch(tree("cell(float)"), rule)}"
+    == "float isn't a subtype of int, at [0] (reversed)"
+}
 
 test "assuming a pair one way round doesn't assume it the other way" {
   left = tree("A where A = fn(A, int)")

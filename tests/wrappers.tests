@@ -161,6 +161,24 @@ test "a cycle's name is ordered by its own wrapper, and is that wrapper's first 
   expect report(given, ["A"], labels) == "A is kept; K is kept; L is merged into K"
 }
 
+test "of a cycle's equally near wrappers, the one under the earlier public name keeps its name" {
+  labels: List<Text> = ["list", "optional"]
+  given = "A = f(M); B = g(L); L = list(M); M = optional(L)"
+  expect folded(given, ["A", "B"], labels) == "A = f(M); B = g(list(M)); M = optional(list(M))"
+  expect report(given, ["A", "B"], labels)
+    == "A is kept; B is kept; L is written in place; M is kept"
+  expect folded(given, ["B", "A"], labels) == "B = g(L); A = f(optional(L)); L = list(optional(L))"
+  expect report(given, ["B", "A"], labels)
+    == "A is kept; B is kept; L is kept; M is written in place"
+}
+
+test "a public alias of a cycle of wrappers takes over its name" {
+  labels: List<Text> = ["list", "optional"]
+  given = "A = L; L = list(optional(L))"
+  expect folded(given, ["A"], labels) == "A = list(optional(A))"
+  expect report(given, ["A"], labels) == "A is kept; L is merged into A"
+}
+
 test "listing labels changes no refusal" {
   expect folded("A = list(B)", ["A"], ["list"]) fails DefinitionError.undefined("B")
   expect folded("A = list(B); B = B", [], ["list"]) fails DefinitionError.only_names_itself(["B"])
