@@ -11,7 +11,9 @@ import ./src/partition
 import ./src/trail { Trail }
 
 part src/trees, src/definitions, src/equality, src/subtyping, src/pairings
-part src/merging, src/folding, src/wrappers, src/schemas, src/showing
+part src/merging, src/folding, src/showing
+part src/schemas, src/schema_claims, src/schema_reading, src/schema_writing
+part src/used_names, src/wrappers
 part src/lemmas/trees, src/lemmas/definitions, src/lemmas/equality, src/lemmas/subtyping
 part src/lemmas/merging, src/lemmas/folding, src/lemmas/wrappers, src/lemmas/smallest
 part src/lemmas/uses, src/lemmas/schemas, src/lemmas/refolding

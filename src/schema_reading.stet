@@ -1,0 +1,103 @@
+// Reads definitions into a graph of just the public trees.
+part of unfolding
+
+// The different parts of the public trees, and the names that they could have.
+type Schema<Label: Key + Copy + Owned> {
+  // Its first `root_count` nodes are the public trees.
+  graph: Graph<Label>,
+  root_count: Size,
+
+  // Whether each node is a wrapper that's written in place more than once.
+  repeated: List<Bool>,
+
+  // The first `public_count` of these are public.
+  used: Set<Text>,
+  public_count: Size,
+
+  // The node that each used name unfolds to.
+  nodes: List<Size>,
+}
+  claim @graph.is_top_down(@root_count) and @graph.has_no_equal_nodes()
+  claim @graph.can_repeat(@repeated, @root_count) and @graph.cycles_pass_through(@nodes)
+  claim 0 < @public_count <= @used.size and @nodes.size == @used.size
+  claim every at, node in @nodes {
+    node < if at < @public_count { @root_count } else { @graph.nodes.size }
+  }
+  claim skip_no_number(@nodes[..@public_count], 0)
+    and are_in_order_of_use(@graph.nodes, @root_count)
+  claim every root in 0..@root_count {
+    any at, node in @nodes { at < @public_count and node == root }
+  }
+
+// Returns none if there are no public names, though it still checks the definitions.
+fn Schema.read(
+  definitions: [Definition<Label>],
+  public: [Text],
+  wrappers: [Label],
+) -> Schema<Label>? fails DefinitionError {
+  claim every fault: DefinitionError {
+    if is_real(fault, as_terms<Label>(public), definitions) { fails }
+  }
+
+  claim if fails fault { is_real(fault, as_terms<Label>(public), definitions) }
+  claim if succeeds {
+    if result is some(schema) {
+      schema.describes(definitions, public) and schema.repeats(wrappers)
+    } else {
+      public.size == 0
+    }
+  }
+
+  used = used_names(definitions, public)
+  proof defined_names_add_no_fault(used.keys(), definitions, public)
+  trees = unfold_names(used.keys(), definitions)
+  if public.is_empty() { return none }
+
+  (whole, tops) = (trees[0].graph, trees.map(tree => tree.root))
+  public_count = listed_once(public).size
+  var found = Set<Size>()
+  roots = number(edit found, tops[..public_count])
+  root_count = found.size
+  graph = whole.reachable_from(edit found)
+  prove every at, root in roots { root < root_count and found.key_at(root) == tops[at] }
+  prove every at, name in used.keys() { whole.is_tree_of(tops[at], :name(name), definitions) } by {
+    prove tops[at] == trees[at].root
+  }
+
+  spec places = found.keys()
+  proof public_trees_are_found(whole, graph, places, used, public_count, tops, definitions, public)
+  proof used_trees_are_found(whole, graph, places, used, tops, definitions, public)
+  nodes = tops.map(top => Size(found.position(top) else panic("a used tree is in a public one")))
+  prove every at, root in roots { nodes[at] == root }
+  proof cycles_have_used_names(graph, root_count, nodes, used, definitions, public)
+  repeated = graph.repeated_wrappers(root_count, wrappers, nodes)
+  Schema { graph, root_count, repeated, used, public_count, nodes }
+}
+
+fn unfold_names<Label: Key + Copy + Owned>(
+  names: [Text],
+  definitions: [Definition<Label>],
+) -> List<Tree<Label>> fails DefinitionError {
+  claim every fault: DefinitionError {
+    if is_real(fault, as_terms<Label>(names), definitions) { fails }
+  }
+
+  claim if fails fault { is_real(fault, as_terms<Label>(names), definitions) }
+  claim if succeeds { definitions.all_distinct(each => each.name) }
+  claim if succeeds {
+    result.size == names.size and every at, name in names {
+      is_defined(name, definitions)
+        and result[0].graph.is_tree_of(result[at].root, :name(name), definitions)
+    }
+  }
+
+  roots = names.map(name => Term<Label>.name(name))
+  trees = unfold_all(roots, definitions)
+  prove every each in definitions { not is_real(:defined_twice(each.name), roots, definitions) }
+  prove every each in definitions { not is_defined_twice(each.name, definitions) }
+  prove every at, name in names { is_defined(name, definitions) } by {
+    prove mentions(roots[at], name) and not is_real(:undefined(name), roots, definitions)
+  }
+
+  trees
+}
