@@ -14,6 +14,7 @@ part src/trees, src/definitions, src/equality, src/subtyping, src/pairings
 part src/merging, src/folding, src/showing
 part src/schemas, src/schema_claims, src/schema_reading, src/schema_writing
 part src/used_names, src/wrappers
-part src/lemmas/trees, src/lemmas/definitions, src/lemmas/equality, src/lemmas/subtyping
-part src/lemmas/merging, src/lemmas/folding, src/lemmas/wrappers, src/lemmas/smallest
-part src/lemmas/uses, src/lemmas/schemas, src/lemmas/refolding
+part src/lemmas/trees, src/lemmas/terms, src/lemmas/definitions, src/lemmas/equality
+part src/lemmas/subtyping, src/lemmas/merging, src/lemmas/folding, src/lemmas/smallest
+part src/lemmas/used_names, src/lemmas/used_trees, src/lemmas/used_cycles
+part src/lemmas/schemas, src/lemmas/wrappers, src/lemmas/refolding

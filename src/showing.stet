@@ -54,12 +54,6 @@ fn add_term<Label: Key + Copy + Owned + Shown>(
   }
 }
 
-spec fn term_count<Label: Key + Copy + Owned>(term: Term<Label>) -> Int {
-  claim result > 0
-
-  if term is :node(_, arguments) { 1 + arguments.sum(each => term_count(each)) } else { 1 }
-}
-
 spec fn terms_left<Label: Key + Copy + Owned>(open: [[Term<Label>]]) -> Int {
   claim result >= 0
 

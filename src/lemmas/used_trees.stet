@@ -1,0 +1,157 @@
+// Why each used name's tree is a part of a public tree.
+part of unfolding
+
+spec fn Graph.has_tree_of(self, name: Text, definitions: [Definition<Label>]) -> Bool {
+  any node in 0..@nodes.size { @is_tree_of(node, :name(name), definitions) }
+}
+
+proof fn mentioned_tree_is_in_graph<Label: Key + Copy + Owned>(
+  graph: Graph<Label>,
+  node: Int,
+  term: Term<Label>,
+  name: Text,
+  definitions: [Definition<Label>],
+) {
+  require graph.is_tree_of(node, term, definitions)
+  claim if mentions(term, name) { graph.has_tree_of(name, definitions) }
+
+  if term is :node(_, arguments) {
+    prove every at, argument in arguments {
+      if mentions(argument, name) { graph.has_tree_of(name, definitions) }
+    } by {
+      argument_has_its_tree(graph, node, term, definitions, at)
+      mentioned_tree_is_in_graph(
+        graph,
+        graph.nodes[node].arguments[at],
+        argument,
+        name,
+        definitions,
+      )
+    }
+  }
+}
+
+proof fn used_tree_is_in_graph<Label: Key + Copy + Owned>(
+  graph: Graph<Label>,
+  steps: Int,
+  name: Text,
+  definitions: [Definition<Label>],
+  public: [Text],
+) {
+  require definitions.all_distinct(each => each.name), is_within(steps, name, definitions, public)
+  require every each in public { graph.has_tree_of(each, definitions) }
+  decreases max(steps, 0)
+  claim graph.has_tree_of(name, definitions)
+
+  if steps > 0
+      and definitions.find_where(
+        each => mentions(each.body, name) and is_within(steps - 1, each.name, definitions, public)
+      ) is some(at) {
+    user = definitions[at]
+    used_tree_is_in_graph(graph, steps - 1, user.name, definitions, public)
+    prove every node in 0..graph.nodes.size {
+      if graph.is_tree_of(node, :name(user.name), definitions) {
+        graph.has_tree_of(name, definitions)
+      }
+    } by {
+      body_has_its_tree(graph, node, definitions, at)
+      mentioned_tree_is_in_graph(graph, node, user.body, name, definitions)
+    }
+  }
+}
+
+// `found` says where each of the part's nodes is in the whole graph, and `tops` says the same of
+// each used name.
+proof fn used_trees_are_found<Label: Key + Copy + Owned>(
+  whole: Graph<Label>,
+  part: Graph<Label>,
+  found: [Size],
+  used: Set<Text>,
+  tops: [Size],
+  definitions: [Definition<Label>],
+  public: [Text],
+) {
+  require definitions.all_distinct(each => each.name),
+    part.maps_into(whole, found),
+    tops.size == used.size
+  require every at, name in used.keys() {
+    is_in_use(name, definitions, public) and whole.is_tree_of(tops[at], :name(name), definitions)
+  }
+
+  require whole.has_no_equal_nodes()
+  require every name in public { part.has_tree_of(name, definitions) }
+
+  claim every top in tops { found.has(top) }
+  claim every at, top in tops {
+    every node, each in found {
+      if each == top { part.is_tree_of(node, :name(used.key_at(at)), definitions) }
+    }
+  }
+
+  prove every at, top in tops {
+    found.has(top) and every node, each in found {
+      if each == top { part.is_tree_of(node, :name(used.key_at(at)), definitions) }
+    }
+  } by {
+    used_tree_is_found(whole, part, found, top, used.key_at(at), definitions, public)
+  }
+}
+
+proof fn public_trees_are_found<Label: Key + Copy + Owned>(
+  whole: Graph<Label>,
+  part: Graph<Label>,
+  found: [Size],
+  used: Set<Text>,
+  public_count: Int,
+  tops: [Size],
+  definitions: [Definition<Label>],
+  public: [Text],
+) {
+  require part.maps_into(whole, found),
+    tops.size == used.size,
+    are_first(public, public_count, used)
+  require every at in 0..public_count {
+    found.has(tops[at]) and whole.is_tree_of(tops[at], :name(used.key_at(at)), definitions)
+  }
+
+  claim every name in public { part.has_tree_of(name, definitions) } by {
+    if used.position(name) is some(at) and found.find(tops[at]) is some(node) {
+      mapping_keeps_trees(part, whole, found, node, :name(name), definitions)
+    }
+  }
+}
+
+proof fn used_tree_is_found<Label: Key + Copy + Owned>(
+  whole: Graph<Label>,
+  part: Graph<Label>,
+  found: [Size],
+  top: Size,
+  name: Text,
+  definitions: [Definition<Label>],
+  public: [Text],
+) {
+  require definitions.all_distinct(each => each.name),
+    part.maps_into(whole, found),
+    whole.has_no_equal_nodes()
+  require every each in public { part.has_tree_of(each, definitions) }
+  require is_in_use(name, definitions, public), whole.is_tree_of(top, :name(name), definitions)
+  claim found.has(top)
+  claim every node, each in found {
+    if each == top { part.is_tree_of(node, :name(name), definitions) }
+  }
+
+  prove every steps: Steps {
+    if is_within(steps.count, name, definitions, public) { part.has_tree_of(name, definitions) }
+  } by {
+    used_tree_is_in_graph(part, steps.count, name, definitions, public)
+  }
+
+  prove every node, each in found {
+    part.is_tree_of(node, :name(name), definitions) == (each == top)
+  } by {
+    mapping_keeps_trees(part, whole, found, node, :name(name), definitions)
+    if part.is_tree_of(node, :name(name), definitions) {
+      term_has_one_node(whole, each, top, :name(name), definitions)
+    }
+  }
+}
