@@ -9,19 +9,6 @@ pub data Definition<Label: Key + Copy + Owned> { name: Text, body: Term<Label> }
 // In `only_names_itself`, each name is defined as the next one, and the last as the first.
 pub type DefinitionError = defined_twice(Text) | undefined(Text) | only_names_itself(List<Text>)
 
-DefinitionError is Shown {
-  fn text(self) -> Text {
-    match self {
-      :defined_twice(name) => "{name} is defined twice"
-      :undefined(name) => "{name} isn't defined"
-      :only_names_itself(names) => {
-        chain = (names + names.first_items(1)).join(" = ")
-        "a definition only names itself, with no constructor in between: {chain}"
-      }
-    }
-  }
-}
-
 // Returns the tree that a term unfolds to. The definitions may be in any order, and all of them are
 // checked, even those that the term doesn't use.
 pub fn unfold<Label: Key + Copy + Owned>(
@@ -205,6 +192,8 @@ pub spec fn is_defined_twice<Label: Key + Copy + Owned>(
   }
 }
 
+// A root or any definition mentions the name, even a definition that nothing leads to. That's not
+// what README.md calls a used definition, which is `is_in_use`.
 pub spec fn is_used<Label: Key + Copy + Owned>(
   name: Text,
   roots: [Term<Label>],

@@ -109,7 +109,7 @@ pub spec fn FoldedSchema.makes_up_no_wrapper_name(
 
 pub spec data Steps { count: Int }
 
-// The name is public, or a definition that's in use mentions it.
+// The name is public, or a definition that's in use mentions it. README.md calls that used.
 pub spec fn is_in_use<Label: Key + Copy + Owned>(
   name: Text,
   definitions: [Definition<Label>],
@@ -118,6 +118,7 @@ pub spec fn is_in_use<Label: Key + Copy + Owned>(
   any steps: Steps { is_within(steps.count, name, definitions, public) }
 }
 
+// A chain of exactly this many mentions leads from a public name to this one.
 pub spec fn is_within<Label: Key + Copy + Owned>(
   steps: Int,
   name: Text,

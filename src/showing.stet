@@ -64,6 +64,19 @@ Definition<Label: Key + Copy + Owned + Shown> is Shown {
   fn text(self) -> Text { "{@name} = {@body}" }
 }
 
+DefinitionError is Shown {
+  fn text(self) -> Text {
+    match self {
+      :defined_twice(name) => "{name} is defined twice"
+      :undefined(name) => "{name} isn't defined"
+      :only_names_itself(names) => {
+        chain = (names + names.first_items(1)).join(" = ")
+        "a definition only names itself, with no constructor in between: {chain}"
+      }
+    }
+  }
+}
+
 // As in "pair(T1, T2) where T1 = list(T1); T2 = set(T2)".
 Folded<Label: Key + Copy + Owned + Shown> is Shown {
   fn text(self) -> Text {
@@ -130,6 +143,12 @@ Difference<Label: Key + Copy + Owned + Shown> is Shown {
 Mismatch<Label: Key + Copy + Owned + Shown> is Shown {
   fn text(self) -> Text {
     "{@sub} isn't a subtype of {@super}, at {place(@path, @is_reversed)}"
+  }
+}
+
+BadPairing is Shown {
+  fn text(self) -> Text {
+    "the rule paired arguments {@pairing.sub} and {@pairing.super}, and one of them isn't there"
   }
 }
 

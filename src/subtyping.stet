@@ -29,12 +29,6 @@ pub data Mismatch<Label: Key + Copy + Owned> {
 // At the end of the path, the rule paired an argument that isn't there.
 pub data BadPairing { path: List<Step>, pairing: Pairing }
 
-BadPairing is Shown {
-  fn text(self) -> Text {
-    "the rule paired arguments {@pairing.sub} and {@pairing.super}, and one of them isn't there"
-  }
-}
-
 // At the end of the path, the rule handed `by_field` or `by_case` names that don't describe the
 // arguments. If the last step `is_reversed`, then the subtype is in the right tree.
 pub data UnsoundNames { path: List<Step>, side: Side, fault: NameFault }
