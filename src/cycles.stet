@@ -12,7 +12,7 @@ pub fn first_nodes(next: Map<Size, Size>, candidates: [Size]) -> Set<Size> {
   claim meets_every_trap(result.keys(), next)
   claim terminates
 
-  eligible = Set.of(candidates)
+  candidate_set = Set.of(candidates)
   var unseen = copy next, firsts = Set<Size>()
   for start, _ in next {
     invariant every node, after in unseen { next.get(node) == after and _rest.has(node) }
@@ -37,7 +37,7 @@ pub fn first_nodes(next: Map<Size, Size>, candidates: [Size]) -> Set<Size> {
     // A walk that ends on its own path has found a new cycle.
     if path.find(node) is some(at) {
       proof cycle_has_a_candidate(path[at..], next, candidates)
-      if smallest_among(path[at..], eligible) is some(first) {
+      if smallest_among(path[at..], candidate_set) is some(first) {
         proof smallest_is_first(path[at..], first, next, candidates)
         firsts.add(first)
       }
@@ -69,13 +69,13 @@ pub fn first_nodes(next: Map<Size, Size>, candidates: [Size]) -> Set<Size> {
   firsts
 }
 
-fn smallest_among(nodes: [Size], eligible: Set<Size>) -> Size? {
-  claim if result is some(first) { nodes.has(first) and eligible.has(first) }
+fn smallest_among(nodes: [Size], candidates: Set<Size>) -> Size? {
+  claim if result is some(first) { nodes.has(first) and candidates.has(first) }
   claim every node in nodes {
-    if eligible.has(node) { result is some(first) and first <= node }
+    if candidates.has(node) { result is some(first) and first <= node }
   }
 
-  nodes.filter(node => eligible.has(node)).min()
+  nodes.filter(node => candidates.has(node)).min()
 }
 
 pub spec fn is_first(node: Size, next: Map<Size, Size>, candidates: [Size]) -> Bool {

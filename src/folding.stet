@@ -19,7 +19,7 @@ pub fn Tree.fold(self, prefix: Str = "T") -> Folded<Label> {
 
   graph = @reachable_graph()
   repeated = List.filled(graph.nodes.size, false)
-  names = graph.choose_names(prefix, repeated, Naming {})
+  names = graph.choose_names(prefix, repeated, Requests {})
   folded = graph.write_out(names, repeated)
   proof written_out_is_accepted([folded.root], folded.definitions, graph, names)
   prove every path: List<Size> {
@@ -119,7 +119,7 @@ pub spec fn unfold_alike<Label: Key + Copy + Owned>(
 }
 
 // What a schema asks of a fold's names. A single tree asks nothing.
-type Naming {
+type Requests {
   // This many nodes, from the first, get a name even if they aren't shared.
   root_count: Size = 0,
 
@@ -132,12 +132,12 @@ type Naming {
 
 // Every cycle gets a name, since the node where it's entered is used from outside it and inside it.
 // A wrapper that's `repeated` gets none, and passes that on to its argument.
-fn Graph.choose_names(self, prefix: Str, repeated: [Bool], take naming: Naming) -> List<Text?> {
+fn Graph.choose_names(self, prefix: Str, repeated: [Bool], take requests: Requests) -> List<Text?> {
   proved require @nodes.size > 0
-  proved require naming.gives_taken_names_once()
+  proved require requests.gives_taken_names_once()
   proved require @can_repeat(repeated, 1)
-  claim @is_named_by(result, old naming.root_count, repeated)
-    and (old naming).is_followed_by(result)
+  claim @is_named_by(result, old requests.root_count, repeated)
+    and (old requests).is_followed_by(result)
 
   var is_shared = @find_shared()
   for at, is_repeated in repeated {
@@ -151,23 +151,25 @@ fn Graph.choose_names(self, prefix: Str, repeated: [Bool], take naming: Naming) 
   var names = List<Text?>(), count = 0
   names.reserve(@nodes.size)
   for at, node in @nodes {
-    invariant names.size == at and all_differ(names) and (old naming).is_followed_by(names)
+    invariant names.size == at and all_differ(names) and (old requests).is_followed_by(names)
 
-    invariant 0 <= count and count + naming.taken.size <= at + old naming.taken.size
-    invariant every name in old naming.taken {
-      naming.taken.has(name) or is_numbered(name, prefix, count)
+    invariant 0 <= count and count + requests.taken.size <= at + old requests.taken.size
+    invariant every name in old requests.taken {
+      requests.taken.has(name) or is_numbered(name, prefix, count)
     }
 
     invariant every done, name in names {
-      if name is some(text) { naming.given.has(done) or is_numbered(text, prefix, count) }
+      if name is some(text) { requests.given.has(done) or is_numbered(text, prefix, count) }
     }
 
-    if node.arguments.is_empty() or repeated[at] or not (is_shared[at] or at < naming.root_count) {
+    if node.arguments.is_empty()
+        or repeated[at]
+        or not (is_shared[at] or at < requests.root_count) {
       names.push(none)
-    } else if naming.given.get(at) is some(name) {
+    } else if requests.given.get(at) is some(name) {
       names.push(name)
     } else {
-      names.push(next_name(prefix, edit count, edit naming.taken))
+      names.push(next_name(prefix, edit count, edit requests.taken))
     }
   }
 

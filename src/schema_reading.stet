@@ -15,18 +15,18 @@ type Schema<Label: Key + Copy + Owned> {
   public_count: Size,
 
   // The node that each used name unfolds to.
-  nodes: List<Size>,
+  used_nodes: List<Size>,
 }
   claim @graph.is_top_down(@root_count) and @graph.has_no_equal_nodes()
-  claim @graph.can_repeat(@repeated, @root_count) and @graph.cycles_pass_through(@nodes)
-  claim 0 < @public_count <= @used.size and @nodes.size == @used.size
-  claim every at, node in @nodes {
+  claim @graph.can_repeat(@repeated, @root_count) and @graph.cycles_pass_through(@used_nodes)
+  claim 0 < @public_count <= @used.size and @used_nodes.size == @used.size
+  claim every at, node in @used_nodes {
     node < if at < @public_count { @root_count } else { @graph.nodes.size }
   }
-  claim skip_no_number(@nodes[..@public_count], 0)
+  claim skip_no_number(@used_nodes[..@public_count], 0)
     and are_in_order_of_use(@graph.nodes, @root_count)
   claim every root in 0..@root_count {
-    any at, node in @nodes { at < @public_count and node == root }
+    any at, node in @used_nodes { at < @public_count and node == root }
   }
 
 // Returns none if there are no public names, though it still checks the definitions.
@@ -53,25 +53,45 @@ fn Schema.read(
   trees = unfold_names(used.keys(), definitions)
   if public.is_empty() { return none }
 
-  (whole, tops) = (trees[0].graph, trees.map(tree => tree.root))
+  // There are two graphs, which number their nodes differently. `whole` has every definition's
+  // tree, used or not, and `used_in_whole` has each used name's node there.
+  whole = trees[0].graph
+  used_in_whole = trees.map(tree => tree.root)
+
+  // `graph` has only what the public trees lead to. Its node n is `whole`'s node `kept.key_at(n)`.
   public_count = listed_once(public).size
-  var found = Set<Size>()
-  roots = number(edit found, tops[..public_count])
-  root_count = found.size
-  graph = whole.reachable_from(edit found)
-  prove every at, root in roots { root < root_count and found.key_at(root) == tops[at] }
-  prove every at, name in used.keys() { whole.is_tree_of(tops[at], :name(name), definitions) } by {
-    prove tops[at] == trees[at].root
+  var kept = Set<Size>()
+  roots = number(edit kept, used_in_whole[..public_count])
+  root_count = kept.size
+  graph = whole.reachable_from(edit kept)
+  prove every at, root in roots { root < root_count and kept.key_at(root) == used_in_whole[at] }
+  prove every at, name in used.keys() {
+    whole.is_tree_of(used_in_whole[at], :name(name), definitions)
+  } by {
+    prove used_in_whole[at] == trees[at].root
   }
 
-  spec places = found.keys()
-  proof public_trees_are_found(whole, graph, places, used, public_count, tops, definitions, public)
-  proof used_trees_are_found(whole, graph, places, used, tops, definitions, public)
-  nodes = tops.map(top => Size(found.position(top) else panic("a used tree is in a public one")))
-  prove every at, root in roots { nodes[at] == root }
-  proof cycles_have_used_names(graph, root_count, nodes, used, definitions, public)
-  repeated = graph.repeated_wrappers(root_count, wrappers, nodes)
-  Schema { graph, root_count, repeated, used, public_count, nodes }
+  proof public_trees_are_kept(
+    whole,
+    graph,
+    kept.keys(),
+    used,
+    public_count,
+    used_in_whole,
+    definitions,
+    public,
+  )
+  proof used_trees_are_kept(whole, graph, kept.keys(), used, used_in_whole, definitions, public)
+
+  // From here on, every node is one of `graph`'s.
+  used_nodes = used_in_whole.map(node => {
+    Size(kept.position(node) else panic("a used tree is in a public one"))
+  })
+
+  prove every at, root in roots { used_nodes[at] == root }
+  proof cycles_have_used_names(graph, root_count, used_nodes, used, definitions, public)
+  repeated = graph.repeated_wrappers(root_count, wrappers, used_nodes)
+  Schema { graph, root_count, repeated, used, public_count, used_nodes }
 }
 
 fn unfold_names<Label: Key + Copy + Owned>(

@@ -9,13 +9,13 @@ fn Schema.choose_names(self, prefix: Str, take taken: Set<Text>) -> List<Text?> 
   }
 
   var given = Map<Size, Text>()
-  for at, node in @nodes {
+  for at, node in @used_nodes {
     invariant every named, name in given {
-      @used.position(name) is some(first) and first < at and @nodes[first] == named
+      @used.position(name) is some(first) and first < at and @used_nodes[first] == named
     }
 
     invariant every done in 0..at {
-      given.get(@nodes[done]) is some(name)
+      given.get(@used_nodes[done]) is some(name)
         and @used.position(name) is some(first)
         and first <= done
     }
@@ -23,7 +23,7 @@ fn Schema.choose_names(self, prefix: Str, take taken: Set<Text>) -> List<Text?> 
     if not given.has(node) { given[node] = @used.key_at(at) }
   }
 
-  @graph.choose_names(prefix, @repeated, Naming { root_count: @root_count, given, taken })
+  @graph.choose_names(prefix, @repeated, Requests { root_count: @root_count, given, taken })
 }
 
 fn Schema.write_out(self, names: [Text?]) -> List<Definition<Label>> {
@@ -33,7 +33,7 @@ fn Schema.write_out(self, names: [Text?]) -> List<Definition<Label>> {
   // Each public name starts as a reference to its tree, and the one that names the tree gets its
   // body.
   var definitions = List.filled_by(@public_count, at => {
-    node = @nodes[at]
+    node = @used_nodes[at]
     body: Term<Label> = if names[node] is some(name) {
       :name(name)
     } else {
@@ -63,7 +63,7 @@ fn Schema.fate_of(self, name: Text, names: [Text?]) -> Fate {
   proved require names.size == @graph.nodes.size
 
   at = @used.position(name) else return :dropped
-  match names[@nodes[at]] {
+  match names[@used_nodes[at]] {
     some(chosen) => if chosen == name { :kept } else { :merged_into(chosen) }
     none => if at < @public_count { :kept } else { :written_in_place }
   }

@@ -2,11 +2,16 @@
 // is like any other part that has no name, so this is about those that are repeated.
 part of unfolding
 
-// Says which nodes are wrappers that are written in place more than once. `defined` has the nodes
-// that used definitions unfold to.
-fn Graph.repeated_wrappers(self, root_count: Size, labels: [Label], defined: [Size]) -> List<Bool> {
-  proved require @is_top_down(root_count) and @cycles_pass_through(defined)
-  claim @repeats(result, root_count, labels, defined) and @can_repeat(result, root_count)
+// Says which nodes are wrappers that are written in place more than once. `used_nodes` has the
+// nodes that used definitions unfold to.
+fn Graph.repeated_wrappers(
+  self,
+  root_count: Size,
+  labels: [Label],
+  used_nodes: [Size],
+) -> List<Bool> {
+  proved require @is_top_down(root_count) and @cycles_pass_through(used_nodes)
+  claim @repeats(result, root_count, labels, used_nodes) and @can_repeat(result, root_count)
 
   var repeated = List.filled(@nodes.size, false)
   if labels.is_empty() { return repeated }
@@ -14,12 +19,12 @@ fn Graph.repeated_wrappers(self, root_count: Size, labels: [Label], defined: [Si
 
   // A cycle of nothing but wrappers would be written forever, so its first defined node keeps its
   // name.
-  proof wrapper_cycles_pass_through(self, wrappers, root_count, labels, defined)
-  named = cycles.first_nodes(wrappers, defined)
+  proof wrapper_cycles_pass_through(self, wrappers, root_count, labels, used_nodes)
+  named = cycles.first_nodes(wrappers, used_nodes)
   prove every node: Size {
-    named.has(node) == @names_cycle(node, root_count, labels, defined)
+    named.has(node) == @names_cycle(node, root_count, labels, used_nodes)
   } by {
-    first_node_names_cycle(self, wrappers, root_count, labels, defined, node)
+    first_node_names_cycle(self, wrappers, root_count, labels, used_nodes, node)
   }
 
   var is_shared = @find_shared()

@@ -72,7 +72,7 @@ spec fn Graph.only_repeats(self, repeated: [Bool], names: [Text?]) -> Bool {
   }
 }
 
-spec fn Naming.gives_taken_names_once(self) -> Bool {
+spec fn Requests.gives_taken_names_once(self) -> Bool {
   every node, name in @given {
     @taken.has(name) and every other, other_name in @given {
       if other_name == name { other == node }
@@ -80,7 +80,7 @@ spec fn Naming.gives_taken_names_once(self) -> Bool {
   }
 }
 
-spec fn Naming.is_followed_by(self, names: [Text?]) -> Bool {
+spec fn Requests.is_followed_by(self, names: [Text?]) -> Bool {
   every node: Size {
     if node < names.size and names[node] is some(name) {
       if @given.has(node) { @given.get(node) == name } else { not @taken.has(name) }

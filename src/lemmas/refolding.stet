@@ -48,7 +48,9 @@ proof fn folded_schema_is_unchanged<Label: Key + Copy + Owned>(
     }
   } by {
     graph_is_unchanged(first, names, once, second, public)
-    prove every at, node in second.nodes { node < first.root_count or names[node] is not none } by {
+    prove every at, node in second.used_nodes {
+      node < first.root_count or names[node] is not none
+    } by {
       if at >= second.public_count {
         used_name_keeps_its_node(first, names, once, second, public, second.used.key_at(at))
       }
@@ -179,18 +181,18 @@ proof fn public_node_is_the_same<Label: Key + Copy + Owned>(
 ) {
   require first.public_count == second.public_count, 0 <= at < first.public_count
   require every each in 0..first.public_count {
-    are_twins(first.graph, first.nodes[each], second.graph, second.nodes[each])
+    are_twins(first.graph, first.used_nodes[each], second.graph, second.used_nodes[each])
   }
 
   decreases at
-  claim first.nodes[at] == second.nodes[at]
+  claim first.used_nodes[at] == second.used_nodes[at]
 
-  prove every earlier in 0..at { first.nodes[earlier] == second.nodes[earlier] } by {
+  prove every earlier in 0..at { first.used_nodes[earlier] == second.used_nodes[earlier] } by {
     public_node_is_the_same(first, second, earlier)
   }
 
-  if first.nodes[at] != second.nodes[at] {
-    node_has_one_twin(first.graph, first.nodes[at], second.graph, second.nodes[at])
+  if first.used_nodes[at] != second.used_nodes[at] {
+    node_has_one_twin(first.graph, first.used_nodes[at], second.graph, second.used_nodes[at])
   }
 }
 
@@ -199,7 +201,7 @@ spec fn Schema.has_public_trees_of(self, other: Schema<Label>) -> Bool {
     and @root_count == other.root_count
     and @public_count == other.public_count
     and every at in 0..@public_count {
-      @nodes[at] == other.nodes[at] and @used.key_at(at) == other.used.key_at(at)
+      @used_nodes[at] == other.used_nodes[at] and @used.key_at(at) == other.used.key_at(at)
     }
 }
 
@@ -236,12 +238,12 @@ proof fn graph_is_unchanged<Label: Key + Copy + Owned>(
 
   prove every at in 0..first.public_count { first.used.key_at(at) == second.used.key_at(at) }
   prove every at in 0..first.public_count {
-    are_twins(first.graph, first.nodes[at], second.graph, second.nodes[at])
+    are_twins(first.graph, first.used_nodes[at], second.graph, second.used_nodes[at])
   } by {
-    defined_name_has_its_node(once, first.graph, names, at, first.nodes[at])
+    defined_name_has_its_node(once, first.graph, names, at, first.used_nodes[at])
   }
 
-  prove every at in 0..first.public_count { first.nodes[at] == second.nodes[at] } by {
+  prove every at in 0..first.public_count { first.used_nodes[at] == second.used_nodes[at] } by {
     public_node_is_the_same(first, second, at)
   }
 
@@ -318,13 +320,13 @@ proof fn used_name_keeps_its_node<Label: Key + Copy + Owned>(
 ) {
   require first.gives(once, names, public), second.describes(once, public)
   require second.has_public_trees_of(first), second.used.has(name), not public.has(name)
-  claim second.used.position(name) is some(position) and names[second.nodes[position]] == name
+  claim second.used.position(name) is some(position) and names[second.used_nodes[position]] == name
 
   if second.used.position(name) is some(position)
       and once.find_where(each => each.name == name) is some(at)
       and names.find(name) is some(node) {
     defined_name_has_its_node(once, first.graph, names, at, node)
-    term_has_one_node(first.graph, node, second.nodes[position], :name(name), once)
+    term_has_one_node(first.graph, node, second.used_nodes[position], :name(name), once)
   }
 }
 
@@ -345,7 +347,7 @@ proof fn definitions_are_the_same<Label: Key + Copy + Owned>(
     at = end - 1
     definitions_are_the_same(first, once, second, twice, names, at)
     if at < first.public_count {
-      node_has_one_spelling(once[at].body, twice[at].body, first.nodes[at], first.graph, names)
+      node_has_one_spelling(once[at].body, twice[at].body, first.used_nodes[at], first.graph, names)
     } else if names.find(once[at].name) is some(node) {
       // Each list has the other's next name somewhere, and both are in order.
       prove is_defined(once[at].name, twice) and at < twice.size

@@ -6,7 +6,7 @@ spec fn Schema.describes(self, definitions: [Definition<Label>], public: [Text])
     and (every each in definitions {
       @used.has(each.name) == is_in_use(each.name, definitions, public)
     })
-    and every at, node in @nodes {
+    and every at, node in @used_nodes {
       is_defined(@used.key_at(at), definitions)
         and @graph.is_tree_of(node, :name(@used.key_at(at)), definitions)
     }
@@ -28,16 +28,16 @@ spec fn without_repeats(names: [Text]) -> [Text] {
 }
 
 spec fn Schema.repeats(self, wrappers: [Label]) -> Bool {
-  @graph.repeats(@repeated, @root_count, wrappers, @nodes)
+  @graph.repeats(@repeated, @root_count, wrappers, @used_nodes)
 }
 
 // A used name only names its own node, and no later one names that node in its place.
 spec fn Schema.is_named_by(self, names: [Text?]) -> Bool {
   @graph.is_named_by(names, @root_count, @repeated)
     and (every node, name in names {
-      if name is some(text) and @used.position(text) is some(at) { @nodes[at] == node }
+      if name is some(text) and @used.position(text) is some(at) { @used_nodes[at] == node }
     })
-    and every at, node in @nodes {
+    and every at, node in @used_nodes {
       if names[node] is some(name) { @used.position(name) is some(first) and first <= at }
     }
 }
@@ -50,8 +50,8 @@ spec fn Schema.is_written_as(self, definitions: [Definition<Label>], names: [Tex
     and every at, each in definitions {
       if at < @public_count {
         each.name == @used.key_at(at)
-          and (defines(each, @nodes[at], @graph, names)
-            or points_at(each, @nodes[at], @graph, names))
+          and (defines(each, @used_nodes[at], @graph, names)
+            or points_at(each, @used_nodes[at], @graph, names))
       } else {
         any node in @root_count..names.size { defines(each, node, @graph, names) }
       }
@@ -73,9 +73,9 @@ spec fn Schema.is_partly_written_as(
       if at < @public_count {
         each.name == @used.key_at(at)
           and if is_defined(each.name, placed) {
-            defines(each, @nodes[at], @graph, names)
+            defines(each, @used_nodes[at], @graph, names)
           } else {
-            refers_to(each.body, @nodes[at], @graph, names)
+            refers_to(each.body, @used_nodes[at], @graph, names)
           }
       } else {
         is_defined(each.name, placed)
@@ -133,7 +133,7 @@ proof fn defined_name_keeps_its_tree<Label: Key + Copy + Owned>(
 
   if schema.used.position(name) is some(position)
       and folded.definitions.find_where(each => each.name == name) is some(at) {
-    node = schema.nodes[position]
+    node = schema.used_nodes[position]
     prove every path: List<Size> {
       head_written_at(:name(name), folded.definitions, path)
         == head_written_at(:name(name), before, path)
@@ -181,8 +181,8 @@ proof fn fate_is_true<Label: Key + Copy + Owned>(
     prove every path: List<Size> {
       head_written_at(:name(name), before, path) == head_written_at(:name(other), before, path)
     } by {
-      tree_has_the_head(schema.graph, schema.nodes[at], :name(name), before, Walk { path })
-      tree_has_the_head(schema.graph, schema.nodes[at], :name(other), before, Walk { path })
+      tree_has_the_head(schema.graph, schema.used_nodes[at], :name(name), before, Walk { path })
+      tree_has_the_head(schema.graph, schema.used_nodes[at], :name(other), before, Walk { path })
     }
   }
 }
@@ -240,7 +240,7 @@ proof fn written_schema_is_smallest<Label: Key + Copy + Owned>(
 
 spec fn Schema.first_public_at(self, root: Int) -> Int {
   require 0 <= root < @root_count
-  claim 0 <= result < @public_count and @nodes[result] == root
+  claim 0 <= result < @public_count and @used_nodes[result] == root
 
-  @nodes.find_where(node => node == root) else never
+  @used_nodes.find_where(node => node == root) else never
 }

@@ -22,59 +22,59 @@ spec fn Graph.has_used_term(
   }
 }
 
-// `nodes` has the node that each used name unfolds to.
+// `used_nodes` has the node that each used name unfolds to.
 proof fn cycles_have_used_names<Label: Key + Copy + Owned>(
   graph: Graph<Label>,
   root_count: Size,
-  nodes: [Size],
+  used_nodes: [Size],
   used: Set<Text>,
   definitions: [Definition<Label>],
   public: [Text],
 ) {
-  require graph.is_top_down(root_count), graph.has_no_equal_nodes(), nodes.size == used.size
-  require every root in 0..root_count { nodes.has(root) }
+  require graph.is_top_down(root_count), graph.has_no_equal_nodes(), used_nodes.size == used.size
+  require every root in 0..root_count { used_nodes.has(root) }
   require every each in definitions {
     used.has(each.name) == is_in_use(each.name, definitions, public)
   }
 
-  require every at, node in nodes {
+  require every at, node in used_nodes {
     is_defined(used.key_at(at), definitions)
       and graph.is_tree_of(node, :name(used.key_at(at)), definitions)
   }
 
-  claim graph.cycles_pass_through(nodes)
+  claim graph.cycles_pass_through(used_nodes)
 
-  prove every at, node in nodes { graph.has_used_term(node, definitions, public) } by {
+  prove every at, node in used_nodes { graph.has_used_term(node, definitions, public) } by {
     term_is_used(graph, node, :name(used.key_at(at)), definitions, public)
   }
 
   prove every node in 0..graph.nodes.size {
     every name: Text {
       if is_in_use(name, definitions, public) and graph.is_tree_of(node, :name(name), definitions) {
-        nodes.has(node)
+        used_nodes.has(node)
       }
     }
   } by {
     tree_has_the_head(graph, node, :name(name), definitions, Walk { path: [] })
     prove is_defined(name, definitions)
     if used.position(name) is some(at) {
-      term_has_one_node(graph, node, nodes[at], :name(name), definitions)
+      term_has_one_node(graph, node, used_nodes[at], :name(name), definitions)
     }
   }
 
   prove every trap: List<Size> {
     if graph.is_trap(trap) {
-      any node in trap { nodes.has(node) }
+      any node in trap { used_nodes.has(node) }
     }
   } by {
     node_has_used_term(graph, root_count, trap[0], definitions, public)
     prove every term: Term<Label> {
       if graph.is_tree_of(trap[0], term, definitions)
           and only_mentions_used(term, definitions, public) {
-        any node in trap { nodes.has(node) }
+        any node in trap { used_nodes.has(node) }
       }
     } by {
-      term_ends_in_a_name(graph, trap, trap[0], term, nodes, definitions, public)
+      term_ends_in_a_name(graph, trap, trap[0], term, used_nodes, definitions, public)
     }
   }
 }
@@ -142,7 +142,7 @@ proof fn term_ends_in_a_name<Label: Key + Copy + Owned>(
   trap: [Size],
   node: Size,
   term: Term<Label>,
-  nodes: [Size],
+  used_nodes: [Size],
   definitions: [Definition<Label>],
   public: [Text],
 ) {
@@ -151,12 +151,12 @@ proof fn term_ends_in_a_name<Label: Key + Copy + Owned>(
   require every each in 0..graph.nodes.size {
     every name: Text {
       if is_in_use(name, definitions, public) and graph.is_tree_of(each, :name(name), definitions) {
-        nodes.has(each)
+        used_nodes.has(each)
       }
     }
   }
 
-  claim any each in trap { nodes.has(each) }
+  claim any each in trap { used_nodes.has(each) }
 
   if term is :node(_, arguments) {
     argument_has_its_tree(graph, node, term, definitions, 0)
@@ -165,7 +165,7 @@ proof fn term_ends_in_a_name<Label: Key + Copy + Owned>(
       trap,
       graph.nodes[node].arguments[0],
       arguments[0],
-      nodes,
+      used_nodes,
       definitions,
       public,
     )

@@ -60,98 +60,100 @@ proof fn used_tree_is_in_graph<Label: Key + Copy + Owned>(
   }
 }
 
-// `found` says where each of the part's nodes is in the whole graph, and `tops` says the same of
+// `kept` says where each of `graph`'s nodes is in `whole`, and `used_in_whole` says the same of
 // each used name.
-proof fn used_trees_are_found<Label: Key + Copy + Owned>(
+proof fn used_trees_are_kept<Label: Key + Copy + Owned>(
   whole: Graph<Label>,
-  part: Graph<Label>,
-  found: [Size],
+  graph: Graph<Label>,
+  kept: [Size],
   used: Set<Text>,
-  tops: [Size],
+  used_in_whole: [Size],
   definitions: [Definition<Label>],
   public: [Text],
 ) {
   require definitions.all_distinct(each => each.name),
-    part.maps_into(whole, found),
-    tops.size == used.size
+    graph.maps_into(whole, kept),
+    used_in_whole.size == used.size
   require every at, name in used.keys() {
-    is_in_use(name, definitions, public) and whole.is_tree_of(tops[at], :name(name), definitions)
+    is_in_use(name, definitions, public)
+      and whole.is_tree_of(used_in_whole[at], :name(name), definitions)
   }
 
   require whole.has_no_equal_nodes()
-  require every name in public { part.has_tree_of(name, definitions) }
+  require every name in public { graph.has_tree_of(name, definitions) }
 
-  claim every top in tops { found.has(top) }
-  claim every at, top in tops {
-    every node, each in found {
-      if each == top { part.is_tree_of(node, :name(used.key_at(at)), definitions) }
+  claim every in_whole in used_in_whole { kept.has(in_whole) }
+  claim every at, in_whole in used_in_whole {
+    every node, each in kept {
+      if each == in_whole { graph.is_tree_of(node, :name(used.key_at(at)), definitions) }
     }
   }
 
-  prove every at, top in tops {
-    found.has(top) and every node, each in found {
-      if each == top { part.is_tree_of(node, :name(used.key_at(at)), definitions) }
+  prove every at, in_whole in used_in_whole {
+    kept.has(in_whole) and every node, each in kept {
+      if each == in_whole { graph.is_tree_of(node, :name(used.key_at(at)), definitions) }
     }
   } by {
-    used_tree_is_found(whole, part, found, top, used.key_at(at), definitions, public)
+    used_tree_is_kept(whole, graph, kept, in_whole, used.key_at(at), definitions, public)
   }
 }
 
-proof fn public_trees_are_found<Label: Key + Copy + Owned>(
+proof fn public_trees_are_kept<Label: Key + Copy + Owned>(
   whole: Graph<Label>,
-  part: Graph<Label>,
-  found: [Size],
+  graph: Graph<Label>,
+  kept: [Size],
   used: Set<Text>,
   public_count: Int,
-  tops: [Size],
+  used_in_whole: [Size],
   definitions: [Definition<Label>],
   public: [Text],
 ) {
-  require part.maps_into(whole, found),
-    tops.size == used.size,
+  require graph.maps_into(whole, kept),
+    used_in_whole.size == used.size,
     are_first(public, public_count, used)
   require every at in 0..public_count {
-    found.has(tops[at]) and whole.is_tree_of(tops[at], :name(used.key_at(at)), definitions)
+    kept.has(used_in_whole[at])
+      and whole.is_tree_of(used_in_whole[at], :name(used.key_at(at)), definitions)
   }
 
-  claim every name in public { part.has_tree_of(name, definitions) } by {
-    if used.position(name) is some(at) and found.find(tops[at]) is some(node) {
-      mapping_keeps_trees(part, whole, found, node, :name(name), definitions)
+  claim every name in public { graph.has_tree_of(name, definitions) } by {
+    if used.position(name) is some(at) and kept.find(used_in_whole[at]) is some(node) {
+      mapping_keeps_trees(graph, whole, kept, node, :name(name), definitions)
     }
   }
 }
 
-proof fn used_tree_is_found<Label: Key + Copy + Owned>(
+proof fn used_tree_is_kept<Label: Key + Copy + Owned>(
   whole: Graph<Label>,
-  part: Graph<Label>,
-  found: [Size],
-  top: Size,
+  graph: Graph<Label>,
+  kept: [Size],
+  in_whole: Size,
   name: Text,
   definitions: [Definition<Label>],
   public: [Text],
 ) {
   require definitions.all_distinct(each => each.name),
-    part.maps_into(whole, found),
+    graph.maps_into(whole, kept),
     whole.has_no_equal_nodes()
-  require every each in public { part.has_tree_of(each, definitions) }
-  require is_in_use(name, definitions, public), whole.is_tree_of(top, :name(name), definitions)
-  claim found.has(top)
-  claim every node, each in found {
-    if each == top { part.is_tree_of(node, :name(name), definitions) }
+  require every each in public { graph.has_tree_of(each, definitions) }
+  require is_in_use(name, definitions, public), whole.is_tree_of(in_whole, :name(name), definitions)
+  claim kept.has(in_whole)
+  claim every node, each in kept {
+    if each == in_whole { graph.is_tree_of(node, :name(name), definitions) }
   }
 
   prove every steps: Steps {
-    if is_within(steps.count, name, definitions, public) { part.has_tree_of(name, definitions) }
+    if is_within(steps.count, name, definitions, public) { graph.has_tree_of(name, definitions) }
   } by {
-    used_tree_is_in_graph(part, steps.count, name, definitions, public)
+    used_tree_is_in_graph(graph, steps.count, name, definitions, public)
   }
 
-  prove every node, each in found {
-    part.is_tree_of(node, :name(name), definitions) == (each == top)
+  prove every node, each in kept {
+    graph.is_tree_of(node, :name(name), definitions) == (each == in_whole)
   } by {
-    mapping_keeps_trees(part, whole, found, node, :name(name), definitions)
-    if part.is_tree_of(node, :name(name), definitions) {
-      term_has_one_node(whole, each, top, :name(name), definitions)
+    mapping_keeps_trees(graph, whole, kept, node, :name(name), definitions)
+    if graph.is_tree_of(node, :name(name), definitions) {
+      term_has_one_node(whole, each, in_whole, :name(name), definitions)
     }
   }
 }

@@ -47,10 +47,10 @@ spec fn Graph.is_trap(self, trap: [Size]) -> Bool {
   }
 }
 
-spec fn Graph.cycles_pass_through(self, defined: [Size]) -> Bool {
+spec fn Graph.cycles_pass_through(self, used_nodes: [Size]) -> Bool {
   every trap: List<Size> {
     if @is_trap(trap) {
-      any node in trap { defined.has(node) }
+      any node in trap { used_nodes.has(node) }
     }
   }
 }
@@ -78,10 +78,10 @@ spec fn Graph.names_cycle(
   node: Size,
   root_count: Size,
   labels: [Label],
-  defined: [Size],
+  used_nodes: [Size],
 ) -> Bool {
   any inside: Map<Size, Size> {
-    @has_wrappers(inside, root_count, labels) and cycles.is_first(node, inside, defined)
+    @has_wrappers(inside, root_count, labels) and cycles.is_first(node, inside, used_nodes)
   }
 }
 
@@ -91,13 +91,13 @@ spec fn Graph.repeats(
   repeated: [Bool],
   root_count: Size,
   labels: [Label],
-  defined: [Size],
+  used_nodes: [Size],
 ) -> Bool {
   repeated.size == @nodes.size and every node, flag in repeated {
     flag
       == (node >= root_count
         and @is_wrapper(node, labels)
-        and not @names_cycle(node, root_count, labels, defined)
+        and not @names_cycle(node, root_count, labels, used_nodes)
         and @is_written_twice(node, repeated))
   }
 }
@@ -107,10 +107,10 @@ proof fn wrapper_cycles_pass_through<Label: Key + Copy + Owned>(
   inside: Map<Size, Size>,
   root_count: Size,
   labels: [Label],
-  defined: [Size],
+  used_nodes: [Size],
 ) {
-  require graph.has_wrappers(inside, root_count, labels), graph.cycles_pass_through(defined)
-  claim cycles.meets_every_trap(defined, inside)
+  require graph.has_wrappers(inside, root_count, labels), graph.cycles_pass_through(used_nodes)
+  claim cycles.meets_every_trap(used_nodes, inside)
 }
 
 proof fn first_node_names_cycle<Label: Key + Copy + Owned>(
@@ -118,12 +118,12 @@ proof fn first_node_names_cycle<Label: Key + Copy + Owned>(
   inside: Map<Size, Size>,
   root_count: Size,
   labels: [Label],
-  defined: [Size],
+  used_nodes: [Size],
   node: Size,
 ) {
   require graph.has_wrappers(inside, root_count, labels)
-  claim graph.names_cycle(node, root_count, labels, defined)
-    == cycles.is_first(node, inside, defined)
+  claim graph.names_cycle(node, root_count, labels, used_nodes)
+    == cycles.is_first(node, inside, used_nodes)
 }
 
 // If a node isn't shared, then whatever wraps it is its only user, which comes before it.
@@ -148,7 +148,7 @@ proof fn same_wrappers_are_repeated<Label: Key + Copy + Owned>(
 
   require second.has_public_trees_of(first), node < graph.nodes.size
   require first.repeats(labels), second.repeats(labels)
-  require every each in second.nodes {
+  require every each in second.used_nodes {
     if each >= first.root_count {
       not first.repeated[each] and graph.is_written_twice(each, first.repeated)
     }
@@ -179,28 +179,29 @@ proof fn same_node_names_cycle<Label: Key + Copy + Owned>(
   spec root_count = first.root_count
 
   require second.has_public_trees_of(first), first.repeats(labels)
-  require every each in second.nodes {
+  require every each in second.used_nodes {
     if each >= first.root_count {
       not first.repeated[each] and graph.is_written_twice(each, first.repeated)
     }
   }
 
-  claim graph.names_cycle(node, root_count, labels, first.nodes)
-    == graph.names_cycle(node, root_count, labels, second.nodes)
+  claim graph.names_cycle(node, root_count, labels, first.used_nodes)
+    == graph.names_cycle(node, root_count, labels, second.used_nodes)
 
   prove every inside: Map<Size, Size> {
     if graph.has_wrappers(inside, root_count, labels) {
-      cycles.is_first(node, inside, first.nodes) == cycles.is_first(node, inside, second.nodes)
+      cycles.is_first(node, inside, first.used_nodes)
+        == cycles.is_first(node, inside, second.used_nodes)
     }
   } by {
-    prove every each in second.nodes {
-      if inside.has(each) { cycles.is_first(each, inside, first.nodes) }
+    prove every each in second.used_nodes {
+      if inside.has(each) { cycles.is_first(each, inside, first.used_nodes) }
     } by {
-      first_node_names_cycle(graph, inside, root_count, labels, first.nodes, each)
+      first_node_names_cycle(graph, inside, root_count, labels, first.used_nodes, each)
     }
 
-    wrapper_cycles_pass_through(graph, inside, root_count, labels, second.nodes)
-    cycles.firsts_stay_first(node, inside, first.nodes, second.nodes)
+    wrapper_cycles_pass_through(graph, inside, root_count, labels, second.used_nodes)
+    cycles.firsts_stay_first(node, inside, first.used_nodes, second.used_nodes)
   }
 }
 
@@ -219,7 +220,7 @@ proof fn written_wrappers_have_used_names<Label: Key + Copy + Owned>(
   // One that isn't public names a cycle, so a used definition unfolds to it.
   prove every node, name in names {
     if node >= schema.root_count and name is some(text) and schema.graph.is_wrapper(node, labels) {
-      schema.nodes.has(node) and schema.used.has(text)
+      schema.used_nodes.has(node) and schema.used.has(text)
     }
   }
 
@@ -274,14 +275,14 @@ proof fn named_wrapper_wraps_itself<Label: Key + Copy + Owned>(
   prove every inside: Map<Size, Size> {
     every cycle: List<Size> {
       if graph.has_wrappers(inside, schema.root_count, labels)
-          and cycles.is_first_of(cycle, node, inside, schema.nodes) {
+          and cycles.is_first_of(cycle, node, inside, schema.used_nodes) {
         only_wraps(definition.body, definition.name, labels)
       }
     }
   } by {
-    cycles.cycle_has_one_first(cycle, node, inside, schema.nodes)
+    cycles.cycle_has_one_first(cycle, node, inside, schema.used_nodes)
     prove every other in cycle { other == node or names[other] is none } by {
-      first_node_names_cycle(graph, inside, schema.root_count, labels, schema.nodes, other)
+      first_node_names_cycle(graph, inside, schema.root_count, labels, schema.used_nodes, other)
     }
 
     trap_is_written_as_wrappers(definition.body, node, definition.name, cycle, graph, names, labels)
