@@ -11,7 +11,7 @@ import ./src/partition
 import ./src/trail { Trail }
 
 part src/trees, src/definitions, src/equality, src/subtyping, src/pairings
-part src/merging, src/folding, src/showing
+part src/merging, src/folding, src/forms, src/writing, src/showing
 part src/schemas, src/schema_claims, src/schema_reading, src/schema_writing
 part src/used_names, src/wrappers
 part src/lemmas/trees, src/lemmas/terms, src/lemmas/definitions, src/lemmas/equality

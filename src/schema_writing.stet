@@ -33,14 +33,7 @@ fn Schema.write_out(self, names: [Text?]) -> List<Definition<Label>> {
   // Each public name starts as a reference to its tree, and the one that names the tree gets its
   // body.
   var definitions = List.filled_by(@public_count, at => {
-    node = @used_nodes[at]
-    body: Term<Label> = if names[node] is some(name) {
-      :name(name)
-    } else {
-      :node(@graph.nodes[node].head.label, [])
-    }
-
-    Definition { name: @used.key_at(at), body }
+    Definition { name: @used.key_at(at), body: @graph.word_for(@used_nodes[at], names) }
   })
 
   written = @graph.write_out(names, @repeated)

@@ -74,44 +74,3 @@ fn Graph.find_wrappers(self, root_count: Size, labels: [Label]) -> Map<Size, Siz
 
   wrappers
 }
-
-// Writes a repeated wrapper, and any that are inside it, down to a name or a constructor with no
-// arguments.
-fn Graph.write_wrappers(self, outermost: Size, names: [Text?], repeated: [Bool]) -> Term<Label> {
-  proved require names.size == @nodes.size and @only_repeats(repeated, names)
-  proved require outermost < @nodes.size and repeated[outermost]
-  claim refers_to(result, outermost, self, names)
-
-  var wrappers = List<Size>(), node = outermost
-  while repeated[node] {
-    // No wrapper comes up twice, so the loop ends.
-    invariant node < @nodes.size and wrappers.all_distinct(each => each)
-    invariant (wrappers.first() else node) == outermost
-    invariant every at, wrapper in wrappers {
-      @wraps(wrapper, wrappers.get(at + 1) else node) and repeated[wrapper]
-    }
-
-    decreases @nodes.size - wrappers.size
-
-    proof pigeonhole_in_range(wrappers, each => each, 0, @nodes.size)
-
-    // If one did, it would be on a cycle that has no name.
-    prove if wrappers.has(node) { @is_trap_among(wrappers, repeated) }
-    wrappers.push(node)
-    node = @nodes[node].arguments[0]
-  }
-
-  var term: Term<Label> = if names[node] is some(name) {
-    :name(name)
-  } else {
-    :node(@nodes[node].head.label, [])
-  }
-
-  for at, wrapper in reverse wrappers {
-    invariant refers_to(term, wrappers.get(at) else node, self, names)
-
-    term = :node(@nodes[wrapper].head.label, [term])
-  }
-
-  term
-}
