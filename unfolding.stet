@@ -15,6 +15,6 @@ part src/merging, src/folding, src/forms, src/writing, src/showing
 part src/schemas, src/schema_claims, src/schema_reading, src/schema_writing
 part src/used_names, src/wrappers
 part src/lemmas/trees, src/lemmas/terms, src/lemmas/definitions, src/lemmas/equality
-part src/lemmas/subtyping, src/lemmas/merging, src/lemmas/folding, src/lemmas/smallest
-part src/lemmas/used_names, src/lemmas/used_trees, src/lemmas/used_cycles
+part src/lemmas/subtyping, src/lemmas/merging, src/lemmas/forms, src/lemmas/folding
+part src/lemmas/smallest, src/lemmas/used_names, src/lemmas/used_trees, src/lemmas/used_cycles
 part src/lemmas/schemas, src/lemmas/wrappers, src/lemmas/refolding

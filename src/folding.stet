@@ -18,22 +18,21 @@ pub fn Tree.fold(self, prefix: Str = "T") -> Folded<Label> {
   claim terminates
 
   graph = @reachable_graph()
-  repeated = List.filled(graph.nodes.size, false)
-  names = graph.choose_names(prefix, repeated, Requests {})
-  folded = graph.write_out(names, repeated)
-  proof written_out_is_accepted([folded.root], folded.definitions, graph, names)
+  forms = graph.choose_forms(prefix, Requests {})
+  folded = graph.write_out(forms)
+  proof written_out_is_accepted([folded.root], folded.definitions, graph, forms)
   prove every path: List<Size> {
     head_written_at(folded.root, folded.definitions, path) == graph.head_at(0, path)
   } by {
-    written_out_has_the_heads(folded.definitions, graph, names, folded.root, 0, path)
+    written_out_has_the_heads(folded.definitions, graph, forms, folded.root, 0, path)
   }
 
-  proof written_out_only_repeats_wrappers(folded, graph, names, repeated, [])
-  proof written_out_needs_every_name(folded, graph, names, repeated)
+  proof written_out_only_repeats_wrappers(folded, graph, forms, [])
+  proof written_out_needs_every_name(folded, graph, forms)
 
   // This is proved to pass, but only for the labels that the proofs were run on. A wrong result
   // would silently change the caller's types, and checking it only takes n log n steps.
-  unfolded = unfold(folded.root, folded.definitions) catch _ { panic("a fold's names are defined") }
+  unfolded = unfold(folded.root, folded.definitions) catch _ { panic("a fold's forms are defined") }
   if not unfolded.equals(self) { panic("a fold unfolds to the same tree") }
   folded
 }

@@ -1,10 +1,20 @@
 // Chooses how each of a graph's nodes is written.
 part of unfolding
 
-// What a schema asks of a fold's names. A single tree asks nothing.
+// How a node is written wherever it's used.
+// - `bare`: It has no arguments, so it's just its label.
+// - `once`: It's only written in one place, and is spelled out there.
+// - `repeated`: It's a wrapper that's written in several places, and is spelled out in each.
+// - `named`: It's spelled out in a definition, and each use is its name.
+type Form = bare | once | repeated | named(Text)
+
+// What a schema asks of a fold. A single tree asks nothing.
 type Requests {
-  // This many nodes, from the first, get a name even if they aren't shared.
-  root_count: Size = 0,
+  // This many nodes, from the first, are public trees, which get a name even if they aren't shared.
+  public_trees: Size = 0,
+
+  // The wrappers that get no name even if they are, each with its argument.
+  in_place: Map<Size, Size> = Map(),
 
   // The names that nodes take in place of a numbered one.
   given: Map<Size, Text> = Map(),
@@ -14,49 +24,47 @@ type Requests {
 }
 
 // Every cycle gets a name, since the node where it's entered is used from outside it and inside it.
-// A wrapper that's `repeated` gets none, and passes that on to its argument.
-fn Graph.choose_names(self, prefix: Str, repeated: [Bool], take requests: Requests) -> List<Text?> {
-  proved require @nodes.size > 0
-  proved require requests.gives_taken_names_once()
-  proved require @can_repeat(repeated, 1)
-  claim @is_named_by(result, old requests.root_count, repeated)
-    and (old requests).is_followed_by(result)
+// A wrapper that's repeated gets none, and passes that on to its argument.
+fn Graph.choose_forms(self, prefix: Str, take requests: Requests) -> List<Form> {
+  proved require @can_grant(requests)
+  claim @can_be_written_with(result) and @has_no_spare_name(result, old requests.public_trees)
+  claim (old requests).are_met_by(result)
 
-  var is_shared = @find_shared()
-  for at, is_repeated in repeated {
-    invariant is_shared.size == @nodes.size and every node, flag in is_shared {
-      flag == (@is_shared(node) or any done in 0..at { repeated[done] and @wraps(done, node) })
-    }
-
-    if is_repeated { is_shared[@nodes[at].arguments[0]] = true }
-  }
-
-  var names = List<Text?>(), count = 0
-  names.reserve(@nodes.size)
+  var is_written_twice = @find_shared(), forms = List<Form>(), count = 0
+  forms.reserve(@nodes.size)
   for at, node in @nodes {
-    invariant names.size == at and all_differ(names) and (old requests).is_followed_by(names)
+    invariant forms.size == at and names_differ(forms) and (old requests).are_met_by(forms)
+    invariant is_written_twice.size == @nodes.size
+      and every each, flag in is_written_twice { flag == @is_written_twice(each, forms) }
+    invariant @fits(forms) and @has_no_spare_name(forms, old requests.public_trees)
 
     invariant 0 <= count and count + requests.taken.size <= at + old requests.taken.size
     invariant every name in old requests.taken {
       requests.taken.has(name) or is_numbered(name, prefix, count)
     }
 
-    invariant every done, name in names {
-      if name is some(text) { requests.given.has(done) or is_numbered(text, prefix, count) }
+    invariant every done, form in forms {
+      if form is :named(name) { requests.given.has(done) or is_numbered(name, prefix, count) }
     }
 
-    if node.arguments.is_empty()
-        or repeated[at]
-        or not (is_shared[at] or at < requests.root_count) {
-      names.push(none)
+    if node.arguments.is_empty() {
+      forms.push(:bare)
+    } else if at >= requests.public_trees and not is_written_twice[at] {
+      forms.push(:once)
+    } else if requests.in_place.get(at) is some(argument) {
+      // The argument is written as often as the wrapper. If this is its only use, it's a later node
+      // or a public tree, so no form has to be chosen again.
+      is_written_twice[argument] = true
+      forms.push(:repeated)
     } else if requests.given.get(at) is some(name) {
-      names.push(name)
+      forms.push(:named(name))
     } else {
-      names.push(next_name(prefix, edit count, edit requests.taken))
+      forms.push(:named(next_name(prefix, edit count, edit requests.taken)))
     }
   }
 
-  names
+  prove @are_repeated_among(forms, old requests.in_place)
+  forms
 }
 
 // Counts on to a number whose name isn't taken. A name that's skipped can't come up again, so it's

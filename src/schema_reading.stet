@@ -7,8 +7,8 @@ type Schema<Label: Key + Copy + Owned> {
   graph: Graph<Label>,
   root_count: Size,
 
-  // Whether each node is a wrapper that's written in place more than once.
-  repeated: List<Bool>,
+  // The argument of each wrapper that isn't a public tree.
+  wrappers: Map<Size, Size>,
 
   // The first `public_count` of these are public.
   used: Set<Text>,
@@ -18,7 +18,8 @@ type Schema<Label: Key + Copy + Owned> {
   used_nodes: List<Size>,
 }
   claim @graph.is_top_down(@root_count) and @graph.has_no_equal_nodes()
-  claim @graph.can_repeat(@repeated, @root_count) and @graph.cycles_pass_through(@used_nodes)
+  claim every node, argument in @wrappers { node >= @root_count and @graph.wraps(node, argument) }
+  claim cycles.meets_every_trap(@used_nodes, @wrappers)
   claim 0 < @public_count <= @used.size and @used_nodes.size == @used.size
   claim every at, node in @used_nodes {
     node < if at < @public_count { @root_count } else { @graph.nodes.size }
@@ -30,11 +31,8 @@ type Schema<Label: Key + Copy + Owned> {
   }
 
 // Returns none if there are no public names, though it still checks the definitions.
-fn Schema.read(
-  definitions: [Definition<Label>],
-  public: [Text],
-  wrappers: [Label],
-) -> Schema<Label>? fails DefinitionError {
+fn Schema.read(definitions: [Definition<Label>], public: [Text], labels: [Label]) -> Schema<Label>?
+    fails DefinitionError {
   claim every fault: DefinitionError {
     if is_real(fault, as_terms<Label>(public), definitions) { fails }
   }
@@ -42,7 +40,7 @@ fn Schema.read(
   claim if fails fault { is_real(fault, as_terms<Label>(public), definitions) }
   claim if succeeds {
     if result is some(schema) {
-      schema.describes(definitions, public) and schema.repeats(wrappers)
+      schema.describes(definitions, public) and schema.has_wrappers_for(labels)
     } else {
       public.size == 0
     }
@@ -89,9 +87,9 @@ fn Schema.read(
   })
 
   prove every at, root in roots { used_nodes[at] == root }
-  proof cycles_have_used_names(graph, root_count, used_nodes, used, definitions, public)
-  repeated = graph.repeated_wrappers(root_count, wrappers, used_nodes)
-  Schema { graph, root_count, repeated, used, public_count, used_nodes }
+  wrappers = graph.find_wrappers(root_count, labels)
+  proof cycles_have_used_names(graph, root_count, wrappers, used_nodes, used, definitions, public)
+  Schema { graph, root_count, wrappers, used, public_count, used_nodes }
 }
 
 fn unfold_names<Label: Key + Copy + Owned>(

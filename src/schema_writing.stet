@@ -1,11 +1,11 @@
 // Names a schema's parts, writes its definitions, and says what became of each name.
 part of unfolding
 
-fn Schema.choose_names(self, prefix: Str, take taken: Set<Text>) -> List<Text?> {
+fn Schema.choose_forms(self, prefix: Str, take taken: Set<Text>) -> List<Form> {
   proved require every name in @used { taken.has(name) }
-  claim @is_named_by(result)
+  claim @has_forms(result)
   claim every name in old taken {
-    if result.has(name) { @used.has(name) }
+    if result.has(:named(name)) { @used.has(name) }
   }
 
   var given = Map<Size, Text>()
@@ -23,24 +23,26 @@ fn Schema.choose_names(self, prefix: Str, take taken: Set<Text>) -> List<Text?> 
     if not given.has(node) { given[node] = @used.key_at(at) }
   }
 
-  @graph.choose_names(prefix, @repeated, Requests { root_count: @root_count, given, taken })
+  in_place = @wrappers_in_place()
+  @graph.choose_forms(prefix, Requests { public_trees: @root_count, in_place, given, taken })
 }
 
-fn Schema.write_out(self, names: [Text?]) -> List<Definition<Label>> {
-  proved require @graph.is_named_by(names, @root_count, @repeated)
-  claim if @is_named_by(names) { @is_written_as(result, names) }
+fn Schema.write_out(self, forms: [Form]) -> List<Definition<Label>> {
+  proved require @graph.can_be_written_with(forms)
+  proved require every root in 0..@root_count { forms[root] is :bare | :named(_) }
+  claim if @has_forms(forms) { @is_written_as(result, forms) }
 
   // Each public name starts as a reference to its tree, and the one that names the tree gets its
   // body.
   var definitions = List.filled_by(@public_count, at => {
-    Definition { name: @used.key_at(at), body: @graph.word_for(@used_nodes[at], names) }
+    Definition { name: @used.key_at(at), body: @graph.word_for(@used_nodes[at], forms) }
   })
 
-  written = @graph.write_out(names, @repeated)
+  written = @graph.write_out(forms)
   spec all = written.definitions
   for done, each in take written.definitions {
     invariant definitions.size >= @public_count
-    invariant if @is_named_by(names) { @is_partly_written_as(definitions, all[..done], names) }
+    invariant if @has_forms(forms) { @is_partly_written_as(definitions, all[..done], forms) }
 
     if @used.position(each.name) is some(at) and at < @public_count {
       definitions[at] = each
@@ -52,12 +54,12 @@ fn Schema.write_out(self, names: [Text?]) -> List<Definition<Label>> {
   definitions
 }
 
-fn Schema.fate_of(self, name: Text, names: [Text?]) -> Fate {
-  proved require names.size == @graph.nodes.size
+fn Schema.fate_of(self, name: Text, forms: [Form]) -> Fate {
+  proved require forms.size == @graph.nodes.size
 
   at = @used.position(name) else return :dropped
-  match names[@used_nodes[at]] {
-    some(chosen) => if chosen == name { :kept } else { :merged_into(chosen) }
-    none => if at < @public_count { :kept } else { :written_in_place }
+  match forms[@used_nodes[at]] {
+    :named(chosen) => if chosen == name { :kept } else { :merged_into(chosen) }
+    :bare | :once | :repeated => if at < @public_count { :kept } else { :written_in_place }
   }
 }

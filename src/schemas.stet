@@ -64,21 +64,21 @@ pub fn fold_schema<Label: Key + Copy + Owned>(
     return FoldedSchema { definitions: [], report }
   }
 
-  names = schema.choose_names(prefix, Set.of(definitions.map(each => each.name)))
+  forms = schema.choose_forms(prefix, Set.of(definitions.map(each => each.name)))
   report =
-    definitions.map(each => ReportEntry { name: each.name, fate: schema.fate_of(each.name, names) })
-  folded = FoldedSchema { definitions: schema.write_out(names), report }
-  proof written_schema_can_replace(folded, schema, names, definitions, public)
-  proof written_schema_is_smallest(folded, schema, names, public, wrappers)
-  proof written_wrappers_are_in_place(folded, schema, names, public, wrappers)
-  proof written_wrappers_have_used_names(folded, schema, names, definitions, public, wrappers)
+    definitions.map(each => ReportEntry { name: each.name, fate: schema.fate_of(each.name, forms) })
+  folded = FoldedSchema { definitions: schema.write_out(forms), report }
+  proof written_schema_can_replace(folded, schema, forms, definitions, public)
+  proof written_schema_is_smallest(folded, schema, forms, public, wrappers)
+  proof written_wrappers_are_in_place(folded, schema, forms, public, wrappers)
+  proof written_wrappers_have_used_names(folded, schema, forms, definitions, public, wrappers)
   prove every each in definitions {
-    folded.is_fate_of(schema.fate_of(each.name, names), each.name, definitions, public)
+    folded.is_fate_of(schema.fate_of(each.name, forms), each.name, definitions, public)
   } by {
-    fate_is_true(each.name, folded, schema, names, definitions, public)
+    fate_is_true(each.name, folded, schema, forms, definitions, public)
   }
 
-  prove schema.gives(folded.definitions, names, public)
-  proof folded_schema_is_unchanged(folded.definitions, schema, names, definitions, public, wrappers)
+  prove schema.gives(folded.definitions, forms, public)
+  proof folded_schema_is_unchanged(folded.definitions, schema, forms, definitions, public, wrappers)
   folded
 }

@@ -2,126 +2,16 @@
 // from.
 part of unfolding
 
-// Whether the node is the root, or is used before this argument of this user.
-spec fn Graph.is_used_before(self, user: Int, at: Int, node: Int) -> Bool {
-  node == 0 or any earlier, each in @nodes {
-    any position, argument in each.arguments {
-      argument == node and (earlier < user or (earlier == user and position < at))
-    }
-  }
-}
-
-spec fn Graph.is_shared_before(self, user: Int, at: Int, node: Int) -> Bool {
-  any earlier, each in @nodes {
-    any position, argument in each.arguments {
-      argument == node
-        and (earlier < user or (earlier == user and position < at))
-        and @is_used_before(earlier, position, node)
-    }
-  }
-}
-
-spec fn Graph.is_shared(self, node: Int) -> Bool { @is_shared_before(@nodes.size, 0, node) }
-
-spec fn Graph.are_counted_before(
-  self,
-  user: Int,
-  at: Int,
-  is_used: [Bool],
-  is_shared: [Bool],
-) -> Bool {
-  is_used.size == @nodes.size and is_shared.size == @nodes.size and every node in 0..@nodes.size {
-    is_used[node] == @is_used_before(user, at, node)
-      and is_shared[node] == @is_shared_before(user, at, node)
-  }
-}
-
-spec fn Graph.needs_name(self, node: Int, root_count: Int, repeated: [Bool]) -> Bool {
-  0 <= node < @nodes.size
-    and @nodes[node].arguments.size > 0
-    and (node < root_count or @is_written_twice(node, repeated))
-    and repeated.get(node) == false
-}
-
-spec fn Graph.is_named_by(self, names: [Text?], root_count: Int, repeated: [Bool]) -> Bool {
-  names.size == @nodes.size and all_differ(names) and every node, name in names {
-    (name is not none) == @needs_name(node, root_count, repeated)
-  }
-}
-
-// Only nodes with arguments have names. One that has none is the root, or is used by an earlier
-// node.
-spec fn Graph.can_be_written_with(self, names: [Text?]) -> Bool {
-  0 < names.size and names.size == @nodes.size and all_differ(names) and every node, name in names {
-    if is_inner(node, self, names) {
-      node == 0 or has_user_before(node, node, @nodes)
-    } else {
-      (name is none) == (@nodes[node].arguments.size == 0)
-    }
-  }
-}
-
-// The repeated nodes have no names, and any other that's written in place is only written once.
-spec fn Graph.only_repeats(self, repeated: [Bool], names: [Text?]) -> Bool {
-  @can_repeat(repeated, 1) and names.size == @nodes.size and every node, name in names {
-    if repeated[node] {
-      name is none
-    } else {
-      not (is_inner(node, self, names) and @is_written_twice(node, repeated))
-    }
-  }
-}
-
-spec fn Requests.gives_taken_names_once(self) -> Bool {
-  every node, name in @given {
-    @taken.has(name) and every other, other_name in @given {
-      if other_name == name { other == node }
-    }
-  }
-}
-
-spec fn Requests.is_followed_by(self, names: [Text?]) -> Bool {
-  every node: Size {
-    if node < names.size and names[node] is some(name) {
-      if @given.has(node) { @given.get(node) == name } else { not @taken.has(name) }
-    }
-  }
-}
-
-spec fn is_numbered(name: Text, prefix: Str, count: Int) -> Bool {
-  any number in 1..=count { name.bytes == prefix.bytes + signed_decimal(number) }
-}
-
-spec fn all_differ(names: [Text?]) -> Bool {
-  every at, name in names {
-    every earlier in 0..at { name is none or names[earlier] != name }
-  }
-}
-
-// It has arguments and no name, so it's written inside its user.
-spec fn is_inner<Label: Key + Copy + Owned>(
-  node: Int,
-  graph: Graph<Label>,
-  names: [Text?],
-) -> Bool {
-  0 <= node < min(graph.nodes.size, names.size)
-    and names[node] is none
-    and graph.nodes[node].arguments.size > 0
-}
-
 proof fn inner_nodes_have_one_use<Label: Key + Copy + Owned>(
   graph: Graph<Label>,
-  names: [Text?],
-  repeated: [Bool],
+  forms: [Form],
   user: Int,
 ) {
-  require graph.can_be_written_with(names),
-    graph.only_repeats(repeated, names),
-    0 <= user < graph.nodes.size
+  require graph.can_be_written_with(forms), 0 <= user < graph.nodes.size
 
   spec children = graph.nodes[user].arguments
   claim every at, child in children {
-    if is_inner(child, graph, names) and not repeated[child] {
+    if forms[child] is :once {
       child > user
         and not has_user_before(user, child, graph.nodes)
         and not children[..at].has(child)
@@ -130,7 +20,7 @@ proof fn inner_nodes_have_one_use<Label: Key + Copy + Owned>(
 
   // The node isn't shared, so this is its first use. And its first use is by an earlier node.
   prove every at, child in children {
-    if is_inner(child, graph, names) and not repeated[child] {
+    if forms[child] is :once {
       child > user
         and not has_user_before(user, child, graph.nodes)
         and not children[..at].has(child)
@@ -146,16 +36,16 @@ spec fn spells<Label: Key + Copy + Owned>(
   term: Term<Label>,
   node: Int,
   graph: Graph<Label>,
-  names: [Text?],
+  forms: [Form],
 ) -> Bool {
-  0 <= node < graph.nodes.size and names.size == graph.nodes.size and match term {
-    :name(name) => names[node] == name
+  0 <= node < graph.nodes.size and forms.size == graph.nodes.size and match term {
+    :name(name) => forms[node] == :named(name)
     :node(label, arguments) => graph.nodes[node].head.label == label
       and graph.nodes[node].arguments.size == arguments.size
       and every at, argument in arguments {
         child = graph.nodes[node].arguments[at]
-        spells(argument, child, graph, names)
-          and (argument is :name(_)) == (names[child] is not none)
+        spells(argument, child, graph, forms)
+          and (argument is :name(_)) == (forms[child] is :named(_))
       }
   }
 }
@@ -165,22 +55,21 @@ spec fn refers_to<Label: Key + Copy + Owned>(
   term: Term<Label>,
   node: Int,
   graph: Graph<Label>,
-  names: [Text?],
+  forms: [Form],
 ) -> Bool {
-  0 <= node < names.size
-    and spells(term, node, graph, names)
-    and (term is :name(_)) == (names[node] is not none)
+  0 <= node < forms.size
+    and spells(term, node, graph, forms)
+    and (term is :name(_)) == (forms[node] is :named(_))
 }
 
 spec fn is_ready<Label: Key + Copy + Owned>(
   node: Int,
   bodies: [Term<Label>?],
   graph: Graph<Label>,
-  names: [Text?],
-  repeated: [Bool],
+  forms: [Form],
 ) -> Bool {
-  if is_inner(node, graph, names) and repeated.get(node) == false {
-    node < bodies.size and bodies[node] is some(body) and refers_to(body, node, graph, names)
+  if forms.get(node) is some(:once) {
+    node < bodies.size and bodies[node] is some(body) and refers_to(body, node, graph, forms)
   }
 }
 
@@ -188,12 +77,12 @@ spec fn defines<Label: Key + Copy + Owned>(
   definition: Definition<Label>,
   node: Int,
   graph: Graph<Label>,
-  names: [Text?],
+  forms: [Form],
 ) -> Bool {
-  0 <= node < names.size
-    and names[node] == definition.name
+  0 <= node < forms.size
+    and forms[node] == :named(definition.name)
     and definition.body is :node(_, _)
-    and spells(definition.body, node, graph, names)
+    and spells(definition.body, node, graph, forms)
 }
 
 // There's one definition for each named node from `first` on, and no others.
@@ -201,14 +90,14 @@ spec fn define_names_from<Label: Key + Copy + Owned>(
   first: Int,
   definitions: [Definition<Label>],
   graph: Graph<Label>,
-  names: [Text?],
+  forms: [Form],
 ) -> Bool {
   definitions.all_distinct(each => each.name)
     and (every each in definitions {
-      any node in first..names.size { defines(each, node, graph, names) }
+      any node in first..forms.size { defines(each, node, graph, forms) }
     })
-    and every node, name in names {
-      if node >= first and name is some(text) { is_defined(text, definitions) }
+    and every node, form in forms {
+      if node >= first and form is :named(name) { is_defined(name, definitions) }
     }
 }
 
@@ -216,11 +105,11 @@ spec fn define_names_from<Label: Key + Copy + Owned>(
 spec fn comes_before<Label: Key + Copy + Owned>(
   first: Definition<Label>,
   second: Definition<Label>,
-  names: [Text?],
+  forms: [Form],
 ) -> Bool {
-  every a, left in names {
-    every b, right in names {
-      if left == first.name and right == second.name { a < b }
+  every a, left in forms {
+    every b, right in forms {
+      if left == :named(first.name) and right == :named(second.name) { a < b }
     }
   }
 }
@@ -228,10 +117,10 @@ spec fn comes_before<Label: Key + Copy + Owned>(
 spec fn are_in_node_order<Label: Key + Copy + Owned>(
   definitions: [Definition<Label>],
   start: Size,
-  names: [Text?],
+  forms: [Form],
 ) -> Bool {
   every at, each in definitions {
-    every earlier in start..at { comes_before(definitions[earlier], each, names) }
+    every earlier in start..at { comes_before(definitions[earlier], each, forms) }
   }
 }
 
@@ -240,28 +129,28 @@ spec fn points_at<Label: Key + Copy + Owned>(
   definition: Definition<Label>,
   node: Int,
   graph: Graph<Label>,
-  names: [Text?],
+  forms: [Form],
 ) -> Bool {
-  not names.has(definition.name)
+  not forms.has(:named(definition.name))
     and not has_arguments(definition.body)
-    and refers_to(definition.body, node, graph, names)
+    and refers_to(definition.body, node, graph, forms)
 }
 
 // There's one definition for each named node, and any other only points at a node.
 spec fn define_graph<Label: Key + Copy + Owned>(
   definitions: [Definition<Label>],
   graph: Graph<Label>,
-  names: [Text?],
+  forms: [Form],
 ) -> Bool {
-  all_differ(names)
+  names_differ(forms)
     and definitions.all_distinct(each => each.name)
     and (every each in definitions {
-      any node in 0..names.size {
-        defines(each, node, graph, names) or points_at(each, node, graph, names)
+      any node in 0..forms.size {
+        defines(each, node, graph, forms) or points_at(each, node, graph, forms)
       }
     })
-    and every name in names {
-      if name is some(text) { is_defined(text, definitions) }
+    and every form in forms {
+      if form is :named(name) { is_defined(name, definitions) }
     }
 }
 
@@ -269,11 +158,11 @@ spec fn define_graph<Label: Key + Copy + Owned>(
 spec fn is_written_out<Label: Key + Copy + Owned>(
   folded: Folded<Label>,
   graph: Graph<Label>,
-  names: [Text?],
+  forms: [Form],
 ) -> Bool {
-  define_graph(folded.definitions, graph, names)
-    and if is_inner(0, graph, names) {
-      refers_to(folded.root, 0, graph, names)
+  define_graph(folded.definitions, graph, forms)
+    and if forms.first() is some(:once) {
+      refers_to(folded.root, 0, graph, forms)
     } else {
       not has_arguments(folded.root)
     }
@@ -283,28 +172,30 @@ proof fn written_out_is_accepted<Label: Key + Copy + Owned>(
   roots: [Term<Label>],
   definitions: [Definition<Label>],
   graph: Graph<Label>,
-  names: [Text?],
+  forms: [Form],
 ) {
-  require define_graph(definitions, graph, names)
-  require every root in roots { spells(root, 0, graph, names) }
+  require define_graph(definitions, graph, forms)
+  require every root in roots { spells(root, 0, graph, forms) }
   claim every fault: DefinitionError { not is_real(fault, roots, definitions) }
 
   prove every name: Text {
     if is_used(name, roots, definitions) { is_defined(name, definitions) }
   } by {
     prove every root in roots {
-      if mentions(root, name) { names.has(name) }
+      if mentions(root, name) { forms.has(:named(name)) }
     } by {
-      only_uses_chosen_names(root, 0, name, graph, names)
+      only_uses_chosen_names(root, 0, name, graph, forms)
     }
 
     // The same goes for each body.
     prove every each in definitions {
-      every node in 0..names.size {
-        if defines(each, node, graph, names) and mentions(each.body, name) { names.has(name) }
+      every node in 0..forms.size {
+        if defines(each, node, graph, forms) and mentions(each.body, name) {
+          forms.has(:named(name))
+        }
       }
     } by {
-      only_uses_chosen_names(each.body, node, name, graph, names)
+      only_uses_chosen_names(each.body, node, name, graph, forms)
     }
   }
 }
@@ -314,16 +205,16 @@ proof fn only_uses_chosen_names<Label: Key + Copy + Owned>(
   node: Int,
   name: Text,
   graph: Graph<Label>,
-  names: [Text?],
+  forms: [Form],
 ) {
-  require spells(term, node, graph, names)
-  claim if mentions(term, name) { names.has(name) }
+  require spells(term, node, graph, forms)
+  claim if mentions(term, name) { forms.has(:named(name)) }
 
   if term is :node(_, arguments) {
     prove every at, argument in arguments {
-      if mentions(argument, name) { names.has(name) }
+      if mentions(argument, name) { forms.has(:named(name)) }
     } by {
-      only_uses_chosen_names(argument, graph.nodes[node].arguments[at], name, graph, names)
+      only_uses_chosen_names(argument, graph.nodes[node].arguments[at], name, graph, forms)
     }
   }
 }
@@ -331,12 +222,12 @@ proof fn only_uses_chosen_names<Label: Key + Copy + Owned>(
 proof fn written_out_has_the_heads<Label: Key + Copy + Owned>(
   definitions: [Definition<Label>],
   graph: Graph<Label>,
-  names: [Text?],
+  forms: [Form],
   term: Term<Label>,
   node: Int,
   path: [Int],
 ) {
-  require define_graph(definitions, graph, names), spells(term, node, graph, names)
+  require define_graph(definitions, graph, forms), spells(term, node, graph, forms)
   decreases path.size
   claim head_written_at(term, definitions, path) == graph.head_at(node, path)
 
@@ -348,7 +239,7 @@ proof fn written_out_has_the_heads<Label: Key + Copy + Owned>(
       written_out_has_the_heads(
         definitions,
         graph,
-        names,
+        forms,
         argument,
         graph.nodes[node].arguments[path[0]],
         path[1..],

@@ -13,8 +13,8 @@ internal spec fn is_folded<Label: Key + Copy + Owned>(
 
   if public.size == 0 { return definitions.size == 0 }
   any schema: Schema<Label> {
-    any names: List<Text?> {
-      schema.gives(definitions, names, public) and schema.repeats(wrappers)
+    any forms: List<Form> {
+      schema.gives(definitions, forms, public) and schema.has_wrappers_for(wrappers)
     }
   }
 }
@@ -22,50 +22,55 @@ internal spec fn is_folded<Label: Key + Copy + Owned>(
 spec fn Schema.gives(
   self,
   definitions: [Definition<Label>],
-  names: [Text?],
+  forms: [Form],
   public: [Text],
 ) -> Bool {
-  are_first(public, @public_count, @used) and @is_written_as(definitions, names)
+  are_first(public, @public_count, @used) and @is_written_as(definitions, forms)
 }
 
 proof fn folded_schema_is_unchanged<Label: Key + Copy + Owned>(
   twice: [Definition<Label>],
   second: Schema<Label>,
-  new_names: [Text?],
+  new_forms: [Form],
   once: [Definition<Label>],
   public: [Text],
   wrappers: [Label],
 ) {
   require second.describes(once, public),
-    second.gives(twice, new_names, public),
-    second.repeats(wrappers)
+    second.gives(twice, new_forms, public),
+    second.has_wrappers_for(wrappers)
   require once.size <= 1 << 48
   claim if is_folded(once, public, wrappers) { identical(twice, once) }
 
   prove every first: Schema<Label> {
-    every names: List<Text?> {
-      if first.gives(once, names, public) and first.repeats(wrappers) { identical(twice, once) }
+    every forms: List<Form> {
+      if first.gives(once, forms, public) and first.has_wrappers_for(wrappers) {
+        identical(twice, once)
+      }
     }
   } by {
-    graph_is_unchanged(first, names, once, second, public)
+    graph_is_unchanged(first, forms, once, second, public)
     prove every at, node in second.used_nodes {
-      node < first.root_count or names[node] is not none
+      node < first.root_count or forms[node] is :named(_)
     } by {
       if at >= second.public_count {
-        used_name_keeps_its_node(first, names, once, second, public, second.used.key_at(at))
+        used_name_keeps_its_node(first, forms, once, second, public, second.used.key_at(at))
       }
     }
 
-    prove every node, flag in first.repeated { flag == second.repeated[node] } by {
-      same_wrappers_are_repeated(first, second, wrappers, node)
+    same_wrappers_are_in_place(first, second, wrappers)
+    prove every node in 0..first.graph.nodes.size {
+      (forms[node] is :repeated) == (new_forms[node] is :repeated)
+    } by {
+      same_wrappers_are_repeated(first, forms, second, new_forms, node)
     }
 
-    prove every node in 0..names.size { new_names[node] == names[node] } by {
-      name_is_unchanged(first, names, once, second, new_names, public, node)
+    prove every node in 0..forms.size { new_forms[node] == forms[node] } by {
+      form_is_unchanged(first, forms, once, second, new_forms, public, node)
     }
 
-    definitions_are_the_same(first, once, second, twice, names, once.size)
-    definitions_are_the_same(second, twice, first, once, names, twice.size)
+    definitions_are_the_same(first, once, second, twice, forms, once.size)
+    definitions_are_the_same(second, twice, first, once, forms, twice.size)
   }
 }
 
@@ -228,19 +233,19 @@ proof fn graphs_are_the_same<Label: Key + Copy + Owned>(
 
 proof fn graph_is_unchanged<Label: Key + Copy + Owned>(
   first: Schema<Label>,
-  names: [Text?],
+  forms: [Form],
   once: [Definition<Label>],
   second: Schema<Label>,
   public: [Text],
 ) {
-  require first.gives(once, names, public), second.describes(once, public)
+  require first.gives(once, forms, public), second.describes(once, public)
   claim second.has_public_trees_of(first)
 
   prove every at in 0..first.public_count { first.used.key_at(at) == second.used.key_at(at) }
   prove every at in 0..first.public_count {
     are_twins(first.graph, first.used_nodes[at], second.graph, second.used_nodes[at])
   } by {
-    defined_name_has_its_node(once, first.graph, names, at, first.used_nodes[at])
+    defined_name_has_its_node(once, first.graph, forms, at, first.used_nodes[at])
   }
 
   prove every at in 0..first.public_count { first.used_nodes[at] == second.used_nodes[at] } by {
@@ -254,78 +259,79 @@ proof fn graph_is_unchanged<Label: Key + Copy + Owned>(
 // name.
 proof fn written_node_is_in_use<Label: Key + Copy + Owned>(
   schema: Schema<Label>,
-  names: [Text?],
+  forms: [Form],
   folded: Folded<Label>,
   public: [Text],
   node: Int,
 ) {
   spec graph = schema.graph
 
-  require schema.gives(folded.definitions, names, public), is_fold_of(folded, graph, names)
-  require 0 <= node < names.size, graph.nodes[node].arguments.size > 0
+  require schema.gives(folded.definitions, forms, public), is_fold_of(folded, graph, forms)
+  require 0 <= node < forms.size, graph.nodes[node].arguments.size > 0
   decreases node
 
-  claim if names[node] is some(name) { is_in_use(name, folded.definitions, public) }
-  claim folded.term_at(location_of(node, folded, graph, names)) is some(term) and every name: Text {
+  claim if forms[node] is :named(name) { is_in_use(name, folded.definitions, public) }
+  claim folded.term_at(location_of(node, folded, graph, forms)) is some(term) and every name: Text {
     if mentions(term, name) { is_in_use(name, folded.definitions, public) }
   }
 
   use_spreads(folded.definitions, public)
-  node_is_written(folded, graph, names, node)
+  node_is_written(folded, graph, forms, node)
   if node >= schema.root_count {
     (user, at) = graph.first_use(node)
-    written_node_is_in_use(schema, names, folded, public, user)
-    argument_is_written(folded, graph, names, location_of(user, folded, graph, names), user, at)
+    written_node_is_in_use(schema, forms, folded, public, user)
+    argument_is_written(folded, graph, forms, location_of(user, folded, graph, forms), user, at)
   }
 }
 
-proof fn name_is_unchanged<Label: Key + Copy + Owned>(
+proof fn form_is_unchanged<Label: Key + Copy + Owned>(
   first: Schema<Label>,
-  names: [Text?],
+  forms: [Form],
   once: [Definition<Label>],
   second: Schema<Label>,
-  new_names: [Text?],
+  new_forms: [Form],
   public: [Text],
   node: Int,
 ) {
-  require first.gives(once, names, public), second.describes(once, public), once.size <= 1 << 48
-  require second.has_public_trees_of(first), second.is_named_by(new_names), 0 <= node < names.size
-  require first.repeated == second.repeated
-  claim new_names[node] == names[node]
+  require first.gives(once, forms, public), second.describes(once, public), once.size <= 1 << 48
+  require second.has_public_trees_of(first), second.has_forms(new_forms), 0 <= node < forms.size
+  require every at, form in forms { (form is :repeated) == (new_forms[at] is :repeated) }
+  claim new_forms[node] == forms[node]
 
-  if names[node] is some(name) and new_names[node] is some(new_name) {
+  if forms[node] is :named(name) and new_forms[node] is :named(new_name) {
     // A public tree has its first public name both times.
     if node >= first.root_count {
       // The old name is used, so the new one is a used name too, and no other has this tree.
       written_node_is_in_use(
         first,
-        names,
+        forms,
         Folded { root: :name(name), definitions: once },
         public,
         node,
       )
-      used_name_keeps_its_node(first, names, once, second, public, name)
-      used_name_keeps_its_node(first, names, once, second, public, new_name)
+      used_name_keeps_its_node(first, forms, once, second, public, name)
+      used_name_keeps_its_node(first, forms, once, second, public, new_name)
     }
   }
 }
 
 proof fn used_name_keeps_its_node<Label: Key + Copy + Owned>(
   first: Schema<Label>,
-  names: [Text?],
+  forms: [Form],
   once: [Definition<Label>],
   second: Schema<Label>,
   public: [Text],
   name: Text,
 ) {
-  require first.gives(once, names, public), second.describes(once, public)
+  require first.gives(once, forms, public), second.describes(once, public)
   require second.has_public_trees_of(first), second.used.has(name), not public.has(name)
-  claim second.used.position(name) is some(position) and names[second.used_nodes[position]] == name
+  claim second.used.position(name) is some(position)
+    and forms[second.used_nodes[position]] == :named(name)
 
   if second.used.position(name) is some(position)
       and once.find_where(each => each.name == name) is some(at)
-      and names.find(name) is some(node) {
-    defined_name_has_its_node(once, first.graph, names, at, node)
+      and forms.find(:named(name)) is some(node) {
+    defined_name_has_its_node(once, first.graph, forms, at, node)
     term_has_one_node(first.graph, node, second.used_nodes[position], :name(name), once)
   }
 }
@@ -335,25 +341,25 @@ proof fn definitions_are_the_same<Label: Key + Copy + Owned>(
   once: [Definition<Label>],
   second: Schema<Label>,
   twice: [Definition<Label>],
-  names: [Text?],
+  forms: [Form],
   end: Int,
 ) {
-  require first.is_written_as(once, names), second.is_written_as(twice, names)
+  require first.is_written_as(once, forms), second.is_written_as(twice, forms)
   require second.has_public_trees_of(first), 0 <= end <= once.size
   decreases end
   claim end <= twice.size and every at in 0..end { identical(once[at], twice[at]) }
 
   if end > 0 {
     at = end - 1
-    definitions_are_the_same(first, once, second, twice, names, at)
+    definitions_are_the_same(first, once, second, twice, forms, at)
     if at < first.public_count {
-      node_has_one_spelling(once[at].body, twice[at].body, first.used_nodes[at], first.graph, names)
-    } else if names.find(once[at].name) is some(node) {
+      node_has_one_spelling(once[at].body, twice[at].body, first.used_nodes[at], first.graph, forms)
+    } else if forms.find(:named(once[at].name)) is some(node) {
       // Each list has the other's next name somewhere, and both are in order.
       prove is_defined(once[at].name, twice) and at < twice.size
       prove is_defined(twice[at].name, once)
       prove once[at].name == twice[at].name
-      node_has_one_spelling(once[at].body, twice[at].body, node, first.graph, names)
+      node_has_one_spelling(once[at].body, twice[at].body, node, first.graph, forms)
     }
   }
 }
@@ -363,16 +369,16 @@ proof fn node_has_one_spelling<Label: Key + Copy + Owned>(
   b: Term<Label>,
   node: Int,
   graph: Graph<Label>,
-  names: [Text?],
+  forms: [Form],
 ) {
-  require spells(a, node, graph, names),
-    spells(b, node, graph, names),
+  require spells(a, node, graph, forms),
+    spells(b, node, graph, forms),
     (a is :name(_)) == (b is :name(_))
   claim identical(a, b)
 
   if a is :node(_, lefts) and b is :node(_, rights) {
     prove every at, left in lefts { identical(left, rights[at]) } by {
-      node_has_one_spelling(left, rights[at], graph.nodes[node].arguments[at], graph, names)
+      node_has_one_spelling(left, rights[at], graph.nodes[node].arguments[at], graph, forms)
     }
   }
 }

@@ -27,33 +27,45 @@ spec fn without_repeats(names: [Text]) -> [Text] {
   if before.has(last) { before } else { before + [last] }
 }
 
-spec fn Schema.repeats(self, wrappers: [Label]) -> Bool {
-  @graph.repeats(@repeated, @root_count, wrappers, @used_nodes)
-}
-
-// A used name only names its own node, and no later one names that node in its place.
-spec fn Schema.is_named_by(self, names: [Text?]) -> Bool {
-  @graph.is_named_by(names, @root_count, @repeated)
-    and (every node, name in names {
-      if name is some(text) and @used.position(text) is some(at) { @used_nodes[at] == node }
-    })
-    and every at, node in @used_nodes {
-      if names[node] is some(name) { @used.position(name) is some(first) and first <= at }
+// These are the forms that the schema's nodes get, apart from which names are made up.
+spec fn Schema.has_forms(self, forms: [Form]) -> Bool {
+  @graph.can_be_written_with(forms)
+    and @graph.has_no_spare_name(forms, @root_count)
+    and @has_first_names(forms)
+    and every node: Size {
+      node >= forms.size or match forms[node] {
+        :bare => true
+        :once => node >= @root_count
+        :repeated => @is_in_place(node)
+        :named(_) => not @is_in_place(node)
+      }
     }
 }
 
-spec fn Schema.is_written_as(self, definitions: [Definition<Label>], names: [Text?]) -> Bool {
-  @is_named_by(names)
-    and define_graph(definitions, @graph, names)
-    and are_in_node_order(definitions, @public_count, names)
+// A used name only names its own node, and no later one names that node in its place.
+spec fn Schema.has_first_names(self, forms: [Form]) -> Bool {
+  require forms.size == @graph.nodes.size
+
+  (every node, form in forms {
+    if form is :named(name) and @used.position(name) is some(at) { @used_nodes[at] == node }
+  })
+    and every at, node in @used_nodes {
+      if forms[node] is :named(name) { @used.position(name) is some(first) and first <= at }
+    }
+}
+
+spec fn Schema.is_written_as(self, definitions: [Definition<Label>], forms: [Form]) -> Bool {
+  @has_forms(forms)
+    and define_graph(definitions, @graph, forms)
+    and are_in_node_order(definitions, @public_count, forms)
     and definitions.size >= @public_count
     and every at, each in definitions {
       if at < @public_count {
         each.name == @used.key_at(at)
-          and (defines(each, @used_nodes[at], @graph, names)
-            or points_at(each, @used_nodes[at], @graph, names))
+          and (defines(each, @used_nodes[at], @graph, forms)
+            or points_at(each, @used_nodes[at], @graph, forms))
       } else {
-        any node in @root_count..names.size { defines(each, node, @graph, names) }
+        any node in @root_count..forms.size { defines(each, node, @graph, forms) }
       }
     }
 }
@@ -63,23 +75,23 @@ spec fn Schema.is_partly_written_as(
   self,
   definitions: [Definition<Label>],
   placed: [Definition<Label>],
-  names: [Text?],
+  forms: [Form],
 ) -> Bool {
   definitions.size >= @public_count
     and definitions.all_distinct(each => each.name)
-    and are_in_node_order(definitions, @public_count, names)
+    and are_in_node_order(definitions, @public_count, forms)
     and (every each in placed { is_defined(each.name, definitions) })
     and every at, each in definitions {
       if at < @public_count {
         each.name == @used.key_at(at)
           and if is_defined(each.name, placed) {
-            defines(each, @used_nodes[at], @graph, names)
+            defines(each, @used_nodes[at], @graph, forms)
           } else {
-            refers_to(each.body, @used_nodes[at], @graph, names)
+            refers_to(each.body, @used_nodes[at], @graph, forms)
           }
       } else {
         is_defined(each.name, placed)
-          and any node in @root_count..names.size { defines(each, node, @graph, names) }
+          and any node in @root_count..forms.size { defines(each, node, @graph, forms) }
       }
     }
 }
@@ -100,13 +112,13 @@ proof fn defined_names_add_no_fault<Label: Key + Copy + Owned>(
 proof fn defined_name_has_its_node<Label: Key + Copy + Owned>(
   definitions: [Definition<Label>],
   graph: Graph<Label>,
-  names: [Text?],
+  forms: [Form],
   at: Int,
   node: Int,
 ) {
-  require define_graph(definitions, graph, names), 0 <= at < definitions.size
-  require defines(definitions[at], node, graph, names)
-    or points_at(definitions[at], node, graph, names)
+  require define_graph(definitions, graph, forms), 0 <= at < definitions.size
+  require defines(definitions[at], node, graph, forms)
+    or points_at(definitions[at], node, graph, forms)
   claim graph.is_tree_of(node, :name(definitions[at].name), definitions)
 
   Definition { name, body } = definitions[at]
@@ -115,7 +127,7 @@ proof fn defined_name_has_its_node<Label: Key + Copy + Owned>(
   prove every walk: Walk {
     graph.head_at(node, walk.path) == head_written_at(:name(name), definitions, walk.path)
   } by {
-    written_out_has_the_heads(definitions, graph, names, body, node, walk.path)
+    written_out_has_the_heads(definitions, graph, forms, body, node, walk.path)
   }
 }
 
@@ -123,11 +135,11 @@ proof fn defined_name_keeps_its_tree<Label: Key + Copy + Owned>(
   name: Text,
   folded: FoldedSchema<Label>,
   schema: Schema<Label>,
-  names: [Text?],
+  forms: [Form],
   before: [Definition<Label>],
   public: [Text],
 ) {
-  require schema.describes(before, public), schema.is_written_as(folded.definitions, names)
+  require schema.describes(before, public), schema.is_written_as(folded.definitions, forms)
   require schema.used.has(name), is_defined(name, folded.definitions)
   claim folded.keeps_tree_of(name, before)
 
@@ -138,7 +150,7 @@ proof fn defined_name_keeps_its_tree<Label: Key + Copy + Owned>(
       head_written_at(:name(name), folded.definitions, path)
         == head_written_at(:name(name), before, path)
     } by {
-      defined_name_has_its_node(folded.definitions, schema.graph, names, at, node)
+      defined_name_has_its_node(folded.definitions, schema.graph, forms, at, node)
     }
   }
 }
@@ -146,16 +158,16 @@ proof fn defined_name_keeps_its_tree<Label: Key + Copy + Owned>(
 proof fn written_schema_can_replace<Label: Key + Copy + Owned>(
   folded: FoldedSchema<Label>,
   schema: Schema<Label>,
-  names: [Text?],
+  forms: [Form],
   before: [Definition<Label>],
   public: [Text],
 ) {
-  require schema.describes(before, public), schema.is_written_as(folded.definitions, names)
+  require schema.describes(before, public), schema.is_written_as(folded.definitions, forms)
   claim folded.can_replace(before, public)
 
-  written_out_is_accepted([], folded.definitions, schema.graph, names)
+  written_out_is_accepted([], folded.definitions, schema.graph, forms)
   prove every name in public { folded.keeps_tree_of(name, before) } by {
-    defined_name_keeps_its_tree(name, folded, schema, names, before, public)
+    defined_name_keeps_its_tree(name, folded, schema, forms, before, public)
   }
 }
 
@@ -163,21 +175,21 @@ proof fn fate_is_true<Label: Key + Copy + Owned>(
   name: Text,
   folded: FoldedSchema<Label>,
   schema: Schema<Label>,
-  names: [Text?],
+  forms: [Form],
   before: [Definition<Label>],
   public: [Text],
 ) {
-  require schema.describes(before, public), schema.is_written_as(folded.definitions, names)
-  require is_defined(name, before), schema.used.has(name) or not names.has(name)
-  claim folded.is_fate_of(schema.fate_of(name, names), name, before, public)
+  require schema.describes(before, public), schema.is_written_as(folded.definitions, forms)
+  require is_defined(name, before), schema.used.has(name) or not forms.has(:named(name))
+  claim folded.is_fate_of(schema.fate_of(name, forms), name, before, public)
 
-  fate = schema.fate_of(name, names)
+  fate = schema.fate_of(name, forms)
   if fate is :kept {
-    defined_name_keeps_its_tree(name, folded, schema, names, before, public)
+    defined_name_keeps_its_tree(name, folded, schema, forms, before, public)
   }
 
   if fate is :merged_into(other) and schema.used.position(name) is some(at) {
-    defined_name_keeps_its_tree(other, folded, schema, names, before, public)
+    defined_name_keeps_its_tree(other, folded, schema, forms, before, public)
     prove every path: List<Size> {
       head_written_at(:name(name), before, path) == head_written_at(:name(other), before, path)
     } by {
@@ -190,37 +202,27 @@ proof fn fate_is_true<Label: Key + Copy + Owned>(
 proof fn written_schema_is_smallest<Label: Key + Copy + Owned>(
   folded: FoldedSchema<Label>,
   schema: Schema<Label>,
-  names: [Text?],
+  forms: [Form],
   public: [Text],
   wrappers: [Label],
 ) {
   require are_first(public, schema.public_count, schema.used),
-    schema.is_written_as(folded.definitions, names)
-  require schema.repeats(wrappers)
+    schema.is_written_as(folded.definitions, forms)
+  require schema.has_wrappers_for(wrappers)
   claim folded.only_repeats_wrappers(public, wrappers) and folded.needs_every_name(public)
 
-  prove schema.graph.only_repeats(schema.repeated, names)
-  prove every node, flag in schema.repeated {
-    if flag {
-      schema.graph.is_wrapper(node, wrappers)
-        and schema.graph.is_written_twice(node, schema.repeated)
-    }
+  prove every node, form in forms {
+    if form is :repeated { schema.graph.is_wrapper(node, wrappers) }
   }
 
-  prove every name in public { is_fold_of(folded.rooted_at(name), schema.graph, names) }
+  prove every name in public { is_fold_of(folded.rooted_at(name), schema.graph, forms) }
   prove every name in public { folded.rooted_at(name).only_repeats_wrappers(wrappers) } by {
-    written_out_only_repeats_wrappers(
-      folded.rooted_at(name),
-      schema.graph,
-      names,
-      schema.repeated,
-      wrappers,
-    )
+    written_out_only_repeats_wrappers(folded.rooted_at(name), schema.graph, forms, wrappers)
   }
 
   prove every each in folded.definitions {
-    every node in schema.root_count..names.size {
-      if defines(each, node, schema.graph, names) {
+    every node in schema.root_count..forms.size {
+      if defines(each, node, schema.graph, forms) {
         any name in public {
           folded.rooted_at(name).is_part_of_root(each.body)
             and folded.rooted_at(name).is_used_twice(each.name)
@@ -231,10 +233,10 @@ proof fn written_schema_is_smallest<Label: Key + Copy + Owned>(
     root = schema.graph.path_to(node, schema.root_count).0
     at = schema.first_public_at(root)
     rooted = folded.rooted_at(schema.used.key_at(at))
-    defined_name_has_its_node(folded.definitions, schema.graph, names, at, root)
-    is_in_the_tree(rooted, schema.graph, names, each.body, node, schema.root_count)
-    written_twice_has_two_references(rooted, schema.graph, names, schema.repeated, node)
-    name_is_used_twice(rooted, schema.graph, names, each.name, node)
+    defined_name_has_its_node(folded.definitions, schema.graph, forms, at, root)
+    is_in_the_tree(rooted, schema.graph, forms, each.body, node, schema.root_count)
+    written_twice_has_two_references(rooted, schema.graph, forms, node)
+    name_is_used_twice(rooted, schema.graph, forms, each.name, node)
   }
 }
 

@@ -26,6 +26,7 @@ spec fn Graph.has_used_term(
 proof fn cycles_have_used_names<Label: Key + Copy + Owned>(
   graph: Graph<Label>,
   root_count: Size,
+  wrappers: Map<Size, Size>,
   used_nodes: [Size],
   used: Set<Text>,
   definitions: [Definition<Label>],
@@ -42,7 +43,8 @@ proof fn cycles_have_used_names<Label: Key + Copy + Owned>(
       and graph.is_tree_of(node, :name(used.key_at(at)), definitions)
   }
 
-  claim graph.cycles_pass_through(used_nodes)
+  require every node, argument in wrappers { graph.wraps(node, argument) }
+  claim cycles.meets_every_trap(used_nodes, wrappers)
 
   prove every at, node in used_nodes { graph.has_used_term(node, definitions, public) } by {
     term_is_used(graph, node, :name(used.key_at(at)), definitions, public)
@@ -63,7 +65,7 @@ proof fn cycles_have_used_names<Label: Key + Copy + Owned>(
   }
 
   prove every trap: List<Size> {
-    if graph.is_trap(trap) {
+    if cycles.is_trap(trap, wrappers) {
       any node in trap { used_nodes.has(node) }
     }
   } by {
@@ -74,7 +76,7 @@ proof fn cycles_have_used_names<Label: Key + Copy + Owned>(
         any node in trap { used_nodes.has(node) }
       }
     } by {
-      term_ends_in_a_name(graph, trap, trap[0], term, used_nodes, definitions, public)
+      term_ends_in_a_name(graph, wrappers, trap, trap[0], term, used_nodes, definitions, public)
     }
   }
 }
@@ -139,6 +141,7 @@ proof fn node_has_used_term<Label: Key + Copy + Owned>(
 // A term is finite, so one that goes round a cycle comes to a name, whose node is on the cycle.
 proof fn term_ends_in_a_name<Label: Key + Copy + Owned>(
   graph: Graph<Label>,
+  wrappers: Map<Size, Size>,
   trap: [Size],
   node: Size,
   term: Term<Label>,
@@ -146,7 +149,8 @@ proof fn term_ends_in_a_name<Label: Key + Copy + Owned>(
   definitions: [Definition<Label>],
   public: [Text],
 ) {
-  require graph.is_trap(trap), trap.has(node)
+  require every wrapper, argument in wrappers { graph.wraps(wrapper, argument) }
+  require cycles.is_trap(trap, wrappers), trap.has(node)
   require graph.is_tree_of(node, term, definitions), only_mentions_used(term, definitions, public)
   require every each in 0..graph.nodes.size {
     every name: Text {
@@ -162,6 +166,7 @@ proof fn term_ends_in_a_name<Label: Key + Copy + Owned>(
     argument_has_its_tree(graph, node, term, definitions, 0)
     term_ends_in_a_name(
       graph,
+      wrappers,
       trap,
       graph.nodes[node].arguments[0],
       arguments[0],

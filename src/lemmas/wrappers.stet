@@ -2,68 +2,21 @@
 // wrapper that keeps a name needs it, and has it from a used definition.
 part of unfolding
 
-// The node is shared, or it's the argument of a repeated wrapper.
-spec fn Graph.is_written_twice(self, node: Int, repeated: [Bool]) -> Bool {
-  @is_shared(node) or any user, flag in repeated { flag and @wraps(user, node) }
-}
-
-spec fn Graph.wraps(self, wrapper: Int, node: Int) -> Bool {
-  0 <= wrapper < @nodes.size
-    and @nodes[wrapper].arguments.size == 1
-    and @nodes[wrapper].arguments[0] == node
-}
-
 spec fn Graph.is_wrapper(self, node: Int, labels: [Label]) -> Bool {
   0 <= node < @nodes.size
     and @nodes[node].arguments.size == 1
     and labels.has(@nodes[node].head.label)
 }
 
-spec fn Graph.are_wrappers(self, repeated: [Bool], labels: [Label]) -> Bool {
-  every node, flag in repeated {
-    if flag { @is_wrapper(node, labels) }
-  }
-}
-
-// Each repeated node has one argument and isn't a root, and no walk stays among them forever.
-spec fn Graph.can_repeat(self, repeated: [Bool], root_count: Int) -> Bool {
-  repeated.size == @nodes.size
-    and (every node, flag in repeated {
-      if flag { node >= root_count and @nodes[node].arguments.size == 1 }
-    })
-    and every trap: List<Size> { not @is_trap_among(trap, repeated) }
-}
-
-spec fn Graph.is_trap_among(self, trap: [Size], repeated: [Bool]) -> Bool {
-  trap.size > 0 and every node in trap {
-    repeated.get(node) == true and any inside in trap { @wraps(node, inside) }
-  }
-}
-
-// Each of these nodes has one argument, which is among them too.
-spec fn Graph.is_trap(self, trap: [Size]) -> Bool {
-  trap.size > 0 and every node in trap {
-    any inside in trap { @wraps(node, inside) }
-  }
-}
-
-spec fn Graph.cycles_pass_through(self, used_nodes: [Size]) -> Bool {
-  every trap: List<Size> {
-    if @is_trap(trap) {
-      any node in trap { used_nodes.has(node) }
-    }
-  }
-}
-
-// `inside` has the argument of each wrapper that isn't a root.
+// `wrappers` has the argument of each wrapper that isn't a root.
 spec fn Graph.has_wrappers(
   self,
-  inside: Map<Size, Size>,
+  wrappers: Map<Size, Size>,
   root_count: Size,
   labels: [Label],
 ) -> Bool {
   every node: Size {
-    inside.get(node)
+    wrappers.get(node)
       == if node >= root_count and @is_wrapper(node, labels) {
         @nodes[node].arguments[0]
       } else {
@@ -72,155 +25,100 @@ spec fn Graph.has_wrappers(
   }
 }
 
-// The node is the first defined one on a cycle of nothing but wrappers, none of which is a root.
-spec fn Graph.names_cycle(
-  self,
-  node: Size,
-  root_count: Size,
-  labels: [Label],
-  used_nodes: [Size],
-) -> Bool {
-  any inside: Map<Size, Size> {
-    @has_wrappers(inside, root_count, labels) and cycles.is_first(node, inside, used_nodes)
+spec fn Schema.has_wrappers_for(self, labels: [Label]) -> Bool {
+  @graph.has_wrappers(@wrappers, @root_count, labels)
+}
+
+// The node is a wrapper that isn't a public tree, and isn't the one that names a cycle of wrappers.
+spec fn Schema.is_in_place(self, node: Size) -> Bool {
+  @wrappers.has(node) and not cycles.is_first(node, @wrappers, @used_nodes)
+}
+
+// A walk that came back to one of its repeated wrappers would be a cycle that has no name.
+proof fn repeated_wrappers_never_return<Label: Key + Copy + Owned>(
+  graph: Graph<Label>,
+  forms: [Form],
+  walk: List<Size>,
+  end: Size,
+) {
+  require graph.can_be_written_with(forms), walk.size <= Size.max_items()
+  require every at, wrapper in walk {
+    graph.wraps(wrapper, walk.get(at + 1) else end) and forms[wrapper] is :repeated
   }
-}
 
-// A wrapper is repeated if it's written twice, unless it's a root or it names a cycle.
-spec fn Graph.repeats(
-  self,
-  repeated: [Bool],
-  root_count: Size,
-  labels: [Label],
-  used_nodes: [Size],
-) -> Bool {
-  repeated.size == @nodes.size and every node, flag in repeated {
-    flag
-      == (node >= root_count
-        and @is_wrapper(node, labels)
-        and not @names_cycle(node, root_count, labels, used_nodes)
-        and @is_written_twice(node, repeated))
+  claim not walk.has(end)
+
+  prove every in_place: Map<Size, Size> {
+    if graph.are_repeated_among(forms, in_place) and walk.has(end) {
+      cycles.is_trap(walk, in_place)
+    }
   }
-}
-
-proof fn wrapper_cycles_pass_through<Label: Key + Copy + Owned>(
-  graph: Graph<Label>,
-  inside: Map<Size, Size>,
-  root_count: Size,
-  labels: [Label],
-  used_nodes: [Size],
-) {
-  require graph.has_wrappers(inside, root_count, labels), graph.cycles_pass_through(used_nodes)
-  claim cycles.meets_every_trap(used_nodes, inside)
-}
-
-proof fn first_node_names_cycle<Label: Key + Copy + Owned>(
-  graph: Graph<Label>,
-  inside: Map<Size, Size>,
-  root_count: Size,
-  labels: [Label],
-  used_nodes: [Size],
-  node: Size,
-) {
-  require graph.has_wrappers(inside, root_count, labels)
-  claim graph.names_cycle(node, root_count, labels, used_nodes)
-    == cycles.is_first(node, inside, used_nodes)
-}
-
-// If a node isn't shared, then whatever wraps it is its only user, which comes before it.
-proof fn only_user_is_earlier<Label: Key + Copy + Owned>(
-  graph: Graph<Label>,
-  user: Int,
-  node: Int,
-) {
-  require graph.wraps(user, node),
-    not graph.is_shared(node),
-    has_user_before(node, node, graph.nodes)
-  claim user < node
 }
 
 proof fn same_wrappers_are_repeated<Label: Key + Copy + Owned>(
   first: Schema<Label>,
+  forms: [Form],
   second: Schema<Label>,
-  labels: [Label],
-  node: Size,
+  new_forms: [Form],
+  node: Int,
 ) {
   spec graph = first.graph
 
-  require second.has_public_trees_of(first), node < graph.nodes.size
-  require first.repeats(labels), second.repeats(labels)
-  require every each in second.used_nodes {
-    if each >= first.root_count {
-      not first.repeated[each] and graph.is_written_twice(each, first.repeated)
-    }
-  }
-
+  require second.has_public_trees_of(first), 0 <= node < graph.nodes.size
+  require first.has_forms(forms), second.has_forms(new_forms)
+  require every each: Size { first.is_in_place(each) == second.is_in_place(each) }
   decreases node
 
-  claim first.repeated[node] == second.repeated[node]
+  claim (forms[node] is :repeated) == (new_forms[node] is :repeated)
 
-  same_node_names_cycle(first, second, labels, node)
   if node >= first.root_count and not graph.is_shared(node) {
-    prove every user, flag in first.repeated {
-      if graph.wraps(user, node) { flag == second.repeated[user] }
+    prove every user, form in forms {
+      if graph.wraps(user, node) { (form is :repeated) == (new_forms[user] is :repeated) }
     } by {
-      same_wrappers_are_repeated(first, second, labels, user)
+      same_wrappers_are_repeated(first, forms, second, new_forms, user)
     }
   }
 }
 
 // The second schema only defines the nodes that the first named, so each cycle has one choice left.
-proof fn same_node_names_cycle<Label: Key + Copy + Owned>(
+proof fn same_wrappers_are_in_place<Label: Key + Copy + Owned>(
   first: Schema<Label>,
   second: Schema<Label>,
   labels: [Label],
-  node: Size,
 ) {
-  spec graph = first.graph
-  spec root_count = first.root_count
+  require second.has_public_trees_of(first)
+  require first.has_wrappers_for(labels), second.has_wrappers_for(labels)
+  require every node in second.used_nodes { not first.is_in_place(node) }
+  claim every node: Size { first.is_in_place(node) == second.is_in_place(node) }
 
-  require second.has_public_trees_of(first), first.repeats(labels)
-  require every each in second.used_nodes {
-    if each >= first.root_count {
-      not first.repeated[each] and graph.is_written_twice(each, first.repeated)
-    }
-  }
-
-  claim graph.names_cycle(node, root_count, labels, first.used_nodes)
-    == graph.names_cycle(node, root_count, labels, second.used_nodes)
-
-  prove every inside: Map<Size, Size> {
-    if graph.has_wrappers(inside, root_count, labels) {
-      cycles.is_first(node, inside, first.used_nodes)
-        == cycles.is_first(node, inside, second.used_nodes)
-    }
+  prove every node: Size { first.wrappers.get(node) == second.wrappers.get(node) }
+  prove cycles.meets_every_trap(second.used_nodes, first.wrappers)
+  prove every node: Size {
+    cycles.is_first(node, first.wrappers, first.used_nodes)
+      == cycles.is_first(node, second.wrappers, second.used_nodes)
   } by {
-    prove every each in second.used_nodes {
-      if inside.has(each) { cycles.is_first(each, inside, first.used_nodes) }
-    } by {
-      first_node_names_cycle(graph, inside, root_count, labels, first.used_nodes, each)
-    }
-
-    wrapper_cycles_pass_through(graph, inside, root_count, labels, second.used_nodes)
-    cycles.firsts_stay_first(node, inside, first.used_nodes, second.used_nodes)
+    cycles.firsts_stay_first(node, first.wrappers, first.used_nodes, second.used_nodes)
   }
 }
 
 proof fn written_wrappers_have_used_names<Label: Key + Copy + Owned>(
   folded: FoldedSchema<Label>,
   schema: Schema<Label>,
-  names: [Text?],
+  forms: [Form],
   before: [Definition<Label>],
   public: [Text],
   labels: [Label],
 ) {
   require schema.describes(before, public)
-  require schema.is_written_as(folded.definitions, names), schema.repeats(labels)
+  require schema.is_written_as(folded.definitions, forms), schema.has_wrappers_for(labels)
   claim folded.makes_up_no_wrapper_name(before, public, labels)
 
   // One that isn't public names a cycle, so a used definition unfolds to it.
-  prove every node, name in names {
-    if node >= schema.root_count and name is some(text) and schema.graph.is_wrapper(node, labels) {
-      schema.used_nodes.has(node) and schema.used.has(text)
+  prove every node, form in forms {
+    if node >= schema.root_count
+        and form is :named(name)
+        and schema.graph.is_wrapper(node, labels) {
+      schema.used_nodes.has(node) and schema.used.has(name)
     }
   }
 
@@ -229,29 +127,29 @@ proof fn written_wrappers_have_used_names<Label: Key + Copy + Owned>(
       is_in_use(each.name, before, public) and folded.keeps_tree_of(each.name, before)
     }
   } by {
-    defined_name_keeps_its_tree(each.name, folded, schema, names, before, public)
+    defined_name_keeps_its_tree(each.name, folded, schema, forms, before, public)
   }
 }
 
 proof fn written_wrappers_are_in_place<Label: Key + Copy + Owned>(
   folded: FoldedSchema<Label>,
   schema: Schema<Label>,
-  names: [Text?],
+  forms: [Form],
   public: [Text],
   labels: [Label],
 ) {
   require are_first(public, schema.public_count, schema.used)
-  require schema.is_written_as(folded.definitions, names), schema.repeats(labels)
+  require schema.is_written_as(folded.definitions, forms), schema.has_wrappers_for(labels)
   claim folded.writes_wrappers_in_place(public, labels)
 
   prove every each in folded.definitions {
-    every node in schema.root_count..names.size {
-      if defines(each, node, schema.graph, names) and is_wrapper(each.body, labels) {
+    every node in schema.root_count..forms.size {
+      if defines(each, node, schema.graph, forms) and is_wrapper(each.body, labels) {
         only_wraps(each.body, each.name, labels)
       }
     }
   } by {
-    named_wrapper_wraps_itself(each, Size(node), schema, names, labels)
+    named_wrapper_wraps_itself(each, Size(node), schema, forms, labels)
   }
 }
 
@@ -260,32 +158,26 @@ proof fn named_wrapper_wraps_itself<Label: Key + Copy + Owned>(
   definition: Definition<Label>,
   node: Size,
   schema: Schema<Label>,
-  names: [Text?],
+  forms: [Form],
   labels: [Label],
 ) {
   spec graph = schema.graph
 
-  require graph.is_named_by(names, schema.root_count, schema.repeated), schema.repeats(labels)
+  require schema.has_forms(forms), schema.has_wrappers_for(labels)
   require node >= schema.root_count,
-    defines(definition, node, graph, names),
+    defines(definition, node, graph, forms),
     is_wrapper(definition.body, labels)
 
   claim only_wraps(definition.body, definition.name, labels)
 
-  prove every inside: Map<Size, Size> {
-    every cycle: List<Size> {
-      if graph.has_wrappers(inside, schema.root_count, labels)
-          and cycles.is_first_of(cycle, node, inside, schema.used_nodes) {
-        only_wraps(definition.body, definition.name, labels)
-      }
+  prove every cycle: List<Size> {
+    if cycles.is_first_of(cycle, node, schema.wrappers, schema.used_nodes) {
+      only_wraps(definition.body, definition.name, labels)
     }
   } by {
-    cycles.cycle_has_one_first(cycle, node, inside, schema.used_nodes)
-    prove every other in cycle { other == node or names[other] is none } by {
-      first_node_names_cycle(graph, inside, schema.root_count, labels, schema.used_nodes, other)
-    }
-
-    trap_is_written_as_wrappers(definition.body, node, definition.name, cycle, graph, names, labels)
+    cycles.cycle_has_one_first(cycle, node, schema.wrappers, schema.used_nodes)
+    prove every other in cycle { other == node or forms[other] is not :named(_) }
+    trap_is_written_as_wrappers(definition.body, node, definition.name, cycle, graph, forms, labels)
   }
 }
 
@@ -295,14 +187,14 @@ proof fn trap_is_written_as_wrappers<Label: Key + Copy + Owned>(
   name: Text,
   trap: [Size],
   graph: Graph<Label>,
-  names: [Text?],
+  forms: [Form],
   labels: [Label],
 ) {
-  require spells(term, node, graph, names), trap.has(node)
+  require spells(term, node, graph, forms), trap.has(node)
   require every each in trap {
     graph.is_wrapper(each, labels)
       and trap.has(graph.nodes[each].arguments[0])
-      and (names[each] is none or names[each] == name)
+      and (forms[each] is not :named(_) or forms[each] == :named(name))
   }
 
   claim only_wraps(term, name, labels)
@@ -314,7 +206,7 @@ proof fn trap_is_written_as_wrappers<Label: Key + Copy + Owned>(
       name,
       trap,
       graph,
-      names,
+      forms,
       labels,
     )
   }
