@@ -105,7 +105,7 @@ pub spec fn is_walk(nodes: [Size], end: Size, next: Map<Size, Size>) -> Bool {
 }
 
 // Each of these nodes leads to one of them, so a walk from any never ends.
-pub spec fn is_trap(nodes: [Size], next: Map<Size, Size>) -> Bool {
+pub spec fn is_trap<Node: Key + Copy + Owned>(nodes: [Node], next: Map<Node, Node>) -> Bool {
   nodes.size > 0 and every node in nodes { next.get(node) is some(after) and nodes.has(after) }
 }
 

@@ -343,7 +343,7 @@ fn place_names<Label: Key + Copy + Owned>(
 
   prove every names: List<Text> {
     if only_name_each_other(names, definitions) {
-      is_trap(names, aliases) and aliases.has(names[0])
+      cycles.is_trap(names, aliases) and aliases.has(names[0])
     }
   }
 
@@ -389,7 +389,7 @@ fn place_alias(alias: Text, aliases: Map<Text, Text>, edit places: Map<Text, Siz
     }
 
     invariant every names: List<Text> {
-      if is_trap(names, aliases) {
+      if cycles.is_trap(names, aliases) {
         every link in chain {
           if names.has(link) { names.has(name) }
         }

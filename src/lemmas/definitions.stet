@@ -48,14 +48,10 @@ spec fn aliases_agree(aliases: Map<Text, Text>, places: Map<Text, Size>) -> Bool
   }
 }
 
-// There's no way out of these aliases.
-spec fn is_trap(names: [Text], aliases: Map<Text, Text>) -> Bool {
-  every name in names { aliases.get(name) is some(target) and names.has(target) }
-}
-
+// No alias has a place if there's no way out of it.
 spec fn none_is_trapped(aliases: Map<Text, Text>, places: Map<Text, Size>) -> Bool {
   every names: List<Text> {
-    if is_trap(names, aliases) {
+    if cycles.is_trap(names, aliases) {
       every name in names { not places.has(name) }
     }
   }
