@@ -76,7 +76,7 @@ fn Graph.trees_at(self, roots: [Size]) -> List<Tree<Label>> {
 
 // Moves each node to its new place, and keeps the first of those that share one.
 fn Graph.merged(self, places: [Size]) -> Graph<Label> {
-  proved require places.size == @nodes.size and count_up(places, 0)
+  proved require places.size == @nodes.size and skip_no_number(places, 0)
   proved require @only_joins_equal_nodes(places)
   claim @maps_into(result, places) and every place in 0..result.nodes.size { places.has(place) }
 
@@ -99,7 +99,7 @@ fn Graph.merged(self, places: [Size]) -> Graph<Label> {
 
 // Gives each node a number, which it shares with those that unfold to the same tree.
 fn Graph.number_trees(self) -> List<Size> {
-  claim result.size == @nodes.size and count_up(result, 0)
+  claim result.size == @nodes.size and skip_no_number(result, 0)
   claim @only_joins_equal_nodes(result) and @joins_all_equal_nodes(result)
 
   var heads = Set<read Head<Label>>(), blocks = Set<Size>()
@@ -123,10 +123,9 @@ fn Graph.number_trees(self) -> List<Size> {
 fn number<T: Key + Copy>(edit seen: Set<T>, values: [T]) -> List<Size> {
   from values
   claim (old seen).keys().is_prefix_of(seen.keys())
-  claim result.size == values.size and count_up(result, old seen.size)
+  claim result.size == values.size and skip_no_number(result, old seen.size)
   claim every at, each in result { each < seen.size and seen.key_at(each) == values[at] }
   claim every each in old seen.size..seen.size { result.has(each) }
-  claim skip_no_number(result, old seen.size)
 
   var numbers = List<Size>()
   numbers.reserve(values.size)

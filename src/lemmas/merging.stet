@@ -35,14 +35,7 @@ spec fn Graph.agree_to_depth(self, a: Int, b: Int, depth: Int) -> Bool {
   }
 }
 
-// No number comes before a smaller one has, apart from those below `first`.
-spec fn count_up(numbers: [Size], first: Int) -> Bool {
-  every at, each in numbers {
-    each <= first or any earlier in 0..at { numbers[earlier] == each - 1 }
-  }
-}
-
-// The same as `count_up`, but it says so of every smaller number, and not just the one before.
+// No number comes before all the smaller ones have, apart from those below `first`.
 spec fn skip_no_number(numbers: [Size], first: Int) -> Bool {
   every at, each in numbers {
     every smaller in first..each {
