@@ -70,7 +70,8 @@ fn Graph.choose_forms(self, prefix: Str, take requests: Requests) -> List<Form> 
 // Counts on to a number whose name isn't taken. A name that's skipped can't come up again, so it's
 // removed, and that's why the search ends.
 fn next_name(prefix: Str, edit count: Int, edit taken: Set<Text>) -> Text {
-  proved require 0 <= count <= 1 << 60
+  // Each number so far went to a node or to a taken name, so the count can't overflow.
+  proved require 0 <= count <= 2 * Size.max_items()
   claim old count < count and count + taken.size == old count + old taken.size + 1
   claim is_numbered(result, prefix, count) and not is_numbered(result, prefix, old count)
   claim not (old taken).has(result)

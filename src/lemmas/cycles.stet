@@ -14,6 +14,7 @@ spec fn marks_seen_traps(
   }
 }
 
+// `is_first` only ranges over lists that code could have, so the cycle's size is bounded.
 proof fn smallest_is_first(
   cycle: List<Size>,
   node: Size,
@@ -24,6 +25,7 @@ proof fn smallest_is_first(
   claim is_first(node, next, candidates)
 }
 
+// The same goes for `meets_every_trap`.
 proof fn cycle_has_a_candidate(cycle: List<Size>, next: Map<Size, Size>, candidates: [Size]) {
   require is_cycle(cycle, next), meets_every_trap(candidates, next), cycle.size <= Size.max_items()
   claim any node in cycle { candidates.has(node) }

@@ -159,7 +159,7 @@ internal spec fn chains_end<Label: Key + Copy + Owned>(definitions: [Definition<
 }
 
 internal proof fn all_names_expand<Label: Key + Copy + Owned>(definitions: [Definition<Label>]) {
-  require chains_end(definitions), definitions.size <= 1 << 48
+  require chains_end(definitions), definitions.size <= Size.max_items()
   claim all_expand(definitions)
 
   prove every name: Text {
@@ -177,7 +177,9 @@ proof fn name_expands<Label: Key + Copy + Owned>(
   chain: List<Text>,
   definitions: [Definition<Label>],
 ) {
-  require chains_end(definitions), definitions.size <= 1 << 48, is_defined(name, definitions)
+  require chains_end(definitions),
+    definitions.size <= Size.max_items(),
+    is_defined(name, definitions)
   require chain.all_distinct(link => link), chain.size <= definitions.size
   require every link in chain {
     any each in definitions {

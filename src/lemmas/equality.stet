@@ -79,7 +79,7 @@ proof fn checked_visits_agree<Label: Key + Copy + Owned>(
   require assumed.size == left.nodes.size + right.nodes.size,
     follow_from(assumed, left, right, visits)
   require every visit in visits { is_checked(visit, assumed, left, right) }
-  require path.size <= 1 << 48
+  require path.size <= Size.max_items()
   decreases path.size
   claim visits_agree(left, right, visits, path)
 

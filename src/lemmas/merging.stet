@@ -134,7 +134,7 @@ proof fn agreeing_nodes_are_alike<Label: Key + Copy + Owned>(
   depth: Int,
 ) {
   require graph.is_described_by(kinds, arguments), 0 <= a < kinds.size, 0 <= b < kinds.size
-  require 0 <= depth <= 1 << 48, graph.agree_to_depth(a, b, depth)
+  require 0 <= depth <= Size.max_items(), graph.agree_to_depth(a, b, depth)
   decreases depth
   claim partition.are_alike(a, b, kinds, arguments, depth)
 
@@ -159,7 +159,7 @@ proof fn arguments_agree<Label: Key + Copy + Owned>(
 ) {
   require 0 <= a < graph.nodes.size,
     0 <= b < graph.nodes.size,
-    depth <= 1 << 48,
+    depth <= Size.max_items(),
     graph.agree_to_depth(a, b, depth)
   require at < graph.nodes[a].arguments.size, at < graph.nodes[b].arguments.size
 

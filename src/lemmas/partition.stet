@@ -148,7 +148,8 @@ spec fn is_stable_below(
 
 // A lemma's lists have no limit, but a Use only holds a node and a position that code could have.
 spec fn fits_in_memory(arguments: [List<Size>]) -> Bool {
-  arguments.size <= 1 << 48 and every successors in arguments { successors.size <= 1 << 48 }
+  arguments.size <= Size.max_items()
+    and every successors in arguments { successors.size <= Size.max_items() }
 }
 
 proof fn stays_stable(

@@ -39,7 +39,7 @@ proof fn folded_schema_is_unchanged<Label: Key + Copy + Owned>(
   require second.describes(once, public),
     second.gives(twice, new_forms, public),
     second.has_wrappers_for(wrappers)
-  require once.size <= 1 << 48
+  require once.size <= Size.max_items()
   claim if is_folded(once, public, wrappers) { identical(twice, once) }
 
   prove every first: Schema<Label> {
@@ -293,7 +293,9 @@ proof fn form_is_unchanged<Label: Key + Copy + Owned>(
   public: [Text],
   node: Int,
 ) {
-  require first.gives(once, forms, public), second.describes(once, public), once.size <= 1 << 48
+  require first.gives(once, forms, public),
+    second.describes(once, public),
+    once.size <= Size.max_items()
   require second.has_public_trees_of(first), second.has_forms(new_forms), 0 <= node < forms.size
   require every at, form in forms { (form is :repeated) == (new_forms[at] is :repeated) }
   claim new_forms[node] == forms[node]

@@ -145,7 +145,7 @@ proof fn bad_pairing_refutes<Label: Key + Copy + Owned>(
     and pairings.has(pairing)
   require heads_at(left, right, path) is some((sub, super))
     and (pairing.sub >= sub.arity or pairing.super >= super.arity)
-  require path.size < 1 << 48
+  require path.size < Size.max_items()
   claim not is_subtype(left, right, rule)
 
   step = Step {
