@@ -26,6 +26,8 @@ fn Schema.wrappers_in_place(self) -> Map<Size, Size> {
 
   claim @graph.can_write_in_place(result)
 
+  // The search hashes every used name's node, which a schema with no wrappers needn't pay for.
+  if @wrappers.is_empty() { return Map() }
   named = cycles.first_nodes(@wrappers, @used_nodes)
   var in_place = copy @wrappers
   for node in named { _ = in_place.swap_remove(node) }
