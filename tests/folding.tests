@@ -1,12 +1,8 @@
 import random
-import unfolding { Definition, Folded, Term }
+import unfolding { Definition, Term }
 import ./model
-import ./notation { Source, source, tree }
+import ./notation { Source, as_source, source, tree }
 import ./samples { disguised, random_source, ring, tangled_source }
-
-fn as_source(folded: Folded<Text>) -> Source {
-  Source { root: folded.root, definitions: folded.definitions }
-}
 
 fn folds_to(given: Str, expected: Str) -> Bool { as_source(tree(given).fold()) == source(expected) }
 

@@ -2,7 +2,7 @@
 // A label that does too is quoted, as in "pair('T1', L)". A label may have field or case names, as
 // in "record<a b>(int, text)".
 import scan
-import unfolding { Definition, Term, Tree }
+import unfolding { Definition, Folded, Term, Tree }
 
 const word_bytes = ascii_set_where(c => c.is_letter() or c.is_digit() or c == '_')
 
@@ -10,6 +10,10 @@ const word_bytes = ascii_set_where(c => c.is_letter() or c.is_digit() or c == '_
 pub data Source { root: Term<Text>, definitions: List<Definition<Text>> }
 
 pub fn Source.tree(self) -> Tree<Text> { unfolding.unfold(@root, @definitions) }
+
+pub fn as_source(folded: Folded<Text>) -> Source {
+  Source { root: folded.root, definitions: folded.definitions }
+}
 
 pub fn Source.body_of(self, name: Str) -> Term<Text> {
   (@definitions.first_where(each => each.name == name) else panic("it isn't defined")).body

@@ -5,12 +5,7 @@ import ./notation { Source, schema }
 import ./samples {
   careless_source, disguised, random_source, repetitive_source, some_names, tangled_source,
 }
-
-fn folded(text: Str, public: [Text]) -> Text { "{fold_schema(schema(text), public)}" }
-
-fn report(text: Str, public: [Text]) -> Text {
-  fold_schema(schema(text), public).report.map(entry => "{entry}").join("; ")
-}
+import ./schema_helpers { checked_fold, folded, report }
 
 const forum = "User = record<id posts>(int, list(Post)); "
   + "Post = record<author replies>(User, list(Reply)); "
@@ -121,9 +116,7 @@ test "a folded schema matches the model's, and folding it again changes nothing"
   for given in [disguised(edit rng, small), tangled_source(edit rng), repetitive_source(edit rng)] {
     // Numbering with D runs into the names that are defined.
     (public, prefix) = (some_names(edit rng, given), ["T", "D"][rng.below(2)])
-    once = fold_schema(given.definitions, public, prefix)
-    expect once == model.fold_schema(given.definitions, public, prefix)
-    expect fold_schema(once.definitions, public, prefix).definitions == once.definitions
+    _ = checked_fold(given.definitions, public, prefix)
   }
 }
 

@@ -2,7 +2,7 @@ import random
 import unfolding {
   BadPairing, Definition, Head, Mismatch, Pairing, Step, Term, UnsoundNames, fold_schema,
 }
-import ./notation { Source, printed_source, schema, source, tree }
+import ./notation { Source, as_source, printed_source, schema, source, tree }
 import ./samples {
   random_source, repetitive_source, ring, some_labels, some_names, with_labels_like_names,
 }
@@ -97,8 +97,7 @@ test "a very deep term is shown" {
 test "a fold's text reads back as the same terms" (seed: u64) {
   var rng = random.new(seed)
   folded = random_source(edit rng).tree().fold()
-  reread = source("{folded}")
-  expect reread.root == folded.root and reread.definitions == folded.definitions
+  expect source("{folded}") == as_source(folded)
 }
 
 // If the text reads back as just these terms, then no others print the same.
@@ -120,10 +119,7 @@ test "a fold or a schema can be read back, even if its labels look like names" (
   for plain in [random_source(edit rng), repetitive_source(edit rng)] {
     (given, prefix) = (with_labels_like_names(edit rng, plain), ["T", "D"][rng.below(2)])
     folded = given.tree().fold(prefix)
-    expect_plain_and_clear("{folded}", Source {
-      root: folded.root,
-      definitions: folded.definitions,
-    })
+    expect_plain_and_clear("{folded}", as_source(folded))
 
     public = some_names(edit rng, given) + ["D0"]
     whole = fold_schema(given.definitions, public, prefix, some_labels(edit rng))

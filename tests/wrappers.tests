@@ -6,14 +6,7 @@ import ./samples {
   cyclic_source, disguised, repetitive_source, some_labels, some_names, tangled_source,
   wrapped_source,
 }
-
-fn folded(text: Str, public: [Text], wrappers: [Text]) -> Text {
-  "{fold_schema(schema(text), public, wrappers: wrappers)}"
-}
-
-fn report(text: Str, public: [Text], wrappers: [Text]) -> Text {
-  fold_schema(schema(text), public, wrappers: wrappers).report.map(entry => "{entry}").join("; ")
-}
+import ./schema_helpers { checked_fold, folded, report }
 
 const shop = "User = record<nick tags orders>(optional(text), list(text), list(Order)); "
   + "Order = record<buyer note tags>(User, optional(text), list(text))"
@@ -198,9 +191,7 @@ test "wrappers fold as the model's do, and folding again changes nothing" (seed:
 
     // With few public names, more cycles have none.
     if rng.below(2) == 0 and given.root is :name(top) { public = [top] }
-    once = fold_schema(given.definitions, public, prefix, wrappers)
-    expect once == model.fold_schema(given.definitions, public, prefix, wrappers)
-    expect fold_schema(once.definitions, public, prefix, wrappers).definitions == once.definitions
+    _ = checked_fold(given.definitions, public, prefix, wrappers)
   }
 }
 
@@ -211,15 +202,12 @@ test "a wrapper never gets a made-up name, and a cycle keeps the model's" (seed:
   for given in [small, disguised(edit rng, small)] {
     var public = some_names(edit rng, given)
     if rng.below(4) > 0 and given.root is :name(top) { public = [top] }
-    once = fold_schema(given.definitions, public, "T", labels)
+    once = checked_fold(given.definitions, public, "T", labels)
     for Definition { name, body } in once.definitions {
       if body is :node(label, [_]) and labels.has(label) {
         expect once.report.has(ReportEntry { name, fate: :kept })
       }
     }
-
-    expect once == model.fold_schema(given.definitions, public, "T", labels)
-    expect fold_schema(once.definitions, public, "T", labels).definitions == once.definitions
   }
 }
 
