@@ -2,12 +2,7 @@
 # Adds the package to a new program that may neither panic nor loop forever, and proves the package's
 # rules there, for a label type that isn't Int. It takes a few minutes, so the gate doesn't run it.
 set -eu
-package=$(cd "$(dirname "$0")/.." && pwd)
-program=$(mktemp -d)
-trap 'rm -rf "$program"' EXIT
-cd "$program"
-stet new . tool empty > /dev/null
-stet add "$package" trees/unfolding
+. "$(dirname "$0")/../test/support/scratch.sh"
 
 cat > src/main.stet <<'END'
 must not panic

@@ -1,12 +1,7 @@
 #!/bin/sh
 # Checks what README.md says of a label's type, from a program that adds the package.
 set -eu
-package=$(cd "$(dirname "$0")/.." && pwd)
-program=$(mktemp -d)
-trap 'rm -rf "$program"' EXIT
-cd "$program"
-stet new . tool empty > /dev/null
-stet add "$package" trees/unfolding > /dev/null
+. "$(dirname "$0")/support/scratch.sh"
 
 check_label() {
   cat > src/main.stet <<END

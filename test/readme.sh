@@ -2,12 +2,7 @@
 # Builds README.md's examples as a user would, since people copy them. Each has to print just what the
 # comments on its `Console.print` lines show, and the first one's rule has to pass the tests below.
 set -eu
-package=$(cd "$(dirname "$0")/.." && pwd)
-program=$(mktemp -d)
-trap 'rm -rf "$program"' EXIT
-cd "$program"
-stet new . tool empty > /dev/null
-stet add "$package" trees/unfolding > /dev/null
+. "$(dirname "$0")/support/scratch.sh"
 
 run_example() {
   awk -v wanted="$1" '/^```/ { inside = $0 == "```stet" && ++count == wanted; next } inside' \
