@@ -182,10 +182,7 @@ pub fn fold(given: Source) -> Source {
 
   Source {
     root: use_of(given, given.root, name_of),
-    definitions: named.map(part => Definition {
-      name: name_of[part] else panic("it's named"),
-      body: spelled_out(given, part, name_of),
-    }),
+    definitions: named.map(part => definition_of(given, part, name_of)),
   }
 }
 
@@ -263,6 +260,22 @@ pub fn fold_schema(
   defined = definitions.map(each => each.name)
   given = Source { root: :node("all", defined.map(name => Term<Text>.name(name))), definitions }
   (public, used, numbers) = (Set.of(listed).keys(), used_names(given, listed), tree_numbers(given))
+  shared = shared_parts(given, public, used, wrappers, numbers)
+  names = choose_names(given, public, used, shared, prefix, numbers)
+  name_of = Map.of(given.terms(), term => (term, names.get(numbers[term]).map(name => "{name}")))
+  written = write_definitions(given, public, shared, name_of)
+  report = defined.map(name => ReportEntry { name, fate: fate_of(name, used, written, name_of) })
+  FoldedSchema { definitions: written, report }
+}
+
+// Returns the parts that aren't public but need a name, nearest first.
+fn shared_parts(
+  given: Source,
+  public: [Text],
+  used: Set<Text>,
+  wrappers: [Text],
+  numbers: Map<Term<Text>, Int>,
+) -> List<Term<Text>> {
   parts = parts_in_order(given, public, numbers)
   private = parts.filter(part => public.all(name => numbers[:name(name)] != numbers[part]))
 
@@ -276,56 +289,84 @@ pub fn fold_schema(
     .flat_map(part => expand(given, part).1)
     .map(term => unwrapped(numbers[term], inside))
 
-  var names = Map<Int, Text>(), others = List<Term<Text>>(), count = 0
-  for part in parts.filter(each => expand(given, each).0.arity > 0) {
-    tree = numbers[part]
-    if public.first_where(name => numbers[:name(name)] == tree) is some(first) {
-      names[tree] = first
-    } else if uses.count(each => each == tree) > 1 {
-      others.push(part)
-      if defined.first_where(name => used.has(name) and numbers[:name(name)] == tree)
-          is some(first) {
-        names[tree] = first
-      } else {
-        count += 1
-        while defined.has("{prefix}{count}") { count += 1 }
-        names[tree] = "{prefix}{count}"
-      }
-    }
-  }
-
-  name_of = Map.of(given.terms(), term => (term, names.get(numbers[term]).map(name => "{name}")))
-  var written = List<Definition<Text>>()
-  for name in public {
-    term = Term<Text>.name(name)
-    body = if name_of[term] == name {
-      spelled_out(given, term, name_of)
-    } else {
-      use_of(given, term, name_of)
-    }
-
-    written.push(Definition { name, body })
-  }
-
-  for part in others {
-    written.push(Definition { name: names[numbers[part]], body: spelled_out(given, part, name_of) })
-  }
-
-  report = defined.map(name => {
-    fate: Fate = if not used.has(name) {
-      :dropped
-    } else if written.any(each => each.name == name and each.body is :node(_, _)) {
-      :kept
-    } else if name_of[:name(name)] is some(other) {
-      :merged_into(other)
-    } else {
-      :written_in_place
-    }
-
-    ReportEntry { name, fate }
+  private.filter(part => {
+    expand(given, part).0.arity > 0 and uses.count(each => each == numbers[part]) > 1
   })
+}
 
-  FoldedSchema { definitions: written, report }
+// Returns the name of each tree that gets one, by its number.
+fn choose_names(
+  given: Source,
+  public: [Text],
+  used: Set<Text>,
+  shared: [Term<Text>],
+  prefix: Str,
+  numbers: Map<Term<Text>, Int>,
+) -> Map<Int, Text> {
+  defined = given.definitions.map(each => each.name)
+  var names = Map<Int, Text>(), count = 0
+  for name in public {
+    if expand(given, :name(name)).0.arity > 0 {
+      _ = names.get_or_insert(numbers[:name(name)], name)
+    }
+  }
+
+  for part in shared {
+    tree = numbers[part]
+    if defined.first_where(name => used.has(name) and numbers[:name(name)] == tree) is some(first) {
+      names[tree] = first
+    } else {
+      count += 1
+      while defined.has("{prefix}{count}") { count += 1 }
+      names[tree] = "{prefix}{count}"
+    }
+  }
+
+  names
+}
+
+fn write_definitions(
+  given: Source,
+  public: [Text],
+  shared: [Term<Text>],
+  name_of: Map<Term<Text>, Text?>,
+) -> List<Definition<Text>> {
+  public.map(name => {
+    term = Term<Text>.name(name)
+    if name_of[term] == name {
+      definition_of(given, term, name_of)
+    } else {
+      Definition { name, body: use_of(given, term, name_of) }
+    }
+  }) + shared.map(part => definition_of(given, part, name_of))
+}
+
+fn fate_of(
+  name: Text,
+  used: Set<Text>,
+  written: [Definition<Text>],
+  name_of: Map<Term<Text>, Text?>,
+) -> Fate {
+  if not used.has(name) {
+    :dropped
+  } else if written.any(each => each.name == name and each.body is :node(_, _)) {
+    :kept
+  } else if name_of[:name(name)] is some(other) {
+    :merged_into(other)
+  } else {
+    :written_in_place
+  }
+}
+
+fn definition_of(
+  given: Source,
+  part: Term<Text>,
+  name_of: Map<Term<Text>, Text?>,
+) -> Definition<Text> {
+  Definition {
+    name: name_of[part] else panic("it's named"),
+    body: spelled_out(given, part, name_of),
+  }
 }
 
 fn use_of(given: Source, term: Term<Text>, name_of: Map<Term<Text>, Text?>) -> Term<Text> {
