@@ -48,7 +48,7 @@ test "subtrees of one tree can be compared" {
   expect whole.equals(try whole.at([0, 0])) and not whole.equals(try whole.at([0]))
 }
 
-test "long cycles whose lengths share no factor are compared without trying every pair" {
+test "long cycles of different lengths are equal, unless a label marks where each one ends" {
   expect ring(50_000, "list").equals(ring(50_001, "list"))
   expect ring(50_000, "cell").difference(ring(50_001, "cell"))?.path.size == 49_999
 }
