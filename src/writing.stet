@@ -18,7 +18,7 @@ fn Graph.write_out(self, forms: [Form]) -> Folded<Label> {
     // A repeated wrapper has many users, and each writes its own.
     if forms[at] is :repeated { continue }
 
-    proof inner_nodes_have_one_use(self, forms, at)
+    proof written_once_has_one_use(self, forms, at)
     body = @write_node(at, forms, edit bodies)
     if forms[at] is :named(name) {
       definitions.push(Definition { name, body })

@@ -2,7 +2,9 @@
 // from.
 part of unfolding
 
-proof fn inner_nodes_have_one_use<Label: Key + Copy + Owned>(
+// A node that's written once isn't shared, so this is its first use. And its first use is by an
+// earlier node.
+proof fn written_once_has_one_use<Label: Key + Copy + Owned>(
   graph: Graph<Label>,
   forms: [Form],
   user: Int,
@@ -11,15 +13,6 @@ proof fn inner_nodes_have_one_use<Label: Key + Copy + Owned>(
 
   spec children = graph.nodes[user].arguments
   claim every at, child in children {
-    if forms[child] is :once {
-      child > user
-        and not has_user_before(user, child, graph.nodes)
-        and not children[..at].has(child)
-    }
-  }
-
-  // The node isn't shared, so this is its first use. And its first use is by an earlier node.
-  prove every at, child in children {
     if forms[child] is :once {
       child > user
         and not has_user_before(user, child, graph.nodes)
