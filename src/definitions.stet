@@ -68,6 +68,7 @@ pub fn unfold_all<Label: Key + Copy + Owned>(
   tops = place_terms(roots, places, edit written)
   var nodes = List<Node<Label>>()
   while nodes.size < written.size {
+    // `written` only grows, so the names and the roots keep their places.
     invariant are_defined(definitions, places, written)
     invariant stand_for(roots, tops, places, written)
     invariant every at, node in nodes {

@@ -18,8 +18,10 @@ pub fn Tree.fold(self, prefix: Str = "T") -> Folded<Label> {
   claim terminates
 
   graph = @reachable_graph()
-  forms = graph.choose_forms(prefix, Requests {})
-  folded = graph.write_out(forms)
+  layout = graph.choose_forms(prefix, Requests {})
+  folded = layout.write_out()
+
+  spec forms = layout.forms
   proof written_out_is_accepted([folded.root], folded.definitions, graph, forms)
   prove every path: List<Size> {
     head_written_at(folded.root, folded.definitions, path) == graph.head_at(0, path)

@@ -8,6 +8,13 @@ part of unfolding
 // - `named`: It's spelled out in a definition, and each use is its name.
 type Form = bare | once | repeated | named(Text)
 
+// A graph, and the form of each of its nodes.
+type Layout<Label: Key + Copy + Owned> { graph: read Graph<Label>, forms: List<Form> }
+  claim @graph.can_be_written_with(@forms)
+
+  // The repeated wrappers have no cycle, so spelling one out ends.
+  claim any in_place: Map<Size, Size> { @graph.are_repeated_among(@forms, in_place) }
+
 // What a schema asks of a fold. A single tree asks nothing.
 type Requests {
   // This many nodes, from the first, are public trees, which get a name even if they aren't shared.
@@ -25,10 +32,12 @@ type Requests {
 
 // Every cycle gets a name, since the node where it's entered is used from outside it and inside it.
 // A wrapper that's repeated gets none, and passes that on to its argument.
-fn Graph.choose_forms(self, prefix: Str, take requests: Requests) -> List<Form> {
+fn Graph.choose_forms(self, prefix: Str, take requests: Requests) -> Layout<Label> {
+  from self
   proved require @can_grant(requests)
-  claim @can_be_written_with(result) and @has_no_spare_name(result, old requests.public_trees)
-  claim (old requests).are_met_by(result)
+  claim identical(result.graph, self)
+    and @has_no_spare_name(result.forms, old requests.public_trees)
+  claim (old requests).are_met_by(result.forms)
 
   var is_written_twice = @find_shared(), forms = List<Form>(), count = 0
   forms.reserve(@nodes.size)
@@ -63,15 +72,19 @@ fn Graph.choose_forms(self, prefix: Str, take requests: Requests) -> List<Form> 
     }
   }
 
+  // Only the wrappers in place were repeated, and those have no cycle.
   prove @are_repeated_among(forms, old requests.in_place)
-  forms
+  Layout { graph: self, forms }
 }
+
+// Each number goes to a node or to a taken name, and a list can hold all of either. So the count
+// can't overflow.
+const max_name_count = 2 * Size.max_items()
 
 // Counts on to a number whose name isn't taken. A name that's skipped can't come up again, so it's
 // removed, and that's why the search ends.
 fn next_name(prefix: Str, edit count: Int, edit taken: Set<Text>) -> Text {
-  // Each number so far went to a node or to a taken name, so the count can't overflow.
-  proved require 0 <= count <= 2 * Size.max_items()
+  proved require 0 <= count <= max_name_count
   claim old count < count and count + taken.size == old count + old taken.size + 1
   claim is_numbered(result, prefix, count) and not is_numbered(result, prefix, old count)
   claim not (old taken).has(result)
@@ -84,8 +97,8 @@ fn next_name(prefix: Str, edit count: Int, edit taken: Set<Text>) -> Text {
     count += 1
     name = "{prefix}{count}"
 
-    // A new number makes a new name, whatever the prefix is.
     prove every number in 1..count { "{prefix}{number}" != name } by {
+      // A new number makes a new name, whatever the prefix is.
       distinct_ints_print_differently(number, count)
     }
 

@@ -69,7 +69,7 @@ fn Schema.read(definitions: [Definition<Label>], public: [Text], labels: [Label]
     prove used_in_whole[at] == trees[at].root
   }
 
-  proof used_trees_are_kept(
+  proof public_trees_are_kept(
     whole,
     graph,
     kept.keys(),
@@ -79,6 +79,7 @@ fn Schema.read(definitions: [Definition<Label>], public: [Text], labels: [Label]
     definitions,
     public,
   )
+  proof used_trees_are_kept(whole, graph, kept.keys(), used, used_in_whole, definitions, public)
 
   // From here on, every node is one of `graph`'s.
   used_nodes = used_in_whole.map(node => {

@@ -1,11 +1,12 @@
 // Names a schema's parts, writes its definitions, and says what became of each name.
 part of unfolding
 
-fn Schema.choose_forms(self, prefix: Str, take taken: Set<Text>) -> List<Form> {
+fn Schema.choose_forms(self, prefix: Str, take taken: Set<Text>) -> Layout<Label> {
+  from self
   proved require every name in @used { taken.has(name) }
-  claim @has_forms(result)
+  claim identical(result.graph, @graph) and @has_forms(result.forms)
   claim every name in old taken {
-    if result.has(:named(name)) { @used.has(name) }
+    if result.forms.has(:named(name)) { @used.has(name) }
   }
 
   var given = Map<Size, Text>()
@@ -27,18 +28,19 @@ fn Schema.choose_forms(self, prefix: Str, take taken: Set<Text>) -> List<Form> {
   @graph.choose_forms(prefix, Requests { public_trees: @root_count, in_place, given, taken })
 }
 
-fn Schema.write_out(self, forms: [Form]) -> List<Definition<Label>> {
-  proved require @graph.can_be_written_with(forms)
+fn Schema.write_out(self, layout: Layout<Label>) -> List<Definition<Label>> {
+  spec forms = layout.forms
+  proved require identical(layout.graph, @graph)
   proved require every root in 0..@root_count { forms[root] is :bare | :named(_) }
   claim if @has_forms(forms) { @is_written_as(result, forms) }
 
   // Each public name starts as a reference to its tree, and the one that names the tree gets its
   // body.
   var definitions = List.filled_by(@public_count, at => {
-    Definition { name: @used.key_at(at), body: @graph.word_for(@used_nodes[at], forms) }
+    Definition { name: @used.key_at(at), body: layout.word_for(@used_nodes[at]) }
   })
 
-  written = @graph.write_out(forms)
+  written = layout.write_out()
   spec all = written.definitions
   for done, each in take written.definitions {
     invariant definitions.size >= @public_count

@@ -64,10 +64,15 @@ pub fn fold_schema<Label: Key + Copy + Owned>(
     return FoldedSchema { definitions: [], report }
   }
 
-  forms = schema.choose_forms(prefix, Set.of(definitions.map(each => each.name)))
-  report =
-    definitions.map(each => ReportEntry { name: each.name, fate: schema.fate_of(each.name, forms) })
-  folded = FoldedSchema { definitions: schema.write_out(forms), report }
+  layout = schema.choose_forms(prefix, Set.of(definitions.map(each => each.name)))
+  report = definitions.map(each => ReportEntry {
+    name: each.name,
+    fate: schema.fate_of(each.name, layout.forms),
+  })
+
+  folded = FoldedSchema { definitions: schema.write_out(layout), report }
+
+  spec forms = layout.forms
   proof written_schema_can_replace(folded, schema, forms, definitions, public)
   proof written_schema_is_smallest(folded, schema, forms, public, wrappers)
   proof written_wrappers_are_in_place(folded, schema, forms, public, wrappers)

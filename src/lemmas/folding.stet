@@ -18,9 +18,6 @@ proof fn written_once_has_one_use<Label: Key + Copy + Owned>(
         and not has_user_before(user, child, graph.nodes)
         and not children[..at].has(child)
     }
-  } by {
-    prove has_user_before(child, child, graph.nodes)
-      and not has_user_before(user, child, graph.nodes)
   }
 }
 
@@ -180,7 +177,6 @@ proof fn written_out_is_accepted<Label: Key + Copy + Owned>(
       only_uses_chosen_names(root, 0, name, graph, forms)
     }
 
-    // The same goes for each body.
     prove every each in definitions {
       every node in 0..forms.size {
         if defines(each, node, graph, forms) and mentions(each.body, name) {
@@ -188,6 +184,7 @@ proof fn written_out_is_accepted<Label: Key + Copy + Owned>(
         }
       }
     } by {
+      // The same goes for each body.
       only_uses_chosen_names(each.body, node, name, graph, forms)
     }
   }

@@ -46,13 +46,9 @@ spec fn Graph.is_written_twice(self, node: Int, forms: [Form]) -> Bool {
   @is_shared(node) or any user, form in forms { form is :repeated and @wraps(user, node) }
 }
 
-// With these forms, writing ends, and spells out nothing twice but the repeated wrappers.
+// With these forms, nothing that has arguments is spelled out twice but the repeated wrappers.
 spec fn Graph.can_be_written_with(self, forms: [Form]) -> Bool {
-  0 < forms.size
-    and forms.size == @nodes.size
-    and @fits(forms)
-    and names_differ(forms)
-    and any in_place: Map<Size, Size> { @are_repeated_among(forms, in_place) }
+  0 < forms.size and forms.size == @nodes.size and @fits(forms) and names_differ(forms)
 }
 
 // What each form says of its node. Node 0 is the top of the first tree, so it needs no user.

@@ -114,7 +114,6 @@ proof fn twins_have_twin_arguments<Label: Key + Copy + Owned>(
     }
   } by {
     first_step(left, node, [at] + walk.path)
-    first_step(right, node, [at] + walk.path)
   }
 }
 
@@ -222,7 +221,6 @@ proof fn graphs_are_the_same<Label: Key + Copy + Owned>(
   nodes_are_twins(second, first, second.graph.nodes.size)
   nodes_are_twins(first, second, first.graph.nodes.size)
   prove every user, node in first.graph.nodes { identical(node, second.graph.nodes[user]) } by {
-    twins_have_twin_arguments(first.graph, second.graph, user)
     prove every at, argument in node.arguments {
       argument == second.graph.nodes[user].arguments[at]
     } by {

@@ -149,7 +149,6 @@ proof fn equal_parts_are_one<Label: Key + Copy + Owned>(
       written_out_has_the_heads(folded.definitions, graph, forms, second, right, path)
     }
 
-    prove left == right
     if forms[left] is not :repeated { node_is_written_once(folded, graph, forms, a, b) }
   }
 }

@@ -67,7 +67,6 @@ proof fn used_trees_are_kept<Label: Key + Copy + Owned>(
   graph: Graph<Label>,
   kept: [Size],
   used: Set<Text>,
-  public_count: Int,
   used_in_whole: [Size],
   definitions: [Definition<Label>],
   public: [Text],
@@ -80,8 +79,8 @@ proof fn used_trees_are_kept<Label: Key + Copy + Owned>(
       and whole.is_tree_of(used_in_whole[at], :name(name), definitions)
   }
 
-  require whole.has_no_equal_nodes(), are_first(public, public_count, used)
-  require every at in 0..public_count { kept.has(used_in_whole[at]) }
+  require whole.has_no_equal_nodes()
+  require every name in public { graph.has_tree_of(name, definitions) }
 
   claim every in_whole in used_in_whole { kept.has(in_whole) }
   claim every at, in_whole in used_in_whole {
@@ -90,7 +89,6 @@ proof fn used_trees_are_kept<Label: Key + Copy + Owned>(
     }
   }
 
-  public_trees_are_kept(whole, graph, kept, used, public_count, used_in_whole, definitions, public)
   prove every at, in_whole in used_in_whole {
     kept.has(in_whole) and every node, each in kept {
       if each == in_whole { graph.is_tree_of(node, :name(used.key_at(at)), definitions) }

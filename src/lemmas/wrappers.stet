@@ -1,5 +1,5 @@
-// Why repeated wrappers can be written in place, why one graph only has one set of them, and why a
-// wrapper that keeps a name needs it, and has it from a used definition.
+// Why folding again repeats the same wrappers, and why a wrapper that keeps a name needs it, and
+// has it from a used definition.
 part of unfolding
 
 spec fn Graph.is_wrapper(self, node: Int, labels: [Label]) -> Bool {
@@ -32,27 +32,6 @@ spec fn Schema.has_wrappers_for(self, labels: [Label]) -> Bool {
 // The node is a wrapper that isn't a public tree, and isn't the one that names a cycle of wrappers.
 spec fn Schema.is_in_place(self, node: Size) -> Bool {
   @wrappers.has(node) and not cycles.is_first(node, @wrappers, @used_nodes)
-}
-
-// A walk that came back to one of its repeated wrappers would be a cycle that has no name.
-proof fn repeated_wrappers_never_return<Label: Key + Copy + Owned>(
-  graph: Graph<Label>,
-  forms: [Form],
-  walk: List<Size>,
-  end: Size,
-) {
-  require graph.can_be_written_with(forms), walk.size <= Size.max_items()
-  require every at, wrapper in walk {
-    graph.wraps(wrapper, walk.get(at + 1) else end) and forms[wrapper] is :repeated
-  }
-
-  claim not walk.has(end)
-
-  prove every in_place: Map<Size, Size> {
-    if graph.are_repeated_among(forms, in_place) and walk.has(end) {
-      cycles.is_trap(walk, in_place)
-    }
-  }
 }
 
 proof fn same_wrappers_are_repeated<Label: Key + Copy + Owned>(
@@ -92,7 +71,6 @@ proof fn same_wrappers_are_in_place<Label: Key + Copy + Owned>(
   claim every node: Size { first.is_in_place(node) == second.is_in_place(node) }
 
   prove every node: Size { first.wrappers.get(node) == second.wrappers.get(node) }
-  prove cycles.meets_every_trap(second.used_nodes, first.wrappers)
   prove every node: Size {
     cycles.is_first(node, first.wrappers, first.used_nodes)
       == cycles.is_first(node, second.wrappers, second.used_nodes)
@@ -176,7 +154,6 @@ proof fn named_wrapper_wraps_itself<Label: Key + Copy + Owned>(
     }
   } by {
     cycles.cycle_has_one_first(cycle, node, schema.wrappers, schema.used_nodes)
-    prove every other in cycle { other == node or forms[other] is not :named(_) }
     trap_is_written_as_wrappers(definition.body, node, definition.name, cycle, graph, forms, labels)
   }
 }
