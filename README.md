@@ -1,18 +1,106 @@
 # unfolding
 
-A Stet package that treats recursive definitions as the infinite trees that they unfold to. It
-decides whether two are equal, or one is a subtype of the other, whatever their names and however
-far they're unrolled. It also folds a tree, or a whole schema, back into its smallest finite form.
+This Stet package compares and simplifies recursive definitions, such as those of types or messages.
 
-Add it with `stet add DIR trees/unfolding`, where DIR is this folder.
+Two definitions can describe the same shape and still look different. `A = stream(int, A)` and
+`B = stream(int, stream(int, B))` both mean an endless stream of ints. Comparing their text says that
+they differ, and following their names never ends. This package treats each as the infinite tree that
+it unfolds to, so names and unrolling make no difference.
+
+You might want it in a type checker, a schema registry or a code generator, to:
+- decide whether two recursive types are the same, and find where they differ if they aren't
+- check that a new version of a message can stand in for the old one, by your own subtyping rule
+- merge a schema's duplicates and drop its unused definitions, while keeping the names that other code
+  refers to
+
+It's proved that these calls end, that their verdicts are right, and that simplifying keeps every
+shape. Which path is reported, which names are chosen, how results print and what they cost are only
+tested. [What's proved](#whats-proved) has the details and the limits.
+
+## Getting started
+
+Add the package with `stet add DIR trees/unfolding`, where DIR is this folder.
+
+You describe your shapes with three things.
+- A *label* says which constructor is meant, such as int or stream. Labels have a type of your own.
+- A `Term` is either `:node(label, arguments)`, which is a constructor with more terms as its arguments,
+  or `:name(text)`, which stands for a definition.
+- A `Definition` gives a name to a term. Definitions can use each other and themselves, in any order.
+
+`unfold` turns a term and its definitions into a `Tree`, which you can compare with another. `fold` goes
+the other way, and writes a tree in its smallest finite form.
+
+```stet
+import trees/unfolding { Definition, Term }
+
+type Kind = int | float | stream
+
+fn stream(item: Kind, rest: Term<Kind>) -> Term<Kind> { :node(:stream, [:node(item, []), rest]) }
+
+fn main() {
+  definitions = [
+    Definition { name: "Ints", body: stream(:int, :name("Ints")) },
+    Definition { name: "Twice", body: stream(:int, stream(:int, :name("Twice"))) },
+    Definition { name: "Mixed", body: stream(:int, stream(:float, :name("Mixed"))) },
+  ]
+
+  ints = unfolding.unfold(:name("Ints"), definitions)
+  twice = unfolding.unfold(:name("Twice"), definitions)
+  mixed = unfolding.unfold(:name("Mixed"), definitions)
+
+  Console.print("{ints.equals(twice)}")  // true
+  if ints.difference(mixed) is some(difference) {
+    Console.print("{difference}")  // int differs from float, at [1, 0]
+  }
+
+  Console.print("{twice.fold()}")  // T1 where T1 = stream(int, T1)
+}
+```
+
+A *path* lists argument positions, counting from 0. So `[1, 0]` leads to the rest of the stream, and then
+to its item. What's found there is a `Head`, which is a label and its number of arguments.
+
+test/readme.sh runs each example on this page. demo/main.stet is a longer one, which checks new versions
+of a message against the old one.
+
+## Calls
+
+| Call | What it does |
+|-|-|
+| `unfold(term, definitions)` | Returns the term's `Tree`. It fails if a name is undefined, is defined twice, or only names itself. |
+| `unfold_all(terms, definitions)` | The same for many terms, reading the definitions once. |
+| `tree.head()`, `tree.at(path)` | Return the top of a tree, and the subtree at a path of argument positions. |
+| `a.equals(b)` | Says whether the heads are `==` at every path. |
+| `a.difference(b)` | Returns the nearest path at which they aren't, with both heads, or none. |
+| `a.is_subtype_of(b, rule)` | Says whether the rule relates every pair of heads that it leads to. |
+| `a.subtype_mismatch(b, rule)` | Returns the nearest path at which it doesn't, with both heads and the direction there, or none. |
+| `tree.fold(prefix = "T")` | Returns a root term and definitions in which each different subtree is written once. Equal trees fold to the same result. |
+| `fold_schema(definitions, public, prefix = "T", wrappers = [])` | Returns definitions that can replace yours and keep your public names, and a report of what became of each name. `wrappers` has labels to write in place, such as list and optional. |
+
+All the definitions are checked, so a bad one is refused even if nothing uses it.
+
+A fold names a part if it has arguments and would otherwise be written twice, whether or not it's
+recursive. A constructor with no arguments never gets a name. `tree.fold` doesn't keep your names. It
+numbers its own, nearest to the top first. To keep yours, [fold a schema](#folding-a-schema).
+
+A label's type has to be `Key + Copy + Owned`: it can be a Map's key, it can be copied, and it borrows
+nothing. Integers and Text will do, as will lists, tuples, records and variants of them. A `Str` or a
+slice won't, even inside another type, so use Text or a List. Nor will a float, a Map or a Set. To print
+anything that has labels in it, their type has to be `Shown` too.
+
+## Subtyping
+
+You say how your labels relate, in a function called a *rule*. Equality doesn't use it.
+
+A rule is given the heads of a would-be subtype and supertype. It returns none if they don't relate,
+and otherwise a `Pairing` for each two arguments to compare. That's `:covariant` to keep the
+direction, `:contravariant` to reverse it, or `:invariant` to need both.
 
 ```stet
 import trees/unfolding { Definition, Head, Pairing, Term }
 
-// Your own constructors.
 type Kind = int | float | stream | function
 
-// How they relate. None means that they don't, and a list says which arguments to compare next.
 fn rule(sub: Head<Kind>, super: Head<Kind>) -> List<Pairing>? {
   match (sub.label, super.label) {
     (:int, :int) | (:int, :float) | (:float, :float) => []
@@ -31,55 +119,53 @@ fn stream(item: Kind, rest: Term<Kind>) -> Term<Kind> { :node(:stream, [:node(it
 fn main() {
   definitions = [
     Definition { name: "Ints", body: stream(:int, :name("Ints")) },
-    Definition { name: "Twice", body: stream(:int, stream(:int, :name("Twice"))) },
     Definition { name: "Mixed", body: stream(:int, stream(:float, :name("Mixed"))) },
   ]
 
   ints = unfolding.unfold(:name("Ints"), definitions)
-  twice = unfolding.unfold(:name("Twice"), definitions)
   mixed = unfolding.unfold(:name("Mixed"), definitions)
 
-  Console.print("{ints.equals(twice)}")  // true
   Console.print("{ints.is_subtype_of(mixed, rule)}")  // true
   if mixed.subtype_mismatch(ints, rule) is some(mismatch) {
     Console.print("{mismatch}")  // float isn't a subtype of int, at [1, 0]
   }
-
-  Console.print("{twice.fold()}")  // T1 where T1 = stream(int, T1)
 }
 ```
 
-test/readme.sh runs that example and tests its rule. demo/main.stet is a longer example, which checks
-new versions of a message against the old one.
+These are the usual answers for a rule to give.
 
-## Calls
-
-A label's type has to be `Key + Copy + Owned`: it can be a Map's key, it can be copied, and it borrows
-nothing. Integers and Text will do, as will lists, tuples, records and variants of them. A `Str` or a
-slice won't, even inside another type, so use Text or a List. Nor will a float, a Map or a Set. To print
-anything that has labels in it, their type has to be `Shown` too.
-
-A `Head` is a label and its number of arguments.
-
-| Call | What it does |
+| For | Return |
 |-|-|
-| `unfold(term, definitions)` | Returns the term's `Tree`. It fails if a name is undefined, is defined twice, or only names itself. |
-| `unfold_all(terms, definitions)` | The same for many terms, reading the definitions once. |
-| `tree.head()`, `tree.at(path)` | Return the top of a tree, and the subtree at a path of argument positions. |
-| `a.equals(b)` | Says whether the heads are `==` at every path. |
-| `a.difference(b)` | Returns the nearest path at which they aren't, with both heads, or none. |
-| `a.is_subtype_of(b, rule)` | Says whether the rule relates every pair of heads that it leads to. |
-| `a.subtype_mismatch(b, rule)` | Returns the nearest path at which it doesn't, with both heads and the direction there, or none. |
-| `tree.fold(prefix = "T")` | Returns a root term and definitions in which each different subtree is written once. Equal trees fold to the same result. |
-| `fold_schema(definitions, public, prefix = "T", wrappers = [])` | Returns definitions that can replace yours and keep your public names, and a report of what became of each name. `wrappers` has labels to write in place, such as list and optional. |
+| Constants, or a top or bottom type | `[]` |
+| Lists, tuples and functions | `by_position(sub, super, at => variance)` |
+| Records, whose subtypes may have more fields | `by_field(sub, super, sub_names, super_names)` |
+| Unions, whose subtypes may have fewer cases | `by_case(sub, super, sub_names, super_names)` |
+| Anything else | Your own list, such as `[Pairing { sub: 1, super: 0 }]` |
 
-A fold names a part if it has arguments and would otherwise be written twice, whether or not it's
-recursive. A constructor with no arguments never gets a name. For a schema, you can ask for lists and
-optionals to be written in place too.
+The rule decides everything, so a label only relates to itself if the rule says so. If it pairs an
+argument that isn't there, the comparison fails with `BadPairing`.
+
+### Records and unions
+
+Give `by_field` and `by_case` each side's names in the order of its arguments. Names are *sound* when
+there's exactly one for each argument, and none is repeated. If either side's aren't, the call fails
+with a `NameRefusal`, even if the bad name isn't needed or a field or case is missing too. Don't catch
+that in your rule. The comparison then says neither yes nor no, and fails with `UnsoundNames`, which
+prints as in "the subtype repeats a name, at [0] (reversed)".
+
+| Field | What it says |
+|-|-|
+| `path` | The steps to the two heads, as in a mismatch. |
+| `side` | Whose names they are, `:sub` or `:super`. After a reversed step, the would-be subtype is in the second tree. |
+| `fault` | `:wrong_number` or `:repeated`. |
+
+Of several faults in one pair, the subtype's comes first, and on one side a wrong number comes before
+a repeat. Parts that the rule never leads to aren't checked.
 
 ## Folding a schema
 
-Give `fold_schema` your definitions, and the *public* names that other code refers to.
+A *schema* is a list of definitions. Give `fold_schema` yours, and the *public* names that other code
+refers to. It merges the parts that are equal, and drops what the public names don't lead to.
 
 ```stet
 import trees/unfolding { Definition, Term }
@@ -115,9 +201,9 @@ fn main() {
 }
 ```
 
-test/readme.sh runs that example too. The call refuses what `unfold` refuses, even in an unused
-definition, and a public name that isn't defined. A name that's listed twice counts once, at its first
-place, and the list may be empty. A definition is *used* if it's public, or a used one mentions it.
+The call refuses what `unfold` refuses, even in an unused definition, and a public name that isn't
+defined. A name that's listed twice counts once, at its first place, and the list may be empty. A
+definition is *used* if it's public, or a used one mentions it.
 
 `folded.definitions` defines every public name, and has nothing that they don't lead to. Each
 different part with arguments is written once, apart from wrappers (below).
@@ -168,50 +254,24 @@ print as plain words, and different labels print differently.
 - A term or a definition that's printed alone isn't marked, and nor is a list of them. The first fold's
   definition prints as `T1 = pair(T1, T1)`.
 
-## Writing a rule
+## Comparing two folds
 
-A rule is given the heads of a would-be subtype and supertype. It returns none if they don't relate,
-and otherwise a `Pairing` for each two arguments to compare. That's `:covariant` to keep the
-direction, `:contravariant` to reverse it, or `:invariant` to need both.
+To compare two folded results, unfold both and call `equals`. For schemas, do that for each public name.
+It compares the trees, and not their names.
 
-| For | Return |
-|-|-|
-| Constants, or a top or bottom type | `[]` |
-| Lists, tuples and functions | `by_position(sub, super, at => variance)` |
-| Records, whose subtypes may have more fields | `by_field(sub, super, sub_names, super_names)` |
-| Unions, whose subtypes may have fewer cases | `by_case(sub, super, sub_names, super_names)` |
-| Anything else | Your own list, such as `[Pairing { sub: 1, super: 0 }]` |
-
-The rule decides everything, so a label only relates to itself if the rule says so. If it pairs an
-argument that isn't there, the comparison fails with `BadPairing`.
-
-Give `by_field` and `by_case` each side's names in the order of its arguments. Names are *sound* when
-there's exactly one for each argument, and none is repeated. If either side's aren't, the call fails
-with a `NameRefusal`, even if the bad name isn't needed or a field or case is missing too. Don't catch
-that in your rule. The comparison then says neither yes nor no, and fails with `UnsoundNames`, which
-prints as in "the subtype repeats a name, at [0] (reversed)".
-
-| Field | What it says |
-|-|-|
-| `path` | The steps to the two heads, as in a mismatch. |
-| `side` | Whose names they are, `:sub` or `:super`. After a reversed step, the would-be subtype is in the second tree. |
-| `fault` | `:wrong_number` or `:repeated`. |
-
-Of several faults in one pair, the subtype's comes first, and on one side a wrong number comes before
-a repeat. Parts that the rule never leads to aren't checked.
+Your own `==` on the results can run out of stack, because a fold can turn shallow definitions into one
+deep term. In JavaScript or Wasm it does for a chain of 10,000 definitions, each with the next as its
+argument. `equals` works at that depth (test/web.sh), and no call of this package limits the depth.
 
 ## Cost
 
-Unfolding, equality and folding take about n log n steps. On a million nodes, each takes from a
-fraction of a second to a few seconds (test/large.stet). No call of this package limits the depth.
-That goes for a schema too, however many of its names are public.
+Unfolding, equality and folding take about n log n steps for n nodes. That goes for a schema too, however
+many of its names are public. On a million nodes, each takes from a fraction of a second to a few seconds
+(test/large.stet). Unfolding merges equal subtrees, so unrolling adds nothing to the cost of later calls.
 
-But a fold can turn shallow definitions into one deep term, and your own `==` on that can run out of
-stack. In JavaScript or Wasm it does for a chain of 10,000 definitions, each with the next as its
-argument. To compare two results, unfold both and call `equals`, which works at that depth
-(test/web.sh). For schemas, do that for each public name. It compares the trees, and not their names.
+Two things can grow faster than that, and the package puts no limit on either.
 
-Unfolding merges equal subtrees, so unrolling adds nothing to the cost of the calls after it.
+### The work of subtyping
 
 Subtyping remembers each pair of subtrees that it meets, and calls your rule once for each direction in
 which it meets them. So if the trees have m and n different subtrees, there are at most 2mn calls.
@@ -222,21 +282,35 @@ which it meets them. So if the trees have m and n different subtrees, there are 
 - So with a rule that does no more than that, and short names, the time grows at worst with the product
   of the two trees' *sizes*, where a size counts each different subtree and each of its arguments.
 
-There's no limit on that work. Two cycles of about 3,000 parts each, with nothing to merge, can take 2 s
-and 560 MB. Comparing 10,000 different one-case unions to one union of 10,000 cases reads 100 million
-names, which takes from one to a few seconds, and twice as many take four times as long.
+For example, two cycles of about 3,000 parts each, with nothing to merge, can take 2 s and 560 MB.
+Comparing 10,000 different one-case unions to one union of 10,000 cases reads 100 million names, which
+takes from one to a few seconds, and twice as many take four times as long.
+
+### The size of a fold
+
+Each use of a wrapper gets its own copy, so with `wrappers` a result can be larger than the schema that
+you gave, and takes time and memory to match. A thousand nested lists that are used in a thousand places
+make a million nodes.
 
 A fold copies the label of a constructor with no arguments to each of its uses. If yours are large,
 make them `Frozen`, so that the copies share their memory. A folded schema also copies a name
 to each of its uses, and to each entry that's merged into it.
 
-Each use of a wrapper gets its own copy, so with `wrappers` a result can be larger than the schema that
-you gave, and takes time and memory to match. A thousand nested lists that are used in a thousand places
-make a million nodes. There's no limit on that.
-
 ## What's proved
 
-Unfolding:
+This table is a summary, and the sections below it give the exact statements. Each call that they cover
+is also proved to end and not to panic, and so are `head`, `at` and printing a `Term`.
+
+| Job | What's proved | What's only tested |
+|-|-|-|
+| Unfolding | Just the faulty definitions are refused, and the rest give the tree that they describe. | Their order doesn't matter. |
+| Comparing | Each verdict is right, and a reported path leads to a real mismatch. | That path is the nearest. |
+| Folding a tree | The tree stays the same, no part with arguments is repeated, and no name is spare. | Equal trees fold to the same result. |
+| Folding a schema | Public names keep their trees, only wrappers and bare constructors are repeated, and folding again changes nothing. | The names and their order are as described. |
+| Printing | Printing a term ends. | The text is as described. |
+
+### Proved of unfolding
+
 - Definitions are refused exactly when a name is undefined, is defined twice, or only names itself,
   directly or through others. The fault that's reported is really there.
 - An unfolded tree has, at every path, just the head that replacing names by their definitions gives.
@@ -244,7 +318,8 @@ Unfolding:
   still accepted, and give the same tree.
 - A tree keeps each different subtree only once, however often it was written.
 
-Comparing:
+### Proved of comparing
+
 - Two trees are called equal exactly when they have the same head at every path.
 - A tree is called a subtype exactly when the rule relates the heads at every path that it leads to.
 - Equal trees get the same verdicts, so renaming or unrolling never changes one. For subtyping, what's
@@ -262,13 +337,16 @@ Comparing:
   the names at that path, on that side, really have that fault. Both need your rule to pass each
   head's own names to `by_field` or `by_case`, and not to catch their failure.
 
-Folding:
+### Proved of folding a tree
+
 - A fold's definitions are accepted, and unfold to the tree that you gave.
 - No two of its parts that have arguments unfold to the same tree.
 - Each of its names stands for a part of the tree that has arguments, and is used in at least two places.
   The root term counts as one.
 
-Folding a schema, with any labels listed or none:
+### Proved of folding a schema
+
+These hold with any labels listed as wrappers, or none.
 - It's refused exactly when a name is undefined, public or not, is defined twice, or only names itself.
   The fault that's reported is really there.
 - The new definitions are accepted. Each name that's public or reported as kept is defined, and unfolds
@@ -289,8 +367,6 @@ Folding a schema, with any labels listed or none:
 - Folding the result again, with the same public names, prefix and labels, gives exactly the same
   definitions.
 
-Each of those calls ends and doesn't panic, and the same goes for `head`, `at` and printing a `Term`.
-
 ### Where the proofs stop
 
 The proofs are checked for Int labels and field names, and for any rule. They suppose that memory
@@ -305,21 +381,22 @@ loops as unproved. You can ask for two kinds of proof for your own labels, and s
 - To prove that an answer is right, such as that a folded schema keeps your trees, claim that on a
   function of yours that makes the call. The two `must` lines don't ask for that.
 
-### What's only tested
+## What's only tested
 
-The first eight are tested against slow models or other calls, on drawn cases of up to 120 definitions.
+These are tested against slow models or other calls, on drawn cases of up to 120 definitions.
 - The path that's reported is the nearest, and stays the same after renaming or unrolling.
 - Among mismatches, bad pairings and unsound names, the nearest decides, and then the rule's order.
 - Equal trees fold to exactly the same result, with names numbered from the top.
 - The order of the definitions doesn't change a tree.
-- Which name each part of a folded schema gets, and the order of its definitions. So it's only tested
+- The parts of a folded schema get the names and the order that are described above. So it's only tested
   that a wrapper counts as a step from the top, and that listing no labels changes neither.
-- That on a cycle of nothing but wrappers, it's the nearest of those with a used definition that keeps
-  a name.
-- Whether a used name that isn't kept is reported as merged or as written in place.
+- On a cycle of nothing but wrappers, it's the nearest of those with a used definition that keeps a name.
+- A used name that isn't kept is reported as merged or as written in place, whichever is right.
 - Of several faults in a schema, `fold_schema` reports the one that `unfold_all` does for its public
   names.
-- Which constructors get empty parentheses, and that different folds print differently. Drawn folds and
-  schemas, with labels that look like names, are printed and read back.
-- Any other text that values print as.
-- The costs above. Their bounds are worked out from the code, and a few large cases are timed.
+
+Printing is tested by reading back drawn folds and schemas whose labels look like names. That checks
+which constructors get empty parentheses, and that different folds print differently. Any other text
+that values print as is tested by examples.
+
+The costs aren't proved either. Their bounds are worked out from the code, and a few large cases are timed.

@@ -1,6 +1,6 @@
 #!/bin/sh
 # Builds README.md's examples as a user would, since people copy them. Each has to print just what the
-# comments on its `Console.print` lines show, and the first one's rule has to pass the tests below.
+# comments on its `Console.print` lines show, and the subtyping rule has to pass the tests below.
 set -eu
 . "$(dirname "$0")/support/scratch.sh"
 
@@ -13,9 +13,12 @@ run_example() {
   diff shown.txt printed.txt
 }
 
-test "$(grep -c '^```stet$' "$package/README.md")" = 2
-run_example 2
+test "$(grep -c '^```stet$' "$package/README.md")" = 3
 run_example 1
+run_example 3
+
+# The example of subtyping comes last, so that its rule is there for the tests.
+run_example 2
 
 cat > src/main.tests <<'END'
 import trees/unfolding { Mismatch, Step, Tree }
