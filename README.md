@@ -299,7 +299,8 @@ to each of its uses, and to each entry that's merged into it.
 ## What's proved
 
 This table is a summary, and the sections below it give the exact statements. Each call that they cover
-is also proved to end and not to panic, and so are `head`, `at` and printing a `Term`.
+is also proved to end and not to panic, and so are `head`, `at` and printing a `Term`. The proofs are
+checked for Int labels, and you can [ask for them for your own](#where-the-proofs-stop).
 
 | Job | What's proved | What's only tested |
 |-|-|-|
